@@ -1,0 +1,51 @@
+// Sets of pixels, at one bit each, that are combined 64 pixels at a time.
+
+// A mask holds only the rows from `top` to `bottom`, so that a small figure costs little, and has
+// no pixels in the others. Each row begins a new word, whose lowest bit is its leftmost pixel. The
+// bits past `width` are always 0.
+pub data Mask { width: Size, top: Size, bottom: Size, words: List<u64> }
+
+pub fn Mask.empty(width: Size, top: Size, bottom: Size) -> Mask {
+  require top <= bottom
+
+  Mask { width, top, bottom, words: List.filled((bottom - top) * width.ceil_div(64), u64(0)) }
+}
+
+// The number of words in a row.
+pub fn Mask.stride(self) -> Size { @width.ceil_div(64) }
+
+// Where this mask's words would begin in a mask of the whole picture.
+pub fn Mask.start(self) -> Size { @top * @stride() }
+
+pub fn Mask.row(self, y: Int) -> edit [u64] {
+  require @top <= y < @bottom
+
+  @words[(y - @top) * @stride()..(y - @top + 1) * @stride()]
+}
+
+pub fn Mask.has(self, x: Int, y: Int) -> Bool {
+  0 <= x < @width and @top <= y < @bottom and (@row(y)[x / 64] >> (x % 64)) & 1 == 1
+}
+
+pub fn Mask.count(self) -> Int { @words.sum(word => word.count_ones()) }
+
+// Adds those of the other mask's pixels that are in this one's rows.
+pub fn Mask.add(edit self, other: Mask) { @combine(other, (ours, theirs) => ours | theirs) }
+
+pub fn Mask.remove(edit self, other: Mask) { @combine(other, (ours, theirs) => ours & ~theirs) }
+
+pub fn Mask.intersect(edit self, other: Mask) {
+  require other.top <= @top, @bottom <= other.bottom
+
+  @combine(other, (ours, theirs) => ours & theirs)
+}
+
+// Merges the words of the rows that both masks hold.
+inline fn Mask.combine(edit self, other: Mask, merge: fn(u64, u64) -> u64) {
+  require @width == other.width
+
+  for y in max(@top, other.top)..min(@bottom, other.bottom) {
+    theirs = other.row(y)
+    for at, edit word in @row(y) { word = merge(word, theirs[at]) }
+  }
+}
