@@ -1,5 +1,7 @@
-// Helpers that make and show masks a pixel at a time.
+// Helpers that make shapes and masks for tests, and show them.
+import random
 import ./mask { Mask }
+import ./shape { Point, Shape }
 
 pub fn mask_where(width: Size, top: Size, bottom: Size, has: fn(Int, Int) -> Bool) -> Mask {
   var mask = Mask.empty(width, top, bottom)
@@ -28,4 +30,32 @@ pub fn drawing_of(mask: Mask) -> Text {
   }
 
   drawing
+}
+
+pub fn full_mask(width: Size, height: Size) -> Mask { mask_where(width, 0, height, (_, _) => true) }
+
+pub fn rectangle(left: F64, top: F64, right: F64, bottom: F64) -> Shape {
+  :rings([
+    [
+      Point.near(left, top),
+      Point.near(right, top),
+      Point.near(right, bottom),
+      Point.near(left, bottom),
+    ],
+  ])
+}
+
+// The corners are at half pixels, so that edges often pass exactly through a pixel's center. Some
+// are outside the picture.
+pub fn random_shape(edit rng: random.Rng, width: Int, height: Int) -> Shape {
+  match rng.below(8) {
+    0 => :union(random_shape(edit rng, width, height), random_shape(edit rng, width, height))
+    1 => :difference(random_shape(edit rng, width, height), random_shape(edit rng, width, height))
+    else => :rings(List.filled_by(1 + rng.below(2), _ => List.filled_by(rng.below(7), _ => {
+      Point {
+        x: 128 * (rng.below(2 * width + 20) - 10),
+        y: 128 * (rng.below(2 * height + 20) - 10),
+      }
+    })))
+  }
 }

@@ -1,0 +1,22 @@
+// The plain version of the program's drawing, which decides one pixel at a time.
+import ./shape { Ring, Shape }
+
+pub fn is_in(shape: Shape, x: Int, y: Int) -> Bool {
+  match shape {
+    :rings(rings) =>
+      rings.sum(ring => edges_to_the_left(ring, 256 * x + 128, 256 * y + 128)) % 2 == 1
+    :union(a, b) => is_in(a, x, y) or is_in(b, x, y)
+    :difference(a, b) => is_in(a, x, y) and not is_in(b, x, y)
+  }
+}
+
+fn edges_to_the_left(ring: Ring, x: Int, y: Int) -> Int {
+  var count = 0
+  for at, a in ring {
+    b = ring[(at + 1) % ring.size]
+    side = (x - a.x) * (b.y - a.y) - (y - a.y) * (b.x - a.x)
+    if (a.y <= y < b.y and side >= 0) or (b.y <= y < a.y and side <= 0) { count += 1 }
+  }
+
+  count
+}
