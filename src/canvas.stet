@@ -1,0 +1,99 @@
+// The shield's colors before hatching, as a mask for each color. The claims name a pixel by its
+// word's position in the whole picture, and its bit in that word.
+import ./mask { Mask }
+
+pub type Canvas { pub readonly shield: Mask, pub readonly planes: List<Mask> }
+  claim every color in 0..@planes.size { @planes[color].words.size == @shield.words.size }
+
+  // Every pixel of the shield has a color.
+  claim every at in 0..@shield.words.size, bit in 0..64 {
+    if has_bit(@shield.words[at], bit) {
+      any color in 0..@planes.size { has_bit(@planes[color].words[at], bit) }
+    }
+  }
+
+  // A pixel that has a color is in the shield, and has no other.
+  claim every color in 0..@planes.size, at in 0..@shield.words.size, bit in 0..64 {
+    if has_bit(@planes[color].words[at], bit) {
+      has_bit(@shield.words[at], bit) and every other in 0..@planes.size {
+        other == color or not has_bit(@planes[other].words[at], bit)
+      }
+    }
+  }
+
+// The whole shield starts with color 0.
+pub fn Canvas.new(take shield: Mask, color_count: Size) -> Canvas {
+  require color_count > 0, shield.top == 0
+
+  var planes = List.filled(color_count, shield)
+  for color in 1..color_count { planes[color].words.fill(0) }
+  Canvas { shield, planes }
+}
+
+pub fn Canvas.paint(edit self, region: Mask, color: Size) {
+  require color < @planes.size
+
+  // The region takes this color as far as it's in the shield, and the other pixels keep theirs.
+  claim @shield == old @shield and @planes.size == old @planes.size
+  claim every plane in 0..@planes.size, at in 0..@shield.words.size, bit in 0..64 {
+    has_bit(@planes[plane].words[at], bit)
+      == if covers(region, at, bit) and has_bit(@shield.words[at], bit) {
+        plane == color
+      } else {
+        has_bit((old @planes)[plane].words[at], bit)
+      }
+  }
+
+  for next in 0..@planes.size {
+    invariant every plane in 0..@planes.size { @planes[plane].words.size == @shield.words.size }
+    invariant every plane in 0..@planes.size, at in 0..@shield.words.size, bit in 0..64 {
+      has_bit(@planes[plane].words[at], bit)
+        == if plane < next and covers(region, at, bit) and has_bit(@shield.words[at], bit) {
+          plane == color
+        } else {
+          has_bit((old @planes)[plane].words[at], bit)
+        }
+    }
+
+    set_region(edit @planes[next].words, region, @shield.words, next == color)
+  }
+
+  // A pixel that lost its color has the new one.
+  prove every at in 0..@shield.words.size, bit in 0..64 {
+    if covers(region, at, bit) and has_bit(@shield.words[at], bit) {
+      has_bit(@planes[color].words[at], bit)
+    }
+  }
+}
+
+fn set_region(edit plane: [u64], region: Mask, shield: [u64], is_set: Bool) {
+  require plane.size == shield.size
+  claim every at in 0..plane.size, bit in 0..64 {
+    has_bit(plane[at], bit)
+      == if covers(region, at, bit) and has_bit(shield[at], bit) {
+        is_set
+      } else {
+        has_bit((old plane)[at], bit)
+      }
+  }
+
+  start = region.start()
+  ink = if is_set { u64.max_value() } else { 0 }
+  for at in start..start + region.words.size {
+    plane[at] = select(region.words[at - start] & shield[at], ink, plane[at])
+  }
+}
+
+inline fn select(mask: u64, inside: u64, outside: u64) -> u64 {
+  claim every bit in 0..64 {
+    has_bit(result, bit)
+      == if has_bit(mask, bit) { has_bit(inside, bit) } else { has_bit(outside, bit) }
+  } by bits
+
+  (inside & mask) | (outside & ~mask)
+}
+
+spec fn covers(region: Mask, at: Int, bit: Int) -> Bool {
+  start = region.top * region.width.ceil_div(64)
+  start <= at < start + region.words.size and has_bit(region.words[at - start], bit)
+}
