@@ -1,5 +1,21 @@
 // The plain version of the program's drawing, which decides one pixel at a time.
+import ./design { Design }
 import ./shape { Ring, Shape }
+
+// Works from the ground up, as a painter would.
+pub fn color_at(design: Design, x: Int, y: Int) -> Int {
+  match design {
+    :plain(color) => color
+    :layered(ground, layers) => {
+      var color = color_at(ground, x, y)
+      for layer in layers {
+        if is_in(layer.shape, x, y) { color = color_at(layer.design, x, y) }
+      }
+
+      color
+    }
+  }
+}
 
 pub fn is_in(shape: Shape, x: Int, y: Int) -> Bool {
   match shape {
