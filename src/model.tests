@@ -1,5 +1,6 @@
 // The plain version of the program's drawing, which decides one pixel at a time.
 import ./design { Design }
+import ./mask { Mask }
 import ./shape { Ring, Shape }
 
 // Works from the ground up, as a painter would.
@@ -35,4 +36,15 @@ fn edges_to_the_left(ring: Ring, x: Int, y: Int) -> Int {
   }
 
   count
+}
+
+// Whether the mask has the whole of the square around a pixel.
+pub fn has_square(mask: Mask, x: Int, y: Int, side: Int) -> Bool {
+  for row in y - (side - 1) / 2..=y + side / 2 {
+    for column in x - (side - 1) / 2..=x + side / 2 {
+      if not mask.has(column, row) { return false }
+    }
+  }
+
+  true
 }
