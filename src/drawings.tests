@@ -1,5 +1,6 @@
 // Helpers that make shapes and masks for tests, and show them.
 import random
+import ./canvas { Canvas }
 import ./mask { Mask }
 import ./shape { Point, Shape }
 
@@ -58,4 +59,14 @@ pub fn random_shape(edit rng: random.Rng, width: Int, height: Int) -> Shape {
       }
     })))
   }
+}
+
+// Has three colors, on a shield with one corner missing.
+pub fn random_canvas(edit rng: random.Rng, width: Size, height: Size) -> Canvas {
+  var canvas = Canvas.new(mask_where(width, 0, height, (x, y) => x + y > 3), 3)
+  for color in [1, 2, 0, 1] {
+    canvas.paint(random_shape(edit rng, width, height).mask(canvas.shield), color)
+  }
+
+  canvas
 }

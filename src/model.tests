@@ -1,4 +1,5 @@
 // The plain version of the program's drawing, which decides one pixel at a time.
+import ./canvas { Canvas }
 import ./design { Design }
 import ./mask { Mask }
 import ./shape { Ring, Shape }
@@ -47,4 +48,10 @@ pub fn has_square(mask: Mask, x: Int, y: Int, side: Int) -> Bool {
   }
 
   true
+}
+
+// Whether a pixel of this color is near another color, or near the shield's edge.
+pub fn is_outline(canvas: Canvas, color: Int, x: Int, y: Int, line: Int) -> Bool {
+  not has_square(canvas.planes[color], x, y, line + 1)
+    or not has_square(canvas.shield, x, y, 2 * line + 1)
 }

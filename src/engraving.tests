@@ -1,0 +1,44 @@
+import random
+import ./drawings { drawing_of, full_mask, mask_of, mask_where, random_canvas }
+import ./model
+
+type TestWidth = Int where 1 <= it <= 140
+type TestLine = Int where 0 <= it <= 3
+
+fn blank() -> Pattern { Pattern.new(1, 1, (_, _) => false) }
+
+test "a pattern carries on behind another color" {
+  var canvas = Canvas.new(full_mask(13, 1), 2)
+  canvas.paint(mask_of(".....###....."), 1)
+  stripes = Pattern.new(3, 1, (x, _) => x == 0)
+  expect drawing_of(engrave(canvas, [stripes, blank()], 0)) == "#..#.....#..#"
+}
+
+test "the rim and the line between two colors are equally wide" {
+  var canvas = Canvas.new(full_mask(12, 7), 2)
+  canvas.paint(mask_where(12, 0, 7, (x, _) => x >= 6), 1)
+  line = each(0..4)
+  middle = ["............", "#....#.....#", "##...##...##", "###.###..###"][line]
+  expect drawing_of(engrave(canvas, [blank(), blank()], line)).words().get(3) == middle
+}
+
+test "each pixel is paper, outline, or its color's tile at that place" (
+  seed: u32,
+  width: TestWidth,
+  line: TestLine,
+) {
+  var rng = random.new(seed)
+  canvas = random_canvas(edit rng, width, 12)
+  tiles = List.filled_by(
+    3,
+    _ => mask_where(1 + rng.below(9), 0, 1 + rng.below(5), (_, _) => rng.chance(0.5)),
+  )
+  patterns = tiles.map(tile => Pattern.new(tile.width, tile.bottom, (x, y) => tile.has(x, y)))
+  expected = mask_where(width, 0, 12, (x, y) => {
+    color = canvas.planes.find_where(plane => plane.has(x, y)) else return false
+    tile = tiles[color]
+    model.is_outline(canvas, color, x, y, line) or tile.has(x % tile.width, y % tile.bottom)
+  })
+
+  expect engrave(canvas, patterns, line) == expected
+}
