@@ -1,0 +1,76 @@
+// The syntax that arms and keys share: words, and lists in parentheses that begin with a word.
+import scan { Position }
+
+const max_nesting = 100  // This keeps the stack and the geometry's integers from overflowing.
+
+// `(fess gules)` is a form with one argument, and the word `gules` is a form with none. A reader
+// takes out the arguments that it knows, and any that are left are mistakes.
+pub data Form { name: Text, position: Position, arguments: List<Form> }
+
+pub data Mistake { position: Position, message: Text }
+
+pub fn parse(file: Str) -> List<Form> {
+  text = file.trim_prefix("\u{feff}")  // Some editors begin a file with a byte-order mark.
+  lines = scan.LineIndex.new(text)
+  var input = scan.new(text, scan.Comments { line: ";" }), forms = List<Form>()
+  while input.skip_to_token() is not none { forms.push(parse_form(edit input, lines, 0)) }
+  forms
+}
+
+fn parse_form(edit input: scan.Scanner, lines: scan.LineIndex, depth: Int) -> Form {
+  position = lines.position(input.offset())
+  is_list = input.eat("(")
+  _ = input.skip_to_token()
+  name = input.eat_chars_while(c => not c.is_space() and c is not '(' | ')' | ';')
+  var form = Form { name, position, arguments: [] }
+  if name.is_empty() {
+    fail form.mistake(if is_list { "a list begins with a word" } else { "expected a word or (" })
+  }
+
+  if not is_list { return form }
+  if depth == max_nesting {
+    fail form.mistake("lists can be nested at most {max_nesting} deep")
+  }
+
+  while not input.eat_token(")") {
+    if input.skip_to_token() is none { fail form.mistake("this ( is never closed") }
+    form.arguments.push(parse_form(edit input, lines, depth + 1))
+  }
+
+  form
+}
+
+pub fn Form.mistake(self, message: Str) -> Mistake { Mistake { position: @position, message } }
+
+// Removes and returns the argument that has this name.
+pub fn Form.take_option(edit self, name: Str) -> Form? {
+  option = @arguments.remove(try @arguments.find_where(argument => argument.name == name))
+  if @arguments.first_where(argument => argument.name == name) is some(again) {
+    fail again.mistake("{name} is given twice")
+  }
+
+  option
+}
+
+// Removes this word from the arguments, and returns whether it was there.
+pub fn Form.take_flag(edit self, name: Str) -> Bool {
+  flag = @take_option(name) else return false
+  flag.expect_no_more()
+  true
+}
+
+pub fn Form.expect_no_more(self) {
+  if @arguments.first() is some(extra) {
+    fail extra.mistake("{extra.name} doesn't belong in this {@name}")
+  }
+}
+
+// Reads the number in a form such as `(every 6)`.
+pub fn Form.whole_number(self, low: Int, high: Int) -> Int {
+  if @arguments is [word] and word.name.to_int() is some(number) and low <= number <= high {
+    word.expect_no_more()
+    return number
+  }
+
+  fail @mistake("{@name} takes a whole number from {low} to {high}")
+}

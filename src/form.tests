@@ -1,0 +1,36 @@
+import ./mistakes { mistake_in }
+
+fn refusal(text: Str) -> Text {
+  mistake_in(() => { _ = parse(text) })
+}
+
+test "forms nest, and remember where they were" {
+  forms = parse("\u{feff}; a comment\r\n(fess (size 20) gulés; another\n) or")
+  expect forms.map(form => form.name) == ["fess", "or"]
+  expect forms[0].arguments.map(form => form.name) == ["size", "gulés"]
+  expect forms[0].arguments[1].position == Position { line: 2, column: 17 }
+  expect forms[0].arguments[0].whole_number(20, 20) == 20
+}
+
+test "parentheses have to match, and not go too deep" {
+  expect refusal("(a\n  (b c") == "2:3: this ( is never closed"
+  expect refusal("(a))") == "1:4: expected a word or ("
+  expect refusal(each("()", "((a))", "(")) == "1:1: a list begins with a word"
+  expect refusal("(a".repeat(100) + ")".repeat(100)) == "no mistake"
+  expect refusal("(a".repeat(101)) == "1:201: lists can be nested at most 100 deep"
+}
+
+test "an option is given at most once, and nothing is left over" {
+  var form = copy parse("(fess wavy (size 1) (size 2) odd)")[0]
+  expect form.take_flag("wavy") and not form.take_flag("wavy")
+  expect mistake_in(() => { _ = form.take_option("size") }) == "1:21: size is given twice"
+  expect mistake_in(() => form.expect_no_more()) == "1:21: size doesn't belong in this fess"
+}
+
+test "a number is checked against its range" {
+  form = parse(each("(n 0)", "(n 10)", "(n 1.5)", "(n 1 2)", "n"))[0]
+  expect mistake_in(() => { _ = form.whole_number(1, 9) })
+    == "1:1: n takes a whole number from 1 to 9"
+}
+
+test "any text is either read or refused" (text: Text) { _ = refusal(text) }
