@@ -1,0 +1,92 @@
+// The hatching key, which gives each color its pattern.
+import ./form { Form }
+import ./pattern { Pattern }
+
+const max_spacing = 1024
+
+pub data Key { patterns: Map<Text, Pattern> }
+
+type Stroke = horizontal | vertical | falling | rising | dots
+
+pub fn Key.parse(text: Str) -> Key {
+  var patterns = Map<Text, Pattern>()
+  for entry in form.parse(text) {
+    if patterns.has(entry.name) { fail entry.mistake("{entry.name} is in the key twice") }
+    patterns[entry.name] = read_pattern(entry)
+  }
+
+  Key { patterns }
+}
+
+fn read_pattern(take entry: Form) -> Pattern {
+  pattern = if entry.take_flag("blank") {
+    Pattern.new(1, 1, (_, _) => false)
+  } else if entry.take_flag("solid") {
+    Pattern.new(1, 1, (_, _) => true)
+  } else if entry.take_option("tile") is some(tile) {
+    read_tile(tile)
+  } else {
+    take_strokes(edit entry)
+  }
+
+  entry.expect_no_more()
+  pattern
+}
+
+fn read_tile(tile: Form) -> Pattern {
+  rows = tile.arguments
+  first = rows.first() else fail tile.mistake("a tile needs at least one row")
+  for row in rows {
+    row.expect_no_more()
+    if not row.name.bytes.all(c => c is '#' | '.') {
+      fail row.mistake("a tile is drawn with # for ink and . for paper")
+    }
+
+    if row.name.size != first.name.size {
+      fail row.mistake("a tile's rows have to be equally long")
+    }
+  }
+
+  Pattern.new(first.name.size, rows.size, (x, y) => rows[y].name[x] == '#')
+}
+
+fn take_strokes(edit entry: Form) -> Pattern {
+  strokes = Stroke.all.filter(stroke => entry.take_flag(stroke.name))
+  if strokes.is_empty() {
+    names = Stroke.all.map(stroke => stroke.name).join(", ")
+    fail entry.mistake("{entry.name} needs a pattern: {names}, blank, solid or (tile ROW...)")
+  }
+
+  repeat = entry.take_option("every")
+    else fail entry.mistake("{entry.name} needs a spacing, as in (every 8)")
+  spacing = repeat.whole_number(2, max_spacing)
+
+  // Heavier strokes would run together.
+  max_weight = if strokes.has(:dots) { spacing / 2 } else { spacing - 1 }
+  weight = if entry.take_option("weight") is some(option) {
+    option.whole_number(1, max_weight)
+  } else {
+    1
+  }
+
+  Pattern.new(
+    spacing,
+    spacing,
+    (x, y) => strokes.any(stroke => stroke.distance(x, y, spacing) < weight),
+  )
+}
+
+// Returns how far a pixel of the tile is past the start of a stroke.
+fn Stroke.distance(self, x: Int, y: Int, spacing: Int) -> Int {
+  match self {
+    :horizontal => y
+    :vertical => x
+    :falling => (x - y).floor_mod(spacing)
+    :rising => (x + y) % spacing
+    :dots => {
+      // A second dot, in the middle of the tile, staggers the rows.
+      start = if min(x, y) >= spacing / 2 { spacing / 2 } else { 0 }
+      max(x, y) - start
+    }
+  }
+}
