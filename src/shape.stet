@@ -59,7 +59,7 @@ fn Shape.fill(self, width: Size, top: Size, bottom: Size) -> Mask {
   }
 }
 
-fn fill_rings(rings: [Ring], width: Size, top: Size, bottom: Size) -> Mask {
+pub fn fill_rings(rings: [Ring], width: Size, top: Size, bottom: Size) -> Mask {
   var mask = Mask.empty(width, top, bottom)
   for ring in rings {
     for at, from in ring {

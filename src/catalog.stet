@@ -1,0 +1,83 @@
+// Reads a file of arms.
+import unicode
+import ./arms { Arms, Division, Field }
+import ./form { Form }
+import ./key { Key }
+
+pub fn parse(text: Str, key: Key) -> List<Arms> {
+  var catalog = List<Arms>(), names = Set<Text>()
+  for entry in form.parse(text) {
+    arms = read_arms(entry, key)
+
+    // Some file systems ignore case, and would save both shields under one name.
+    name = unicode.name_key(arms.name)
+    if names.has(name) {
+      fail entry.mistake("there's already a shield named {arms.name}")
+    }
+
+    names.add(name)
+    catalog.push(arms)
+  }
+
+  catalog
+}
+
+fn read_arms(take entry: Form, key: Key) -> Arms {
+  if entry.name != "shield" or entry.arguments.size != 2 {
+    fail entry.mistake("expected (shield NAME FIELD)")
+  }
+
+  title = entry.arguments.remove(0)
+  title.expect_no_more()
+  if not title.name.chars.all(c => unicode.is_letter(c) or c is '0'..='9' | '-' | '_') {
+    fail title.mistake("a shield's name can have only letters, digits, - and _")
+  }
+
+  var reader = Reader { key, colors: [] }
+  field = reader.field(entry.arguments.remove(0))
+  Arms { name: title.name, colors: reader.colors, field }
+}
+
+// Reads one shield's fields, and collects the colors that they use.
+type Reader { key: read Key, colors: List<Text> }
+
+fn Reader.field(edit self, take form: Form) -> Field {
+  if form.arguments.is_empty() { return :plain(@color(form)) }
+  @divided_field(form)
+}
+
+fn Reader.color(edit self, form: Form) -> Size {
+  form.expect_no_more()
+  if not @key.patterns.has(form.name) {
+    fail form.mistake("the key has no color named {form.name}")
+  }
+
+  if @colors.find(form.name) is some(color) { return color }
+  @colors.push(form.name)
+  @colors.size - 1
+}
+
+fn Reader.divided_field(edit self, take form: Form) -> Field {
+  division = read_division(form)
+  var parts = form.arguments.map(part => @field(part))
+  if division is :quarterly | :per_saltire {
+    if parts.size == 2 { parts.append(parts.reversed()) }
+    if parts.size != 4 { fail form.mistake("{form.name} takes two fields, or four") }
+  } else if parts.size != 2 {
+    fail form.mistake("{form.name} takes two fields")
+  }
+
+  :divided(division, parts)
+}
+
+fn read_division(form: Form) -> Division {
+  match form.name {
+    "per-pale" => :halves(:pale)
+    "per-fess" => :halves(:fess)
+    "per-bend" => :halves(:bend)
+    "per-bend-sinister" => :halves(:bend_sinister)
+    "quarterly" => :quarterly
+    "per-saltire" => :per_saltire
+    else => fail form.mistake("{form.name} isn't a division")
+  }
+}

@@ -1,0 +1,29 @@
+import ./mistakes { mistake_in }
+import ./samples { sample_arms, sample_key }
+
+fn refusal(text: Str) -> Text {
+  mistake_in(() => { _ = parse(text, sample_key()) })
+}
+
+// The description is on line 2.
+fn field_refusal(description: Str) -> Text {
+  mistake_in(() => { _ = sample_arms(description) })
+}
+
+test "each shield lists just the colors that it uses" {
+  catalog = parse("(shield Évreux-2 (quarterly c a a b)) (shield y b)", sample_key())
+  expect catalog.map(arms => "{arms.name} {arms.colors.join("")}") == ["Évreux-2 cab", "y b"]
+}
+
+test "a shield's name has to make a file name of its own" {
+  expect refusal("(shield Vere a)\n(shield vere b)") == "2:1: there's already a shield named vere"
+  expect refusal("(shield ../x a)") == "1:9: a shield's name can have only letters, digits, - and _"
+  expect refusal(each("(shield a)", "(arms x a)")).starts_with("1:1: expected (shield NAME FIELD")
+}
+
+test "a mistake in a field is refused" {
+  expect field_refusal("(per-pale a red)") == "2:13: the key has no color named red"
+  expect field_refusal("(per-pall a b)") == "2:1: per-pall isn't a division"
+  expect field_refusal("(per-pale a b c)") == "2:1: per-pale takes two fields"
+  expect field_refusal("(quarterly a b c)") == "2:1: quarterly takes two fields, or four"
+}

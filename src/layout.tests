@@ -1,0 +1,40 @@
+import ./geometry { Vector }
+import ./model
+import ./samples { sample_arms }
+
+// Shows the color of each pixel in a frame of this size, with a word for each row.
+fn grid(description: Str, width: Int = 4, height: Int = 4) -> Text {
+  arms = sample_arms(description)
+  frame = Frame {
+    center: Vector(F64(width) / 2.0, F64(height) / 2.0),
+    width: F64(width),
+    height: F64(height),
+  }
+
+  design = lay_out(arms.field, frame)
+  rows = List.filled_by(
+    height,
+    y => List.filled_by(width, x => arms.colors[model.color_at(design, x, y)]),
+  )
+  rows.map(row => row.join("")).join(" ")
+}
+
+test "a division's first part is at the top, or else on the left" {
+  expect grid("(per-pale a .)") == "aa.. aa.. aa.. aa.."
+  expect grid("(per-fess a .)") == "aaaa aaaa .... ...."
+  expect grid("(per-bend a .)", 4, 2) == ".aaa ...a"
+  expect grid("(per-bend-sinister a .)", 4, 2) == "aaa. a..."
+}
+
+test "four parts are in reading order, and two alternate" {
+  expect grid("(quarterly a b c .)") == "aabb aabb cc.. cc.."
+  expect grid("(quarterly a .)") == "aa.. aa.. ..aa ..aa"
+  expect grid("(per-saltire a b c .)", 4, 2) == "baac b..c"
+  expect grid("(per-saltire a .)", 4, 2) == ".aa. .aa."
+}
+
+test "a half or a quarter is divided in its own frame" {
+  expect grid("(per-pale . (per-pale a b))", 4, 1) == "..ab"
+  expect grid("(per-fess (per-fess a b) .)", 1, 4) == "a b . ."
+  expect grid("(quarterly . (quarterly a b))") == "..ab ..ba ab.. ba.."
+}
