@@ -29,6 +29,13 @@ pub fn Mask.has(self, x: Int, y: Int) -> Bool {
 
 pub fn Mask.count(self) -> Int { @words.sum(word => word.count_ones()) }
 
+// Appends a row as image files have it, with each byte's leftmost pixel in its highest bit.
+pub fn Mask.pack_row(self, y: Int, edit bytes: List<u8>) {
+  end = bytes.size + @width.ceil_div(8)
+  for word in @row(y) { bytes.put_be64(word.reverse_bits()) }
+  bytes.truncate(end)
+}
+
 // Adds those of the other mask's pixels that are in this one's rows.
 pub fn Mask.add(edit self, other: Mask) { @combine(other, (ours, theirs) => ours | theirs) }
 

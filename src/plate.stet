@@ -1,0 +1,22 @@
+// Draws a coat of arms at one size. Nothing is scaled from another size.
+import ./arms { Arms }
+import ./canvas { Canvas }
+import ./engraving { engrave }
+import ./geometry { Frame, Vector, Width, shield_outline }
+import ./key { Key }
+import ./layout { lay_out }
+import ./mask { Mask }
+import ./shape { fill_rings }
+
+pub fn draw(arms: Arms, key: Key, width: Width, line: Size) -> Mask {
+  height = (6 * width).ceil_div(5)
+  frame = Frame {
+    center: Vector(F64(width) / 2.0, F64(height) / 2.0),
+    width: F64(width),
+    height: F64(height),
+  }
+
+  var canvas = Canvas.new(fill_rings([shield_outline(frame)], width, 0, height), arms.colors.size)
+  lay_out(arms.field, frame).paint(edit canvas)
+  engrave(canvas, arms.colors.map(color => key.patterns[color]), line)
+}
