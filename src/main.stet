@@ -8,14 +8,19 @@ import ./geometry { Width }
 import ./key { Key }
 import ./pbm
 import ./plate
+import ./png
+
+type Format = png | pbm
 
 // Draws coats of arms in black and white, with hatching for their colors.
 data Options {
-  arms: cli.File,       // the shields to draw
-  key: cli.File,        // the pattern for each color
-  widths: List<Width>,  // how wide to draw them; repeat it for more sizes
-  out: cli.File,        // where to save the pictures
-  line: u8 = 3,         // how thick the outlines are
+  arms: cli.File,         // the shields to draw
+  key: cli.File,          // the pattern for each color
+  widths: List<Width>,    // how wide to draw them; repeat it for more sizes
+  out: cli.File,          // where to save the pictures
+  line: u8 = 3,           // how thick the outlines are
+  format: Format = :png,  // the kind of file to save
+  dpi: png.Dpi = 600,     // the resolution that a PNG records
 } where widths.size > 0, "--width is required"
 
 Options is cli.Cli {
@@ -23,7 +28,8 @@ Options is cli.Cli {
   key as "-k --key FILE",
   widths as "-w --width PIXELS",
   out as "-o --out FOLDER",
-  line as "--line PIXELS"
+  line as "--line PIXELS",
+  format as "--format"
 }
 
 type BadInput { message: Text }
@@ -43,8 +49,11 @@ fn run(options: Options) {
   for arms in shields {
     for width in Set.of(options.widths) {
       ink = plate.draw(arms, key, width, options.line)
-      name = "{arms.name}-{width}.pbm"
-      io.save("{folder}/{name}", pbm.encode(ink))
+      name = "{arms.name}-{width}.{options.format.name}"
+      io.save("{folder}/{name}", match options.format {
+        :png => png.encode(ink, options.dpi)
+        :pbm => pbm.encode(ink)
+      })
     }
   }
 }

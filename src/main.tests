@@ -12,7 +12,7 @@ fn refused(message: Str) -> CommandResult {
 
 test "each size is saved under the shield's name" with scenarios {
   with_tool(() => {
-    expect run_command("arms -k key -w 20 -w 40 --line 1 -o out") == CommandResult {}
+    expect run_command("arms -k key -w 20 -w 40 --line 1 --format pbm -o out") == CommandResult {}
     small = read_file_bytes("out/x-20.pbm") else panic("it wasn't saved")
     expect small.starts_with(concat(["P4\n20 24\n", [0xff, 0xff, 0xf0, 0xff, 0xc0, 0x10]]))
     expect small.size == 9 + 3 * 24
@@ -27,7 +27,7 @@ test "nothing is drawn if any shield, or the key, has a mistake" with scenarios 
       == refused("bad:2:11: the key has no color named gules")
     write_file("bad", "(argent blank")
     expect run_command("arms -k bad -w 20 -o out") == refused("bad:1:1: this ( is never closed")
-    expect read_file_bytes("out/x-20.pbm") is none
+    expect read_file_bytes("out/x-20.png") is none
   })
 }
 
@@ -38,7 +38,7 @@ test "a bad command line exits with 2, and a failure to save with 1" with scenar
       expect run_command("arms -k key -o out {width}").exit_code == 2
     }
 
-    write_file("out/x-20.pbm/file", "")
+    write_file("out/x-20.png/file", "")
     expect run_command("arms -k key -w 20 -o out").exit_code == 1
   })
 }
