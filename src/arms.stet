@@ -1,10 +1,10 @@
 // A coat of arms as the researcher describes it, with no size.
-import ./line { Course }
+import ./line { Course, Line }
 
 // A field names a color by its position in `colors`, which has just those that these arms use.
 pub data Arms { name: Text, colors: List<Text>, field: Field }
 
-pub type Field = plain(color: Size) | divided(division: Division, parts: List<Field>)
+pub type Field = plain(color: Size) | divided(division: Division, line: Line, parts: List<Field>)
 
 pub type Division =
   | halves(Course)

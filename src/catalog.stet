@@ -2,7 +2,9 @@
 import unicode
 import ./arms { Arms, Division, Field }
 import ./form { Form }
+import ./geometry { max_width }
 import ./key { Key }
+import ./line { Line, Style }
 
 pub fn parse(text: Str, key: Key) -> List<Arms> {
   var catalog = List<Arms>(), names = Set<Text>()
@@ -59,6 +61,7 @@ fn Reader.color(edit self, form: Form) -> Size {
 
 fn Reader.divided_field(edit self, take form: Form) -> Field {
   division = read_division(form)
+  line = take_line(edit form)
   var parts = form.arguments.map(part => @field(part))
   if division is :quarterly | :per_saltire {
     if parts.size == 2 { parts.append(parts.reversed()) }
@@ -67,7 +70,7 @@ fn Reader.divided_field(edit self, take form: Form) -> Field {
     fail form.mistake("{form.name} takes two fields")
   }
 
-  :divided(division, parts)
+  :divided(division, line, parts)
 }
 
 fn read_division(form: Form) -> Division {
@@ -80,4 +83,18 @@ fn read_division(form: Form) -> Division {
     "per-saltire" => :per_saltire
     else => fail form.mistake("{form.name} isn't a division")
   }
+}
+
+fn take_line(edit form: Form) -> Line {
+  styles = Style.all.filter(style => form.take_flag(style.name))
+  if styles.size > 1 {
+    fail form.mistake("a line can't be both {styles[0].name} and {styles[1].name}")
+  }
+
+  Line { style: styles.first() else :straight, repeats: take_count(edit form, "repeats") else 5 }
+}
+
+// No shield has room for more of anything than the widest has pixels.
+fn take_count(edit form: Form, name: Str) -> Int? {
+  (try form.take_option(name)).whole_number(1, max_width)
 }

@@ -27,3 +27,11 @@ test "a mistake in a field is refused" {
   expect field_refusal("(per-pale a b c)") == "2:1: per-pale takes two fields"
   expect field_refusal("(quarterly a b c)") == "2:1: quarterly takes two fields, or four"
 }
+
+test "a line has one style, and a whole number of repeats" {
+  expect field_refusal("(per-pale wavy notched a b)")
+    == "2:1: a line can't be both wavy and notched"
+  expect field_refusal("(per-pale (wavy 3) a b)") == "2:17: 3 doesn't belong in this wavy"
+  expect field_refusal("(per-pale wavy (repeats 0) a b)")
+    == "2:16: repeats takes a whole number from 1 to 32768"
+}

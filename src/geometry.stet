@@ -30,6 +30,8 @@ pub fn Frame.at(self, x: F64, y: F64) -> Vector {
   Vector(@center.x + (x - 0.5) * @width, @center.y + (y - 0.5) * @height)
 }
 
+pub fn Frame.shorter_side(self) -> F64 { min(@width, @height) }
+
 pub fn Frame.diagonal(self) -> F64 { @width.hypot(@height) }
 
 pub fn ring_through(points: [Vector]) -> Ring { points.map(point => Point.near(point.x, point.y)) }

@@ -2,16 +2,16 @@
 import ./arms { Division, Field }
 import ./design { Design, Layer }
 import ./geometry { Frame }
-import ./line { Course, first_side }
-import ./shape { Shape }
+import ./line { Line }
+import ./shape { Ring, Shape }
 
 pub fn lay_out(field: Field, frame: Frame) -> Design {
   match field {
     :plain(color) => :plain(color)
-    :divided(division, parts) => {
+    :divided(division, line, parts) => {
       designs =
         List.filled_by(parts.size, at => lay_out(parts[at], part_frame(division, at, frame)))
-      divide(division, designs, frame)
+      divide(division, line, designs, frame)
     }
   }
 }
@@ -27,26 +27,20 @@ fn part_frame(division: Division, part: Int, frame: Frame) -> Frame {
   }
 }
 
-fn divide(division: Division, parts: [Design], frame: Frame) -> Design {
+fn divide(division: Division, line: Line, parts: [Design], frame: Frame) -> Design {
   match division {
-    :halves(course) => split(:rings([first_side(course, frame)]), parts[0], parts[1])
-    :quarterly | :per_saltire => {
-      (first, second): (Course, Course) = if division is :quarterly {
-        (:fess, :pale)
-      } else {
-        (:bend_sinister, :bend)
-      }
-
-      across: Shape = :rings([first_side(second, frame)])
-      split(
-        :rings([first_side(first, frame)]),
-        split(across, parts[0], parts[1]),
-        split(across, parts[2], parts[3]),
-      )
-    }
+    :halves(course) => split(:rings([line.first_side(course, frame)]), parts)
+    :quarterly => quarter(line.first_side(:fess, frame), line.first_side(:pale, frame), parts)
+    :per_saltire =>
+      quarter(line.first_side(:bend_sinister, frame), line.first_side(:bend, frame), parts)
   }
 }
 
-fn split(take shape: Shape, take inside: Design, take outside: Design) -> Design {
-  :layered(outside, [Layer { shape, design: inside }])
+// The first part is inside the shape, and the second is outside it.
+fn split(take shape: Shape, parts: [Design]) -> Design {
+  :layered(parts[1], [Layer { shape, design: parts[0] }])
+}
+
+fn quarter(first_cut: Ring, second_cut: Ring, parts: [Design]) -> Design {
+  split(:rings([first_cut]), parts.chunks(2).map(half => split(:rings([second_cut]), half)))
 }

@@ -38,3 +38,10 @@ test "a half or a quarter is divided in its own frame" {
   expect grid("(per-fess (per-fess a b) .)", 1, 4) == "a b . ."
   expect grid("(quarterly . (quarterly a b))") == "..ab ..ba ab.. ba.."
 }
+
+test "notches are square or pointed, and centered on the frame" {
+  expect grid("(per-fess notched (repeats 1) a .)") == "aaaa a..a a..a ...."
+  expect grid("(per-pale notched (repeats 1) a .)") == "aaa. a... a... aaa."
+  expect grid("(per-fess indented (repeats 1) a .)", 6, 6)
+    == "aaaaaa aaaaaa aa..aa a....a ...... ......"
+}

@@ -1,8 +1,14 @@
 // The lines that divide a field, each as the outline of everything on one side of it.
-import ./geometry { Frame, Vector, max_width, ring_through }
+import math { tau }
+import ./geometry { Frame, Vector, max_width, ring_through, segment_count }
 import ./shape { Ring }
 
 const beyond_any_shield = F64(8 * max_width)
+
+pub type Style = straight | wavy | notched | indented
+
+// `repeats` is how many waves or notches fit in the shorter side of a frame.
+pub data Line { style: Style, repeats: Int } where repeats > 0
 
 // A pale is upright and a fess is level. A bend falls from the top left corner of its frame to the
 // opposite one, and a bend sinister is its mirror image.
@@ -19,16 +25,55 @@ fn Course.direction(self, frame: Frame) -> Vector {
 }
 
 // Returns the first side of a line that passes the frame's center, `offset` pixels to that side.
-pub fn first_side(course: Course, frame: Frame, offset: F64 = 0.0) -> Ring {
+pub fn Line.first_side(self, course: Course, frame: Frame, offset: F64 = 0.0) -> Ring {
   along = course.direction(frame)
+  @left_side(frame.center.moved(along.turned_left(), offset), along, frame)
+}
+
+// The line has a crest at `middle`. Once it's well outside the frame, it runs straight.
+fn Line.left_side(self, middle: Vector, along: Vector, frame: Frame) -> Ring {
   across = along.turned_left()
-  middle = frame.center.moved(across, offset)
   start = middle.moved(along, -beyond_any_shield)
   end = middle.moved(along, beyond_any_shield)
-  ring_through([
+  var points: List<Vector> = [
     end,
     end.moved(across, beyond_any_shield),
     start.moved(across, beyond_any_shield),
     start,
-  ])
+  ]
+
+  // Waves that are shorter than a pixel couldn't be seen, and there may be billions of them.
+  wavelength = frame.shorter_side() / F64(@repeats)
+  if wavelength >= 1.0 {
+    profile = @style.profile(wavelength)
+    reach = (frame.diagonal() / wavelength).ceil().to_int() else panic("a frame is too large")
+    for repeat in -reach..reach {
+      for point in profile {
+        points.push(
+          middle
+            .moved(along, (F64(repeat) + point.x) * wavelength)
+            .moved(across, point.y * wavelength)
+        )
+      }
+    }
+  }
+
+  ring_through(points)
+}
+
+// Returns one repeat, from a crest to just before the next. Here x is the distance along the line
+// and y is the height above it, both in wavelengths.
+fn Style.profile(self, wavelength: F64) -> List<Vector> {
+  match self {
+    :straight => []
+    :wavy => {
+      steps = segment_count(wavelength)
+      List.filled_by(steps, step => {
+        x = F64(step) / F64(steps)
+        Vector(x, 0.13 * (tau * x).cos())
+      })
+    }
+    :notched => [Vector(0.25, 0.2), Vector(0.25, -0.2), Vector(0.75, -0.2), Vector(0.75, 0.2)]
+    :indented => [Vector(0.0, 0.25), Vector(0.5, -0.25)]
+  }
 }
