@@ -8,5 +8,8 @@ pub type Field = plain(color: Size) | divided(division: Division, line: Line, pa
 
 pub type Division =
   | halves(Course)
+  | per_chevron
+  | stripes(course: Course, count: Int)
+  | checks(columns: Int, rows: Int)
   | quarterly    // Its four parts are in reading order.
   | per_saltire  // So are these: top, left, right and bottom.

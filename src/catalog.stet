@@ -4,7 +4,7 @@ import ./arms { Arms, Division, Field }
 import ./form { Form }
 import ./geometry { max_width }
 import ./key { Key }
-import ./line { Line, Style }
+import ./line { Course, Line, Style }
 
 pub fn parse(text: Str, key: Key) -> List<Arms> {
   var catalog = List<Arms>(), names = Set<Text>()
@@ -60,7 +60,7 @@ fn Reader.color(edit self, form: Form) -> Size {
 }
 
 fn Reader.divided_field(edit self, take form: Form) -> Field {
-  division = read_division(form)
+  division = take_division(edit form)
   line = take_line(edit form)
   var parts = form.arguments.map(part => @field(part))
   if division is :quarterly | :per_saltire {
@@ -73,16 +73,27 @@ fn Reader.divided_field(edit self, take form: Form) -> Field {
   :divided(division, line, parts)
 }
 
-fn read_division(form: Form) -> Division {
-  match form.name {
+fn take_division(edit form: Form) -> Division {
+  match copy form.name {
     "per-pale" => :halves(:pale)
     "per-fess" => :halves(:fess)
     "per-bend" => :halves(:bend)
     "per-bend-sinister" => :halves(:bend_sinister)
+    "per-chevron" => :per_chevron
+    "paly" => take_stripes(edit form, :pale)
+    "barry" => take_stripes(edit form, :fess)
+    "bendy" => take_stripes(edit form, :bend)
+    "bendy-sinister" => take_stripes(edit form, :bend_sinister)
+    "checky" =>
+      :checks(take_count(edit form, "columns") else 5, take_count(edit form, "rows") else 6)
     "quarterly" => :quarterly
     "per-saltire" => :per_saltire
     else => fail form.mistake("{form.name} isn't a division")
   }
+}
+
+fn take_stripes(edit form: Form, course: Course) -> Division {
+  :stripes(course, take_count(edit form, "of") else 6)
 }
 
 fn take_line(edit form: Form) -> Line {

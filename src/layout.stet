@@ -30,6 +30,10 @@ fn part_frame(division: Division, part: Int, frame: Frame) -> Frame {
 fn divide(division: Division, line: Line, parts: [Design], frame: Frame) -> Design {
   match division {
     :halves(course) => split(:rings([line.first_side(course, frame)]), parts)
+    :per_chevron => split(line.above_chevron(frame), parts)
+    :stripes(course, count) => alternate(line.stripes(course, frame, count), parts)
+    :checks(columns, rows) =>
+      alternate(line.stripes(:pale, frame, columns) + line.stripes(:fess, frame, rows), parts)
     :quarterly => quarter(line.first_side(:fess, frame), line.first_side(:pale, frame), parts)
     :per_saltire =>
       quarter(line.first_side(:bend_sinister, frame), line.first_side(:bend, frame), parts)
@@ -43,4 +47,9 @@ fn split(take shape: Shape, parts: [Design]) -> Design {
 
 fn quarter(first_cut: Ring, second_cut: Ring, parts: [Design]) -> Design {
   split(:rings([first_cut]), parts.chunks(2).map(half => split(:rings([second_cut]), half)))
+}
+
+// Changes parts at each cut. The piece that's on the first side of them all gets the first part.
+fn alternate(cuts: [Ring], parts: [Design]) -> Design {
+  split(:rings(cuts), if cuts.size % 2 == 1 { parts.list() } else { parts.reversed() })
 }

@@ -45,3 +45,18 @@ test "notches are square or pointed, and centered on the frame" {
   expect grid("(per-fess indented (repeats 1) a .)", 6, 6)
     == "aaaaaa aaaaaa aa..aa a....a ...... ......"
 }
+
+test "stripes and checks begin with their first part, however many there are" {
+  expect grid("(paly a .)", 6, 1) == "a.a.a."
+  expect grid("(paly (of 3) a .)", 6, 1) == "aa..aa"
+  expect grid("(paly (of 1) a .)", 6, 1) == "aaaaaa"
+  expect grid("(barry (of 4) a .)", 1, 4) == "a . a ."
+  expect grid("(bendy (of 3) a .)") == "..aa ...a a... aa.."
+  expect grid("(bendy-sinister (of 3) a .)") == "aa.. a... ...a ..aa"
+  expect grid("(checky (columns 4) (rows 2) a .)") == "a.a. a.a. .a.a .a.a"
+  expect grid("(checky a .)", 5, 6) == "a.a.a .a.a. a.a.a .a.a. a.a.a .a.a."
+}
+
+test "a chevron points up" {
+  expect grid("(per-chevron a .)", 6, 4) == "aaaaaa aaaaaa aa..aa a....a"
+}

@@ -1,7 +1,7 @@
 // The lines that divide a field, each as the outline of everything on one side of it.
 import math { tau }
 import ./geometry { Frame, Vector, max_width, ring_through, segment_count }
-import ./shape { Ring }
+import ./shape { Ring, Shape }
 
 const beyond_any_shield = F64(8 * max_width)
 
@@ -28,6 +28,28 @@ fn Course.direction(self, frame: Frame) -> Vector {
 pub fn Line.first_side(self, course: Course, frame: Frame, offset: F64 = 0.0) -> Ring {
   along = course.direction(frame)
   @left_side(frame.center.moved(along.turned_left(), offset), along, frame)
+}
+
+// Returns the first side of each line between `count` equal stripes.
+pub fn Line.stripes(self, course: Course, frame: Frame, count: Int) -> List<Ring> {
+  require count > 0
+
+  across = course.direction(frame).turned_left()
+  span = across.x.abs() * frame.width + across.y.abs() * frame.height
+  List.filled_by(
+    count - 1,
+    at => @first_side(course, frame, span * (F64(at + 1) / F64(count) - 0.5)),
+  )
+}
+
+// Returns what's above a chevron, whose arms are moved `offset` pixels upward and outward.
+pub fn Line.above_chevron(self, frame: Frame, offset: F64 = 0.0) -> Shape {
+  slope = (0.5).sqrt()
+  peak = frame.at(0.5, 0.35).moved(Vector(0.0, -1.0), offset / slope)
+  :union(
+    :rings([@left_side(peak, Vector(slope, -slope), frame)]),
+    :rings([@left_side(peak, Vector(slope, slope), frame)]),
+  )
 }
 
 // The line has a crest at `middle`. Once it's well outside the frame, it runs straight.
