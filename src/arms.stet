@@ -1,10 +1,14 @@
 // A coat of arms as the researcher describes it, with no size.
+import ./band { Band }
 import ./line { Course, Line }
 
 // A field names a color by its position in `colors`, which has just those that these arms use.
 pub data Arms { name: Text, colors: List<Text>, field: Field }
 
-pub type Field = plain(color: Size) | divided(division: Division, line: Line, parts: List<Field>)
+pub type Field =
+  | plain(color: Size)
+  | divided(division: Division, line: Line, parts: List<Field>)
+  | charged(ground: Field, charges: List<Charge>)
 
 pub type Division =
   | halves(Course)
@@ -13,3 +17,8 @@ pub type Division =
   | checks(columns: Int, rows: Int)
   | quarterly    // Its four parts are in reading order.
   | per_saltire  // So are these: top, left, right and bottom.
+
+// Something that lies on a field, and on the charges before it.
+pub data Charge { outline: Outline, field: Field }
+
+pub type Outline = band(band: Band, line: Line, size: F64)

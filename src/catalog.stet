@@ -1,6 +1,7 @@
 // Reads a file of arms.
 import unicode
-import ./arms { Arms, Division, Field }
+import ./arms { Arms, Charge, Division, Field }
+import ./band { Band }
 import ./form { Form }
 import ./geometry { max_width }
 import ./key { Key }
@@ -25,8 +26,8 @@ pub fn parse(text: Str, key: Key) -> List<Arms> {
 }
 
 fn read_arms(take entry: Form, key: Key) -> Arms {
-  if entry.name != "shield" or entry.arguments.size != 2 {
-    fail entry.mistake("expected (shield NAME FIELD)")
+  if entry.name != "shield" or entry.arguments.size < 2 {
+    fail entry.mistake("expected (shield NAME FIELD CHARGE...)")
   }
 
   title = entry.arguments.remove(0)
@@ -36,7 +37,7 @@ fn read_arms(take entry: Form, key: Key) -> Arms {
   }
 
   var reader = Reader { key, colors: [] }
-  field = reader.field(entry.arguments.remove(0))
+  field = reader.charged_field(entry)
   Arms { name: title.name, colors: reader.colors, field }
 }
 
@@ -45,7 +46,22 @@ type Reader { key: read Key, colors: List<Text> }
 
 fn Reader.field(edit self, take form: Form) -> Field {
   if form.arguments.is_empty() { return :plain(@color(form)) }
-  @divided_field(form)
+  if form.name == "field" { @charged_field(form) } else { @divided_field(form) }
+}
+
+// Reads the form's remaining arguments as a field, and then the charges on it.
+fn Reader.charged_field(edit self, form: Form) -> Field {
+  first = form.arguments.first() else fail form.mistake("this {form.name} needs a color")
+  ground = @field(first)
+  :charged(ground, form.arguments[1..].map(charge => @charge(charge)))
+}
+
+fn Reader.charge(edit self, take form: Form) -> Charge {
+  band =
+    Band.from_name(form.name.replace("-", "_")) else fail form.mistake("{form.name} isn't a band")
+  line = take_line(edit form)
+  size = take_size(edit form) else band.usual_size
+  Charge { outline: :band(band, line, size), field: @charged_field(form) }
 }
 
 fn Reader.color(edit self, form: Form) -> Size {
@@ -108,4 +124,16 @@ fn take_line(edit form: Form) -> Line {
 // No shield has room for more of anything than the widest has pixels.
 fn take_count(edit form: Form, name: Str) -> Int? {
   (try form.take_option(name)).whole_number(1, max_width)
+}
+
+fn take_size(edit form: Form) -> F64? {
+  option = try form.take_option("size")
+  [percentage] = option.arguments else fail option.mistake("size takes one percentage")
+  read_fraction(percentage)
+}
+
+fn read_fraction(percentage: Form) -> F64 {
+  percentage.expect_no_more()
+  if percentage.name.to_float() is some(number) and 0.0 <= number <= 100.0 { return number / 100.0 }
+  fail percentage.mistake("expected a percentage from 0 to 100")
 }

@@ -35,3 +35,11 @@ test "a line has one style, and a whole number of repeats" {
   expect field_refusal("(per-pale wavy (repeats 0) a b)")
     == "2:16: repeats takes a whole number from 1 to 32768"
 }
+
+test "a mistake in a charge is refused" {
+  expect field_refusal("a (lion b)") == "2:3: lion isn't a band"
+  expect field_refusal("a (fess wavy)") == "2:3: this fess needs a color"
+  expect field_refusal("a (fess (size 1 2) b)") == "2:9: size takes one percentage"
+  size = each("-1", "100.5", "nan", "inf", "big")
+  expect field_refusal("a (fess (size {size}) b)") == "2:15: expected a percentage from 0 to 100"
+}

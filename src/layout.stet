@@ -1,5 +1,5 @@
 // Works out the shapes of a coat of arms for one size.
-import ./arms { Division, Field }
+import ./arms { Charge, Division, Field }
 import ./design { Design, Layer }
 import ./geometry { Frame }
 import ./line { Line }
@@ -13,7 +13,17 @@ pub fn lay_out(field: Field, frame: Frame) -> Design {
         List.filled_by(parts.size, at => lay_out(parts[at], part_frame(division, at, frame)))
       divide(division, line, designs, frame)
     }
+    :charged(ground, charges) =>
+      :layered(lay_out(ground, frame), charges.map(charge => lay_out_charge(charge, frame)))
   }
+}
+
+fn lay_out_charge(charge: Charge, frame: Frame) -> Layer {
+  (shape, inner_frame) = match charge.outline {
+    :band(band, line, size) => (band.shape(line, size, frame), band.inner_frame(size, frame))
+  }
+
+  Layer { shape, design: lay_out(charge.field, inner_frame) }
 }
 
 // A part that's a rectangle gets a frame of its own. Any other shows its piece of the whole frame.

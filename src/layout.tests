@@ -60,3 +60,20 @@ test "stripes and checks begin with their first part, however many there are" {
 test "a chevron points up" {
   expect grid("(per-chevron a .)", 6, 4) == "aaaaaa aaaaaa aa..aa a....a"
 }
+
+test "each band" {
+  expect grid(". (chief a)") == "aaaa .... .... ...."
+  expect grid(". (fess (size 50) a)") == ".... aaaa aaaa ...."
+  expect grid(". (pale (size 50) a)", 4, 1) == ".aa."
+  expect grid(". (bend a)") == "a... .a.. ..a. ...a"
+  expect grid(". (bend-sinister a)") == "...a ..a. .a.. a..."
+  expect grid(". (chevron a)", 5, 5) == "..... ..a.. .a.a. a...a ....."
+  expect grid(". (cross a)", 3, 3) == ".a. aaa .a."
+  expect grid(". (saltire a)", 3, 3) == "a.a .a. a.a"
+}
+
+test "a later charge covers an earlier one, and a band has a field of its own" {
+  expect grid(". (fess a) (pale b)", 3, 3) == ".b. aba .b."
+  expect grid(". (chief (size 50) (per-fess a b) (pale (size 50) c))") == "acca bccb .... ...."
+  expect grid("(per-pale (field . (pale a)) b)", 6, 1) == ".a.bbb"
+}

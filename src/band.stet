@@ -1,0 +1,52 @@
+// The bands that run across a field from edge to edge, which heralds call ordinaries.
+import ./geometry { Frame }
+import ./line { Course, Line }
+import ./shape { Shape }
+
+// A band's size is its breadth. That's a fraction of the frame's height if the band is level, of
+// its width if it's upright, and otherwise of its shorter side.
+pub table Band  | usual_size: F64 {
+  chief         | 0.28
+  fess          | 0.26
+  pale          | 0.3
+  bend          | 0.26
+  bend_sinister | 0.26
+  chevron       | 0.2
+  cross         | 0.24
+  saltire       | 0.2
+}
+
+pub fn Band.shape(self, line: Line, size: F64, frame: Frame) -> Shape {
+  breadth = size * frame.shorter_side()
+  match self {
+    :chief => :rings([line.first_side(:fess, frame, (0.5 - size) * frame.height)])
+    :fess => stripe(:fess, line, size * frame.height, frame)
+    :pale => stripe(:pale, line, size * frame.width, frame)
+    :bend => stripe(:bend, line, breadth, frame)
+    :bend_sinister => stripe(:bend_sinister, line, breadth, frame)
+    :chevron => :difference(
+      line.above_chevron(frame, -breadth / 2.0),
+      line.above_chevron(frame, breadth / 2.0),
+    )
+    :cross => :union(stripe(:fess, line, breadth, frame), stripe(:pale, line, breadth, frame))
+    :saltire =>
+      :union(stripe(:bend, line, breadth, frame), stripe(:bend_sinister, line, breadth, frame))
+  }
+}
+
+// Returns the frame for whatever is drawn on the band.
+pub fn Band.inner_frame(self, size: F64, frame: Frame) -> Frame {
+  match self {
+    :chief => frame.part(0.5, size / 2.0, 1.0, size)
+    :fess => frame.part(0.5, 0.5, 1.0, size)
+    :pale => frame.part(0.5, 0.5, size, 1.0)
+    :bend | :bend_sinister | :chevron | :cross | :saltire => frame
+  }
+}
+
+fn stripe(course: Course, line: Line, breadth: F64, frame: Frame) -> Shape {
+  :rings([
+    line.first_side(course, frame, breadth / 2.0),
+    line.first_side(course, frame, -breadth / 2.0),
+  ])
+}
