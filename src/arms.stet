@@ -1,5 +1,6 @@
 // A coat of arms as the researcher describes it, with no size.
 import ./band { Band }
+import ./figure { Figure }
 import ./line { Course, Line }
 
 // A field names a color by its position in `colors`, which has just those that these arms use.
@@ -21,4 +22,7 @@ pub type Division =
 // Something that lies on a field, and on the charges before it.
 pub data Charge { outline: Outline, field: Field }
 
-pub type Outline = band(band: Band, line: Line, size: F64)
+// Sizes and places are fractions of the frame.
+pub type Outline =
+  | band(band: Band, line: Line, size: F64)
+  | figure(figure: Figure, x: F64, y: F64, size: F64)

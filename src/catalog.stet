@@ -1,7 +1,8 @@
 // Reads a file of arms.
 import unicode
-import ./arms { Arms, Charge, Division, Field }
+import ./arms { Arms, Charge, Division, Field, Outline }
 import ./band { Band }
+import ./figure { Figure }
 import ./form { Form }
 import ./geometry { max_width }
 import ./key { Key }
@@ -53,15 +54,14 @@ fn Reader.field(edit self, take form: Form) -> Field {
 fn Reader.charged_field(edit self, form: Form) -> Field {
   first = form.arguments.first() else fail form.mistake("this {form.name} needs a color")
   ground = @field(first)
-  :charged(ground, form.arguments[1..].map(charge => @charge(charge)))
+  :charged(ground, form.arguments[1..].flat_map(charge => @charges(charge)))
 }
 
-fn Reader.charge(edit self, take form: Form) -> Charge {
-  band =
-    Band.from_name(form.name.replace("-", "_")) else fail form.mistake("{form.name} isn't a band")
-  line = take_line(edit form)
-  size = take_size(edit form) else band.usual_size
-  Charge { outline: :band(band, line, size), field: @charged_field(form) }
+// A figure with several places is a charge for each of them.
+fn Reader.charges(edit self, take form: Form) -> List<Charge> {
+  outlines = take_outlines(edit form)
+  field = @charged_field(form)
+  outlines.map(outline => Charge { outline, field })
 }
 
 fn Reader.color(edit self, form: Form) -> Size {
@@ -110,6 +110,26 @@ fn take_division(edit form: Form) -> Division {
 
 fn take_stripes(edit form: Form, course: Course) -> Division {
   :stripes(course, take_count(edit form, "of") else 6)
+}
+
+fn take_outlines(edit form: Form) -> List<Outline> {
+  name = form.name.replace("-", "_")
+  size = take_size(edit form)
+  if Band.from_name(name) is some(band) {
+    return [:band(band, take_line(edit form), size else band.usual_size)]
+  }
+
+  figure = Figure.from_name(name) else fail form.mistake("{form.name} isn't a band or a figure")
+  var places = form.arguments.filter(argument => argument.name == "at").map(read_place)
+  form.arguments.retain(argument => argument.name != "at")
+  if places.is_empty() { places.push((0.5, 0.5)) }
+  usual_size = if places.size == 1 { 0.6 } else { 0.28 }
+  places.map(((x, y)) => :figure(figure, x, y, size else usual_size))
+}
+
+fn read_place(form: Form) -> (F64, F64) {
+  [x, y] = form.arguments else fail form.mistake("at takes two percentages, across and down")
+  (read_fraction(x), read_fraction(y))
 }
 
 fn take_line(edit form: Form) -> Line {

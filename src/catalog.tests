@@ -37,7 +37,8 @@ test "a line has one style, and a whole number of repeats" {
 }
 
 test "a mistake in a charge is refused" {
-  expect field_refusal("a (lion b)") == "2:3: lion isn't a band"
+  expect field_refusal("a (lion b)") == "2:3: lion isn't a band or a figure"
+  expect field_refusal("a (mullet (at 5) b)") == "2:11: at takes two percentages, across and down"
   expect field_refusal("a (fess wavy)") == "2:3: this fess needs a color"
   expect field_refusal("a (fess (size 1 2) b)") == "2:9: size takes one percentage"
   size = each("-1", "100.5", "nan", "inf", "big")

@@ -21,6 +21,11 @@ pub fn lay_out(field: Field, frame: Frame) -> Design {
 fn lay_out_charge(charge: Charge, frame: Frame) -> Layer {
   (shape, inner_frame) = match charge.outline {
     :band(band, line, size) => (band.shape(line, size, frame), band.inner_frame(size, frame))
+    :figure(figure, x, y, size) => {
+      side = size * frame.shorter_side()
+      square = Frame { center: frame.at(x, y), width: side, height: side }
+      (figure.shape(square), square)
+    }
   }
 
   Layer { shape, design: lay_out(charge.field, inner_frame) }

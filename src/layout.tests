@@ -77,3 +77,20 @@ test "a later charge covers an earlier one, and a band has a field of its own" {
   expect grid(". (chief (size 50) (per-fess a b) (pale (size 50) c))") == "acca bccb .... ...."
   expect grid("(per-pale (field . (pale a)) b)", 6, 1) == ".a.bbb"
 }
+
+test "each figure" {
+  expect grid(". (roundel (size 100) a)") == ".aa. aaaa aaaa .aa."
+  expect grid(". (annulet (size 100) a)") == ".aa. a..a a..a .aa."
+  expect grid(". (crescent (size 100) a)") == ".... a..a aaaa .aa."
+  expect grid(". (mullet (size 100) a)", 7, 7)
+    == "...a... ...a... aaaaaaa ..aaa.. ..aaa.. ..a.a.. ......."
+  expect grid(". (lozenge (size 100) a)", 3, 3) == ".a. aaa .a."
+  expect grid(". (billet (size 100) a)") == ".aa. .aa. .aa. .aa."
+  expect grid(". (cross-couped a)", 5, 5) == "..... ..a.. .aaa. ..a.. ....."
+  expect grid(". (escutcheon (size 100) a)", 5, 5) == "aaaaa aaaaa aaaaa .aaa. .aaa."
+}
+
+test "a figure is drawn at each of its places, and isn't stretched to a wide frame" {
+  expect grid(". (roundel (size 100) (at 12.5 50) (at 75 50) (per-pale a b))", 8, 2)
+    == "ab...ab. ab...ab."
+}
