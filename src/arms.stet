@@ -20,9 +20,30 @@ pub type Division =
   | per_saltire  // So are these: top, left, right and bottom.
 
 // Something that lies on a field, and on the charges before it.
-pub data Charge { outline: Outline, field: Field }
+pub data Charge { outline: Outline, coloring: Coloring }
+
+pub type Coloring = own(Field) | counterchanged(first: Size, second: Size)
 
 // Sizes and places are fractions of the frame.
 pub type Outline =
   | band(band: Band, line: Line, size: F64)
   | figure(figure: Figure, x: F64, y: F64, size: F64)
+
+// Returns the colors that can appear in this field.
+pub fn Field.colors(self) -> Set<Size> {
+  match self {
+    :plain(color) => Set.of([color])
+    :divided(_, _, parts) => Set.of(parts.flat_map(part => part.colors().keys()))
+    :charged(ground, charges) => {
+      var colors = ground.colors()
+      for charge in charges {
+        match charge.coloring {
+          :own(field) => colors.add_all(field.colors())
+          :counterchanged(first, second) => colors.extend([first, second])
+        }
+      }
+
+      colors
+    }
+  }
+}

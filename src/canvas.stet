@@ -66,6 +66,50 @@ pub fn Canvas.paint(edit self, region: Mask, color: Size) {
   }
 }
 
+pub fn Canvas.exchange(edit self, region: Mask, first: Size, second: Size) {
+  require first < @planes.size, second < @planes.size, first != second
+
+  // In the region, each of the two colors becomes the other. Nothing else changes.
+  claim @shield == old @shield and @planes.size == old @planes.size
+  claim every color in 0..@planes.size, at in 0..@shield.words.size, bit in 0..64 {
+    has_bit((old @planes)[color].words[at], bit) == has_bit(
+      @planes[
+        if covers(region, at, bit) { partner(color, first, second) } else { color }
+      ].words[at],
+      bit,
+    )
+  }
+
+  @planes.edit_two(
+    first,
+    second,
+    (edit a, edit b) => swap_region(edit a.words, edit b.words, region),
+  )
+}
+
+spec fn partner(color: Int, first: Int, second: Int) -> Int {
+  if color == first { second } else if color == second { first } else { color }
+}
+
+fn swap_region(edit a: [u64], edit b: [u64], region: Mask) {
+  require a.size == b.size
+  claim every at in 0..a.size, bit in 0..64 {
+    if covers(region, at, bit) {
+      has_bit(a[at], bit) == has_bit((old b)[at], bit)
+        and has_bit(b[at], bit) == has_bit((old a)[at], bit)
+    } else {
+      has_bit(a[at], bit) == has_bit((old a)[at], bit)
+        and has_bit(b[at], bit) == has_bit((old b)[at], bit)
+    }
+  }
+
+  start = region.start()
+  for at in start..start + region.words.size {
+    inside = region.words[at - start]
+    (a[at], b[at]) = (select(inside, b[at], a[at]), select(inside, a[at], b[at]))
+  }
+}
+
 fn set_region(edit plane: [u64], region: Mask, shield: [u64], is_set: Bool) {
   require plane.size == shield.size
   claim every at in 0..plane.size, bit in 0..64 {

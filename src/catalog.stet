@@ -1,6 +1,6 @@
 // Reads a file of arms.
 import unicode
-import ./arms { Arms, Charge, Division, Field, Outline }
+import ./arms { Arms, Charge, Coloring, Division, Field, Outline }
 import ./band { Band }
 import ./figure { Figure }
 import ./form { Form }
@@ -54,14 +54,37 @@ fn Reader.field(edit self, take form: Form) -> Field {
 fn Reader.charged_field(edit self, form: Form) -> Field {
   first = form.arguments.first() else fail form.mistake("this {form.name} needs a color")
   ground = @field(first)
-  :charged(ground, form.arguments[1..].flat_map(charge => @charges(charge)))
+  var charges = List<Charge>()
+  for argument in form.arguments[1..] { charges.append(@charges(argument, ground, charges)) }
+  :charged(ground, charges)
 }
 
 // A figure with several places is a charge for each of them.
-fn Reader.charges(edit self, take form: Form) -> List<Charge> {
+fn Reader.charges(edit self, take form: Form, ground: Field, earlier: [Charge]) -> List<Charge> {
   outlines = take_outlines(edit form)
-  field = @charged_field(form)
-  outlines.map(outline => Charge { outline, field })
+  coloring: Coloring = if form.take_option("counterchanged") is some(option) {
+    form.expect_no_more()
+    @counterchange(option, ground, earlier)
+  } else {
+    :own(@charged_field(form))
+  }
+
+  outlines.map(outline => Charge { outline, coloring })
+}
+
+// Unless the two colors are named, they're the field's. A field of one color gets its second from
+// the charges that are already on it.
+fn Reader.counterchange(edit self, form: Form, ground: Field, earlier: [Charge]) -> Coloring {
+  colors = if not form.arguments.is_empty() {
+    form.arguments.map(name => @color(name))
+  } else if ground.colors().size > 1 {
+    ground.colors().keys()
+  } else {
+    Field.charged(ground, earlier).colors().keys()
+  }
+
+  if colors is [first, second] and first != second { return :counterchanged(first, second) }
+  fail form.mistake("name two different colors to exchange, as in (counterchanged or gules)")
 }
 
 fn Reader.color(edit self, form: Form) -> Size {

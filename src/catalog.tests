@@ -44,3 +44,19 @@ test "a mistake in a charge is refused" {
   size = each("-1", "100.5", "nan", "inf", "big")
   expect field_refusal("a (fess (size {size}) b)") == "2:15: expected a percentage from 0 to 100"
 }
+
+test "a counterchange is refused unless it's clear which two colors it exchanges" {
+  unclear = each(
+    "a (fess counterchanged)",
+    "(quarterly a b c a) (fess counterchanged)",
+    "a (pale b) (chief c) (fess counterchanged)",
+    "a (fess (counterchanged a a))",
+    "a (fess (counterchanged a b c))",
+  )
+  expect field_refusal(unclear).contains("name two different colors")
+}
+
+test "a counterchanged charge has no color of its own" {
+  expect field_refusal("(paly a b) (fess counterchanged c)")
+    == "2:33: c doesn't belong in this fess"
+}

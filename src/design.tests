@@ -16,9 +16,14 @@ fn painted_row(design: Design) -> List<Text> {
 fn random_design(edit rng: random.Rng, width: Int, depth: Int) -> Design {
   if depth == 0 or rng.chance(0.2) { return :plain(rng.below(4)) }
   layers = List.filled_by(rng.below(4), _ => {
+    color = rng.below(4)
     Layer {
       shape: random_shape(edit rng, width, 6),
-      design: random_design(edit rng, width, depth - 1),
+      fill: if rng.chance(0.4) {
+        :exchange(color, (color + 1 + rng.below(3)) % 4)
+      } else {
+        :cover(random_design(edit rng, width, depth - 1))
+      },
     }
   })
 
@@ -26,8 +31,8 @@ fn random_design(edit rng: random.Rng, width: Int, depth: Int) -> Design {
 }
 
 test "a layer inside another is cut off at that one's edge" {
-  inner: Design = :layered(:plain(1), [Layer { shape: columns(2.0, 6.0), design: :plain(2) }])
-  expect painted_row(:layered(:plain(0), [Layer { shape: columns(1.0, 4.0), design: inner }]))
+  inner: Design = :layered(:plain(1), [Layer { shape: columns(2.0, 6.0), fill: :cover(:plain(2)) }])
+  expect painted_row(:layered(:plain(0), [Layer { shape: columns(1.0, 4.0), fill: :cover(inner) }]))
     == ["#...##", ".#....", "..##.."]
 }
 

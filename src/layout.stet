@@ -28,7 +28,10 @@ fn lay_out_charge(charge: Charge, frame: Frame) -> Layer {
     }
   }
 
-  Layer { shape, design: lay_out(charge.field, inner_frame) }
+  match charge.coloring {
+    :own(field) => Layer { shape, fill: :cover(lay_out(field, inner_frame)) }
+    :counterchanged(first, second) => Layer { shape, fill: :exchange(first, second) }
+  }
 }
 
 // A part that's a rectangle gets a frame of its own. Any other shows its piece of the whole frame.
@@ -57,7 +60,7 @@ fn divide(division: Division, line: Line, parts: [Design], frame: Frame) -> Desi
 
 // The first part is inside the shape, and the second is outside it.
 fn split(take shape: Shape, parts: [Design]) -> Design {
-  :layered(parts[1], [Layer { shape, design: parts[0] }])
+  :layered(parts[1], [Layer { shape, fill: :cover(parts[0]) }])
 }
 
 fn quarter(first_cut: Ring, second_cut: Ring, parts: [Design]) -> Design {

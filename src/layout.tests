@@ -94,3 +94,16 @@ test "a figure is drawn at each of its places, and isn't stretched to a wide fra
   expect grid(". (roundel (size 100) (at 12.5 50) (at 75 50) (per-pale a b))", 8, 2)
     == "ab...ab. ab...ab."
 }
+
+test "a counterchanged charge swaps colors wherever it crosses a division" {
+  expect grid("(per-pale a .) (roundel counterchanged)") == "aa.. a.a. a.a. aa.."
+  expect grid("(quarterly a .) (roundel counterchanged)") == "aa.. a.a. .a.a ..aa"
+  expect grid("(per-pale a .) (roundel (at 12.5 50) counterchanged)", 4, 1) == ".a.."
+  expect grid("(per-pale a .) (fess counterchanged) (fess counterchanged)", 4, 1) == "aa.."
+}
+
+test "a counterchange can take in an earlier charge, and leaves a third color alone" {
+  expect grid(". (fess a) (pale counterchanged)", 3, 3) == ".a. a.a .a."
+  expect grid("(per-pale a .) (pale b) (fess counterchanged)", 3, 1) == ".ba"
+  expect grid("(per-pale a .) (pale b) (fess (counterchanged a b))", 3, 1) == "ba."
+}

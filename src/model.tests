@@ -11,7 +11,11 @@ pub fn color_at(design: Design, x: Int, y: Int) -> Int {
     :layered(ground, layers) => {
       var color = color_at(ground, x, y)
       for layer in layers {
-        if is_in(layer.shape, x, y) { color = color_at(layer.design, x, y) }
+        if not is_in(layer.shape, x, y) { continue }
+        color = match layer.fill {
+          :cover(above) => color_at(above, x, y)
+          :exchange(a, b) => if color == a { b } else if color == b { a } else { color }
+        }
       }
 
       color
