@@ -1,4 +1,5 @@
 // The plain version of the program's drawing, which decides one pixel at a time.
+import ./area { Area }
 import ./canvas { Canvas }
 import ./design { Design }
 import ./mask { Mask }
@@ -58,4 +59,30 @@ pub fn has_square(mask: Mask, x: Int, y: Int, side: Int) -> Bool {
 pub fn is_outline(canvas: Canvas, color: Int, x: Int, y: Int, line: Int) -> Bool {
   not has_square(canvas.planes[color], x, y, line + 1)
     or not has_square(canvas.shield, x, y, 2 * line + 1)
+}
+
+// Floods each area in turn, and returns those in which no pixel passes the test.
+pub fn areas_without(mask: Mask, passes: fn(Int, Int) -> Bool) -> List<Area> {
+  var areas = List<Area>(), seen = List.filled(mask.width * mask.bottom, false)
+  for y in 0..mask.bottom {
+    for x in 0..mask.width {
+      if not mask.has(x, y) or seen[y * mask.width + x] { continue }
+      var area = Area { first_x: x, left: x, top: y, right: x, bottom: y, pixels: 0 }
+      var waiting: List<(Int, Int)> = [(x, y)], any_passes = false
+      while waiting.pop() is some((u, v)) {
+        if not mask.has(u, v) or seen[v * mask.width + u] { continue }
+        seen[v * mask.width + u] = true
+        area.left = min(area.left, u)
+        area.right = max(area.right, u + 1)
+        area.bottom = max(area.bottom, v + 1)
+        area.pixels += 1
+        any_passes = any_passes or passes(u, v)
+        waiting.extend([(u - 1, v), (u + 1, v), (u, v - 1), (u, v + 1)])
+      }
+
+      if not any_passes { areas.push(area) }
+    }
+  }
+
+  areas
 }
