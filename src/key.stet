@@ -18,6 +18,17 @@ pub fn Key.parse(text: Str) -> Key {
   Key { patterns }
 }
 
+// Returns the side of the square that an area has to hold for a reader to tell its color. A flat
+// color has no repeat, but could be taken for a gap or a stroke of the key's coarsest pattern.
+pub fn Key.room_needed(self, color: Str) -> Size {
+  var side = @patterns[color].repeat()
+  if @patterns[color].is_flat() {
+    for _, other in @patterns { side = max(side, other.repeat()) }
+  }
+
+  side
+}
+
 fn read_pattern(take entry: Form) -> Pattern {
   pattern = if entry.take_flag("blank") {
     Pattern.new(1, 1, (_, _) => false)

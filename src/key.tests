@@ -35,3 +35,8 @@ test "a mistake in a key is refused" {
   expect refusal("(or (tile #. #))") == "1:14: a tile's rows have to be equally long"
   expect refusal("(or (tile xo))") == "1:11: a tile is drawn with # for ink and . for paper"
 }
+
+test "a pattern needs room for one repeat, and a flat color for the key's largest" {
+  key = Key.parse("(a blank) (b solid) (c dots (every 9)) (d (tile # . .))")
+  expect ["a", "b", "c", "d"].map(color => key.room_needed(color)) == [9, 9, 9, 3]
+}

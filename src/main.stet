@@ -7,7 +7,7 @@ import ./form { Mistake }
 import ./geometry { Width }
 import ./key { Key }
 import ./pbm
-import ./plate
+import ./plate { Plate }
 import ./png
 
 type Format = png | pbm
@@ -48,8 +48,13 @@ fn run(options: Options) {
   io.make_folders(folder)
   for arms in shields {
     for width in Set.of(options.widths) {
-      ink = plate.draw(arms, key, width, options.line)
+      Plate { ink, notes } = plate.draw(arms, key, width, options.line)
       name = "{arms.name}-{width}.{options.format.name}"
+
+      // The notes go first, so that no picture is saved if its notes were lost.
+      io.write_stdout(
+        notes.map(note => "{name}: {note.describe(ink.width, ink.bottom)}\n").join("")
+      )
       io.save("{folder}/{name}", match options.format {
         :png => png.encode(ink, options.dpi)
         :pbm => pbm.encode(ink)

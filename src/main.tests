@@ -20,6 +20,16 @@ test "each size is saved under the shield's name" with scenarios {
   })
 }
 
+test "an area is flagged at just the sizes where it's too small" with scenarios {
+  with_tool(() => {
+    write_file("key", "(argent blank) (gules vertical (every 8))")
+    write_file("arms", "(shield x argent (billet gules (size 20) (at 20 25)))")
+    expect run_command("arms -k key -w 100 -w 110 -o out") == CommandResult {
+      stdout: "x-100.png: gules in dexter chief is too small to show its pattern (10x20 at 15,20)\n",
+    }
+  })
+}
+
 test "nothing is drawn if any shield, or the key, has a mistake" with scenarios {
   with_tool(() => {
     write_file("bad", "(shield x sable)\n(shield y gules)")

@@ -18,6 +18,12 @@ pub fn Pattern.new(width: Size, height: Size, is_ink: fn(Int, Int) -> Bool) -> P
 
 pub fn Pattern.is_ink(self, x: Size, y: Size) -> Bool { @tile[y % @height * @width + x % @width] }
 
+// Whether it's all paper or all ink.
+pub fn Pattern.is_flat(self) -> Bool { @tile.all(pixel => pixel == @tile[0]) }
+
+// A square of this side holds a whole repeat of the pattern, wherever it's put.
+pub fn Pattern.repeat(self) -> Size { max(@width, @height) }
+
 // Returns one row of tiles, across a whole picture. Its rows are then copied a word at a time.
 pub fn Pattern.strip(self, picture_width: Size) -> Mask {
   var strip = Mask.empty(picture_width, 0, @height)

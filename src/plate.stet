@@ -1,14 +1,17 @@
 // Draws a coat of arms at one size. Nothing is scaled from another size.
 import ./arms { Arms }
 import ./canvas { Canvas }
-import ./engraving { engrave }
+import ./engraving { Hatching, engrave }
 import ./geometry { Frame, Vector, Width, shield_outline }
 import ./key { Key }
 import ./layout { lay_out }
 import ./mask { Mask }
+import ./note { Note }
 import ./shape { fill_rings }
 
-pub fn draw(arms: Arms, key: Key, width: Width, line: Size) -> Mask {
+pub data Plate { ink: Mask, notes: List<Note> }
+
+pub fn draw(arms: Arms, key: Key, width: Width, line: Size) -> Plate {
   height = (6 * width).ceil_div(5)
   frame = Frame {
     center: Vector(F64(width) / 2.0, F64(height) / 2.0),
@@ -18,5 +21,17 @@ pub fn draw(arms: Arms, key: Key, width: Width, line: Size) -> Mask {
 
   var canvas = Canvas.new(fill_rings([shield_outline(frame)], width, 0, height), arms.colors.size)
   lay_out(arms.field, frame).paint(edit canvas)
-  engrave(canvas, arms.colors.map(color => key.patterns[color]), line)
+  hatchings = arms.colors.map(color => Hatching {
+    pattern: key.patterns[color],
+    room_needed: key.room_needed(color),
+  })
+
+  engraving = engrave(canvas, hatchings, line)
+
+  var notes = List<Note>()
+  for color, areas in engraving.small_areas {
+    for area in areas { notes.push(:small_area(arms.colors[color], area)) }
+  }
+
+  Plate { ink: engraving.ink, notes }
 }

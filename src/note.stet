@@ -1,0 +1,22 @@
+// What a plate can't show, and so has to be said in words beside it.
+import ./area { Area }
+
+pub type Note = small_area(color: Text, area: Area)
+
+// Dexter is the bearer's right, which is the reader's left.
+const points_of_the_shield: [[Str; 3]; 3] = [
+  ["dexter chief", "middle chief", "sinister chief"],
+  ["the dexter flank", "the center", "the sinister flank"],
+  ["dexter base", "middle base", "sinister base"],
+]
+
+pub fn Note.describe(self, plate_width: Int, plate_height: Int) -> Text {
+  match self {
+    :small_area(color, area) => {
+      row = 3 * (area.top + area.bottom) / (2 * plate_height)
+      column = 3 * (area.left + area.right) / (2 * plate_width)
+      box = "{area.right - area.left}x{area.bottom - area.top} at {area.left},{area.top}"
+      "{color} in {points_of_the_shield[row][column]} is too small to show its pattern ({box})"
+    }
+  }
+}
