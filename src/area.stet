@@ -5,8 +5,8 @@
 // It reads each row as runs of pixels, and joins those to the runs above them by union-find.
 import ./mask { Mask }
 
-// `right` and `bottom` are just past the area. The first of its pixels is at (first_x, top).
-pub data Area { first_x: Int, left: Int, top: Int, right: Int, bottom: Int, pixels: Int }
+// `right` and `bottom` are just past the area.
+pub data Area { left: Int, top: Int, right: Int, bottom: Int, pixels: Int }
 
 type Run { start: Int, end: Int, group: Size }
 
@@ -21,14 +21,7 @@ pub fn unmarked_areas(mask: Mask, marks: Mask) -> List<Area> {
     var passed = 0
     each_run(mask.row(y), (start, end) => {
       while passed < above.size and above[passed].end <= start { passed += 1 }
-      area = Area {
-        first_x: start,
-        left: start,
-        top: y,
-        right: end,
-        bottom: y + 1,
-        pixels: end - start,
-      }
+      area = Area { left: start, top: y, right: end, bottom: y + 1, pixels: end - start }
 
       runs.push(Run { start, end, group: add_run(edit groups, area, above[passed..]) })
     })
@@ -49,6 +42,16 @@ pub fn unmarked_areas(mask: Mask, marks: Mask) -> List<Area> {
   }
 
   areas
+}
+
+// Whether this is one pixel that touches a larger area at a corner. A sharp point that runs at a
+// slant, such as a star's, often ends in one.
+pub fn Area.is_loose_tip(self, mask: Mask) -> Bool {
+  @pixels == 1 and [(-1, -1), (1, -1), (-1, 1), (1, 1)].any(((dx, dy)) => {
+    x = @left + dx
+    y = @top + dy
+    mask.has(x, y) and (mask.has(x + dx, y) or mask.has(x, y + dy))
+  })
 }
 
 // Calls `visit` with where each run of set bits starts, and where it has ended.

@@ -28,3 +28,9 @@ test "it finds the same areas as a flood fill" (seed: u32, width: TestWidth) {
   marks = mask_where(width, 1, 10, (x, y) => mask.has(x, y) and rng.chance(0.01))
   expect unmarked_areas(mask, marks) == model.areas_without(mask, (x, y) => marks.has(x, y))
 }
+
+test "a lone pixel is a tip only if a larger area touches it" {
+  mask = mask_of("#...#. .##..#")
+  areas = unmarked_areas(mask, Mask.empty(6, 0, 2))
+  expect areas.map(area => area.is_loose_tip(mask)) == [true, false, false, false]
+}

@@ -26,7 +26,7 @@ pub fn engrave(canvas: Canvas, hatchings: [Hatching], line: Size) -> Engraving {
     cut_pattern(edit ink, interior, hatchings[color].pattern)
 
     erode(edit interior, hatchings[color].room_needed)
-    small_areas.push(unmarked_areas(plane, interior))
+    small_areas.push(unmarked_areas(plane, interior).filter(area => not area.is_loose_tip(plane)))
   }
 
   Engraving { ink, small_areas }

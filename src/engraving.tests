@@ -56,7 +56,9 @@ test "an area is small unless a square fits in it, clear of the outlines" (
   engraving = engrave(canvas, sides.map(side => blank(side)), line)
   for color, plane in canvas.planes {
     clear = mask_where(70, 0, 16, (x, y) => not model.is_outline(canvas, color, x, y, line))
-    expect engraving.small_areas[color]
-      == model.areas_without(plane, (x, y) => model.has_square(clear, x, y, sides[color]))
+    small = model.areas_without(plane, (x, y) => model.has_square(clear, x, y, sides[color]))
+    expect engraving.small_areas[color] == small.filter(
+      area => area.pixels > 1 or not model.is_beside_larger_area(plane, area.left, area.top)
+    )
   }
 }

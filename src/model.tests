@@ -67,7 +67,7 @@ pub fn areas_without(mask: Mask, passes: fn(Int, Int) -> Bool) -> List<Area> {
   for y in 0..mask.bottom {
     for x in 0..mask.width {
       if not mask.has(x, y) or seen[y * mask.width + x] { continue }
-      var area = Area { first_x: x, left: x, top: y, right: x, bottom: y, pixels: 0 }
+      var area = Area { left: x, top: y, right: x, bottom: y, pixels: 0 }
       var waiting: List<(Int, Int)> = [(x, y)], any_passes = false
       while waiting.pop() is some((u, v)) {
         if not mask.has(u, v) or seen[v * mask.width + u] { continue }
@@ -85,4 +85,17 @@ pub fn areas_without(mask: Mask, passes: fn(Int, Int) -> Bool) -> List<Area> {
   }
 
   areas
+}
+
+// Whether any of the eight pixels around this one is in an area of more than one pixel.
+pub fn is_beside_larger_area(mask: Mask, x: Int, y: Int) -> Bool {
+  for v in y - 1..=y + 1 {
+    for u in x - 1..=x + 1 {
+      is_joined =
+        mask.has(u - 1, v) or mask.has(u + 1, v) or mask.has(u, v - 1) or mask.has(u, v + 1)
+      if mask.has(u, v) and is_joined { return true }
+    }
+  }
+
+  false
 }
