@@ -1,5 +1,6 @@
 // A coat of arms as the researcher describes it, with no size.
 import ./band { Band }
+import ./design { Exchange, Source }
 import ./figure { Figure }
 import ./line { Course, Line }
 
@@ -7,7 +8,7 @@ import ./line { Course, Line }
 pub data Arms { name: Text, colors: List<Text>, field: Field }
 
 pub type Field =
-  | plain(color: Size)
+  | plain(color: Size, source: Source)
   | divided(division: Division, line: Line, parts: List<Field>)
   | charged(ground: Field, charges: List<Charge>)
 
@@ -22,7 +23,7 @@ pub type Division =
 // Something that lies on a field, and on the charges before it.
 pub data Charge { outline: Outline, coloring: Coloring }
 
-pub type Coloring = own(Field) | counterchanged(first: Size, second: Size)
+pub type Coloring = own(Field) | counterchanged(Exchange)
 
 // Sizes and places are fractions of the frame.
 pub type Outline =
@@ -32,14 +33,14 @@ pub type Outline =
 // Returns the colors that can appear in this field.
 pub fn Field.colors(self) -> Set<Size> {
   match self {
-    :plain(color) => Set.of([color])
+    :plain(color, _) => Set.of([color])
     :divided(_, _, parts) => Set.of(parts.flat_map(part => part.colors().keys()))
     :charged(ground, charges) => {
       var colors = ground.colors()
       for charge in charges {
         match charge.coloring {
           :own(field) => colors.add_all(field.colors())
-          :counterchanged(first, second) => colors.extend([first, second])
+          :counterchanged(exchange) => colors.extend([exchange.first, exchange.second])
         }
       }
 

@@ -2,6 +2,7 @@
 import unicode
 import ./arms { Arms, Charge, Coloring, Division, Field, Outline }
 import ./band { Band }
+import ./design { Exchange, Source }
 import ./figure { Figure }
 import ./form { Form }
 import ./geometry { max_width }
@@ -46,7 +47,7 @@ fn read_arms(take entry: Form, key: Key) -> Arms {
 type Reader { key: read Key, colors: List<Text> }
 
 fn Reader.field(edit self, take form: Form) -> Field {
-  if form.arguments.is_empty() { return :plain(@color(form)) }
+  if form.arguments.is_empty() { return :plain(@color(form), source_of(form)) }
   if form.name == "field" { @charged_field(form) } else { @divided_field(form) }
 }
 
@@ -83,7 +84,10 @@ fn Reader.counterchange(edit self, form: Form, ground: Field, earlier: [Charge])
     Field.charged(ground, earlier).colors().keys()
   }
 
-  if colors is [first, second] and first != second { return :counterchanged(first, second) }
+  if colors is [first, second] and first != second {
+    return :counterchanged(Exchange { first, second, source: source_of(form) })
+  }
+
   fail form.mistake("name two different colors to exchange, as in (counterchanged or gules)")
 }
 
@@ -111,6 +115,8 @@ fn Reader.divided_field(edit self, take form: Form) -> Field {
 
   :divided(division, line, parts)
 }
+
+fn source_of(form: Form) -> Source { Source { word: form.name, position: form.position } }
 
 fn take_division(edit form: Form) -> Division {
   match copy form.name {

@@ -4,23 +4,33 @@ import ./model
 
 type TestWidth = Int where 1 <= it <= 130
 
+fn anywhere() -> Source {
+  Source { word: "", position: Position { line: 1, column: 1 } }
+}
+
+fn plain(color: Size) -> Design { :plain(color, anywhere()) }
+
 fn columns(left: F64, right: F64) -> Shape { rectangle(left, 0.0, right, 1.0) }
 
 // Paints a shield of one row in three colors, and shows each color's mask.
 fn painted_row(design: Design) -> List<Text> {
   var canvas = Canvas.new(full_mask(6, 1), 3)
-  design.paint(edit canvas)
+  _ = design.paint(edit canvas)
   canvas.planes.map(drawing_of)
 }
 
 fn random_design(edit rng: random.Rng, width: Int, depth: Int) -> Design {
-  if depth == 0 or rng.chance(0.2) { return :plain(rng.below(4)) }
+  if depth == 0 or rng.chance(0.2) { return plain(rng.below(4)) }
   layers = List.filled_by(rng.below(4), _ => {
     color = rng.below(4)
     Layer {
       shape: random_shape(edit rng, width, 6),
       fill: if rng.chance(0.4) {
-        :exchange(color, (color + 1 + rng.below(3)) % 4)
+        :exchange(Exchange {
+          first: color,
+          second: (color + 1 + rng.below(3)) % 4,
+          source: anywhere(),
+        })
       } else {
         :cover(random_design(edit rng, width, depth - 1))
       },
@@ -31,8 +41,8 @@ fn random_design(edit rng: random.Rng, width: Int, depth: Int) -> Design {
 }
 
 test "a layer inside another is cut off at that one's edge" {
-  inner: Design = :layered(:plain(1), [Layer { shape: columns(2.0, 6.0), fill: :cover(:plain(2)) }])
-  expect painted_row(:layered(:plain(0), [Layer { shape: columns(1.0, 4.0), fill: :cover(inner) }]))
+  inner: Design = :layered(plain(1), [Layer { shape: columns(2.0, 6.0), fill: :cover(plain(2)) }])
+  expect painted_row(:layered(plain(0), [Layer { shape: columns(1.0, 4.0), fill: :cover(inner) }]))
     == ["#...##", ".#....", "..##.."]
 }
 
@@ -41,7 +51,7 @@ test "each pixel has just the color that the plain version gives it" (seed: u32,
   shield = mask_where(width, 0, 6, (_, _) => rng.chance(0.9))
   design = random_design(edit rng, width, 2)
   var canvas = Canvas.new(shield, 4)
-  design.paint(edit canvas)
+  _ = design.paint(edit canvas)
   for color, plane in canvas.planes {
     expect plane == mask_where(
       width,

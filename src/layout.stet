@@ -7,7 +7,7 @@ import ./shape { Ring, Shape }
 
 pub fn lay_out(field: Field, frame: Frame) -> Design {
   match field {
-    :plain(color) => :plain(color)
+    :plain(color, source) => :plain(color, source)
     :divided(division, line, parts) => {
       designs =
         List.filled_by(parts.size, at => lay_out(parts[at], part_frame(division, at, frame)))
@@ -30,7 +30,7 @@ fn lay_out_charge(charge: Charge, frame: Frame) -> Layer {
 
   match charge.coloring {
     :own(field) => Layer { shape, fill: :cover(lay_out(field, inner_frame)) }
-    :counterchanged(first, second) => Layer { shape, fill: :exchange(first, second) }
+    :counterchanged(exchange) => Layer { shape, fill: :exchange(exchange) }
   }
 }
 

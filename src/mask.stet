@@ -29,6 +29,12 @@ pub fn Mask.has(self, x: Int, y: Int) -> Bool {
 
 pub fn Mask.count(self) -> Int { @words.sum(word => word.count_ones()) }
 
+pub fn Mask.count_in(self, other: Mask) -> Int {
+  var shared = copy self
+  shared.intersect(other)
+  shared.count()
+}
+
 // Appends a row as image files have it, with each byte's leftmost pixel in its highest bit.
 pub fn Mask.pack_row(self, y: Int, edit bytes: List<u8>) {
   end = bytes.size + @width.ceil_div(8)

@@ -1,21 +1,27 @@
 // The plain version of the program's drawing, which decides one pixel at a time.
 import ./area { Area }
 import ./canvas { Canvas }
-import ./design { Design }
+import ./design { Design, Exchange }
 import ./mask { Mask }
 import ./shape { Ring, Shape }
 
 // Works from the ground up, as a painter would.
 pub fn color_at(design: Design, x: Int, y: Int) -> Int {
   match design {
-    :plain(color) => color
+    :plain(color, _) => color
     :layered(ground, layers) => {
       var color = color_at(ground, x, y)
       for layer in layers {
         if not is_in(layer.shape, x, y) { continue }
         color = match layer.fill {
           :cover(above) => color_at(above, x, y)
-          :exchange(a, b) => if color == a { b } else if color == b { a } else { color }
+          :exchange(Exchange { first: a, second: b, .. }) => if color == a {
+            b
+          } else if color == b {
+            a
+          } else {
+            color
+          }
         }
       }
 

@@ -1,7 +1,8 @@
 // What a plate can't show, and so has to be said in words beside it.
 import ./area { Area }
+import ./design { Source }
 
-pub type Note = small_area(color: Text, area: Area)
+pub type Note = small_area(color: Text, area: Area) | lost(source: Source, copies: Int)
 
 // Dexter is the bearer's right, which is the reader's left.
 const points_of_the_shield: [[Str; 3]; 3] = [
@@ -17,6 +18,10 @@ pub fn Note.describe(self, plate_width: Int, plate_height: Int) -> Text {
       column = 3 * (area.left + area.right) / (2 * plate_width)
       box = "{area.right - area.left}x{area.bottom - area.top} at {area.left},{area.top}"
       "{color} in {points_of_the_shield[row][column]} is too small to show its pattern ({box})"
+    }
+    :lost(Source { word, position }, copies) => {
+      places = if copies > 1 { " in {copies} places" } else { "" }
+      "{word} from line {position.line}, column {position.column} is hidden or too small to draw{places}"
     }
   }
 }

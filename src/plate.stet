@@ -1,6 +1,7 @@
 // Draws a coat of arms at one size. Nothing is scaled from another size.
 import ./arms { Arms }
 import ./canvas { Canvas }
+import ./design { Source }
 import ./engraving { Hatching, engrave }
 import ./geometry { Frame, Vector, Width, shield_outline }
 import ./key { Key }
@@ -20,7 +21,7 @@ pub fn draw(arms: Arms, key: Key, width: Width, line: Size) -> Plate {
   }
 
   var canvas = Canvas.new(fill_rings([shield_outline(frame)], width, 0, height), arms.colors.size)
-  lay_out(arms.field, frame).paint(edit canvas)
+  lost = lay_out(arms.field, frame).paint(edit canvas)
   hatchings = arms.colors.map(color => Hatching {
     pattern: key.patterns[color],
     room_needed: key.room_needed(color),
@@ -28,7 +29,13 @@ pub fn draw(arms: Arms, key: Key, width: Width, line: Size) -> Plate {
 
   engraving = engrave(canvas, hatchings, line)
 
-  var notes = List<Note>()
+  // One word can stand for several parts, as it does in a figure with several places.
+  var copies_lost = Map<Source, Int>(), notes = List<Note>()
+  for source in lost.sorted_by(each => (each.position.line, each.position.column)) {
+    copies_lost.increment(source)
+  }
+
+  for source, copies in copies_lost { notes.push(:lost(source, copies)) }
   for color, areas in engraving.small_areas {
     for area in areas { notes.push(:small_area(arms.colors[color], area)) }
   }
