@@ -16,11 +16,12 @@ pub type Course = pale | fess | bend | bend_sinister
 
 // Each direction has the side that heralds name first, the top or else the left, on its own left.
 fn Course.direction(self, frame: Frame) -> Vector {
+  slope = frame.height.atan2(frame.width)  // Unlike a ratio, this is defined for an empty frame.
   match self {
     :pale => Vector(0.0, -1.0)
     :fess => Vector(1.0, 0.0)
-    :bend => Vector(frame.width / frame.diagonal(), frame.height / frame.diagonal())
-    :bend_sinister => Vector(frame.width / frame.diagonal(), -frame.height / frame.diagonal())
+    :bend => Vector(slope.cos(), slope.sin())
+    :bend_sinister => Vector(slope.cos(), -slope.sin())
   }
 }
 

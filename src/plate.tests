@@ -1,4 +1,7 @@
+import random
 import ./samples { sample_arms, sample_key }
+
+type TestWidth = Int where 1 <= it <= 70
 
 fn sample_plate(description: Str, width: Width, line: Size = 1) -> Plate {
   draw(sample_arms(description), sample_key(), width, line)
@@ -31,4 +34,53 @@ test "a counterchange that changes next to nothing is flagged" {
 test "each piece of a counterchanged figure is judged by itself" {
   expect notes_on("(per-pale a b) (billet counterchanged (size 40) (at 43 50))", 100)
     == ["a in the center is too small to show its pattern (3x40 at 50,40)"]
+}
+
+test "separate areas of a color share one pattern, which is the same at every size" {
+  width = each(60, 130, 250)
+  ink = sample_plate("(paly (of 5) a .)", width, 0).ink
+  for x in 0..width {
+    expect ink.has(x, 7) == (5 * x / width % 2 == 0 and x % 4 == 0)
+  }
+}
+
+test "a figure of no size can hold a bend" {
+  expect notes_on("a (roundel (size 0) (per-bend b c))", 40).size == 2
+}
+
+fn pick(edit rng: random.Rng, words: Str) -> Text {
+  choices = words.words().list()
+  choices[rng.below(choices.size)]
+}
+
+fn random_field(edit rng: random.Rng, depth: Int) -> Text {
+  if depth == 0 { return pick(edit rng, ". a b c") }
+  first = random_field(edit rng, rng.below(depth))
+  second = random_field(edit rng, depth - 1)
+  line =
+    "{pick(edit rng, "straight wavy notched indented")} (repeats {pick(edit rng, "1 5 32768")})"
+  if rng.chance(0.4) {
+    division =
+      pick(edit rng, "per-pale per-fess per-bend per-chevron per-saltire quarterly bendy checky")
+    return "({division} {line} {first} {second})"
+  }
+
+  percentages = "0 1e-300 1 33.3 60 100"
+  outline = if rng.chance(0.5) {
+    "{pick(edit rng, "chief fess pale bend bend-sinister chevron cross saltire")} {line}"
+  } else {
+    figure =
+      pick(edit rng, "roundel annulet crescent mullet lozenge billet cross-couped escutcheon")
+    "{figure} (at {pick(edit rng, percentages)} {pick(edit rng, percentages)})"
+  }
+
+  coloring = if rng.chance(0.3) { "(counterchanged a b)" } else { second }
+  "(field {first} ({outline} (size {pick(edit rng, percentages)}) {coloring}))"
+}
+
+test "any arms cover the whole shield, and nothing outside it" (seed: u32, width: TestWidth) {
+  var rng = random.new(seed)
+  all_black = Key.parse("(. solid) (a solid) (b solid) (c solid)")
+  arms = sample_arms(random_field(edit rng, 4))
+  expect draw(arms, all_black, width, 0).ink == draw(sample_arms("a"), all_black, width, 0).ink
 }
