@@ -1,0 +1,26 @@
+#!/bin/sh
+# Runs the built program on the widest shield, the deepest nesting and a long catalog.
+set -eu
+
+echo '(argent blank) (gules vertical (every 8) (weight 2))' > key
+
+# The pattern is still two pixels in eight, here in the middle of row 100.
+echo '(shield wide (per-fess wavy gules argent) (mullet counterchanged))' > arms
+"$PROGRAM" arms -k key -w 32768 --format pbm -o out > notes
+test ! -s notes
+test "$(wc -c < out/wide-32768.pbm)" -eq $((15 + 4096 * 39322))
+test "$(od -An -tx1 -j $((15 + 4096 * 100 + 2048)) -N 3 out/wide-32768.pbm)" = " c0 c0 c0"
+rm out/wide-32768.pbm
+
+# Each figure is further outside the shield than the one that it's on.
+awk 'BEGIN {
+  printf "(shield deep argent"
+  for (i = 0; i < 98; i++) printf " (billet (at 100 100) (size 100) (per-bend wavy argent gules)"
+  for (i = 0; i < 99; i++) printf ")"
+}' > arms
+"$PROGRAM" arms -k key -w 4000 -o out > notes
+test "$(grep -c 'hidden or too small to draw' notes)" -eq 194
+
+seq 1000 | sed 's/.*/(shield & (barry notched gules argent) (pale counterchanged))/' > arms
+"$PROGRAM" arms -k key -w 600 -o catalog > notes
+test "$(ls catalog | wc -l)" -eq 1000
