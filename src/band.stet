@@ -28,9 +28,8 @@ pub fn Band.shape(self, line: Line, size: F64, frame: Frame) -> Shape {
       line.above_chevron(frame, -breadth / 2.0),
       line.above_chevron(frame, breadth / 2.0),
     )
-    :cross => :union(stripe(:fess, line, breadth, frame), stripe(:pale, line, breadth, frame))
-    :saltire =>
-      :union(stripe(:bend, line, breadth, frame), stripe(:bend_sinister, line, breadth, frame))
+    :cross => crossed(:fess, :pale, line, breadth, frame)
+    :saltire => crossed(:bend, :bend_sinister, line, breadth, frame)
   }
 }
 
@@ -49,4 +48,9 @@ fn stripe(course: Course, line: Line, breadth: F64, frame: Frame) -> Shape {
     line.first_side(course, frame, breadth / 2.0),
     line.first_side(course, frame, -breadth / 2.0),
   ])
+}
+
+fn crossed(first: Course, second: Course, line: Line, breadth: F64, frame: Frame) -> Shape {
+  edge = line.with_junction(breadth / 2.0)
+  :union(stripe(first, edge, breadth, frame), stripe(second, edge, breadth, frame))
 }

@@ -152,7 +152,7 @@ fn take_outlines(edit form: Form) -> List<Outline> {
   var places = form.arguments.filter(argument => argument.name == "at").map(read_place)
   form.arguments.retain(argument => argument.name != "at")
   if places.is_empty() { places.push((0.5, 0.5)) }
-  usual_size = if places.size == 1 { 0.6 } else { 0.28 }
+  usual_size = if places.size == 1 { 0.5 } else { 0.28 }
   places.map(((x, y)) => :figure(figure, x, y, size else usual_size))
 }
 

@@ -2,7 +2,7 @@
 import ./arms { Charge, Division, Field }
 import ./design { Design, Layer }
 import ./geometry { Frame }
-import ./line { Line }
+import ./line { Course, Line }
 import ./shape { Ring, Shape }
 
 pub fn lay_out(field: Field, frame: Frame) -> Design {
@@ -52,9 +52,8 @@ fn divide(division: Division, line: Line, parts: [Design], frame: Frame) -> Desi
     :stripes(course, count) => alternate(line.stripes(course, frame, count), parts)
     :checks(columns, rows) =>
       alternate(line.stripes(:pale, frame, columns) + line.stripes(:fess, frame, rows), parts)
-    :quarterly => quarter(line.first_side(:fess, frame), line.first_side(:pale, frame), parts)
-    :per_saltire =>
-      quarter(line.first_side(:bend_sinister, frame), line.first_side(:bend, frame), parts)
+    :quarterly => quarter(:fess, :pale, line, parts, frame)
+    :per_saltire => quarter(:bend_sinister, :bend, line, parts, frame)
   }
 }
 
@@ -63,8 +62,10 @@ fn split(take shape: Shape, parts: [Design]) -> Design {
   :layered(parts[1], [Layer { shape, fill: :cover(parts[0]) }])
 }
 
-fn quarter(first_cut: Ring, second_cut: Ring, parts: [Design]) -> Design {
-  split(:rings([first_cut]), parts.chunks(2).map(half => split(:rings([second_cut]), half)))
+fn quarter(first: Course, second: Course, line: Line, parts: [Design], frame: Frame) -> Design {
+  cut = line.with_junction(0.0)
+  halves = parts.chunks(2).map(half => split(:rings([cut.first_side(second, frame)]), half))
+  split(:rings([cut.first_side(first, frame)]), halves)
 }
 
 // Changes parts at each cut. The piece that's on the first side of them all gets the first part.

@@ -8,7 +8,10 @@ const beyond_any_shield = F64(8 * max_width)
 pub type Style = straight | wavy | notched | indented
 
 // `repeats` is how many waves or notches fit in the shorter side of a frame.
-pub data Line { style: Style, repeats: Int } where repeats > 0
+// If it meets another line, `junction` is how many pixels from its middle that happens.
+pub data Line { style: Style, repeats: Int, junction: F64? = none } where repeats > 0
+
+pub fn Line.with_junction(self, distance: F64) -> Line { Line { ..self, junction: distance } }
 
 // A pale is upright and a fess is level. A bend falls from the top left corner of its frame to the
 // opposite one, and a bend sinister is its mirror image.
@@ -47,9 +50,10 @@ pub fn Line.stripes(self, course: Course, frame: Frame, count: Int) -> List<Ring
 pub fn Line.above_chevron(self, frame: Frame, offset: F64 = 0.0) -> Shape {
   slope = (0.5).sqrt()
   peak = frame.at(0.5, 0.35).moved(Vector(0.0, -1.0), offset / slope)
+  arm = @with_junction(0.0)
   :union(
-    :rings([@left_side(peak, Vector(slope, -slope), frame)]),
-    :rings([@left_side(peak, Vector(slope, slope), frame)]),
+    :rings([arm.left_side(peak, Vector(slope, -slope), frame)]),
+    :rings([arm.left_side(peak, Vector(slope, slope), frame)]),
   )
 }
 
@@ -67,25 +71,36 @@ fn Line.left_side(self, middle: Vector, along: Vector, frame: Frame) -> Ring {
 
   // Waves that are shorter than a pixel couldn't be seen, and there may be billions of them.
   wavelength = frame.shorter_side() / F64(@repeats)
-  if wavelength >= 1.0 {
+  if @style is not :straight and wavelength >= 1.0 {
     profile = @style.profile(wavelength)
-    reach = (frame.diagonal() / wavelength).ceil().to_int() else panic("a frame is too large")
-    for repeat in -reach..reach {
-      for point in profile {
-        points.push(
-          middle
-            .moved(along, (F64(repeat) + point.x) * wavelength)
-            .moved(across, point.y * wavelength)
-        )
-      }
+    reach = round_up(frame.diagonal() / wavelength)
+    first_step = @straight_quarters(wavelength) * (profile.size / 4)
+    for step in -reach * profile.size..=reach * profile.size {
+      if step.abs() < first_step { continue }
+      point = profile[step.floor_mod(profile.size)]
+      distance = F64(step.floor_div(profile.size)) + point.x
+      points.push(middle.moved(along, distance * wavelength).moved(across, point.y * wavelength))
     }
   }
 
   ring_through(points)
 }
 
+// Where two lines meet, their teeth would run into each other and cut off islands. Returns for how
+// many quarters of a repeat this one stays straight, each way from its middle, to prevent that.
+fn Line.straight_quarters(self, wavelength: F64) -> Int {
+  if @style is :wavy { return 0 }
+  junction = @junction else return 0
+  2 * round_up(2.0 * junction / wavelength + 0.25) + 1
+}
+
+fn round_up(count: F64) -> Int {
+  count.ceil().to_int() else panic("a line has too many repeats")
+}
+
 // Returns one repeat, from a crest to just before the next. Here x is the distance along the line
-// and y is the height above it, both in wavelengths.
+// and y is the height above it, both in wavelengths. The points that are a quarter and three
+// quarters of the way through the list have a height of 0.
 fn Style.profile(self, wavelength: F64) -> List<Vector> {
   match self {
     :straight => []
@@ -96,7 +111,16 @@ fn Style.profile(self, wavelength: F64) -> List<Vector> {
         Vector(x, 0.13 * (tau * x).cos())
       })
     }
-    :notched => [Vector(0.25, 0.2), Vector(0.25, -0.2), Vector(0.75, -0.2), Vector(0.75, 0.2)]
-    :indented => [Vector(0.0, 0.25), Vector(0.5, -0.25)]
+    :notched => [
+      Vector(0.0, 0.2),
+      Vector(0.25, 0.2),
+      Vector(0.25, 0.0),
+      Vector(0.25, -0.2),
+      Vector(0.5, -0.2),
+      Vector(0.75, -0.2),
+      Vector(0.75, 0.0),
+      Vector(0.75, 0.2),
+    ]
+    :indented => [Vector(0.0, 0.25), Vector(0.25, 0.0), Vector(0.5, -0.25), Vector(0.75, 0.0)]
   }
 }

@@ -84,3 +84,13 @@ test "any arms cover the whole shield, and nothing outside it" (seed: u32, width
   arms = sample_arms(random_field(edit rng, 4))
   expect draw(arms, all_black, width, 0).ink == draw(sample_arms("a"), all_black, width, 0).ink
 }
+
+test "notches cut off no islands where two lines meet" {
+  description = each(
+    "a (saltire notched b)",
+    "a (cross notched b)",
+    "(per-chevron notched a b)",
+    "(per-saltire notched a b)",
+  )
+  expect not notes_on(description, each(150, 360)).any(note => note.contains("the center"))
+}
