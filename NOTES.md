@@ -2,9 +2,12 @@
 
 ## Open questions
 - **How small is "too small to show its pattern"?** The spec doesn't say. Here an area shows its
-  pattern if one whole repeat of it fits inside, as a square that's clear of the outlines.
+  pattern if one whole repeat of it fits inside, as a square that's clear of the outlines. README.md
+  has the full rule, with its exception for the last pixel of a sharp point.
 - **Should a line part two neighbors of the same color?** Here it doesn't, since the spec has them
-  "share one continuous pattern". So a red figure on a red field can't be seen, as in a painting.
+  "share one continuous pattern". So a red figure on a red field can't be seen, as in a painting,
+  and it isn't flagged.
+- **What does a counterchange do to a third color beneath it?** Here it leaves that color alone.
 
 ## Rules that must always hold
 1. Every pixel inside the shield has exactly one color before hatching, and none outside has any.
@@ -13,3 +16,20 @@
 4. A counterchanged figure exchanges two colors of the field beneath it, and changes nothing else.
 5. An area that's too small to show its pattern is flagged for a written note.
 6. A mistake in the arms or the key is reported with its place, and nothing is drawn from it.
+
+## Other rules
+- Patterns start at the picture's top left corner.
+- Pixels that meet only at a corner are in different areas.
+- A charge is cut off at the edge of the field that it's on.
+- A figure is centered unless it's placed. Its size is 50 by default, or 28 if it has several places.
+- `repeats` counts along the enclosing rectangle's shorter side.
+- A line whose waves would be shorter than a pixel is drawn straight.
+- Notched and indented lines are straight near a chevron's peak, and near the middle of a cross, a
+  saltire or a division in four.
+- A band's two edges run parallel, so a notched one is what heralds call embattled counter-embattled.
+- Outlines are drawn with a square pen, so a slanting one is somewhat thicker.
+- A key may give two colors the same pattern.
+- A shield's name has only letters, digits, - and _, and two names can't differ just in case.
+- Lists can be nested 100 deep, strokes can be 2 to 1,024 pixels apart, an outline can be 255 pixels
+  thick, and a count of stripes or repeats can be up to 32,768.
+- A picture replaces any file of the same name, and is saved only after its notes have been printed.
