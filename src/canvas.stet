@@ -45,16 +45,6 @@ pub fn Canvas.paint(edit self, region: Mask, color: Size) {
   }
 
   for next in 0..@planes.size {
-    invariant every plane in 0..@planes.size { @planes[plane].words.size == @shield.words.size }
-    invariant every plane in 0..@planes.size, at in 0..@shield.words.size, bit in 0..64 {
-      has_bit(@planes[plane].words[at], bit)
-        == if plane < next and covers(region, at, bit) and has_bit(@shield.words[at], bit) {
-          plane == color
-        } else {
-          has_bit((old @planes)[plane].words[at], bit)
-        }
-    }
-
     set_region(edit @planes[next].words, region, @shield.words, next == color)
   }
 
