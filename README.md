@@ -71,7 +71,8 @@ A pattern is `blank`, `solid`, a `tile` that's drawn with a word for each row, o
 
 - An area of one color is too small unless a square the size of its pattern's repeat fits in it,
   clear of the outlines. A blank or solid color needs room for the largest repeat in the key. One
-  pixel that touches a larger area of its color at a corner counts as that area's tip.
+  pixel that touches a larger area of its color at a corner counts as that area's tip. Where two
+  edges graze each other, a speck may stand further off than that, and it's then flagged.
 - A color or a counterchange that's left with four pixels or fewer is flagged by its line in the
   arms, since it may not be in the picture at all.
 

@@ -7,10 +7,15 @@ echo '(argent blank) (gules vertical (every 8) (weight 2))' > key
 # The pattern is still two pixels in eight, here in the middle of row 100.
 echo '(shield wide (per-fess wavy gules argent) (mullet counterchanged))' > arms
 "$PROGRAM" arms -k key -w 32768 --format pbm -o out > notes
-test ! -s notes
 test "$(wc -c < out/wide-32768.pbm)" -eq $((15 + 4096 * 39322))
 test "$(od -An -tx1 -j $((15 + 4096 * 100 + 2048)) -N 3 out/wide-32768.pbm)" = " c0 c0 c0"
 rm out/wide-32768.pbm
+
+# The star's arms graze the wave, and each wedge between them ends in a pixel that stands apart.
+diff - notes <<'END'
+wide-32768.pbm: gules in the center is too small to show its pattern (1x1 at 12800,20476)
+wide-32768.pbm: gules in the center is too small to show its pattern (1x1 at 19967,20476)
+END
 
 # Each figure is further outside the shield than the one that it's on.
 awk 'BEGIN {
