@@ -52,3 +52,58 @@ test "a bad command line exits with 2, and a failure to save with 1" with scenar
     expect run_command("arms -k key -w 20 -o out").exit_code == 1
   })
 }
+
+// Draws the arms with part of the example key, and expects these notes.
+fn expect_notes(arms: Str, widths: Str, notes: [Str]) {
+  with_tool(() => {
+    write_file(
+      "key",
+      """
+        (argent blank)
+        (or dots (every 16) (weight 3))
+        (gules vertical (every 10) (weight 2))
+        (azure horizontal (every 10) (weight 2))
+        """,
+    )
+    write_file("arms", arms)
+    expect run_command("arms --key key {widths} --out out")
+      == CommandResult { stdout: notes.map(note => "{note}\n").join("") }
+  })
+}
+
+test "the last stripe of a bendy field is more than specks under the rim" with scenarios {
+  expect_notes("(shield burgundy (bendy or azure))", "-w 400 -w 600", [])
+  expect_notes("(shield mirror (bendy-sinister or azure))", "-w 400", [])
+  expect_notes(
+    "(shield heir gules (escutcheon (size 80) (at 50 45) (bendy or azure)))",
+    "-w 600",
+    [],
+  )
+  expect_notes("(shield impaled (per-pale (bendy or azure) gules))", "-w 600", [])
+}
+
+test "the eighth stripe is azure, so there's no or on it to counterchange" with scenarios {
+  expect_notes(
+    "(shield eighth (bendy (of 8) or azure)\n  (roundel (counterchanged or gules) (size 4) (at 17 77)))",
+    "-w 400",
+    ["eighth-400.png: counterchanged from line 2, column 12 is hidden or too small to draw"],
+  )
+}
+
+test "a paly billet has six equal stripes" with scenarios {
+  expect_notes("(shield billet gules (billet (size 48) (paly or azure)))", "-w 200", [
+    "billet-200.png: or in the center is too small to show its pattern (8x96 at 76,72)",
+    "billet-200.png: or in the center is too small to show its pattern (8x96 at 92,72)",
+    "billet-200.png: or in the center is too small to show its pattern (8x96 at 108,72)",
+    "billet-200.png: azure in the center is too small to show its pattern (8x96 at 84,72)",
+    "billet-200.png: azure in the center is too small to show its pattern (8x96 at 100,72)",
+    "billet-200.png: azure in the center is too small to show its pattern (8x96 at 116,72)",
+  ])
+}
+
+test "the rim cuts two checks of a checky shield short" with scenarios {
+  expect_notes("(shield warenne (checky or azure))", "-w 400", [
+    "warenne-400.png: azure in dexter base is too small to show its pattern (15x15 at 65,400)",
+    "warenne-400.png: azure in sinister base is too small to show its pattern (15x15 at 320,400)",
+  ])
+}
