@@ -1,5 +1,7 @@
 // Checks striped fields in the finished picture.
 import ./area { unmarked_areas }
+import ./drawings { mask_where }
+import ./geometry { Vector }
 import ./key { Key }
 import ./mask { Mask }
 import ./plate { draw }
@@ -30,4 +32,133 @@ test count_stripes {
   "(quarterly . . (bendy a b) .)", 600                   => 6
   ". (escutcheon (size 80) (at 50 45) (bendy a b))", 600 => 6
   ". (billet (size 48) (paly a b))", 200                 => 6
+}
+
+// Some arms in which X stands for a field. `tallness` is the height of that field's frame over its
+// width, which is the slope of a bend there. For a part, it's relative to the frame around it.
+data Place { arms: Text, tallness: F64 }
+
+fn Place.new(arms: Str, tallness: F64 = 1.0) -> Place { Place { arms, tallness } }
+
+fn Place.with_field(self, field: Str) -> Text { @arms.replace("X", field) }
+
+fn holders() -> List<Place> {
+  figures = "roundel annulet crescent mullet lozenge billet cross-couped escutcheon".words()
+  [Place("X", 1.2)] + figures.map(figure => Place(". ({figure} (size 90) (at 50 42) X)"))
+}
+
+fn parts() -> List<Place> {
+  [
+    Place("X"),
+    Place("(per-pale X .)", 2.0),
+    Place("(per-pale . X)", 2.0),
+    Place("(per-fess X .)", 0.5),
+    Place("(per-fess . X)", 0.5),
+    Place("(quarterly X . . .)"),
+    Place("(quarterly . X . .)"),
+    Place("(quarterly . . X .)"),
+    Place("(quarterly . . . X)"),
+    Place("(field . (chief (size 35) X))", 0.35),  // On a cross, this ends where the arms begin.
+    Place("(field . (fess (size 40) X))", 0.4),
+    Place("(field . (pale (size 40) X))", 2.5),
+    Place("(per-fess . (field . (pale (size 80) (per-pale X .))))", 1.25),
+  ]
+}
+
+// Each has its count of stripes, and the direction from the first of them to the last.
+fn striped_divisions(tallness: F64) -> List<(Text, Int, Vector)> {
+  [
+    ("paly (of 4)", 4, Vector(1.0, 0.0)),
+    ("barry (of 3)", 3, Vector(0.0, 1.0)),
+    ("bendy (of 4)", 4, Vector(-tallness, 1.0)),
+    ("bendy-sinister (of 5)", 5, Vector(tallness, 1.0)),
+    ("checky (columns 3) (rows 1)", 3, Vector(1.0, 0.0)),
+    ("checky (columns 1) (rows 4)", 4, Vector(0.0, 1.0)),
+  ]
+}
+
+// A shape's pixels stop short of its outline, so they place a line only to within this distance.
+const pixel_margin = 1.5
+
+// Expects `count` equal stripes from one end of the shape to the other, going `toward` the last.
+// Pixels within `margin` of a stripe's edge may have either color.
+fn expect_spanned(shape: Mask, first_color: Mask, count: Int, toward: Vector, margin: F64) {
+  length = toward.x.hypot(toward.y)
+  var pixels = List<(F64, Bool)>(), start = F64.infinity(), end = -F64.infinity()
+  for y in 0..shape.bottom {
+    for x in 0..shape.width {
+      if not shape.has(x, y) { continue }
+      distance = (F64(x) * toward.x + F64(y) * toward.y) / length
+      start = min(start, distance)
+      end = max(end, distance)
+      pixels.push((distance, first_color.has(x, y)))
+    }
+  }
+
+  breadth = (end - start) / F64(count)
+  expect breadth > 3.0 * margin
+  for stripe in 0..count {
+    edge = start + breadth * F64(stripe)
+    expect pixels.all(((distance, is_first_color)) => {
+      is_first_color == (stripe % 2 == 0)
+        or not (edge + margin < distance < edge + breadth - margin)
+    })
+  }
+}
+
+// The shape is measured by its pixels, with a plain color in place of the stripes.
+test "stripes are equally broad, and together span the shape that they're on" {
+  holder = each(holders())
+  part = each(parts())
+  place = Place(holder.with_field(part.arms), holder.tallness * part.tallness)
+  shape = pixels_of("a", place.with_field("a"), 200)
+  for (division, count, toward) in striped_divisions(place.tallness) {
+    stripes = pixels_of("a", place.with_field("({division} a b)"), 200)
+    expect_spanned(shape, stripes, count, toward, pixel_margin)
+  }
+}
+
+// Expects the stripes in some arms to be those of other arms, as far as they can be seen in both.
+fn expect_same_stripes(first: Str, second: Str) {
+  for (color, other) in [("a", "b"), ("b", "a")] {
+    stripes = pixels_of(color, first, 100)
+    expect stripes.count_in(pixels_of(color, second, 100)) > 0
+    expect stripes.count_in(pixels_of(other, second, 100)) == 0
+  }
+}
+
+test "stripes aren't moved by what covers them, cuts them off or makes their edge wavy" {
+  field = "({each("paly", "barry", "bendy", "bendy-sinister", "checky")} a b)"
+  for covered in ["{field} (chief .) (pale .)", "(per-bend {field} .)", ". (saltire {field})"] {
+    expect_same_stripes(covered, field)
+  }
+
+  star = "(mullet (size 80) {field})"
+  expect_same_stripes(". (lozenge (size 100) . {star})", ". {star}")
+  expect_same_stripes("(per-pale wavy (repeats 1) {field} .)", "(per-pale {field} .)")
+  expect_same_stripes(". (chief notched {field})", ". (chief {field})")
+}
+
+test "wavy, notched and indented stripes follow the lines of straight ones" {
+  place = Place(". (lozenge (size 100) (at 50 45) X)")
+  shape = pixels_of("a", place.with_field("a"), 200)
+  style = each("wavy", "notched", "indented")
+  tooth = 5.0  // A tooth is at most a quarter as high as its repeat is long.
+  for (division, count, toward) in striped_divisions(place.tallness) {
+    stripes = pixels_of("a", place.with_field("({division} {style} (repeats 10) a b)"), 200)
+    expect_spanned(shape, stripes, count, toward, pixel_margin + tooth)
+    expect stripes != pixels_of("a", place.with_field("({division} a b)"), 200)
+  }
+}
+
+test "checks on a whole shield divide the picture's width and height, to the pixel" {
+  width = each(1, 2, 7, 45, 64, 99)
+  (columns, rows) = each((6, 1), (1, 6), (5, 6), (14, 9))
+  shield = pixels_of("a", "a", width)
+  checks = pixels_of("a", "(checky (columns {columns}) (rows {rows}) a b)", width)
+  expect checks == mask_where(width, 0, shield.bottom, (x, y) => {
+    column = (2 * x + 1) * columns / (2 * width)
+    row = (2 * y + 1) * rows / (2 * shield.bottom)
+    shield.has(x, y) and (column + row) % 2 == 0
+  })
 }
