@@ -38,7 +38,4 @@ fn around(frame: Frame, corners: Size, radius: fn(Int) -> F64) -> Ring {
   }))
 }
 
-fn rectangle(frame: Frame) -> Shape {
-  corners = [frame.at(0.0, 0.0), frame.at(1.0, 0.0), frame.at(1.0, 1.0), frame.at(0.0, 1.0)]
-  :rings([ring_through(corners)])
-}
+fn rectangle(frame: Frame) -> Shape { :rings([frame.outline()]) }

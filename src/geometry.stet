@@ -34,6 +34,10 @@ pub fn Frame.shorter_side(self) -> F64 { min(@width, @height) }
 
 pub fn Frame.diagonal(self) -> F64 { @width.hypot(@height) }
 
+pub fn Frame.outline(self) -> Ring {
+  ring_through([@at(0.0, 0.0), @at(1.0, 0.0), @at(1.0, 1.0), @at(0.0, 1.0)])
+}
+
 pub fn ring_through(points: [Vector]) -> Ring { points.map(point => Point.near(point.x, point.y)) }
 
 // Returns how many straight pieces keep a curve of this size within a tenth of a pixel. It's a

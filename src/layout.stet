@@ -5,20 +5,25 @@ import ./geometry { Frame }
 import ./line { Course, Line }
 import ./shape { Ring, Shape }
 
-pub fn lay_out(field: Field, frame: Frame) -> Design {
+// The holder is the outline of the nearest shield or figure that the field is on.
+pub fn lay_out(field: Field, frame: Frame, holder: Shape) -> Design {
   match field {
     :plain(color, source) => :plain(color, source)
     :divided(division, line, parts) => {
-      designs =
-        List.filled_by(parts.size, at => lay_out(parts[at], part_frame(division, at, frame)))
-      divide(division, line, designs, frame)
+      designs = List.filled_by(
+        parts.size,
+        at => lay_out(parts[at], part_frame(division, at, frame), holder),
+      )
+      divide(division, line, designs, frame, holder)
     }
-    :charged(ground, charges) =>
-      :layered(lay_out(ground, frame), charges.map(charge => lay_out_charge(charge, frame)))
+    :charged(ground, charges) => :layered(
+      lay_out(ground, frame, holder),
+      charges.map(charge => lay_out_charge(charge, frame, holder)),
+    )
   }
 }
 
-fn lay_out_charge(charge: Charge, frame: Frame) -> Layer {
+fn lay_out_charge(charge: Charge, frame: Frame, holder: Shape) -> Layer {
   (shape, inner_frame) = match charge.outline {
     :band(band, line, size) => (band.shape(line, size, frame), band.inner_frame(size, frame))
     :figure(figure, x, y, size) => {
@@ -29,7 +34,14 @@ fn lay_out_charge(charge: Charge, frame: Frame) -> Layer {
   }
 
   match charge.coloring {
-    :own(field) => Layer { shape, fill: :cover(lay_out(field, inner_frame)) }
+    :own(field) => {
+      design = match charge.outline {
+        :band(_, _, _) => lay_out(field, inner_frame, holder)
+        :figure(_, _, _, _) => lay_out(field, inner_frame, shape)
+      }
+
+      Layer { shape, fill: :cover(design) }
+    }
     :counterchanged(exchange) => Layer { shape, fill: :exchange(exchange) }
   }
 }
@@ -45,13 +57,15 @@ fn part_frame(division: Division, part: Int, frame: Frame) -> Frame {
   }
 }
 
-fn divide(division: Division, line: Line, parts: [Design], frame: Frame) -> Design {
+fn divide(division: Division, line: Line, parts: [Design], frame: Frame, holder: Shape) -> Design {
   match division {
     :halves(course) => split(:rings([line.first_side(course, frame)]), parts)
     :per_chevron => split(line.above_chevron(frame), parts)
-    :stripes(course, count) => alternate(line.stripes(course, frame, count), parts)
-    :checks(columns, rows) =>
-      alternate(line.stripes(:pale, frame, columns) + line.stripes(:fess, frame, rows), parts)
+    :stripes(course, count) => alternate(line.stripes(course, frame, holder, count), parts)
+    :checks(columns, rows) => alternate(
+      line.stripes(:pale, frame, holder, columns) + line.stripes(:fess, frame, holder, rows),
+      parts,
+    )
     :quarterly => quarter(:fess, :pale, line, parts, frame)
     :per_saltire => quarter(:bend_sinister, :bend, line, parts, frame)
   }

@@ -1,5 +1,6 @@
 // The lines that divide a field, each as the outline of everything on one side of it.
 import math { tau }
+import ./extent { Extent }
 import ./geometry { Frame, Vector, max_width, ring_through, segment_count }
 import ./shape { Ring, Shape }
 
@@ -34,15 +35,22 @@ pub fn Line.first_side(self, course: Course, frame: Frame, offset: F64 = 0.0) ->
   @left_side(frame.center.moved(along.turned_left(), offset), along, frame)
 }
 
-// Returns the first side of each line between `count` equal stripes.
-pub fn Line.stripes(self, course: Course, frame: Frame, count: Int) -> List<Ring> {
+// Returns the first side of each line between `count` equal stripes, which together span as much of
+// the holder as is in the frame.
+pub fn Line.stripes(self, course: Course, frame: Frame, holder: Shape, count: Int) -> List<Ring> {
   require count > 0
 
   across = course.direction(frame).turned_left()
-  span = across.x.abs() * frame.width + across.y.abs() * frame.height
+
+  // A frame can miss its holder, and its field still be seen in the waves of its edge.
+  extent = Extent.of_shape(holder, frame, across) else Extent.of_frame(frame, across)
   List.filled_by(
     count - 1,
-    at => @first_side(course, frame, span * (F64(at + 1) / F64(count) - 0.5)),
+    at => @first_side(
+      course,
+      frame,
+      extent.middle + extent.span * (F64(at + 1) / F64(count) - 0.5),
+    ),
   )
 }
 

@@ -20,8 +20,9 @@ pub fn draw(arms: Arms, key: Key, width: Width, line: Size) -> Plate {
     height: F64(height),
   }
 
-  var canvas = Canvas.new(fill_rings([shield_outline(frame)], width, 0, height), arms.colors.size)
-  lost = lay_out(arms.field, frame).paint(edit canvas)
+  outline = shield_outline(frame)
+  var canvas = Canvas.new(fill_rings([outline], width, 0, height), arms.colors.size)
+  lost = lay_out(arms.field, frame, :rings([outline])).paint(edit canvas)
   hatchings = arms.colors.map(color => Hatching {
     pattern: key.patterns[color],
     room_needed: key.room_needed(color),

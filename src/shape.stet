@@ -2,7 +2,7 @@
 // XOR along the row then fills between those bits, a word at a time.
 import ./mask { Mask }
 
-const subpixels = 256
+pub const subpixels = 256
 
 // A position in 256ths of a pixel, from the picture's top left corner.
 pub data Point { x: Int, y: Int }

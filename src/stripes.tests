@@ -139,6 +139,14 @@ test "stripes aren't moved by what covers them, cuts them off or makes their edg
   expect_same_stripes(". (chief notched {field})", ". (chief {field})")
 }
 
+test "stripes span the whole rectangle of a chief that's seen only in its teeth" {
+  expect_same_stripes(". (chief notched (size 0) (paly a b))", "(paly a b)")
+
+  // Taken as straight, this one ends above the horns.
+  chief = "(chief notched (repeats 1) (size 10) (paly a b))"
+  expect_same_stripes(". (crescent (size 100) . {chief})", "(paly a b)")
+}
+
 test "wavy, notched and indented stripes follow the lines of straight ones" {
   place = Place(". (lozenge (size 100) (at 50 45) X)")
   shape = pixels_of("a", place.with_field("a"), 200)
