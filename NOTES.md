@@ -1,13 +1,9 @@
 # Notes
 
 ## Open questions
-- **How small is "too small to show its pattern"?** The spec doesn't say. Here an area shows its
-  pattern if one whole repeat of it fits inside, as a square that's clear of the outlines. README.md
-  has the full rule, with its exception for the last pixel of a sharp point.
-- **Should a line part two neighbors of the same color?** Here it doesn't, since the spec has them
-  "share one continuous pattern". So a red figure on a red field can't be seen, as in a painting,
-  and it isn't flagged.
-- **What does a counterchange do to a third color beneath it?** Here it leaves that color alone.
+- **What do stripes span on a part that's seen only in its waves or teeth?** Taken as straight, a
+  shallow notched chief on a crescent misses the crescent, so README.md's rule leaves it nothing to
+  span. Here its stripes span its whole rectangle.
 
 ## Rules that must always hold
 1. Every pixel inside the shield has exactly one color before hatching, and none outside has any.
@@ -16,12 +12,18 @@
 4. A counterchanged figure exchanges two colors of the field beneath it, and changes nothing else.
 5. An area that's too small to show its pattern is flagged for a written note.
 6. A mistake in the arms or the key is reported with its place, and nothing is drawn from it.
+7. A field of N straight stripes shows N, if nothing covers or cuts off a stripe and the picture is
+   large enough.
 
 ## Other rules
 - Patterns start at the picture's top left corner.
 - Pixels that meet only at a corner are in different areas.
+- No line parts neighbors of one color, so a red figure on red can't be seen, and isn't flagged.
+- A counterchange leaves a third color beneath it alone.
 - A charge is cut off at the edge of the field that it's on.
 - A figure is centered unless it's placed. Its size is 50 by default, or 28 if it has several places.
+- `bendy` and `bendy-sinister` run parallel to a diagonal of the enclosing rectangle, but no line of
+  theirs need lie on it.
 - `repeats` counts along the enclosing rectangle's shorter side.
 - A line whose waves would be shorter than a pixel is drawn straight.
 - Notched and indented lines are straight near a chevron's peak, and near the middle of a cross, a

@@ -52,6 +52,12 @@ A shield is `(shield NAME FIELD CHARGE...)`. Each charge lies on top of those be
 - **Sizes and places** are percentages of the enclosing shield, quarter, chief, fess, pale, figure,
   or half per pale or per fess. A size is measured on that rectangle's shorter side, except that a
   chief or a fess goes by its height, and a pale by its width.
+- **Stripes** of `paly`, `barry`, `bendy` and `bendy-sinister`, and the columns and rows of
+  `checky`, are equally broad, and together span exactly the shape that they're on, measured square
+  to the stripes. That's the same enclosing shape as for sizes and places. A shield or a figure
+  counts by its own outline. A half, quarter, chief, fess or pale counts as far as it lies inside
+  the shield or figure that holds it, with its own edges taken as straight. What lies on top makes
+  no difference, and wavy, notched and indented stripes follow the lines that straight ones would.
 - **Counterchanging.** Write `counterchanged` in place of a charge's FIELD and CHARGEs to exchange
   the field's two colors inside it. A field of one color gets its second from the earlier charges.
   If there are more than two, name the pair, as in `(counterchanged or gules)`.
@@ -86,10 +92,12 @@ Proved, for every input on which these steps finish:
 
 Tested on generated input, against plain versions that go a pixel at a time: filling whole shapes,
 stacking the layers, the outlines, that each color has one continuous pattern that's never
-stretched, and which areas are too small.
+stretched, which areas are too small, and how far a shape made of rectangles reaches.
 
 Tested by examples: the shape of each division, band and figure, the notes on hidden parts, reading
-arms and keys, and the image files. That the program never panics is only tested.
+arms and keys, and the image files. Stripes are counted in the picture, and their breadth and span
+are checked to within a pixel and a half on the shield and each figure, and on their halves,
+quarters, chiefs, fesses and pales. That the program never panics is only tested.
 
 A thousand shields at 1,200 pixels take a few seconds. One with seven colors at the largest width
 takes about 8 seconds and 1.8 GB.
