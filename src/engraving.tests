@@ -24,19 +24,9 @@ test "the rim and the line between two colors are equally wide" {
   expect drawing_of(engrave(canvas, [blank(), blank()], line).ink).words().get(3) == middle
 }
 
-test "each pixel is paper, outline, or its color's tile at that place" (
-  seed: u32,
-  width: TestWidth,
-  line: TestLine,
-) {
-  var rng = random.new(seed)
-  canvas = random_canvas(edit rng, width, 12)
-  tiles = List.filled_by(
-    3,
-    _ => mask_where(1 + rng.below(9), 0, 1 + rng.below(5), (_, _) => rng.chance(0.5)),
-  )
+fn expect_plain_ink(canvas: Canvas, tiles: [Mask], line: Size) {
   patterns = tiles.map(tile => Pattern.new(tile.width, tile.bottom, (x, y) => tile.has(x, y)))
-  expected = mask_where(width, 0, 12, (x, y) => {
+  expected = mask_where(canvas.shield.width, 0, canvas.shield.bottom, (x, y) => {
     color = canvas.planes.find_where(plane => plane.has(x, y)) else return false
     tile = tiles[color]
     model.is_outline(canvas, color, x, y, line) or tile.has(x % tile.width, y % tile.bottom)
@@ -46,19 +36,62 @@ test "each pixel is paper, outline, or its color's tile at that place" (
     == expected
 }
 
+fn random_tiles(edit rng: random.Rng, max_width: Int, max_height: Int) -> List<Mask> {
+  List.filled_by(3, _ => {
+    mask_where(1 + rng.below(max_width), 0, 1 + rng.below(max_height), (_, _) => rng.chance(0.5))
+  })
+}
+
+test "each pixel is paper, outline, or its color's tile at that place" (
+  seed: u32,
+  width: TestWidth,
+  line: TestLine,
+) {
+  var rng = random.new(seed)
+  expect_plain_ink(random_canvas(edit rng, width, 12), random_tiles(edit rng, 9, 5), line)
+}
+
+test "tiles as large as a real key's repeat down a tall canvas" (seed: u32, line: TestLine) {
+  var rng = random.new(seed)
+  canvas = random_canvas(edit rng, 60 + rng.below(80), 70)
+  expect_plain_ink(canvas, random_tiles(edit rng, 70, 33), line)
+}
+
+fn expect_plain_small_areas(canvas: Canvas, sides: [Int], line: Size) {
+  engraving = engrave(canvas, sides.map(side => blank(side)), line)
+  for color, side in sides {
+    expect engraving.small_areas[color] == model.small_areas(canvas, color, side, line)
+  }
+}
+
 test "an area is small unless a square fits in it, clear of the outlines" (
   seed: u32,
   line: TestLine,
 ) {
   var rng = random.new(seed)
   canvas = random_canvas(edit rng, 70, 16)
-  sides = List.filled_by(3, _ => 1 + rng.below(5))
-  engraving = engrave(canvas, sides.map(side => blank(side)), line)
-  for color, plane in canvas.planes {
-    clear = mask_where(70, 0, 16, (x, y) => not model.is_outline(canvas, color, x, y, line))
-    small = model.areas_without(plane, (x, y) => model.has_square(clear, x, y, sides[color]))
-    expect engraving.small_areas[color] == small.filter(
-      area => area.pixels > 1 or not model.is_beside_larger_area(plane, area.left, area.top)
-    )
-  }
+  expect_plain_small_areas(canvas, List.filled_by(3, _ => 1 + rng.below(5)), line)
+}
+
+test "areas are judged alike when they need as much room as in a real key" (
+  seed: u32,
+  line: TestLine,
+) {
+  var rng = random.new(seed)
+  canvas = random_canvas(edit rng, 60 + rng.below(80), 70)
+  expect_plain_small_areas(canvas, List.filled_by(3, _ => 6 + rng.below(20)), line)
+}
+
+test "a rectangle is flagged if it's one pixel too narrow or too low, and not if it just fits" {
+  room = each(2, 10, 16, 65)
+  line = each(0, 3, 8)
+  (short_across, short_down) = each((0, 0), (1, 0), (0, 1))
+  (left, top) = (each(20, 60, 64), 20)
+  (right, bottom) = (left + room + line - short_across, top + room + line - short_down)
+  var canvas = Canvas.new(full_mask(160, 110), 2)
+  canvas.paint(mask_where(160, top, bottom, (x, _) => left <= x < right), 1)
+
+  area = Area { left, top, right, bottom, pixels: (right - left) * (bottom - top) }
+  flagged = engrave(canvas, [blank(), blank(room)], line).small_areas[1]
+  expect flagged == List.filled(short_across + short_down, area)
 }

@@ -2,6 +2,7 @@
 import ./area { Area }
 import ./canvas { Canvas }
 import ./design { Design, Exchange }
+import ./drawings { mask_where }
 import ./mask { Mask }
 import ./shape { Ring, Shape }
 
@@ -67,6 +68,15 @@ pub fn is_outline(canvas: Canvas, color: Int, x: Int, y: Int, line: Int) -> Bool
     or not has_square(canvas.shield, x, y, 2 * line + 1)
 }
 
+// Returns the areas of this color that have no room for a square, clear of the outlines.
+pub fn small_areas(canvas: Canvas, color: Int, side: Int, line: Int) -> List<Area> {
+  plane = canvas.planes[color]
+  clear =
+    mask_where(plane.width, 0, plane.bottom, (x, y) => not is_outline(canvas, color, x, y, line))
+  areas_without(plane, (x, y) => has_square(clear, x, y, side))
+    .filter(area => area.pixels > 1 or not is_beside_larger_area(plane, area.left, area.top))
+}
+
 // Floods each area in turn, and returns those in which no pixel passes the test.
 pub fn areas_without(mask: Mask, passes: fn(Int, Int) -> Bool) -> List<Area> {
   var areas = List<Area>(), seen = List.filled(mask.width * mask.bottom, false)
@@ -94,7 +104,7 @@ pub fn areas_without(mask: Mask, passes: fn(Int, Int) -> Bool) -> List<Area> {
 }
 
 // Whether any of the eight pixels around this one is in an area of more than one pixel.
-pub fn is_beside_larger_area(mask: Mask, x: Int, y: Int) -> Bool {
+fn is_beside_larger_area(mask: Mask, x: Int, y: Int) -> Bool {
   for v in y - 1..=y + 1 {
     for u in x - 1..=x + 1 {
       is_joined =
