@@ -4,11 +4,9 @@ import ./model
 
 type TestWidth = Int where 1 <= it <= 130
 
-fn anywhere() -> Source {
-  Source { word: "", position: Position { line: 1, column: 1 } }
-}
+fn on_line(line: Int) -> Source { Source { word: "", position: Position { line, column: 1 } } }
 
-fn plain(color: Size) -> Design { :plain(color, anywhere()) }
+fn plain(color: Size) -> Design { :plain(color, on_line(1)) }
 
 fn columns(left: F64, right: F64) -> Shape { rectangle(left, 0.0, right, 1.0) }
 
@@ -19,8 +17,19 @@ fn painted_row(design: Design) -> List<Text> {
   canvas.planes.map(drawing_of)
 }
 
-fn random_design(edit rng: random.Rng, width: Int, depth: Int) -> Design {
-  if depth == 0 or rng.chance(0.2) { return plain(rng.below(4)) }
+fn add_source(edit sources: List<Source>) -> Source {
+  sources.push(on_line(sources.size + 1))
+  on_line(sources.size)
+}
+
+// Each part gets a source of its own, which is added to the list.
+fn random_design(
+  edit rng: random.Rng,
+  edit sources: List<Source>,
+  width: Int,
+  depth: Int,
+) -> Design {
+  if depth == 0 or rng.chance(0.2) { return :plain(rng.below(4), add_source(edit sources)) }
   layers = List.filled_by(rng.below(4), _ => {
     color = rng.below(4)
     Layer {
@@ -29,15 +38,15 @@ fn random_design(edit rng: random.Rng, width: Int, depth: Int) -> Design {
         :exchange(Exchange {
           first: color,
           second: (color + 1 + rng.below(3)) % 4,
-          source: anywhere(),
+          source: add_source(edit sources),
         })
       } else {
-        :cover(random_design(edit rng, width, depth - 1))
+        :cover(random_design(edit rng, edit sources, width, depth - 1))
       },
     }
   })
 
-  :layered(random_design(edit rng, width, depth - 1), layers)
+  :layered(random_design(edit rng, edit sources, width, depth - 1), layers)
 }
 
 test "a layer inside another is cut off at that one's edge" {
@@ -47,9 +56,9 @@ test "a layer inside another is cut off at that one's edge" {
 }
 
 test "each pixel has just the color that the plain version gives it" (seed: u32, width: TestWidth) {
-  var rng = random.new(seed)
+  var rng = random.new(seed), sources = List<Source>()
   shield = mask_where(width, 0, 6, (_, _) => rng.chance(0.9))
-  design = random_design(edit rng, width, 2)
+  design = random_design(edit rng, edit sources, width, 2)
   var canvas = Canvas.new(shield, 4)
   _ = design.paint(edit canvas)
   for color, plane in canvas.planes {
@@ -60,4 +69,28 @@ test "each pixel has just the color that the plain version gives it" (seed: u32,
       (x, y) => shield.has(x, y) and model.color_at(design, x, y) == color,
     )
   }
+}
+
+test "a part is lost exactly when it colors or changes four pixels or fewer" (
+  seed: u32,
+  width: TestWidth,
+) {
+  var rng = random.new(seed), sources = List<Source>()
+  shield = mask_where(width, 0, 6, (_, _) => rng.chance(0.9))
+  design = random_design(edit rng, edit sources, width, 2)
+  counts = model.pixel_counts(design, shield)
+  var canvas = Canvas.new(shield, 4)
+  expect design.paint(edit canvas).sorted_by(source => source.position.line)
+    == sources.filter(source => (counts.get(source) else 0) <= 4)
+}
+
+test "a part with four pixels is lost, and one with five isn't" {
+  pixels = each(4, 5)
+  fill: Fill = each(
+    :cover(:plain(1, on_line(2))),
+    :exchange(Exchange { first: 0, second: 1, source: on_line(2) }),
+  )
+  design: Design = :layered(plain(0), [Layer { shape: columns(62.0, 62.0 + F64(pixels)), fill }])
+  var canvas = Canvas.new(full_mask(70, 1), 2)
+  expect design.paint(edit canvas) == if pixels == 4 { [on_line(2)] } else { [] }
 }

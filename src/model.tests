@@ -1,34 +1,49 @@
 // The plain version of the program's drawing, which decides one pixel at a time.
 import ./area { Area }
 import ./canvas { Canvas }
-import ./design { Design, Exchange }
+import ./design { Design, Exchange, Source }
 import ./drawings { mask_where }
 import ./mask { Mask }
 import ./shape { Ring, Shape }
 
+// `sources` has the part that's seen at a pixel, and then each exchange that changed its color.
+data Pixel { color: Int, sources: List<Source> }
+
 // Works from the ground up, as a painter would.
-pub fn color_at(design: Design, x: Int, y: Int) -> Int {
+fn pixel_at(design: Design, x: Int, y: Int) -> Pixel {
   match design {
-    :plain(color, _) => color
+    :plain(color, source) => Pixel { color, sources: [source] }
     :layered(ground, layers) => {
-      var color = color_at(ground, x, y)
+      var pixel = pixel_at(ground, x, y)
       for layer in layers {
         if not is_in(layer.shape, x, y) { continue }
-        color = match layer.fill {
-          :cover(above) => color_at(above, x, y)
-          :exchange(Exchange { first: a, second: b, .. }) => if color == a {
-            b
-          } else if color == b {
-            a
-          } else {
-            color
+        match layer.fill {
+          :cover(above) => pixel = pixel_at(above, x, y)
+          :exchange(Exchange { first, second, source }) => if [first, second].has(pixel.color) {
+            pixel.color = if pixel.color == first { second } else { first }
+            pixel.sources.push(source)
           }
         }
       }
 
-      color
+      pixel
     }
   }
+}
+
+pub fn color_at(design: Design, x: Int, y: Int) -> Int { pixel_at(design, x, y).color }
+
+// Counts the pixels of the shield that each source has a part in.
+pub fn pixel_counts(design: Design, shield: Mask) -> Map<Source, Int> {
+  var counts = Map<Source, Int>()
+  for y in 0..shield.bottom {
+    for x in 0..shield.width {
+      if not shield.has(x, y) { continue }
+      for source in pixel_at(design, x, y).sources { counts.increment(source) }
+    }
+  }
+
+  counts
 }
 
 pub fn is_in(shape: Shape, x: Int, y: Int) -> Bool {

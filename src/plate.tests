@@ -31,6 +31,33 @@ test "a counterchange that changes next to nothing is flagged" {
   expect notes_on("(per-pale a b) (fess c)\n(roundel counterchanged (size 20))", 100) == [lost]
 }
 
+test "lost parts are noted in the order of the arms, and before the small areas" {
+  expect notes_on("b (pale c) (fess (quarterly . c))\n(pale (size 100) a) (billet b (size 8))", 100)
+    == [
+      "b from line 2, column 1 is hidden or too small to draw",
+      "c from line 2, column 9 is hidden or too small to draw",
+      ". from line 2, column 29 is hidden or too small to draw in 2 places",
+      "c from line 2, column 31 is hidden or too small to draw in 2 places",
+      "b in the center is too small to show its pattern (4x8 at 48,56)",
+    ]
+}
+
+test "a note names the point of the shield that its area is in" {
+  (place, point) = each(
+    ("30 30", "dexter chief"),
+    ("36 30", "middle chief"),
+    ("70 30", "sinister chief"),
+    ("30 36", "the dexter flank"),
+    ("64 64", "the center"),
+    ("70 64", "the sinister flank"),
+    ("30 70", "dexter base"),
+    ("64 70", "middle base"),
+    ("70 70", "sinister base"),
+  )
+  expect notes_on("a (billet b (size 8) (at {place}))", 100) is [note]
+    and note.starts_with("b in {point} is too small")
+}
+
 test "each piece of a counterchanged figure is judged by itself" {
   expect notes_on("(per-pale a b) (billet counterchanged (size 40) (at 43 50))", 100)
     == ["a in the center is too small to show its pattern (3x40 at 50,40)"]
