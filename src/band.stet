@@ -25,7 +25,7 @@ pub fn Band.shape(self, line: Line, size: F64, frame: Frame) -> Shape {
     :bend => stripe(:bend, line, breadth, frame)
     :bend_sinister => stripe(:bend_sinister, line, breadth, frame)
     :chevron => :difference(
-      line.above_chevron(frame, -breadth / 2.0),
+      line.above_chevron(frame, breadth / 2.0, inset: breadth),
       line.above_chevron(frame, breadth / 2.0),
     )
     :cross => crossed(:fess, :pale, line, breadth, frame)

@@ -54,14 +54,17 @@ pub fn Line.stripes(self, course: Course, frame: Frame, holder: Shape, count: In
   )
 }
 
-// Returns what's above a chevron, whose arms are moved `offset` pixels upward and outward.
-pub fn Line.above_chevron(self, frame: Frame, offset: F64 = 0.0) -> Shape {
+// Returns what's above a chevron, whose arms are moved `offset` pixels upward and outward, with a
+// crest at the peak. `inset` then moves each arm back, square to itself, so that its waves or teeth
+// stay abreast of where they were.
+pub fn Line.above_chevron(self, frame: Frame, offset: F64 = 0.0, inset: F64 = 0.0) -> Shape {
   slope = (0.5).sqrt()
   peak = frame.at(0.5, 0.35).moved(Vector(0.0, -1.0), offset / slope)
-  arm = @with_junction(0.0)
+  (rising, falling) = (Vector(slope, -slope), Vector(slope, slope))
+  arm = @with_junction(inset)
   :union(
-    :rings([arm.left_side(peak, Vector(slope, -slope), frame)]),
-    :rings([arm.left_side(peak, Vector(slope, slope), frame)]),
+    :rings([arm.left_side(peak.moved(rising.turned_left(), -inset), rising, frame)]),
+    :rings([arm.left_side(peak.moved(falling.turned_left(), -inset), falling, frame)]),
   )
 }
 
