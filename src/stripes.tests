@@ -2,17 +2,8 @@
 import ./area { unmarked_areas }
 import ./drawings { mask_where }
 import ./geometry { Vector }
-import ./key { Key }
 import ./mask { Mask }
-import ./plate { draw }
-import ./samples { sample_arms }
-
-// Returns the pixels that have one color, which is a or b.
-fn pixels_of(color: Str, description: Str, width: Int) -> Mask {
-  other = if color == "a" { "b" } else { "a" }
-  key = Key.parse("(. blank) ({color} solid) ({other} blank)")
-  draw(sample_arms(description), key, width, 0).ink
-}
+import ./samples { pixels_of }
 
 fn count_stripes(description: Str, width: Int) -> Int {
   ["a", "b"].sum(color => {
