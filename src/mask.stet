@@ -4,9 +4,27 @@
 // no pixels in the others. Each row begins a new word, whose lowest bit is its leftmost pixel. The
 // bits past `width` are always 0.
 pub data Mask { width: Size, top: Size, bottom: Size, words: List<u64> }
+  where top <= bottom and words.size == (bottom - top) * width.ceil_div(64)
+
+// Whether the mask has this pixel. All of the claims about pixels are in these terms.
+pub spec fn Mask.covers(self, x: Int, y: Int) -> Bool {
+  x >= 0 and has_bit(@word(x / 64, y), x % 64)
+}
+
+// The word at this position in a row, or 0 if the mask doesn't hold it.
+pub spec fn Mask.word(self, at: Int, y: Int) -> u64 {
+  stride = @width.ceil_div(64)
+  if 0 <= at < stride and @top <= y < @bottom { @words[(y - @top) * stride + at] } else { 0 }
+}
+
+pub spec fn Mask.has_bounds_of(self, other: Mask) -> Bool {
+  @width == other.width and @top == other.top and @bottom == other.bottom
+}
 
 pub fn Mask.empty(width: Size, top: Size, bottom: Size) -> Mask {
   require top <= bottom
+  claim result.width == width and result.top == top and result.bottom == bottom
+  claim every x: Int, y: Int { not result.covers(x, y) }
 
   Mask { width, top, bottom, words: List.filled((bottom - top) * width.ceil_div(64), u64(0)) }
 }
@@ -24,6 +42,8 @@ pub fn Mask.row(self, y: Int) -> edit [u64] {
 }
 
 pub fn Mask.has(self, x: Int, y: Int) -> Bool {
+  claim result == (x < @width and @covers(x, y))
+
   0 <= x < @width and @top <= y < @bottom and (@row(y)[x / 64] >> (x % 64)) & 1 == 1
 }
 
@@ -43,12 +63,30 @@ pub fn Mask.pack_row(self, y: Int, edit bytes: List<u8>) {
 }
 
 // Adds those of the other mask's pixels that are in this one's rows.
-pub fn Mask.add(edit self, other: Mask) { @combine(other, (ours, theirs) => ours | theirs) }
+pub fn Mask.add(edit self, other: Mask) {
+  claim @has_bounds_of(old self)
+  claim every x: Int, y: Int {
+    @covers(x, y) == ((old self).covers(x, y) or (@top <= y < @bottom and other.covers(x, y)))
+  }
 
-pub fn Mask.remove(edit self, other: Mask) { @combine(other, (ours, theirs) => ours & ~theirs) }
+  @combine(other, (ours, theirs) => ours | theirs)
+}
+
+pub fn Mask.remove(edit self, other: Mask) {
+  claim @has_bounds_of(old self)
+  claim every x: Int, y: Int {
+    @covers(x, y) == ((old self).covers(x, y) and not other.covers(x, y))
+  }
+
+  @combine(other, (ours, theirs) => ours & ~theirs)
+}
 
 pub fn Mask.intersect(edit self, other: Mask) {
   require other.top <= @top, @bottom <= other.bottom
+  claim @has_bounds_of(old self)
+  claim every x: Int, y: Int {
+    @covers(x, y) == ((old self).covers(x, y) and other.covers(x, y))
+  }
 
   @combine(other, (ours, theirs) => ours & theirs)
 }
@@ -56,8 +94,27 @@ pub fn Mask.intersect(edit self, other: Mask) {
 // Merges the words of the rows that both masks hold.
 inline fn Mask.combine(edit self, other: Mask, merge: fn(u64, u64) -> u64) {
   require @width == other.width
+  claim @has_bounds_of(old self)
+  claim every at in 0..@stride(), y in @top..@bottom {
+    @word(at, y)
+      == if other.top <= y < other.bottom {
+        merge((old self).word(at, y), other.word(at, y))
+      } else {
+        (old self).word(at, y)
+      }
+  }
 
   for y in max(@top, other.top)..min(@bottom, other.bottom) {
+    invariant @has_bounds_of(old self)
+    invariant every at in 0..@stride(), row in @top..@bottom {
+      @word(at, row)
+        == if other.top <= row < min(y, other.bottom) {
+          merge((old self).word(at, row), other.word(at, row))
+        } else {
+          (old self).word(at, row)
+        }
+    }
+
     theirs = other.row(y)
     for at, edit word in @row(y) { word = merge(word, theirs[at]) }
   }
