@@ -1,5 +1,5 @@
 // Shrinks a mask from its edges. That finds both the outlines and the room for a pattern.
-import ./mask { Mask }
+import ./mask { Mask, row_covers }
 
 // Whether the mask has all of the square around this pixel. A square with an even side reaches one
 // pixel further right and down than left and up.
@@ -38,10 +38,6 @@ spec fn leaves_no_gaps(offsets: [Int]) -> Bool {
   every at in 0..offsets.size {
     offsets[at].abs() <= reach_before(offsets[..at]) + 1 + reach_after(offsets[..at])
   }
-}
-
-spec fn row_covers(row: [u64], x: Int) -> Bool {
-  0 <= x < 64 * row.size and has_bit(row[x / 64], x % 64)
 }
 
 // `margin` is how many blank words a row needs at each end, to give all its pixels neighbors.

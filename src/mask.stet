@@ -17,6 +17,10 @@ pub spec fn Mask.word(self, at: Int, y: Int) -> u64 {
   if 0 <= at < stride and @top <= y < @bottom { @words[(y - @top) * stride + at] } else { 0 }
 }
 
+pub spec fn row_covers(row: [u64], x: Int) -> Bool {
+  0 <= x < 64 * row.size and has_bit(row[x / 64], x % 64)
+}
+
 pub spec fn Mask.has_bounds_of(self, other: Mask) -> Bool {
   @width == other.width and @top == other.top and @bottom == other.bottom
 }
@@ -45,6 +49,16 @@ pub fn Mask.has(self, x: Int, y: Int) -> Bool {
   claim result == (x < @width and @covers(x, y))
 
   0 <= x < @width and @top <= y < @bottom and (@row(y)[x / 64] >> (x % 64)) & 1 == 1
+}
+
+pub inline fn Mask.flip(edit self, x: Int, y: Int) {
+  require 0 <= x < 64 * @stride()
+  claim @has_bounds_of(old self)
+  claim every column: Int, row: Int {
+    (@covers(column, row) != (old self).covers(column, row)) == (column == x and row == y)
+  }
+
+  @row(y)[x / 64] ^= u64(1) << (x % 64)
 }
 
 pub fn Mask.count(self) -> Int { @words.sum(word => word.count_ones()) }
