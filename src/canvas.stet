@@ -22,8 +22,14 @@ pub type Canvas { pub readonly shield: Mask, pub readonly planes: List<Mask> }
     }
   }
 
-pub spec fn Canvas.has_color(self, color: Int, x: Int, y: Int) -> Bool {
-  0 <= color < @planes.size and @planes[color].covers(x, y)
+// This is -1 outside the shield.
+pub spec fn Canvas.color_at(self, x: Int, y: Int) -> Int {
+  opaque
+
+  claim -1 <= result < @planes.size and (result >= 0) == @shield.covers(x, y)
+  claim every color in 0..@planes.size { @planes[color].covers(x, y) == (color == result) }
+
+  @planes.find_where(plane => plane.covers(x, y)) else -1
 }
 
 // The whole shield starts with color 0.
@@ -41,12 +47,12 @@ pub fn Canvas.paint(edit self, region: Mask, color: Size) {
 
   // The region takes this color as far as it's in the shield, and the other pixels keep theirs.
   claim @shield == old @shield and @planes.size == old @planes.size
-  claim every plane: Int, x: Int, y: Int {
-    @has_color(plane, x, y)
+  claim every x: Int, y: Int {
+    @color_at(x, y)
       == if region.covers(x, y) and @shield.covers(x, y) {
-        plane == color
+        color
       } else {
-        (old self).has_color(plane, x, y)
+        (old self).color_at(x, y)
       }
   }
 
@@ -68,12 +74,9 @@ pub fn Canvas.exchange(edit self, region: Mask, first: Size, second: Size) {
 
   // In the region, each of the two colors becomes the other. Nothing else changes.
   claim @shield == old @shield and @planes.size == old @planes.size
-  claim every color: Int, x: Int, y: Int {
-    @has_color(color, x, y) == (old self).has_color(
-      if region.covers(x, y) { partner(color, first, second) } else { color },
-      x,
-      y,
-    )
+  claim every x: Int, y: Int {
+    was = (old self).color_at(x, y)
+    @color_at(x, y) == if region.covers(x, y) { partner(was, first, second) } else { was }
   }
 
   @planes.edit_two(first, second, (edit a, edit b) => swap_region(edit a, edit b, region))

@@ -48,7 +48,7 @@ pub fn engrave(canvas: Canvas, hatchings: [Hatching], line: Size) -> Engraving {
     interior.intersect(inside_rim)
     prove every x: Int, y: Int { interior.covers(x, y) == is_clear(canvas, color, x, y, line) }
     prove every other: Int, x: Int, y: Int {
-      if is_clear(canvas, other, x, y, line) { canvas.has_color(other, x, y) }
+      if is_clear(canvas, other, x, y, line) { canvas.color_at(x, y) == other }
     }
 
     cut_pattern(edit ink, interior, hatchings[color].pattern)
