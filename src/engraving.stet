@@ -12,7 +12,11 @@ pub data Hatching { pattern: Pattern, room_needed: Size }
 pub data Engraving { ink: Mask, small_areas: List<List<Area>> }
 
 // Whether a pixel has this color, and is on neither the rim nor a line between two colors.
-pub spec fn is_clear(canvas: Canvas, color: Int, x: Int, y: Int, line: Int) -> Bool {
+pub spec fn is_clear(canvas: Canvas, color: Int, x: Int, y: Int, line: Size) -> Bool {
+  opaque
+
+  claim if result { canvas.color_at(x, y) == color and color >= 0 }
+
   0 <= color < canvas.planes.size
     and has_square(canvas.planes[color], x, y, line + 1)
     and has_square(canvas.shield, x, y, 2 * line + 1)
@@ -20,7 +24,7 @@ pub spec fn is_clear(canvas: Canvas, color: Int, x: Int, y: Int, line: Int) -> B
 
 // A pixel that's clear of the outlines has its color's pattern, as that's laid from the picture's
 // corner. The rest of the shield is ink, and nothing outside it is.
-pub spec fn is_hatched(ink: Mask, canvas: Canvas, hatchings: [Hatching], line: Int) -> Bool {
+pub spec fn is_hatched(ink: Mask, canvas: Canvas, hatchings: [Hatching], line: Size) -> Bool {
   every x in 0..ink.width, y in 0..ink.bottom {
     ink.covers(x, y)
       == (canvas.shield.covers(x, y) and every color in 0..hatchings.size {
@@ -47,10 +51,6 @@ pub fn engrave(canvas: Canvas, hatchings: [Hatching], line: Size) -> Engraving {
     erode(edit interior, line + 1)
     interior.intersect(inside_rim)
     prove every x: Int, y: Int { interior.covers(x, y) == is_clear(canvas, color, x, y, line) }
-    prove every other: Int, x: Int, y: Int {
-      if is_clear(canvas, other, x, y, line) { canvas.color_at(x, y) == other }
-    }
-
     cut_pattern(edit ink, interior, hatchings[color].pattern)
 
     erode(edit interior, hatchings[color].room_needed)

@@ -48,7 +48,7 @@ fn run(options: Options) {
   io.make_folders(folder)
   for arms in shields {
     for width in Set.of(options.widths) {
-      Plate { ink, notes } = plate.draw(arms, key, width, options.line)
+      Plate { ink, notes, .. } = plate.draw(arms, key, width, options.line)
       name = "{arms.name}-{width}.{options.format.name}"
 
       // The notes go first, so that no picture is saved if its notes were lost.

@@ -8,6 +8,8 @@ pub type Pattern { pub readonly width: Size, pub readonly height: Size, tile: Li
 
 // Whether the pattern has ink at this pixel of any picture.
 pub spec fn Pattern.covers(self, x: Int, y: Int) -> Bool {
+  opaque
+
   x >= 0 and y >= 0 and @tile_has(x % @width, y % @height)
 }
 

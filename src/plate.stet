@@ -1,32 +1,57 @@
 // Draws a coat of arms at one size. Nothing is scaled from another size.
 import ./arms { Arms }
 import ./canvas { Canvas }
-import ./design { Source }
-import ./engraving { Hatching, engrave }
+import ./design { Design, Source }
+import ./engraving { Hatching, engrave, is_clear }
 import ./geometry { Frame, Vector, Width, shield_outline }
 import ./key { Key }
 import ./layout { lay_out }
 import ./mask { Mask }
 import ./note { Note }
-import ./shape { fill_rings }
+import ./shape { fill_rings, rings_cover }
 
-pub data Plate { ink: Mask, notes: List<Note> }
+// `canvas` has the colors before hatching.
+pub data Plate { ink: Mask, notes: List<Note>, canvas: ProofOnly<Canvas> }
 
 pub fn draw(arms: Arms, key: Key, width: Width, line: Size) -> Plate {
-  height = (6 * width).ceil_div(5)
-  frame = Frame {
-    center: Vector(F64(width) / 2.0, F64(height) / 2.0),
-    width: F64(width),
-    height: F64(height),
+  claim result.ink.width == width
+    and result.ink.top == 0
+    and result.ink.bottom == (6 * width).ceil_div(5)
+
+  // Just the pixels inside the shield's outline have a color, and it's the one that the layout
+  // gives.
+  claim every x in 0..width, y in 0..result.ink.bottom {
+    if rings_cover([shield_outline(frame_of(width))], x, y) {
+      0 <= result.canvas.color_at(x, y) < arms.colors.size
+        and result.canvas.color_at(x, y) == design_of(arms, width).color_at(x, y)
+    } else {
+      not result.canvas.shield.covers(x, y)
+    }
   }
 
-  outline = shield_outline(frame)
-  var canvas = Canvas.new(fill_rings([outline], width, 0, height), arms.colors.size)
-  lost = lay_out(arms.field, frame, :rings([outline])).paint(edit canvas)
+  // Clear of the outlines, a pixel is the key's pattern for its color, laid from the picture's
+  // corner. So that pattern is the same in every area and at every size.
+  claim every x in 0..width, y in 0..result.ink.bottom {
+    color = result.canvas.color_at(x, y)
+    result.ink.covers(x, y)
+      == if is_clear(result.canvas, color, x, y, line) {
+        key.patterns[arms.colors[color]].covers(x, y)
+      } else {
+        result.canvas.shield.covers(x, y)
+      }
+  }
+
+  shield = fill_rings([shield_outline(frame_of(width))], width, 0, height_of(width))
+  var canvas = Canvas.new(shield, arms.colors.size)
+  lost = design_of(arms, width).paint(edit canvas)
   hatchings = arms.colors.map(color => Hatching {
     pattern: key.patterns[color],
     room_needed: key.room_needed(color),
   })
+
+  prove every color in 0..hatchings.size {
+    hatchings[color].pattern == key.patterns[arms.colors[color]]
+  }
 
   engraving = engrave(canvas, hatchings, line)
 
@@ -41,5 +66,17 @@ pub fn draw(arms: Arms, key: Key, width: Width, line: Size) -> Plate {
     for area in areas { notes.push(:small_area(arms.colors[color], area)) }
   }
 
-  Plate { ink: engraving.ink, notes }
+  Plate { ink: engraving.ink, notes, canvas: proof_only(canvas) }
+}
+
+fn height_of(width: Width) -> Size { (6 * width).ceil_div(5) }
+
+fn frame_of(width: Width) -> Frame {
+  (across, down) = (F64(width), F64(height_of(width)))
+  Frame { center: Vector(across / 2.0, down / 2.0), width: across, height: down }
+}
+
+fn design_of(arms: Arms, width: Width) -> Design {
+  frame = frame_of(width)
+  lay_out(arms.field, frame, :rings([shield_outline(frame)]))
 }
