@@ -4,11 +4,13 @@
 //
 // It reads each row as runs of pixels, and joins those to the runs above them by union-find.
 import ./mask { Mask }
+import ./run { Run, find_runs }
 
 // `right` and `bottom` are just past the area.
 pub data Area { left: Int, top: Int, right: Int, bottom: Int, pixels: Int }
 
-type Run { start: Int, end: Int, group: Size }
+// `groups` has the group of each run.
+type Row { runs: List<Run> = [], groups: List<Size> = [] }
 
 // Only a group that's its own parent is up to date. A parent always comes before its children.
 type Group { parent: Size, area: Area, is_marked: Bool }
@@ -16,24 +18,34 @@ type Group { parent: Size, area: Area, is_marked: Bool }
 // Returns the areas that have none of the marks in them, in the order of their first pixels. The
 // marks have to be pixels of the mask.
 pub fn unmarked_areas(mask: Mask, marks: Mask) -> List<Area> {
-  var groups = List<Group>(), above = List<Run>(), runs = List<Run>()
+  var groups = List<Group>(), above = Row {}, row = Row {}, marked = List<Run>()
   for y in mask.top..mask.bottom {
-    var passed = 0
-    each_run(mask.row(y), (start, end) => {
-      while passed < above.size and above[passed].end <= start { passed += 1 }
-      area = Area { left: start, top: y, right: end, bottom: y + 1, pixels: end - start }
+    find_runs(mask.row(y), edit row.runs)
+    row.groups.clear()
+    var first = 0
+    for run in row.runs {
+      while first < above.runs.size and above.runs[first].end <= run.start { first += 1 }
+      var end = first
+      while end < above.runs.size and above.runs[end].start < run.end { end += 1 }
+      area = Area {
+        left: run.start,
+        top: y,
+        right: run.end,
+        bottom: y + 1,
+        pixels: run.end - run.start,
+      }
 
-      runs.push(Run { start, end, group: add_run(edit groups, area, above[passed..]) })
-    })
+      row.groups.push(add_run(edit groups, area, above.groups[first..end]))
+    }
 
-    each_run(marks.row(y), (start, _) => {
-      run = runs[runs.partition_point(each => each.end <= start)]
-      root = find_root(edit groups, run.group)
+    find_runs(marks.row(y), edit marked)
+    for mark in marked {
+      root =
+        find_root(edit groups, row.groups[row.runs.partition_point(run => run.end <= mark.start)])
       groups[root].is_marked = true
-    })
+    }
 
-    swap(edit above, edit runs)
-    runs.clear()
+    swap(edit above, edit row)
   }
 
   var areas = List<Area>()
@@ -54,33 +66,16 @@ pub fn Area.is_loose_tip(self, mask: Mask) -> Bool {
   })
 }
 
-// Calls `visit` with where each run of set bits starts, and where it has ended.
-inline fn each_run(row: [u64], visit: fn(Int, Int)) {
-  var start: Int? = none
-  for at, word in row {
-    var changes = word ^ ((word <<% 1) | (if start is none { 0 } else { 1 }))
-    while changes != 0 {
-      x = 64 * at + changes.trailing_zeros()
-      changes &= changes - 1
-      if start.take() is some(from) { visit(from, x) } else { start = x }
-    }
-  }
-
-  if start is some(from) { visit(from, 64 * row.size) }
-}
-
-// Joins a run to the ones that it touches, which are at the front of `above`, and returns its
-// group.
-fn add_run(edit groups: List<Group>, run: Area, above: [Run]) -> Size {
-  touching = above[..above.find_where(other => other.start >= run.right) else above.size]
+// Joins a run to the groups that it touches, and returns its group.
+fn add_run(edit groups: List<Group>, run: Area, touching: [Size]) -> Size {
   [first, ..] = touching else {
     groups.push(Group { parent: groups.size, area: run, is_marked: false })
     return groups.size - 1
   }
 
-  var root = find_root(edit groups, first.group)
+  var root = find_root(edit groups, first)
   for other in touching[1..] {
-    other_root = find_root(edit groups, other.group)
+    other_root = find_root(edit groups, other)
     if other_root == root { continue }
     child = max(root, other_root)
     root = min(root, other_root)
