@@ -3,57 +3,180 @@
 // of the field on the division's other side.
 //
 // It reads each row as runs of pixels, and joins those to the runs above them by union-find.
+part proofs/area
+
+import ./groups { Groups, a_run_is_a_piece }
 import ./mask { Mask }
-import ./run { Run, find_runs }
+import ./pixel { Pixel, are_joined, joined_pixels_share_an_area, neighbors_are_joined }
+import ./run { Run, are_runs_of, read_runs }
 
 // `right` and `bottom` are just past the area.
 pub data Area { left: Int, top: Int, right: Int, bottom: Int, pixels: Int }
 
-// `groups` has the group of each run.
-type Row { runs: List<Run> = [], groups: List<Size> = [] }
+pub fn Area.of_run(run: Run, y: Int) -> Area {
+  Area { left: run.start, top: y, right: run.end, bottom: y + 1, pixels: run.end - run.start }
+}
 
-// Only a group that's its own parent is up to date. A parent always comes before its children.
-type Group { parent: Size, area: Area, is_marked: Bool }
+pub spec fn Area.contains(self, pixel: Pixel) -> Bool {
+  @left <= pixel.x < @right and @top <= pixel.y < @bottom
+}
 
-// Returns the areas that have none of the marks in them, in the order of their first pixels. The
-// marks have to be pixels of the mask.
-pub fn unmarked_areas(mask: Mask, marks: Mask) -> List<Area> {
-  var groups = List<Group>(), above = Row {}, row = Row {}, marked = List<Run>()
-  for y in mask.top..mask.bottom {
-    find_runs(mask.row(y), edit row.runs)
-    row.groups.clear()
-    var first = 0
-    for run in row.runs {
-      while first < above.runs.size and above.runs[first].end <= run.start { first += 1 }
-      var end = first
-      while end < above.runs.size and above.runs[end].start < run.end { end += 1 }
-      area = Area {
-        left: run.start,
-        top: y,
-        right: run.end,
-        bottom: y + 1,
-        pixels: run.end - run.start,
+// Whether this pixel's area reaches all four sides, and the count tells if it's a lone pixel.
+pub spec fn Area.is_tight(self, mask: Mask, pixel: Pixel) -> Bool {
+  @pixels >= 1
+    and (@pixels == 1) == (@right == @left + 1 and @bottom == @top + 1)
+    and (any other: Pixel { are_joined(mask, pixel, other) and other.x == @left })
+    and (any other: Pixel { are_joined(mask, pixel, other) and other.x == @right - 1 })
+    and (any other: Pixel { are_joined(mask, pixel, other) and other.y == @top })
+    and any other: Pixel { are_joined(mask, pixel, other) and other.y == @bottom - 1 }
+}
+
+// Whether this is the smallest rectangle that holds all of this pixel's area.
+pub spec fn Area.is_around(self, mask: Mask, pixel: Pixel) -> Bool {
+  opaque
+
+  claim if result { pixel.is_in(mask) }
+
+  @is_tight(mask, pixel) and every other: Pixel {
+    if are_joined(mask, pixel, other) { @contains(other) }
+  }
+}
+
+pub spec fn has_mark(mask: Mask, marks: Mask, pixel: Pixel) -> Bool {
+  any other: Pixel { are_joined(mask, pixel, other) and other.is_in(marks) }
+}
+
+// Whether the list has every area that's without a mark, and nothing else.
+pub spec fn are_unmarked_areas(areas: [Area], mask: Mask, marks: Mask) -> Bool {
+  (every pixel: Pixel {
+    if pixel.is_in(mask) and not has_mark(mask, marks, pixel) {
+      any area in areas { area.is_around(mask, pixel) }
+    }
+  })
+    and every area in areas {
+      any pixel: Pixel {
+        area.is_around(mask, pixel) and not has_mark(mask, marks, pixel)
       }
-
-      row.groups.push(add_run(edit groups, area, above.groups[first..end]))
     }
+}
 
-    find_runs(marks.row(y), edit marked)
-    for mark in marked {
-      root =
-        find_root(edit groups, row.groups[row.runs.partition_point(run => run.end <= mark.start)])
-      groups[root].is_marked = true
-    }
+// Returns the areas that have none of the marks in them, in the order of their first pixels.
+pub fn unmarked_areas(mask: Mask, marks: Mask) -> List<Area> {
+  proved require every pixel: Pixel {
+    if pixel.is_in(marks) { pixel.is_in(mask) }
+  }
 
+  claim are_unmarked_areas(result, mask, marks)
+
+  var groups = Groups.new(mask, marks), above = Row {}, row = Row {}, marked = List<Run>()
+  for y in mask.top..mask.bottom {
+    invariant groups.mask == mask and groups.marks == marks
+    invariant groups.has_rows_above(y) and groups.has_marks_above(y)
+    invariant above.is_added(groups, y - 1)
+
+    read_runs(mask, y, edit row.runs)
+    row.add_to(edit groups, above, y)
+    read_runs(marks, y, edit marked)
+    row.mark(edit groups, marked, proof_only(y))
     swap(edit above, edit row)
   }
 
-  var areas = List<Area>()
-  for at, group in groups {
-    if group.parent == at and not group.is_marked { areas.push(group.area) }
+  groups.unmarked_areas()
+}
+
+// `groups` has the group of each run.
+type Row { runs: List<Run> = [], groups: List<Size> = [] }
+
+fn Row.add_to(edit self, edit groups: Groups, above: Row, y: Size) {
+  proved require groups.has_rows_above(y),
+    above.is_added(groups, y - 1),
+    are_runs_of(@runs, groups.mask, y)
+  claim groups.builds_on(old groups) and groups.has_rows_above(y + 1) and @is_added(groups, y)
+
+  @groups.clear()
+  var first = 0
+  for at, run in @runs {
+    invariant @runs == old @runs and @groups.size == at and @agrees_with(groups, y)
+    invariant groups.builds_on(old groups) and groups.keeps_neighbors_together()
+    invariant above.agrees_with(groups, y - 1)
+    invariant every pixel: Pixel {
+      (groups.group_at(pixel) >= 0)
+        == (pixel.is_in(groups.mask)
+          and (pixel.y < y or pixel.y == y and at > 0 and pixel.x < @runs[at - 1].end))
+    }
+
+    invariant 0 <= first <= above.runs.size
+    invariant every passed in 0..first { at > 0 and above.runs[passed].end <= @runs[at - 1].start }
+
+    (start, end) = run.overlapping(above.runs, first)
+    first = start
+    touching = above.groups[start..end]
+    proof overlapping_runs_have_the_groups_above(groups, above, run, y, start, end)
+    prove every pixel: Pixel {
+      if pixel.y == y and pixel.is_in(groups.mask) and pixel.x < run.start {
+        at > 0 and pixel.x < @runs[at - 1].end
+      }
+    }
+
+    @groups.push(add_run(edit groups, run, y, touching))
+  }
+}
+
+// Joins a run to the groups that it touches, and returns its group.
+fn add_run(edit groups: Groups, run: Run, y: Size, touching: [Size]) -> Size {
+  proved require groups.lacks(run, y), are_groups_above(touching, groups, run, y)
+  proved require groups.keeps_neighbors_together()
+  proved require every pixel: Pixel {
+    if groups.group_at(pixel) >= 0 { pixel.y < y or pixel.y == y and pixel.x < run.start - 1 }
   }
 
-  areas
+  claim groups.builds_on(old groups) and groups.keeps_neighbors_together()
+  claim groups.has_added(old groups, run, y, result)
+
+  [first, ..] = touching else return groups.start(run, y)
+  groups.extend(first, run, y)
+  for at in 1..touching.size {
+    invariant groups.builds_on(old groups) and groups.has_added(old groups, run, y, first)
+    invariant every done in 0..at {
+      every pixel: Pixel {
+        if groups.group_at(pixel) == touching[done] {
+          groups.root_at(pixel) == groups.root_at(run.first(y))
+        }
+      }
+    }
+
+    groups.merge(first, touching[at], proof_only(run.first(y)))
+  }
+
+  first
+}
+
+fn Row.mark(self, edit groups: Groups, marked: [Run], y: ProofOnly<Int>) {
+  proved require @is_added(groups, y), are_runs_of(marked, groups.marks, y)
+  proved require groups.has_marks_above(y)
+  proved require every pixel: Pixel {
+    if pixel.is_in(groups.marks) { pixel.is_in(groups.mask) }
+  }
+
+  claim groups.builds_on(old groups) and groups.has_marks_above(y + 1)
+  claim every pixel: Pixel { groups.group_at(pixel) == (old groups).group_at(pixel) }
+
+  for at, mark in marked {
+    invariant groups.builds_on(old groups)
+    invariant every pixel: Pixel { groups.group_at(pixel) == (old groups).group_at(pixel) }
+    invariant every done in 0..at {
+      every pixel: Pixel {
+        if marked[done].has(y, pixel) { groups.is_marked_at(pixel) }
+      }
+    }
+
+    holder = @runs.partition_point(run => run.end <= mark.start)
+    prove mark.first(y).is_in(groups.marks) and mark.first(y).is_in(groups.mask)
+    prove holder < @runs.size and @runs[holder].has(y, mark.first(y))
+    prove not Pixel { x: @runs[holder].end, y }.is_in(groups.marks)
+    prove mark.end <= @runs[holder].end
+    groups.mark(@groups[holder], proof_only(mark.first(y)))
+  }
 }
 
 // Whether this is one pixel that touches a larger area at a corner. A sharp point that runs at a
@@ -66,41 +189,10 @@ pub fn Area.is_loose_tip(self, mask: Mask) -> Bool {
   })
 }
 
-// Joins a run to the groups that it touches, and returns its group.
-fn add_run(edit groups: List<Group>, run: Area, touching: [Size]) -> Size {
-  [first, ..] = touching else {
-    groups.push(Group { parent: groups.size, area: run, is_marked: false })
-    return groups.size - 1
-  }
-
-  var root = find_root(edit groups, first)
-  for other in touching[1..] {
-    other_root = find_root(edit groups, other)
-    if other_root == root { continue }
-    child = max(root, other_root)
-    root = min(root, other_root)
-    groups[child].parent = root
-    groups[root].area.absorb(groups[child].area)
-    groups[root].is_marked |= groups[child].is_marked
-  }
-
-  groups[root].area.absorb(run)
-  root
-}
-
-fn find_root(edit groups: [Group], group: Size) -> Size {
-  var at = group
-  while groups[at].parent != at {
-    groups[at].parent = groups[groups[at].parent].parent  // This shortens later searches.
-    at = groups[at].parent
-  }
-
-  at
-}
-
-fn Area.absorb(edit self, later: Area) {
-  @left = min(@left, later.left)
-  @right = max(@right, later.right)
-  @bottom = max(@bottom, later.bottom)
-  @pixels += later.pixels
+pub fn Area.absorb(edit self, other: Area) {
+  @left = min(@left, other.left)
+  @top = min(@top, other.top)
+  @right = max(@right, other.right)
+  @bottom = max(@bottom, other.bottom)
+  @pixels += other.pixels
 }

@@ -54,6 +54,10 @@ pub fn engrave(canvas: Canvas, hatchings: [Hatching], line: Size) -> Engraving {
     cut_pattern(edit ink, interior, hatchings[color].pattern)
 
     erode(edit interior, hatchings[color].room_needed)
+    prove every x: Int, y: Int {
+      if interior.covers(x, y) { is_clear(canvas, color, x, y, line) and plane.covers(x, y) }
+    }
+
     small_areas.push(unmarked_areas(plane, interior).filter(area => not area.is_loose_tip(plane)))
   }
 

@@ -8,6 +8,8 @@ pub data Mask { width: Size, top: Size, bottom: Size, words: List<u64> }
 
 // Whether the mask has this pixel. All of the claims about pixels are in these terms.
 pub spec fn Mask.covers(self, x: Int, y: Int) -> Bool {
+  claim if result { 0 <= x < @width + 64 and @top <= y < @bottom }
+
   x >= 0 and has_bit(@word(x / 64, y), x % 64)
 }
 

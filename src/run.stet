@@ -1,13 +1,64 @@
 // Reads a row of a mask as runs of pixels.
-import ./mask { row_covers }
+import ./mask { Mask, row_covers }
+import ./pixel { Pixel }
 
 // `end` is just past the run.
 pub data Run { start: Int, end: Int }
 
+pub spec fn Run.first(self, y: Int) -> Pixel { Pixel { x: @start, y } }
+
+pub spec fn Run.has(self, y: Int, pixel: Pixel) -> Bool {
+  pixel.y == y and @start <= pixel.x < @end
+}
+
+pub spec fn Run.overlaps(self, other: Run) -> Bool { other.start < @end and @start < other.end }
+
+// Whether these are all the runs in one row of the mask, in order.
+pub spec fn are_runs_of(runs: [Run], mask: Mask, y: Int) -> Bool {
+  are_in_order(runs)
+    and (every run in runs {
+      not mask.covers(run.end, y) and every x in run.start..run.end { mask.covers(x, y) }
+    })
+    and every pixel: Pixel {
+      if pixel.y == y and pixel.is_in(mask) {
+        any run in runs { run.has(y, pixel) }
+      }
+    }
+}
+
+pub spec fn are_in_order(runs: [Run]) -> Bool {
+  (every run in runs { run.start < run.end })
+    and every later in 0..runs.size, earlier in 0..later { runs[earlier].end < runs[later].start }
+}
+
+// Replaces the list's runs with those in one row of the mask.
+pub fn read_runs(mask: Mask, y: Int, edit runs: List<Run>) {
+  claim are_runs_of(runs, mask, y)
+
+  row = mask.row(y)
+  prove every x: Int { row_covers(row, x) == mask.covers(x, y) }
+  find_runs(row, edit runs)
+}
+
+// Returns where those that share a column with this run start and end, looking from `from` on.
+pub fn Run.overlapping(self, others: [Run], from: Size) -> (Size, Size) {
+  proved require are_in_order(others), @start < @end, from <= others.size
+  proved require every passed in 0..from { others[passed].end <= @start }
+  claim result.0 <= result.1 <= others.size
+  claim every passed in 0..result.0 { others[passed].end <= @start }
+  claim every at, other in others { @overlaps(other) == (result.0 <= at < result.1) }
+
+  var start = from
+  while start < others.size and others[start].end <= @start { start += 1 }
+  var end = start
+  while end < others.size and others[end].start < @end { end += 1 }
+  (start, end)
+}
+
 // Whether these are all of the row's runs that come before `limit`, in order.
-pub spec fn are_runs_before(runs: [Run], row: [u64], limit: Int) -> Bool {
+spec fn are_runs_before(runs: [Run], row: [u64], limit: Int) -> Bool {
   (every run in runs { is_run(run, row) and run.end <= limit })
-    and (every later in 0..runs.size, earlier in 0..later { runs[earlier].end < runs[later].start })
+    and are_in_order(runs)
     and every x in 0..limit {
       if row_covers(row, x) {
         any run in runs { run.start <= x < run.end }
@@ -15,15 +66,14 @@ pub spec fn are_runs_before(runs: [Run], row: [u64], limit: Int) -> Bool {
     }
 }
 
-pub spec fn is_run(run: Run, row: [u64]) -> Bool {
+spec fn is_run(run: Run, row: [u64]) -> Bool {
   0 <= run.start < run.end
     and not row_covers(row, run.start - 1)
     and not row_covers(row, run.end)
     and every x in run.start..run.end { row_covers(row, x) }
 }
 
-// Replaces the list's runs with this row's.
-pub fn find_runs(row: [u64], edit runs: List<Run>) {
+fn find_runs(row: [u64], edit runs: List<Run>) {
   claim are_runs_before(runs, row, 64 * row.size)
 
   runs.clear()

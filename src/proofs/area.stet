@@ -1,0 +1,42 @@
+// Terms and lemmas for the proof that each run is joined to just the runs that it touches.
+part of area
+
+spec fn Row.is_added(self, groups: Groups, y: Int) -> Bool {
+  are_runs_of(@runs, groups.mask, y) and @groups.size == @runs.size and @agrees_with(groups, y)
+}
+
+spec fn Row.agrees_with(self, groups: Groups, y: Int) -> Bool {
+  @groups.size <= @runs.size and every at in 0..@groups.size {
+    every pixel: Pixel {
+      if @runs[at].has(y, pixel) { groups.group_at(pixel) == @groups[at] }
+    }
+  }
+}
+
+spec fn are_groups_above(touching: [Size], groups: Groups, run: Run, y: Size) -> Bool {
+  (every group in touching { groups.is_in_area_of(group, run.first(y)) }) and every pixel: Pixel {
+    if run.has(y - 1, pixel) and groups.group_at(pixel) >= 0 {
+      any group in touching { group == groups.group_at(pixel) }
+    }
+  }
+}
+
+proof fn overlapping_runs_have_the_groups_above(
+  groups: Groups,
+  above: Row,
+  run: Run,
+  y: Size,
+  start: Size,
+  end: Size,
+) {
+  require above.is_added(groups, y - 1), groups.lacks(run, y), start <= end <= above.runs.size
+  require every at, other in above.runs { run.overlaps(other) == (start <= at < end) }
+  claim are_groups_above(above.groups[start..end], groups, run, y)
+
+  a_run_is_a_piece(groups.mask, run, y)
+  prove every at in start..end { groups.is_in_area_of(above.groups[at], run.first(y)) } by {
+    x = max(run.start, above.runs[at].start)
+    joined_pixels_share_an_area(groups.mask, run.first(y), Pixel { x, y })
+    neighbors_are_joined(groups.mask, Pixel { x, y }, Pixel { x, y: y - 1 })
+  }
+}
