@@ -7,7 +7,10 @@ part proofs/area
 
 import ./groups { Groups, a_run_is_a_piece }
 import ./mask { Mask }
-import ./pixel { Pixel, are_joined, joined_pixels_share_an_area, neighbors_are_joined }
+import ./pixel {
+  Pixel, a_lone_pixel_is_its_own_area, are_joined, joined_pixels_share_an_area,
+  neighbors_are_joined,
+}
 import ./run { Run, are_runs_of, read_runs }
 
 // `right` and `bottom` are just past the area.
@@ -182,6 +185,13 @@ fn Row.mark(self, edit groups: Groups, marked: [Run], y: ProofOnly<Int>) {
 // Whether this is one pixel that touches a larger area at a corner. A sharp point that runs at a
 // slant, such as a star's, often ends in one.
 pub fn Area.is_loose_tip(self, mask: Mask) -> Bool {
+  proved require mask.ends_at_its_width()
+  claim every pixel: Pixel {
+    if @is_around(mask, pixel) { result == pixel.is_tip(mask) }
+  } by {
+    only_a_lone_pixel_counts_one(self, mask, pixel)
+  }
+
   @pixels == 1 and [(-1, -1), (1, -1), (-1, 1), (1, 1)].any(((dx, dy)) => {
     x = @left + dx
     y = @top + dy

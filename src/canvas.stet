@@ -2,7 +2,7 @@
 import ./mask { Mask }
 
 pub type Canvas { pub readonly shield: Mask, pub readonly planes: List<Mask> }
-  claim @shield.top == 0
+  claim @shield.top == 0 and @shield.ends_at_its_width()
   claim every color in 0..@planes.size { @planes[color].has_bounds_of(@shield) }
 
   // Every pixel of the shield has a color.
@@ -35,6 +35,7 @@ pub spec fn Canvas.color_at(self, x: Int, y: Int) -> Int {
 // The whole shield starts with color 0.
 pub fn Canvas.new(take shield: Mask, color_count: Size) -> Canvas {
   require color_count > 0, shield.top == 0
+  proved require shield.ends_at_its_width()
   claim result.shield == shield and result.planes.size == color_count
 
   var planes = List.filled(color_count, shield)

@@ -1,9 +1,10 @@
 // Replaces a canvas's colors with patterns, and draws the outlines.
-import ./area { Area, unmarked_areas }
+import ./area { Area, has_mark, unmarked_areas }
 import ./canvas { Canvas }
 import ./erosion { erode, has_square }
 import ./mask { Mask }
 import ./pattern { Pattern }
+import ./pixel { Pixel, are_joined }
 
 // An area shows the pattern if a square of side `room_needed` fits in it, clear of the outlines.
 pub data Hatching { pattern: Pattern, room_needed: Size }
@@ -33,18 +34,67 @@ pub spec fn is_hatched(ink: Mask, canvas: Canvas, hatchings: [Hatching], line: S
   }
 }
 
+// Whether the square around this pixel is all of one color, and clear of the outlines.
+pub spec fn has_room(canvas: Canvas, color: Int, center: Pixel, side: Int, line: Size) -> Bool {
+  opaque
+
+  claim if result and side > 0 { is_clear(canvas, color, center.x, center.y, line) }
+
+  every y in center.y - (side - 1) / 2..center.y + side / 2 + 1, x in center.x - (side - 1) / 2
+      ..center.x + side / 2 + 1 {
+    is_clear(canvas, color, x, y, line)
+  }
+}
+
+// Whether this pixel is in an area of this color that has no room for the square, and isn't a tip.
+pub spec fn needs_note(canvas: Canvas, color: Int, pixel: Pixel, side: Int, line: Size) -> Bool {
+  opaque
+
+  plane = canvas.planes.get(color) else return false
+  pixel.is_in(plane) and not pixel.is_tip(plane) and not any center: Pixel {
+    are_joined(plane, pixel, center) and has_room(canvas, color, center, side, line)
+  }
+}
+
+// Whether the list has every area of this color that needs a note, and nothing else.
+pub spec fn are_small_areas(
+  areas: [Area],
+  canvas: Canvas,
+  color: Int,
+  side: Int,
+  line: Size,
+) -> Bool {
+  plane = canvas.planes.get(color) else return false
+  (every pixel: Pixel {
+    if needs_note(canvas, color, pixel, side, line) {
+      any area in areas { area.is_around(plane, pixel) }
+    }
+  })
+    and every area in areas {
+      any pixel: Pixel {
+        area.is_around(plane, pixel) and needs_note(canvas, color, pixel, side, line)
+      }
+    }
+}
+
 // The shield starts out all black, and each pattern's white is cut
 // out of the inside of its color's areas. What's left uncut is the outlines, `line` pixels wide.
 pub fn engrave(canvas: Canvas, hatchings: [Hatching], line: Size) -> Engraving {
   require hatchings.size == canvas.planes.size
   claim result.ink.has_bounds_of(canvas.shield)
   claim is_hatched(result.ink, canvas, hatchings, line)
+  claim result.small_areas.size == hatchings.size and every color, areas in result.small_areas {
+    are_small_areas(areas, canvas, color, hatchings[color].room_needed, line)
+  }
 
   var ink = copy canvas.shield, inside_rim = copy canvas.shield, small_areas = List<List<Area>>()
   erode(edit inside_rim, 2 * line + 1)
   for color, plane in canvas.planes {
     invariant ink.has_bounds_of(canvas.shield)
     invariant is_hatched(ink, canvas, hatchings[..color], line)
+    invariant small_areas.size == color and every done, areas in small_areas {
+      are_small_areas(areas, canvas, done, hatchings[done].room_needed, line)
+    }
 
     // Each of two neighbors gives up half of the line between them.
     var interior = copy plane
@@ -52,16 +102,55 @@ pub fn engrave(canvas: Canvas, hatchings: [Hatching], line: Size) -> Engraving {
     interior.intersect(inside_rim)
     prove every x: Int, y: Int { interior.covers(x, y) == is_clear(canvas, color, x, y, line) }
     cut_pattern(edit ink, interior, hatchings[color].pattern)
-
-    erode(edit interior, hatchings[color].room_needed)
-    prove every x: Int, y: Int {
-      if interior.covers(x, y) { is_clear(canvas, color, x, y, line) and plane.covers(x, y) }
-    }
-
-    small_areas.push(unmarked_areas(plane, interior).filter(area => not area.is_loose_tip(plane)))
+    small_areas.push(
+      find_small_areas(canvas, color, interior, hatchings[color].room_needed, proof_only(line))
+    )
   }
 
   Engraving { ink, small_areas }
+}
+
+fn find_small_areas(
+  canvas: Canvas,
+  color: Size,
+  take interior: Mask,
+  side: Size,
+  line: ProofOnly<Size>,
+) -> List<Area> {
+  proved require every x: Int, y: Int {
+    interior.covers(x, y) == is_clear(canvas, color, x, y, line)
+  }
+
+  claim are_small_areas(result, canvas, color, side, line)
+
+  plane = canvas.planes[color]
+  erode(edit interior, side)
+  prove every pixel: Pixel {
+    pixel.is_in(interior) == has_room(canvas, color, pixel, side, line)
+  } by {
+    prove if pixel.is_in(plane) {
+      has_square(old interior, pixel.x, pixel.y, side) == has_room(canvas, color, pixel, side, line)
+    }
+  }
+
+  prove every pixel: Pixel {
+    needs_note(canvas, color, pixel, side, line)
+      == (pixel.is_in(plane) and not pixel.is_tip(plane) and not has_mark(plane, interior, pixel))
+  }
+
+  without_tips(unmarked_areas(plane, interior), plane)
+}
+
+fn without_tips(areas: [Area], plane: Mask) -> List<Area> {
+  proved require plane.ends_at_its_width()
+  claim every area in result { areas.has(area) }
+  claim every area in areas {
+    every pixel: Pixel {
+      if area.is_around(plane, pixel) { result.has(area) != pixel.is_tip(plane) }
+    }
+  }
+
+  areas.filter(area => not area.is_loose_tip(plane))
 }
 
 fn cut_pattern(edit ink: Mask, interior: Mask, pattern: Pattern) {

@@ -21,6 +21,15 @@ pub fn Key.parse(text: Str) -> Key {
 // Returns the side of the square that an area has to hold for a reader to tell its color. A flat
 // color has no repeat, but could be taken for a gap or a stroke of the key's coarsest pattern.
 pub fn Key.room_needed(self, color: Str) -> Size {
+  spec pattern = @patterns[color]
+  claim result >= pattern.width and result >= pattern.height
+  claim if pattern.is_flat() {
+    (every _, other in @patterns { result >= max(other.width, other.height) })
+      and any _, other in @patterns { result == max(other.width, other.height) }
+  } else {
+    result == max(pattern.width, pattern.height)
+  }
+
   var side = @patterns[color].repeat()
   if @patterns[color].is_flat() {
     for _, other in @patterns { side = max(side, other.repeat()) }

@@ -23,6 +23,10 @@ pub spec fn row_covers(row: [u64], x: Int) -> Bool {
   0 <= x < 64 * row.size and has_bit(row[x / 64], x % 64)
 }
 
+pub spec fn Mask.ends_at_its_width(self) -> Bool {
+  every x: Int, y: Int { x < @width or not @covers(x, y) }
+}
+
 pub spec fn Mask.has_bounds_of(self, other: Mask) -> Bool {
   @width == other.width and @top == other.top and @bottom == other.bottom
 }

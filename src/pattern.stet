@@ -38,7 +38,16 @@ pub fn Pattern.is_ink(self, x: Size, y: Size) -> Bool {
 }
 
 // Whether it's all paper or all ink.
-pub fn Pattern.is_flat(self) -> Bool { @tile.all(pixel => pixel == @tile[0]) }
+pub fn Pattern.is_flat(self) -> Bool {
+  claim result
+    == every column in 0..@width, row in 0..@height { @tile_has(column, row) == @tile_has(0, 0) }
+
+  prove every at, pixel in @tile {
+    pixel == @tile_has(at % @width, at / @width) and at / @width < @height
+  }
+
+  @tile.all(pixel => pixel == @tile[0])
+}
 
 // A square of this side holds a whole repeat of the pattern, wherever it's put.
 pub fn Pattern.repeat(self) -> Size { max(@width, @height) }

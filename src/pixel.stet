@@ -9,6 +9,28 @@ pub spec fn Pixel.is_beside(self, other: Pixel) -> Bool {
   (@x - other.x).abs() + (@y - other.y).abs() == 1
 }
 
+pub spec fn Pixel.is_alone(self, mask: Mask) -> Bool {
+  not (mask.covers(@x - 1, @y)
+    or mask.covers(@x + 1, @y)
+    or mask.covers(@x, @y - 1)
+    or mask.covers(@x, @y + 1))
+}
+
+pub spec fn Pixel.is_in_larger_area(self, mask: Mask) -> Bool {
+  @is_in(mask) and not @is_alone(mask)
+}
+
+// Whether this pixel is an area by itself, and touches a larger one at a corner.
+pub spec fn Pixel.is_tip(self, mask: Mask) -> Bool {
+  opaque
+
+  @is_alone(mask)
+    and (Pixel { x: @x - 1, y: @y - 1 }.is_in_larger_area(mask)
+      or Pixel { x: @x + 1, y: @y - 1 }.is_in_larger_area(mask)
+      or Pixel { x: @x - 1, y: @y + 1 }.is_in_larger_area(mask)
+      or Pixel { x: @x + 1, y: @y + 1 }.is_in_larger_area(mask))
+}
+
 pub spec data Walk { pixels: List<Pixel> }
 
 pub spec fn Walk.leads(self, mask: Mask, from: Pixel, to: Pixel) -> Bool {
@@ -70,5 +92,20 @@ pub proof fn a_run_is_joined(mask: Mask, first: Pixel, last: Pixel) {
     a_run_is_joined(mask, next, last)
     neighbors_are_joined(mask, first, next)
     joined_pixels_share_an_area(mask, first, next)
+  }
+}
+
+pub proof fn a_lone_pixel_is_its_own_area(mask: Mask, pixel: Pixel) {
+  require pixel.is_alone(mask)
+  claim every other: Pixel {
+    if are_joined(mask, pixel, other) { other == pixel }
+  }
+
+  prove every walk: Walk, other: Pixel {
+    if walk.leads(mask, pixel, other) { other == pixel }
+  } by {
+    prove if walk.pixels.size > 1 {
+      pixel.is_beside(walk.pixels[1]) and walk.pixels[1].is_in(mask)
+    }
   }
 }

@@ -1,13 +1,15 @@
 // Draws a coat of arms at one size. Nothing is scaled from another size.
+import ./area { Area }
 import ./arms { Arms }
 import ./canvas { Canvas }
 import ./design { Design, Source }
-import ./engraving { Hatching, engrave, is_clear }
+import ./engraving { Hatching, engrave, is_clear, needs_note }
 import ./geometry { Frame, Vector, Width, shield_outline }
 import ./key { Key }
 import ./layout { lay_out }
 import ./mask { Mask }
 import ./note { Note }
+import ./pixel { Pixel }
 import ./shape { fill_rings, rings_cover }
 
 // `canvas` has the colors before hatching.
@@ -41,6 +43,31 @@ pub fn draw(arms: Arms, key: Key, width: Width, line: Size) -> Plate {
       }
   }
 
+  // Every area that's too small to show its pattern has a note, with its color and its rectangle.
+  claim every color, name in arms.colors {
+    every pixel: Pixel {
+      if needs_note(result.canvas, color, pixel, key.room_needed(name), line) {
+        any note in result.notes {
+          note is :small_area(noted, area)
+            and noted == name
+            and area.is_around(result.canvas.planes[color], pixel)
+        }
+      }
+    }
+  }
+
+  // No other area is called too small.
+  claim every note in result.notes {
+    if note is :small_area(noted, area) {
+      any color, name in arms.colors {
+        noted == name and any pixel: Pixel {
+          needs_note(result.canvas, color, pixel, key.room_needed(name), line)
+            and area.is_around(result.canvas.planes[color], pixel)
+        }
+      }
+    }
+  }
+
   shield = fill_rings([shield_outline(frame_of(width))], width, 0, height_of(width))
   var canvas = Canvas.new(shield, arms.colors.size)
   lost = design_of(arms, width).paint(edit canvas)
@@ -54,6 +81,13 @@ pub fn draw(arms: Arms, key: Key, width: Width, line: Size) -> Plate {
   }
 
   engraving = engrave(canvas, hatchings, line)
+  var notes = notes_on_lost_parts(lost)
+  note_small_areas(edit notes, arms.colors, engraving.small_areas)
+  Plate { ink: engraving.ink, notes, canvas: proof_only(canvas) }
+}
+
+fn notes_on_lost_parts(lost: [Source]) -> List<Note> {
+  claim every note in result { note is :lost(_, _) }
 
   // One word can stand for several parts, as it does in a figure with several places.
   var copies_lost = Map<Source, Int>(), notes = List<Note>()
@@ -62,11 +96,25 @@ pub fn draw(arms: Arms, key: Key, width: Width, line: Size) -> Plate {
   }
 
   for source, copies in copies_lost { notes.push(:lost(source, copies)) }
-  for color, areas in engraving.small_areas {
-    for area in areas { notes.push(:small_area(arms.colors[color], area)) }
+  notes
+}
+
+fn note_small_areas(edit notes: List<Note>, names: [Text], small_areas: [List<Area>]) {
+  require names.size == small_areas.size
+  claim (old notes).is_prefix_of(notes)
+  claim every color, areas in small_areas {
+    every area in areas { notes.has(:small_area(names[color], area)) }
   }
 
-  Plate { ink: engraving.ink, notes, canvas: proof_only(canvas) }
+  claim every note in notes {
+    (old notes).has(note)
+      or note is :small_area(name, area)
+        and any color, areas in small_areas { name == names[color] and areas.has(area) }
+  }
+
+  for color, areas in small_areas {
+    for area in areas { notes.push(:small_area(names[color], area)) }
+  }
 }
 
 fn height_of(width: Width) -> Size { (6 * width).ceil_div(5) }
