@@ -1,5 +1,7 @@
 // A coat of arms as it's laid out at one size, and how that's painted. Divisions, bands and figures
 // are all just layers here.
+part proofs/design
+
 import scan { Position }
 import ./canvas { Canvas, partner }
 import ./mask { Mask }
@@ -41,12 +43,66 @@ spec fn color_after(layers: [Layer], count: Int, ground: Int, x: Int, y: Int) ->
   }
 }
 
+pub spec fn Design.has_part(self, part: Source) -> Bool {
+  match self {
+    :plain(_, source) => source == part
+    :layered(ground, layers) => ground.has_part(part) or has_part_among(layers, layers.size, part)
+  }
+}
+
+spec fn has_part_among(layers: [Layer], count: Int, part: Source) -> Bool {
+  if not (0 < count <= layers.size) { return false }
+  has_part_among(layers, count - 1, part) or match layers[count - 1].fill {
+    :cover(design) => design.has_part(part)
+    :exchange(exchange) => exchange.source == part
+  }
+}
+
+// Whether this part colors the pixel, or changes its color, and nothing later covers it.
+pub spec fn Design.shows(self, part: Source, x: Int, y: Int) -> Bool {
+  match self {
+    :plain(_, source) => source == part
+    :layered(ground, layers) =>
+      shows_after(layers, layers.size, ground.color_at(x, y), ground.shows(part, x, y), part, x, y)
+  }
+}
+
+spec fn shows_after(
+  layers: [Layer],
+  count: Int,
+  ground: Int,
+  in_ground: Bool,
+  part: Source,
+  x: Int,
+  y: Int,
+) -> Bool {
+  if not (0 < count <= layers.size) { return in_ground }
+  beneath = shows_after(layers, count - 1, ground, in_ground, part, x, y)
+  if not layers[count - 1].shape.covers(x, y) { return beneath }
+  match layers[count - 1].fill {
+    :cover(design) => design.shows(part, x, y)
+    :exchange(exchange) => beneath
+      or (exchange.source == part
+        and exchange.changes(color_after(layers, count - 1, ground, x, y)))
+  }
+}
+
+spec fn Exchange.changes(self, color: Int) -> Bool { color == @first or color == @second }
+
+pub spec fn Design.shows_in(self, region: Mask, part: Source) -> Bool {
+  any x: Int, y: Int { region.covers(x, y) and @shows(part, x, y) }
+}
+
 // Returns the parts that were lost, because they're tiny or hidden. They may have no pixels at all,
 // so a search of the canvas couldn't find them.
 pub fn Design.paint(self, edit canvas: Canvas) -> List<Source> {
   claim canvas.shield == old canvas.shield and canvas.planes.size == old canvas.planes.size
   claim every x in 0..canvas.shield.width, y in 0..canvas.shield.bottom {
     if canvas.shield.covers(x, y) { canvas.color_at(x, y) == @color_at(x, y) }
+  }
+
+  claim every part: Source {
+    if @has_part(part) { @shows_in(canvas.shield, part) or result.has(part) }
   }
 
   var lost = List<Source>()
@@ -67,6 +123,12 @@ fn Design.paint_region(self, edit canvas: Canvas, take region: Mask, edit lost: 
     canvas.color_at(x, y) == @painted_color(old canvas, old region, x, y)
   }
 
+  claim every part: Source {
+    if (old lost).has(part) or @has_part(part) and not @shows_in(old region, part) {
+      lost.has(part)
+    }
+  }
+
   match self {
     :plain(color, source) => {
       canvas.paint(region, color)
@@ -79,7 +141,7 @@ fn Design.paint_region(self, edit canvas: Canvas, take region: Mask, edit lost: 
           and canvas.planes.size == old canvas.planes.size
         invariant region.width == canvas.shield.width
         invariant every x: Int, y: Int {
-          if region.covers(x, y) { canvas.shield.covers(x, y) }
+          if region.covers(x, y) { (old region).covers(x, y) }
         }
 
         invariant every x in 0..canvas.shield.width, y in 0..canvas.shield.bottom {
@@ -92,40 +154,126 @@ fn Design.paint_region(self, edit canvas: Canvas, take region: Mask, edit lost: 
           exchanged(beneath, exchanges, x, y) == @painted_color(old canvas, old region, x, y)
         }
 
+        invariant every part: Source, x: Int, y: Int {
+          if region.covers(x, y)
+              and shows_after(
+                layers,
+                at,
+                ground.color_at(x, y),
+                ground.shows(part, x, y),
+                part,
+                x,
+                y,
+              ) {
+            @shows_in(old region, part)
+          }
+        }
+
+        invariant @shows_what_changes(old region, exchanges)
+        invariant every part: Source {
+          if (old lost).has(part) or @has_part(part) and not @shows_in(old region, part) {
+            lost.has(part)
+              or not @shows_in(old region, part)
+                and (ground.has_part(part)
+                  or has_part_among(layers, at, part)
+                  or is_waiting(part, exchanges))
+          }
+        }
+
         visible = layer.shape.mask(region)
         match layer.fill {
           :cover(design) => {
             region.remove(visible)
             design.paint_region(edit canvas, visible, edit lost)
           }
-          :exchange(exchange) => exchanges.push((visible, exchange))
+          :exchange(exchange) => {
+            prove every color: Int, x: Int, y: Int {
+              if visible.covers(x, y)
+                  and exchange.changes(color)
+                  and exchanged(color, exchanges, x, y) == @color_at(x, y) {
+                @shows_in(old region, exchange.source)
+              }
+            } by {
+              exchanges_keep_colors_apart(
+                exchanges,
+                color,
+                color_after(layers, at + 1, ground.color_at(x, y), x, y),
+                x,
+                y,
+              )
+              prove shows_after(
+                layers,
+                at + 1,
+                ground.color_at(x, y),
+                ground.shows(exchange.source, x, y),
+                exchange.source,
+                x,
+                y,
+              )
+            }
+
+            exchanges.push((visible, exchange))
+          }
         }
       }
 
       ground.paint_region(edit canvas, region, edit lost)
-      for at, (visible, Exchange { first, second, source }) in reverse exchanges {
-        invariant canvas.shield == old canvas.shield
-          and canvas.planes.size == old canvas.planes.size
-        invariant every x in 0..canvas.shield.width, y in 0..canvas.shield.bottom {
-          exchanged(canvas.color_at(x, y), exchanges[..at], x, y)
-            == @painted_color(old canvas, old region, x, y)
-        }
-
-        canvas.exchange(visible, first, second)
-        changed = visible.count_in(canvas.planes[first]) + visible.count_in(canvas.planes[second])
-        if changed <= max_lost_pixels { lost.push(source) }
-      }
+      make_exchanges(exchanges, edit canvas, edit lost, proof_only(self), proof_only(old region))
     }
   }
 }
 
-spec fn Design.painted_color(self, canvas: Canvas, region: Mask, x: Int, y: Int) -> Int {
-  if region.covers(x, y) { @color_at(x, y) } else { canvas.color_at(x, y) }
-}
+// Makes the exchanges that are all that's left to paint of a design in a region, lowest first.
+fn make_exchanges(
+  waiting: [(Mask, Exchange)],
+  edit canvas: Canvas,
+  edit lost: List<Source>,
+  design: ProofOnly<Design>,
+  region: ProofOnly<Mask>,
+) {
+  proved require design.shows_what_changes(region, waiting)
+  proved require every x in 0..canvas.shield.width, y in 0..canvas.shield.bottom {
+    if region.covers(x, y) {
+      exchanged(canvas.color_at(x, y), waiting, x, y) == design.color_at(x, y)
+    }
+  }
 
-// What a pixel's color will be once the waiting exchanges are made, from the last to the first.
-spec fn exchanged(color: Int, waiting: [(Mask, Exchange)], x: Int, y: Int) -> Int {
-  (visible, exchange) = waiting.last() else return color
-  next = if visible.covers(x, y) { partner(color, exchange.first, exchange.second) } else { color }
-  exchanged(next, waiting[..waiting.size - 1], x, y)
+  claim canvas.shield == old canvas.shield and canvas.planes.size == old canvas.planes.size
+  claim every x: Int, y: Int {
+    canvas.color_at(x, y) == exchanged((old canvas).color_at(x, y), waiting, x, y)
+  }
+
+  claim every part: Source {
+    if (old lost).has(part) or is_waiting(part, waiting) and not design.shows_in(region, part) {
+      lost.has(part)
+    }
+  }
+
+  for at, (visible, Exchange { first, second, source }) in reverse waiting {
+    invariant canvas.shield == old canvas.shield and canvas.planes.size == old canvas.planes.size
+    invariant every x: Int, y: Int {
+      exchanged(canvas.color_at(x, y), waiting[..at], x, y)
+        == exchanged((old canvas).color_at(x, y), waiting, x, y)
+    }
+
+    invariant design.shows_what_changes(region, waiting[..at])
+    invariant every part in old lost { lost.has(part) }
+    invariant every made in at..waiting.size {
+      part = waiting[made].1.source
+      lost.has(part) or design.shows_in(region, part)
+    }
+
+    canvas.exchange(visible, first, second)
+    prove every x: Int, y: Int {
+      if visible.covers(x, y)
+          and (canvas.planes[first].covers(x, y) or canvas.planes[second].covers(x, y)) {
+        design.shows_in(region, source)
+      }
+    } by {
+      prove exchanged(canvas.color_at(x, y), waiting[..at], x, y) == design.color_at(x, y)
+    }
+
+    changed = visible.count_in(canvas.planes[first]) + visible.count_in(canvas.planes[second])
+    if changed <= max_lost_pixels { lost.push(source) }
+  }
 }

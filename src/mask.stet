@@ -67,9 +67,21 @@ pub inline fn Mask.flip(edit self, x: Int, y: Int) {
   @row(y)[x / 64] ^= u64(1) << (x % 64)
 }
 
-pub fn Mask.count(self) -> Int { @words.sum(word => word.count_ones()) }
+pub fn Mask.count(self) -> Int {
+  claim if result > 0 {
+    any x: Int, y: Int { @covers(x, y) }
+  } by {
+    if @words.find_where(word => word != 0) is some(at) { set_bit_is_a_pixel(self, at) }
+  }
+
+  @words.sum(word => word.count_ones())
+}
 
 pub fn Mask.count_in(self, other: Mask) -> Int {
+  claim if result > 0 {
+    any x: Int, y: Int { @covers(x, y) and other.covers(x, y) }
+  }
+
   var shared = copy self
   shared.intersect(other)
   shared.count()
@@ -138,4 +150,14 @@ inline fn Mask.combine(edit self, other: Mask, merge: fn(u64, u64) -> u64) {
     theirs = other.row(y)
     for at, edit word in @row(y) { word = merge(word, theirs[at]) }
   }
+}
+
+proof fn set_bit_is_a_pixel(mask: Mask, at: Size) {
+  require at < mask.words.size, mask.words[at] != 0
+  claim any x: Int, y: Int { mask.covers(x, y) }
+
+  (word, stride) = (mask.words[at], mask.width.ceil_div(64))
+  prove has_bit(word, word.trailing_zeros())
+  prove mask.word(at % stride, mask.top + at / stride) == word
+  prove mask.covers(64 * (at % stride) + word.trailing_zeros(), mask.top + at / stride)
 }

@@ -68,6 +68,14 @@ pub fn draw(arms: Arms, key: Key, width: Width, line: Size) -> Plate {
     }
   }
 
+  // No color or counterchange of the layout is missing from the shield without a note.
+  claim every part: Source {
+    design = design_of(arms, width)
+    if design.has_part(part) and not design.shows_in(result.canvas.shield, part) {
+      any note in result.notes { note is :lost(source, _) and source == part }
+    }
+  }
+
   shield = fill_rings([shield_outline(frame_of(width))], width, 0, height_of(width))
   var canvas = Canvas.new(shield, arms.colors.size)
   lost = design_of(arms, width).paint(edit canvas)
@@ -88,15 +96,21 @@ pub fn draw(arms: Arms, key: Key, width: Width, line: Size) -> Plate {
 
 fn notes_on_lost_parts(lost: [Source]) -> List<Note> {
   claim every note in result { note is :lost(_, _) }
+  claim every part in lost {
+    any note in result { note is :lost(source, _) and source == part }
+  }
 
   // One word can stand for several parts, as it does in a figure with several places.
-  var copies_lost = Map<Source, Int>(), notes = List<Note>()
-  for source in lost.sorted_by(each => (each.position.line, each.position.column)) {
+  var copies_lost = Map<Source, Int>()
+  in_order = lost.sorted_by(each => (each.position.line, each.position.column))
+  for at, source in in_order {
+    invariant every done in 0..at { copies_lost.has(in_order[done]) }
+
     copies_lost.increment(source)
   }
 
-  for source, copies in copies_lost { notes.push(:lost(source, copies)) }
-  notes
+  prove every part in lost { copies_lost.has(part) }
+  copies_lost.entry_list().map(entry => Note.lost(entry.key, entry.value))
 }
 
 fn note_small_areas(edit notes: List<Note>, names: [Text], small_areas: [List<Area>]) {
