@@ -10,6 +10,11 @@ import ./pbm
 import ./plate { Plate }
 import ./png
 
+// Nothing is written until all of the key and the arms have been read without a mistake.
+claim before io.make_folders(_, _) { Key.parse returned _ and catalog.parse returned _ }
+claim before save_plate(_, _, _) { Key.parse returned _ and catalog.parse returned _ }
+claim never uses files except [files.read, io.make_folders, save_plate]
+
 type Format = png | pbm
 
 // Draws coats of arms in black and white, with hatching for their colors.
@@ -44,23 +49,32 @@ fn read_input<T: Owned>(file: cli.File, parse: fn(Str) -> T fails Mistake) -> T 
 fn run(options: Options) {
   key = read_input(options.key, text => Key.parse(text))
   shields = read_input(options.arms, text => catalog.parse(text, key))
-  folder = options.out.path()
-  io.make_folders(folder)
+  io.make_folders(options.out.path())
   for arms in shields {
     for width in Set.of(options.widths) {
-      Plate { ink, notes, .. } = plate.draw(arms, key, width, options.line)
       name = "{arms.name}-{width}.{options.format.name}"
-
-      // The notes go first, so that no picture is saved if its notes were lost.
-      io.write_stdout(
-        notes.map(note => "{name}: {note.describe(ink.width, ink.bottom)}\n").join("")
-      )
-      io.save("{folder}/{name}", match options.format {
-        :png => png.encode(ink, options.dpi)
-        :pbm => pbm.encode(ink)
-      })
+      save_plate(plate.draw(arms, key, width, options.line), name, options)
     }
   }
+}
+
+fn save_plate(plate: Plate, name: Str, options: Options) {
+  // No picture is saved unless its notes were printed.
+  claim before io.save(_, _, _) {
+    last io.write_stdout(printed) returned _ and printed == lines_of_notes(plate, name).bytes
+  }
+
+  claim never uses files except [io.save]
+
+  io.write_stdout(lines_of_notes(plate, name))
+  io.save("{options.out.path()}/{name}", match options.format {
+    :png => png.encode(plate.ink, options.dpi)
+    :pbm => pbm.encode(plate.ink)
+  })
+}
+
+fn lines_of_notes(plate: Plate, name: Str) -> Text {
+  plate.notes.map(note => "{name}: {note.describe(plate.ink.width, plate.ink.bottom)}\n").join("")
 }
 
 fn main() -> u8 {
