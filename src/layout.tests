@@ -107,3 +107,25 @@ test "a counterchange can take in an earlier charge, and leaves a third color al
   expect grid("(per-pale a .) (pale b) (fess counterchanged)", 3, 1) == ".ba"
   expect grid("(per-pale a .) (pale b) (fess (counterchanged a b))", 3, 1) == "ba."
 }
+
+test "a counterchange can take its second color from an earlier counterchange" {
+  expect grid(". (fess (counterchanged . a)) (pale counterchanged)", 3, 3) == ".a. a.a .a."
+}
+
+test "what's left out has its usual value" {
+  (short, full) = each(
+    ("chief", "chief (size 28)"),
+    ("fess", "fess (size 26)"),
+    ("pale", "pale (size 30)"),
+    ("bend", "bend (size 26)"),
+    ("bend-sinister", "bend-sinister (size 26)"),
+    ("chevron", "chevron (size 20)"),
+    ("cross", "cross (size 24)"),
+    ("saltire", "saltire (size 20) straight"),
+    ("fess wavy", "fess wavy (repeats 5)"),
+    ("billet", "billet (size 50) (at 50 50)"),
+    ("billet (at 20 20)", "billet (size 50) (at 20 20)"),
+    ("billet (at 20 20) (at 70 70)", "billet (size 28) (at 20 20) (at 70 70)"),
+  )
+  expect grid(". ({short} a)", 200, 200) == grid(". ({full} a)", 200, 200)
+}

@@ -20,6 +20,17 @@ test "each size is saved under the shield's name" with scenarios {
   })
 }
 
+test "by default, outlines are 3 pixels thick and a PNG is 600 dpi" with scenarios {
+  with_tool(() => {
+    for options in ["-o usual", "-o given --line 3 --dpi 600"] {
+      expect run_command("arms -k key -w 40 {options}") == CommandResult {}
+    }
+
+    expect read_file_bytes("usual/x-40.png") is some(usual)
+      and read_file_bytes("given/x-40.png") == usual
+  })
+}
+
 test "an area is flagged at just the sizes where it's too small" with scenarios {
   with_tool(() => {
     write_file("key", "(argent blank) (gules vertical (every 8))")
