@@ -73,9 +73,8 @@ pub fn unmarked_areas(mask: Mask, marks: Mask) -> List<Area> {
 
   var groups = Groups.new(mask, marks), above = Row {}, row = Row {}, marked = List<Run>()
   for y in mask.top..mask.bottom {
-    invariant groups.mask == mask and groups.marks == marks
+    // The groups are the areas as far as the rows above show them, with the marks in those rows.
     invariant groups.has_rows_above(y) and groups.has_marks_above(y)
-    invariant above.is_added(groups, y - 1)
 
     read_runs(mask, y, edit row.runs)
     row.add_to(edit groups, above, y)
@@ -101,25 +100,16 @@ fn Row.add_to(edit self, edit groups: Groups, above: Row, y: Size) {
   for at, run in @runs {
     invariant @runs == old @runs and @groups.size == at and @agrees_with(groups, y)
     invariant groups.builds_on(old groups) and groups.keeps_neighbors_together()
-    invariant above.agrees_with(groups, y - 1)
     invariant every pixel: Pixel {
       (groups.group_at(pixel) >= 0)
         == (pixel.is_in(groups.mask)
           and (pixel.y < y or pixel.y == y and at > 0 and pixel.x < @runs[at - 1].end))
     }
 
-    invariant 0 <= first <= above.runs.size
-    invariant every passed in 0..first { at > 0 and above.runs[passed].end <= @runs[at - 1].start }
-
     (start, end) = run.overlapping(above.runs, first)
     first = start
     touching = above.groups[start..end]
     proof overlapping_runs_have_the_groups_above(groups, above, run, y, start, end)
-    prove every pixel: Pixel {
-      if pixel.y == y and pixel.is_in(groups.mask) and pixel.x < run.start {
-        at > 0 and pixel.x < @runs[at - 1].end
-      }
-    }
 
     @groups.push(add_run(edit groups, run, y, touching))
   }
@@ -165,8 +155,6 @@ fn Row.mark(self, edit groups: Groups, marked: [Run], y: ProofOnly<Int>) {
   claim every pixel: Pixel { groups.group_at(pixel) == (old groups).group_at(pixel) }
 
   for at, mark in marked {
-    invariant groups.builds_on(old groups)
-    invariant every pixel: Pixel { groups.group_at(pixel) == (old groups).group_at(pixel) }
     invariant every done in 0..at {
       every pixel: Pixel {
         if marked[done].has(y, pixel) { groups.is_marked_at(pixel) }

@@ -137,9 +137,6 @@ fn Design.paint_region(self, edit canvas: Canvas, take region: Mask, edit lost: 
     :layered(ground, layers) => {
       var exchanges = List<(Mask, Exchange)>()
       for at, layer in reverse layers {
-        invariant canvas.shield == old canvas.shield
-          and canvas.planes.size == old canvas.planes.size
-        invariant region.width == canvas.shield.width
         invariant every x: Int, y: Int {
           if region.covers(x, y) { (old region).covers(x, y) }
         }
@@ -169,7 +166,6 @@ fn Design.paint_region(self, edit canvas: Canvas, take region: Mask, edit lost: 
           }
         }
 
-        invariant @shows_what_changes(old region, exchanges)
         invariant every part: Source {
           if (old lost).has(part) or @has_part(part) and not @shows_in(old region, part) {
             lost.has(part)
@@ -198,15 +194,6 @@ fn Design.paint_region(self, edit canvas: Canvas, take region: Mask, edit lost: 
                 exchanges,
                 color,
                 color_after(layers, at + 1, ground.color_at(x, y), x, y),
-                x,
-                y,
-              )
-              prove shows_after(
-                layers,
-                at + 1,
-                ground.color_at(x, y),
-                ground.shows(exchange.source, x, y),
-                exchange.source,
                 x,
                 y,
               )

@@ -90,17 +90,12 @@ pub fn engrave(canvas: Canvas, hatchings: [Hatching], line: Size) -> Engraving {
   var ink = copy canvas.shield, inside_rim = copy canvas.shield, small_areas = List<List<Area>>()
   erode(edit inside_rim, 2 * line + 1)
   for color, plane in canvas.planes {
-    invariant ink.has_bounds_of(canvas.shield)
     invariant is_hatched(ink, canvas, hatchings[..color], line)
-    invariant small_areas.size == color and every done, areas in small_areas {
-      are_small_areas(areas, canvas, done, hatchings[done].room_needed, line)
-    }
 
     // Each of two neighbors gives up half of the line between them.
     var interior = copy plane
     erode(edit interior, line + 1)
     interior.intersect(inside_rim)
-    prove every x: Int, y: Int { interior.covers(x, y) == is_clear(canvas, color, x, y, line) }
     cut_pattern(edit ink, interior, hatchings[color].pattern)
     small_areas.push(
       find_small_areas(canvas, color, interior, hatchings[color].room_needed, proof_only(line))

@@ -52,7 +52,6 @@ fn erode_across(edit mask: Mask, offsets: [Int], margin: Size) {
 
   var padded = List.filled(mask.stride() + 2 * margin, u64(0))
   for y in mask.top..mask.bottom {
-    invariant mask.has_bounds_of(old mask) and is_padding(padded, margin, mask.stride())
     invariant every x: Int, row: Int {
       if row < y {
         mask.covers(x, row)
@@ -88,6 +87,8 @@ fn erode_row(edit row: [u64], offsets: [Int], edit padded: [u64], margin: Size) 
 
   for at, offset in offsets {
     invariant is_padding(padded, margin, row.size)
+
+    // Each pixel stands for a line of the old row, which each offset makes longer.
     invariant every x: Int {
       row_covers(row, x)
         == every column in x - reach_before(offsets[..at])..x + reach_after(offsets[..at]) + 1 {
@@ -101,10 +102,6 @@ fn erode_row(edit row: [u64], offsets: [Int], edit padded: [u64], margin: Size) 
     intersect_shifted(edit row, padded[first / 64..], first % 64)
     prove every x in 0..64 * row.size {
       row_covers(padded[first / 64..], x + first % 64) == row_covers(before, x + offset)
-    }
-
-    prove every x: Int {
-      row_covers(row, x) == (row_covers(before, x) and row_covers(before, x + offset))
     }
   }
 }
@@ -140,7 +137,6 @@ fn neighbor_offsets(length: Size) -> List<Int> {
 
   var offsets = List<Int>(), before = 0, after = 0
   while before + 1 + after < length {
-    invariant leaves_no_gaps(offsets)
     invariant before == reach_before(offsets) and after == reach_after(offsets)
     invariant before <= (length - 1) / 2 and after <= length / 2
 

@@ -220,17 +220,7 @@ pub fn Groups.unmarked_areas(self) -> List<Area> {
       if @list[done].parent == done and not @list[done].is_marked { areas.has(@list[done].area) }
     }
 
-    invariant every area in areas {
-      any pixel: Pixel {
-        area.is_around(@mask, pixel) and not has_mark(@mask, @marks, pixel)
-      }
-    }
-
-    if group.parent == at and not group.is_marked {
-      prove @root_at(group.seed) == at and group.seed.is_in(@mask)
-      prove group.area.is_around(@mask, group.seed) and not has_mark(@mask, @marks, group.seed)
-      areas.push(group.area)
-    }
+    if group.parent == at and not group.is_marked { areas.push(group.area) }
   }
 
   areas
@@ -262,9 +252,7 @@ fn find_root(edit list: [Group], group: Size) -> Size {
 
     spec before = list
     list[at].parent = list[list[at].parent].parent  // This shortens later searches.
-    prove root_of(before, list[at].parent) == root_of(before, at) by {
-      unfold root_of(before, at) 2
-    }
+    prove root_of(before, list[at].parent) == root_of(before, at)
 
     prove every other in 0..list.size { root_of(list, other) == root_of(before, other) }
     at = list[at].parent

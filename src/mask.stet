@@ -157,7 +157,5 @@ proof fn set_bit_is_a_pixel(mask: Mask, at: Size) {
   claim any x: Int, y: Int { mask.covers(x, y) }
 
   (word, stride) = (mask.words[at], mask.width.ceil_div(64))
-  prove has_bit(word, word.trailing_zeros())
-  prove mask.word(at % stride, mask.top + at / stride) == word
   prove mask.covers(64 * (at % stride) + word.trailing_zeros(), mask.top + at / stride)
 }

@@ -63,10 +63,6 @@ pub proof fn joined_pixels_share_an_area(mask: Mask, a: Pixel, b: Pixel) {
 
   neighbors_are_joined(mask, a, a)
   joined_by_way_of(mask, a, b, a)
-  prove every c: Pixel { are_joined(mask, a, c) == are_joined(mask, b, c) } by {
-    joined_by_way_of(mask, a, b, c)
-    joined_by_way_of(mask, b, a, c)
-  }
 }
 
 proof fn joined_by_way_of(mask: Mask, middle: Pixel, a: Pixel, b: Pixel) {
@@ -90,7 +86,6 @@ pub proof fn a_run_is_joined(mask: Mask, first: Pixel, last: Pixel) {
   } else {
     next = Pixel { x: first.x + 1, y: first.y }
     a_run_is_joined(mask, next, last)
-    neighbors_are_joined(mask, first, next)
     joined_pixels_share_an_area(mask, first, next)
   }
 }
@@ -99,13 +94,5 @@ pub proof fn a_lone_pixel_is_its_own_area(mask: Mask, pixel: Pixel) {
   require pixel.is_alone(mask)
   claim every other: Pixel {
     if are_joined(mask, pixel, other) { other == pixel }
-  }
-
-  prove every walk: Walk, other: Pixel {
-    if walk.leads(mask, pixel, other) { other == pixel }
-  } by {
-    prove if walk.pixels.size > 1 {
-      pixel.is_beside(walk.pixels[1]) and walk.pixels[1].is_in(mask)
-    }
   }
 }

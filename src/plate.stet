@@ -109,7 +109,6 @@ fn notes_on_lost_parts(lost: [Source]) -> List<Note> {
     copies_lost.increment(source)
   }
 
-  prove every part in lost { copies_lost.has(part) }
   copies_lost.entry_list().map(entry => Note.lost(entry.key, entry.value))
 }
 

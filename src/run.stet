@@ -36,7 +36,6 @@ pub fn read_runs(mask: Mask, y: Int, edit runs: List<Run>) {
   claim are_runs_of(runs, mask, y)
 
   row = mask.row(y)
-  prove every x: Int { row_covers(row, x) == mask.covers(x, y) }
   find_runs(row, edit runs)
 }
 
@@ -79,8 +78,6 @@ fn find_runs(row: [u64], edit runs: List<Run>) {
   runs.clear()
   var start: Int? = none
   for at, word in row {
-    invariant has_scanned(row, 64 * at, runs, start)
-
     var changes = changes_in(word, start is not none)
     spec var bit = 0
     while changes != 0 {
@@ -93,7 +90,6 @@ fn find_runs(row: [u64], edit runs: List<Run>) {
 
       x = 64 * at + take_lowest_bit(edit changes)
       prove every each in 64 * at + bit..x { row_covers(row, each) == (start is not none) }
-      prove row_covers(row, x) == (start is none)
       if start.take() is some(from) { runs.push(Run { start: from, end: x }) } else { start = x }
       spec bit = x - 64 * at + 1
     }

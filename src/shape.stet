@@ -130,7 +130,6 @@ pub fn fill_rings(rings: [Ring], width: Size, top: Size, bottom: Size) -> Mask {
 
   var mask = Mask.empty(width, top, bottom)
   for at, ring in rings {
-    invariant mask.width == width and mask.top == top and mask.bottom == bottom
     invariant every x in 0..64 * mask.stride(), y in top..bottom {
       mask.covers(x, y)
         == ((x < width and rings_cover(rings[..at], x, y))
@@ -160,7 +159,6 @@ fn flip_outline(edit mask: Mask, ring: Ring) {
   }
 
   for at, from in ring {
-    invariant mask.has_bounds_of(old mask)
     invariant every x in 0..64 * mask.stride(), y in mask.top..mask.bottom {
       (mask.covers(x, y) != (old mask).covers(x, y))
         == (is_filled(ring, at, mask.width, x, y) != is_filled(ring, at, mask.width, x - 1, y))
@@ -193,7 +191,6 @@ fn flip_crossings(edit mask: Mask, upper: Point, lower: Point) {
   run = lower.x - upper.x
   fall = lower.y - upper.y
   for y in max(first_row_from(upper.y), mask.top)..min(first_row_from(lower.y), mask.bottom) {
-    invariant mask.has_bounds_of(old mask)
     invariant every x in 0..64 * mask.stride(), row in mask.top..mask.bottom {
       (mask.covers(x, row) != (old mask).covers(x, row))
         == (row < y
@@ -219,7 +216,6 @@ fn fill_rows(edit mask: Mask) {
   }
 
   for y in mask.top..mask.bottom {
-    invariant mask.has_bounds_of(old mask)
     invariant every x in 0..64 * mask.stride(), row in mask.top..mask.bottom {
       mask.covers(x, row) == ((row < y and mask.covers(x - 1, row)) != (old mask).covers(x, row))
     }
@@ -240,7 +236,6 @@ fn fill_between_crossings(edit row: [u64]) {
   var starts_inside = false
   for at, edit word in row {
     invariant starts_inside == row_covers(row, 64 * at - 1)
-    invariant every later in at..row.size { row[later] == (old row)[later] }
     invariant every x in 0..64 * at {
       row_covers(row, x) == (row_covers(row, x - 1) != row_covers(old row, x))
     }

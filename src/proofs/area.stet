@@ -46,15 +46,12 @@ proof fn only_a_lone_pixel_counts_one(area: Area, mask: Mask, pixel: Pixel) {
   claim (area.pixels == 1) == pixel.is_alone(mask)
   claim if area.pixels == 1 { area.left == pixel.x and area.top == pixel.y }
 
-  unfold area.is_around(mask, pixel)
   neighbors_are_joined(mask, pixel, pixel)
   if pixel.is_alone(mask) {
     a_lone_pixel_is_its_own_area(mask, pixel)
   } else {
     prove every x in pixel.x - 1..pixel.x + 2, y in pixel.y - 1..pixel.y + 2 {
       if mask.covers(x, y) and pixel.is_beside(Pixel { x, y }) { area.pixels != 1 }
-    } by {
-      neighbors_are_joined(mask, pixel, Pixel { x, y })
     }
   }
 }

@@ -24,8 +24,5 @@ proof fn covers_only_between_corners(rings: [Ring], first: Int, end: Int, x: Int
 
   if rings.last() is some(last) {
     covers_only_between_corners(rings[..rings.size - 1], first, end, x, y)
-    prove every count in 0..last.size + 1 {
-      if has_odd_edges_to_left(last, count, x, y) { first <= y < end }
-    }
   }
 }
