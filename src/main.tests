@@ -41,6 +41,13 @@ test "an area is flagged at just the sizes where it's too small" with scenarios 
   })
 }
 
+test "a printed note goes by thirds of the picture's width and of its height" with scenarios {
+  expect_notes("(shield x argent (billet gules (size 8) (at 68 65) (at 32 35)))", "-w 100", [
+    "x-100.png: gules in the dexter flank is too small to show its pattern (4x8 at 30,38)",
+    "x-100.png: gules in the sinister flank is too small to show its pattern (4x8 at 66,74)",
+  ])
+}
+
 test "nothing is drawn if any shield, or the key, has a mistake" with scenarios {
   with_tool(() => {
     write_file("bad", "(shield x sable)\n(shield y gules)")
