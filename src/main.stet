@@ -74,7 +74,12 @@ fn save_plate(plate: Plate, name: Str, options: Options) {
 }
 
 fn lines_of_notes(plate: Plate, name: Str) -> Text {
-  plate.notes.map(note => "{name}: {note.describe(plate.ink.width, plate.ink.bottom)}\n").join("")
+  var lines = ""
+  for note in plate.notes {
+    lines.add("{name}: {note.describe(plate.ink.width, plate.ink.bottom)}\n")
+  }
+
+  lines
 }
 
 fn main() -> u8 {
