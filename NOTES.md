@@ -4,6 +4,12 @@
 - **What do stripes span on a part that's seen only in its waves or teeth?** Taken as straight, a
   shallow notched chief on a crescent misses the crescent, so README.md's rule leaves it nothing to
   span. Here its stripes span its whole rectangle.
+- **Should a narrow notched band hold together?** Its edges run parallel, so its steps don't overlap
+  if it's narrower than 0.4 of a repeat, as `(pale notched (size 5) ...)` is. Here it's drawn as
+  separate blocks.
+- **Should there be a limit on a shield's parts?** A division in four with two fields, or a figure
+  with two places, doubles the work for what's inside it. Eighteen nested `quarterly` take seconds,
+  and the 100 levels that are allowed would run out of memory. Here there's no limit.
 
 ## Rules that must always hold
 1. Every pixel inside the shield has exactly one color before hatching, and none outside has any.
@@ -29,6 +35,7 @@
 - Notched and indented lines are straight near a chevron's peak, and near the middle of a cross, a
   saltire or a division in four.
 - A band's two edges run parallel, so a notched one is what heralds call embattled counter-embattled.
+  A chevron counts its waves or teeth from its upper edge's peak.
 - Outlines are drawn with a square pen, so a slanting one is somewhat thicker.
 - A key may give two colors the same pattern.
 - A shield's name has only letters, digits, - and _, and two names can't differ just in case.

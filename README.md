@@ -84,20 +84,39 @@ A pattern is `blank`, `solid`, a `tile` that's drawn with a word for each row, o
 
 ## What's proved, and what's tested
 
-Proved, for every input on which these steps finish:
-- Before hatching, every pixel of the shield's mask has exactly one color, and no other has any.
-- Painting a mask gives its pixels in the shield that color. Counterchanging a mask exchanges the
-  two colors in it. Neither changes anything else. Which mask and colors they get is only tested.
-- Within one word, the fill goes in or out of a shape exactly where an edge was marked.
+The proofs start from a shield's *layout*: the layers of polygons that its arms come to at one
+width. They end at the picture and the list of notes that `draw` in src/plate.stet returns, and hold
+for every layout, key, width and outline on which it finishes.
 
-Tested on generated input, against plain versions that go a pixel at a time: filling whole shapes,
-stacking the layers, the outlines, that each color has one continuous pattern that's never
-stretched, which areas are too small, and how far a shape made of rectangles reaches.
+- Before hatching, every pixel whose center is in the shield's outline has exactly one color, and no
+  other has any.
+- It's the color that you'd get by painting the layers in order, each on the pixels whose centers
+  are in its shape. A counterchange exchanges its two colors there, and changes nothing else.
+- Clear of the outlines, each pixel is the key's tile for its color, repeated pixel for pixel from
+  the picture's top left corner. So a color's pattern is continuous, and is never stretched. The
+  outlines are ink, and all that's outside the shield is paper.
+- Every area that's too small, by the first rule above, has a note with its color and the smallest
+  rectangle around it. No other area is called too small.
+- A color or a counterchange of the layout that's seen at no pixel has a note.
 
-Tested by examples: the shape of each division, band and figure, the notes on hidden parts, reading
-arms and keys, and the image files. Stripes are counted in the picture, and their breadth and span
-are checked to within a pixel and a half on the shield and each figure, and on their halves,
-quarters, chiefs, fesses and pales. That the program never panics is only tested.
+Of the command, it's proved that no file or folder is made until the key and the arms have been read
+with no mistake found, and that a picture is saved only after its notes have been printed.
+
+The rest is only tested:
+
+- **From arms to a layout.** Generated arms with nested divisions, bands and figures are drawn, and
+  compared with formulas at each pixel that's more than 0.12 of a pixel from an edge, apart from the
+  few that are in line with the end of a tooth or far outside their field's rectangle. That takes in
+  the shield's outline, and all four kinds of line. Stripes are counted in the picture, and their
+  breadth and span are checked to within a pixel and a half on the shield and each figure, and on
+  their halves, quarters, chiefs, fesses and pales. How far a shape reaches is tested on generated
+  shapes made of rectangles.
+- **Parts that are nearly hidden.** Generated layouts check that a part is flagged exactly when it
+  has four pixels or fewer. Examples check the count of places.
+- **The notes' wording and order,** and that none is given twice.
+- **Reading arms and keys,** which includes making each tile, and finding and placing mistakes.
+- **The image files,** and that each shield is saved at each width, with the options that were given.
+- **That the program ends, and never panics.** Indexes and arithmetic are checked at run time.
 
 A thousand shields at 1,200 pixels take a few seconds. One with seven colors at the largest width
 takes about 8 seconds and 1.8 GB.

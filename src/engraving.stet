@@ -40,8 +40,8 @@ pub spec fn has_room(canvas: Canvas, color: Int, center: Pixel, side: Int, line:
 
   claim if result and side > 0 { is_clear(canvas, color, center.x, center.y, line) }
 
-  every y in center.y - (side - 1) / 2..center.y + side / 2 + 1, x in center.x - (side - 1) / 2
-      ..center.x + side / 2 + 1 {
+  (left, top) = (center.x - (side - 1) / 2, center.y - (side - 1) / 2)
+  every y in top..center.y + side / 2 + 1, x in left..center.x + side / 2 + 1 {
     is_clear(canvas, color, x, y, line)
   }
 }

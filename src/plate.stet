@@ -68,7 +68,7 @@ pub fn draw(arms: Arms, key: Key, width: Width, line: Size) -> Plate {
     }
   }
 
-  // No color or counterchange of the layout is missing from the shield without a note.
+  // A color or a counterchange that is seen at no pixel, in any of its places, has a note.
   claim every part: Source {
     design = design_of(arms, width)
     if design.has_part(part) and not design.shows_in(result.canvas.shield, part) {
