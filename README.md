@@ -97,7 +97,8 @@ for every layout, key, width and outline on which it finishes.
   outlines are ink, and all that's outside the shield is paper.
 - Every area that's too small, by the first rule above, has a note with its color and the smallest
   rectangle around it. No other area is called too small.
-- A color or a counterchange of the layout that's seen at no pixel has a note.
+- A color or a counterchange of the layout has a note if it's left with no pixel in any of its
+  places.
 
 Of the command, it's proved that no file or folder is made until the key and the arms have been read
 with no mistake found, and that a picture is saved only after its notes have been printed.
