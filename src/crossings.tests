@@ -1,16 +1,19 @@
 // Checks the places where two wavy, notched or indented lines meet, in the finished picture.
+import random
 import ./area { Area }
 import ./model { areas_without }
 import ./samples { pixels_of }
 
 // Returns the areas of one color that the other surrounds, in a field whose colors are a and b.
+// Lone pixels don't count: two waves can cross at 12 degrees, and the wedge trails off in those.
 fn islands(color: Str, description: Str, width: Int) -> List<Area> {
   (a, b) = (pixels_of("a", description, width), pixels_of("b", description, width))
-  areas_without(if color == "a" { a } else { b }, (x, y) => {
-    [(x - 1, y), (x + 1, y), (x, y - 1), (x, y + 1)].any(
-      ((u, v)) => not (a.has(u, v) or b.has(u, v))
-    )
+  surrounded = areas_without(if color == "a" { a } else { b }, (x, y) => {
+    neighbors = [(x - 1, y), (x + 1, y), (x, y - 1), (x, y + 1)]
+    neighbors.any(((u, v)) => not a.has(u, v) and not b.has(u, v))
   })
+
+  surrounded.filter(area => area.pixels > 1)
 }
 
 test "a saltire on half a shield has no holes" {
@@ -20,4 +23,36 @@ test "a saltire on half a shield has no holes" {
 
 test "a pale that's parted per saltire has no islands" {
   expect islands("a", ". (pale (per-saltire {each("notched", "indented")} a b))", 400) == []
+}
+
+// Returns some arms with a field X, in a rectangle up to six times as long as it's broad, and the
+// length of that rectangle's shorter side as a percentage of the shield's width.
+fn random_place(edit rng: random.Rng) -> (Text, Int) {
+  size = 20 + rng.below(81)
+  match rng.below(4) {
+    0 => (". (pale (size {size}) X)", size)
+    1 => (". (fess (size {size}) X)", min(size * 6 / 5, 100))
+    2 => (". (chief (size {size}) X)", min(size * 6 / 5, 100))
+    else => (". (roundel (size {size}) X)", size)
+  }
+}
+
+test "lines that meet cut off no islands, in a field of any proportions" (seed: u32) {
+  var rng = random.new(seed)
+  (place, side) = random_place(edit rng)
+
+  // A repeat is at least 20 pixels long, so that the gaps between teeth can be drawn.
+  style = ["wavy", "notched", "indented"][rng.below(3)]
+  line = "{style} (repeats {1 + rng.below(side / 10)})"
+  for band in ["saltire", "cross", "chevron"] {
+    description = place.replace("X", "a ({band} {line} (size {1 + rng.below(60)}) b)")
+    expect (description, islands("a", description, 200)) == (description, [])
+  }
+
+  for division in ["per-saltire", "quarterly", "per-chevron"] {
+    description = place.replace("X", "({division} {line} a b)")
+    for color in ["a", "b"] {
+      expect (description, islands(color, description, 200)) == (description, [])
+    }
+  }
 }
