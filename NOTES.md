@@ -33,7 +33,8 @@
 - `repeats` counts along the enclosing rectangle's shorter side.
 - A line whose waves would be shorter than a pixel is drawn straight.
 - Notched and indented lines are straight near a chevron's peak, and near the middle of a cross, a
-  saltire or a division in four.
+  saltire or a division in four, so that they cut off no islands. Diagonals in a rectangle that's
+  longer than a shield, such as a half or a chief, are straight for further, even if they're wavy.
 - A band's two edges run parallel, so a notched one is what heralds call embattled counter-embattled.
   A chevron counts its waves or teeth from its upper edge's peak.
 - Outlines are drawn with a square pen, so a slanting one is somewhat thicker.

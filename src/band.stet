@@ -51,6 +51,6 @@ fn stripe(course: Course, line: Line, breadth: F64, frame: Frame) -> Shape {
 }
 
 fn crossed(first: Course, second: Course, line: Line, breadth: F64, frame: Frame) -> Shape {
-  edge = line.with_junction(breadth / 2.0)
+  edge = line.with_junction(breadth / 2.0, first.angle_to(second, frame))
   :union(stripe(first, edge, breadth, frame), stripe(second, edge, breadth, frame))
 }

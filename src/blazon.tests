@@ -67,8 +67,15 @@ fn is_positive(distance: F64) -> Bool? {
   if distance.abs() > margin { distance > 0.0 } else { none }
 }
 
-// Whether a place is on the first side of this edge. `junction` is where another line meets it.
-fn Edge.is_first_side(self, spot: Spot, place: (F64, F64), junction: F64? = none) -> Bool? {
+// Whether a place is on the first side of this edge. `junction` is where another line meets it, and
+// `is_diagonal` says that those two follow the rectangle's diagonals.
+fn Edge.is_first_side(
+  self,
+  spot: Spot,
+  place: (F64, F64),
+  junction: F64? = none,
+  is_diagonal: Bool = false,
+) -> Bool? {
   (along, height) = (place.0.abs(), place.1)
   if @style is :straight { return is_positive(height) }
 
@@ -76,19 +83,25 @@ fn Edge.is_first_side(self, spot: Spot, place: (F64, F64), junction: F64? = none
   if along > spot.width.hypot(spot.height) { return none }
   repeat = spot.shorter_side() / F64(@repeats)
   if not try is_positive(repeat - 1.0) { return is_positive(height) }
-  if @style is :wavy {
-    return is_positive(height - 0.13 * repeat * (tau * along / repeat).cos())
-  }
+  if height.abs() > repeat / 4.0 + margin { return height > 0.0 }
+
+  // Diagonals part slowly in a long rectangle. Waves are straight there if they're steeper than
+  // that.
+  length = if is_diagonal { max(spot.width, spot.height) / spot.shorter_side() } else { 1.0 }
+  wave = height - 0.13 * repeat * (tau * along / repeat).cos()
+  if @style is :wavy and 0.13 * tau * length <= 1.0 { return is_positive(wave) }
 
   // The teeth point up and down by turns, and each is half a repeat long.
   tooth = (2.0 * along / repeat).round()
   sign = (tau * tooth / 2.0).cos()
   to_its_end = repeat / 4.0 - (along - tooth * repeat / 2.0).abs()
-  if to_its_end < margin and height.abs() < repeat / 4.0 + margin { return none }
-  if junction is some(meeting) and try is_positive(meeting + (0.625 - tooth / 2.0) * repeat) {
-    return is_positive(height)
+  if to_its_end < margin and @style is not :wavy { return none }
+  if junction is some(meeting) {
+    clear = max(meeting + 0.375 * repeat, (meeting + 0.26 * repeat) * length)
+    if try is_positive(clear - (tooth / 2.0 - 0.25) * repeat) { return is_positive(height) }
   }
 
+  if @style is :wavy { return is_positive(wave) }
   is_positive(height - sign * if @style is :notched { 0.2 * repeat } else { to_its_end })
 }
 
@@ -98,10 +111,11 @@ fn Edge.is_on_band(
   place: (F64, F64),
   breadth: F64,
   junction: F64? = none,
+  is_diagonal: Bool = false,
 ) -> Bool? {
   (along, height) = place
-  (try @is_first_side(spot, (along, height + breadth / 2.0), junction))
-    and not try @is_first_side(spot, (along, height - breadth / 2.0), junction)
+  (try @is_first_side(spot, (along, height + breadth / 2.0), junction, is_diagonal))
+    and not try @is_first_side(spot, (along, height - breadth / 2.0), junction, is_diagonal)
 }
 
 fn band_has(band: Band, edge: Edge, size: F64, spot: Spot) -> Bool? {
@@ -115,8 +129,8 @@ fn band_has(band: Band, edge: Edge, size: F64, spot: Spot) -> Bool? {
     :bend_sinister => edge.is_on_band(spot, spot.from_sinister(), breadth)
     :cross => (try edge.is_on_band(spot, spot.from_fess(), breadth, half))
       or try edge.is_on_band(spot, spot.from_pale(), breadth, half)
-    :saltire => (try edge.is_on_band(spot, spot.from_bend(), breadth, half))
-      or try edge.is_on_band(spot, spot.from_sinister(), breadth, half)
+    :saltire => (try edge.is_on_band(spot, spot.from_bend(), breadth, half, is_diagonal: true))
+      or try edge.is_on_band(spot, spot.from_sinister(), breadth, half, is_diagonal: true)
     :chevron => {
       // Both edges count their repeats from the upper one's peak.
       (along, height) = spot.from_chevron()
@@ -198,7 +212,8 @@ fn Parting.locate(self, edge: Edge, spot: Spot) -> (Int, Spot)? {
   junction: F64? = if self is :per_chevron | :quarterly | :per_saltire { 0.0 } else { none }
   var part = 0
   for place in places {
-    part = 2 * part + if try edge.is_first_side(spot, place, junction) { 0 } else { 1 }
+    is_first = try edge.is_first_side(spot, place, junction, is_diagonal: self is :per_saltire)
+    part = 2 * part + if is_first { 0 } else { 1 }
   }
 
   (middles, width, height) = ([0.25, 0.75], spot.width, spot.height)

@@ -77,7 +77,7 @@ fn split(take shape: Shape, parts: [Design]) -> Design {
 }
 
 fn quarter(first: Course, second: Course, line: Line, parts: [Design], frame: Frame) -> Design {
-  cut = line.with_junction(0.0)
+  cut = line.with_junction(0.0, first.angle_to(second, frame))
   halves = parts.chunks(2).map(half => split(:rings([cut.first_side(second, frame)]), half))
   split(:rings([cut.first_side(first, frame)]), halves)
 }

@@ -5,14 +5,20 @@ import ./geometry { Frame, Vector, max_width, ring_through, segment_count }
 import ./shape { Ring, Shape }
 
 const beyond_any_shield = F64(8 * max_width)
+const wave_height = 0.13  // This is in wavelengths, from the line to a crest.
 
 pub type Style = straight | wavy | notched | indented
 
 // `repeats` is how many waves or notches fit in the shorter side of a frame.
-// If it meets another line, `junction` is how many pixels from its middle that happens.
-pub data Line { style: Style, repeats: Int, junction: F64? = none } where repeats > 0
+pub data Line { style: Style, repeats: Int, junction: Junction? = none } where repeats > 0
 
-pub fn Line.with_junction(self, distance: F64) -> Line { Line { ..self, junction: distance } }
+// Where a line meets another. If the angle is a right one, that's `distance` pixels from its
+// middle.
+pub data Junction { distance: F64, angle: F64 }
+
+pub fn Line.with_junction(self, distance: F64, angle: F64 = tau / 4.0) -> Line {
+  Line { ..self, junction: Junction { distance, angle } }
+}
 
 // A pale is upright and a fess is level. A bend falls from the top left corner of its frame to the
 // opposite one, and a bend sinister is its mirror image.
@@ -27,6 +33,12 @@ fn Course.direction(self, frame: Frame) -> Vector {
     :bend => Vector(slope.cos(), slope.sin())
     :bend_sinister => Vector(slope.cos(), -slope.sin())
   }
+}
+
+// Returns the smaller of the two angles at which these courses cross.
+pub fn Course.angle_to(self, other: Course, frame: Frame) -> F64 {
+  (ours, theirs) = (@direction(frame), other.direction(frame))
+  (ours.x * theirs.y - ours.y * theirs.x).abs().atan2((ours.x * theirs.x + ours.y * theirs.y).abs())
 }
 
 // Returns the first side of a line that passes the frame's center, `offset` pixels to that side.
@@ -100,9 +112,19 @@ fn Line.left_side(self, middle: Vector, along: Vector, frame: Frame) -> Ring {
 // Where two lines meet, their teeth would run into each other and cut off islands. Returns for how
 // many quarters of a repeat this one stays straight, each way from its middle, to prevent that.
 fn Line.straight_quarters(self, wavelength: F64) -> Int {
-  if @style is :wavy { return 0 }
   junction = @junction else return 0
-  2 * round_up(2.0 * junction / wavelength + 0.25) + 1
+
+  // Two lines can only touch again if one crosses the line that's midway between them, and a wave
+  // can't if it's less steep than that.
+  midway_slope = (junction.angle / 2.0).tan()
+  if @style is :wavy and tau * wave_height <= midway_slope { return 0 }
+
+  // Teeth begin a little past the junction, and not until there's room for more than the highest.
+  distance = junction.distance / wavelength
+  first_tooth = max(distance + 0.375, (distance + 0.26) / midway_slope)
+
+  // Each begins at an odd number of quarters.
+  2 * round_up(2.0 * first_tooth - 0.5) + 1
 }
 
 fn round_up(count: F64) -> Int {
@@ -119,7 +141,7 @@ fn Style.profile(self, wavelength: F64) -> List<Vector> {
       steps = segment_count(wavelength)
       List.filled_by(steps, step => {
         x = F64(step) / F64(steps)
-        Vector(x, 0.13 * (tau * x).cos())
+        Vector(x, wave_height * (tau * x).cos())
       })
     }
     :notched => [
