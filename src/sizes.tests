@@ -1,0 +1,34 @@
+// Checks that the same arms come out as the same picture at different sizes.
+import ./erosion { erode }
+import ./mask { Mask }
+import ./samples { pixels_of }
+
+// Leaves out the pixels beside an edge, which may fall on either side of it at another size.
+fn well_inside(color: Str, description: Str, width: Int) -> Mask {
+  var mask = pixels_of(color, description, width)
+  erode(edit mask, 3)
+  mask
+}
+
+// Expects that no point is a at one width and b at the other. Both widths are multiples of 5, so
+// that the pictures have exactly the same proportions.
+fn expect_alike(description: Str, width: Int, other_width: Int) {
+  for (color, other_color) in [("a", "b"), ("b", "a")] {
+    ours = well_inside(color, description, width)
+    theirs = well_inside(other_color, description, other_width)
+    var unlike = 0
+    for y in 0..ours.bottom {
+      for x in 0..width {
+        if ours.has(x, y) and theirs.has(x * other_width / width, y * other_width / width) {
+          unlike += 1
+        }
+      }
+    }
+
+    expect (description, unlike) == (description, 0)
+  }
+}
+
+test "a broad chevron or cross has the same teeth at two sizes" {
+  expect_alike(each("a (chevron notched (size 27.5) b)", "a (cross notched (size 55) b)"), 400, 500)
+}
