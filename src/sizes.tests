@@ -1,4 +1,5 @@
 // Checks that the same arms come out as the same picture at different sizes.
+import ./band { Band }
 import ./erosion { erode }
 import ./mask { Mask }
 import ./samples { pixels_of }
@@ -31,4 +32,23 @@ fn expect_alike(description: Str, width: Int, other_width: Int) {
 
 test "a broad chevron or cross has the same teeth at two sizes" {
   expect_alike(each("a (chevron notched (size 27.5) b)", "a (cross notched (size 55) b)"), 400, 500)
+}
+
+// Round numbers are the ones that land exactly on a limit, so it tries each of those.
+test "a band has the same shape at every size" {
+  band = each(Band.all).name.replace("_", "-")
+  line = "{each("wavy", "notched", "indented")} (repeats {each(3, 5, 10)})"
+  for size in 1..=24 {
+    expect_alike("a ({band} {line} (size {2.5 * F64(size)}) b)", 200, 250)
+  }
+}
+
+test "a division has the same shape at every size, wherever it is" {
+  division = each(
+    "per-pale per-fess per-bend per-bend-sinister per-chevron per-saltire quarterly".words().list()
+  )
+  field = "({division} {each("wavy", "notched", "indented")} a b)"
+  for place in ["X", "(per-pale X .)", "(per-fess X .)", ". (chief X)", ". (roundel X)"] {
+    expect_alike(place.replace("X", field), 200, 250)
+  }
 }
