@@ -123,8 +123,9 @@ fn Line.straight_quarters(self, wavelength: F64) -> Int {
   distance = junction.distance / wavelength
   first_tooth = max(distance + 0.375, (distance + 0.26) / midway_slope)
 
-  // Each begins at an odd number of quarters.
-  2 * round_up(2.0 * first_tooth - 0.5) + 1
+  // Each begins at an odd number of quarters. One that only just fits is drawn at every size,
+  // whichever way the arithmetic was rounded.
+  2 * round_up(2.0 * first_tooth - 0.5 - 1.0e-9) + 1
 }
 
 fn round_up(count: F64) -> Int {
