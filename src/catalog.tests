@@ -60,3 +60,8 @@ test "a counterchanged charge has no color of its own" {
   expect field_refusal("(paly a b) (fess counterchanged c)")
     == "2:33: c doesn't belong in this fess"
 }
+
+test "a comment ends at a carriage return, and doesn't hide the shields after it" {
+  catalog = parse("(shield x a) ; Vere\r(shield y b)\r", sample_key())
+  expect catalog.map(arms => arms.name) == ["x", "y"]
+}
