@@ -34,3 +34,18 @@ test "a number is checked against its range" {
 }
 
 test "any text is either read or refused" (text: Text) { _ = refusal(text) }
+
+type Piece = word | list | comment | line_break
+
+test "every kind of line ending gives the same forms, at the same places" (pieces: List<Piece>) {
+  text = pieces
+    .map(piece => match piece {
+      :word => "or "
+      :list => "(fess\n gules)"
+      :comment => "; vert "
+      :line_break => "\n"
+    })
+    .join("")
+
+  expect parse(text.replace("\n", each("\r\n", "\r"))) == parse(text)
+}
