@@ -10,7 +10,8 @@ pub data Form { name: Text, position: Position, arguments: List<Form> }
 pub data Mistake { position: Position, message: Text }
 
 pub fn parse(file: Str) -> List<Form> {
-  text = file.trim_prefix("\u{feff}")  // Some editors begin a file with a byte-order mark.
+  // Some editors begin a file with a byte-order mark, and some end a line with CR alone.
+  text = file.trim_prefix("\u{feff}").replace("\r\n", "\n").replace("\r", "\n")
   lines = scan.LineIndex.new(text)
   var input = scan.new(text, scan.Comments { line: ";" }), forms = List<Form>()
   while input.skip_to_token() is not none { forms.push(parse_form(edit input, lines, 0)) }

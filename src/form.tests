@@ -47,5 +47,8 @@ test "every kind of line ending gives the same forms, at the same places" (piece
     })
     .join("")
 
-  expect parse(text.replace("\n", each("\r\n", "\r"))) == parse(text)
+  // A comment can hide a list's first line, and the rest of the list is then a mistake.
+  other = text.replace("\n", each("\r\n", "\r"))
+  expect refusal(other) == refusal(text)
+  if refusal(text) == "no mistake" { expect parse(other) == parse(text) }
 }
