@@ -11,8 +11,7 @@ fn well_inside(color: Str, description: Str, width: Int) -> Mask {
   mask
 }
 
-// Expects that no point is a at one width and b at the other. Both widths are multiples of 5, so
-// that the pictures have exactly the same proportions.
+// Expects that no point is a at one width and b at the other.
 fn expect_alike(description: Str, width: Int, other_width: Int) {
   for (color, other_color) in [("a", "b"), ("b", "a")] {
     ours = well_inside(color, description, width)
@@ -20,7 +19,7 @@ fn expect_alike(description: Str, width: Int, other_width: Int) {
     var unlike = 0
     for y in 0..ours.bottom {
       for x in 0..width {
-        if ours.has(x, y) and theirs.has(x * other_width / width, y * other_width / width) {
+        if ours.has(x, y) and theirs.has(x * other_width / width, y * theirs.bottom / ours.bottom) {
           unlike += 1
         }
       }
@@ -50,5 +49,15 @@ test "a division has the same shape at every size, wherever it is" {
   field = "({division} {each("wavy", "notched", "indented")} a b)"
   for place in ["X", "(per-pale X .)", "(per-fess X .)", ". (chief X)", ". (roundel X)"] {
     expect_alike(place.replace("X", field), 200, 250)
+  }
+}
+
+// Unless a picture's width is a multiple of 5, its height is rounded up.
+test "a saltire has the same teeth however the picture's height is rounded" {
+  place = each("X", "(per-pale X .)", "(per-fess X .)", ". (chief (size 50) X)")
+  repeats = each(3, 5, 6)
+  for size in 1..=50 {
+    field = "(field a (saltire notched (repeats {repeats}) (size {size}) b))"
+    expect_alike(place.replace("X", field), 201, 250)
   }
 }
