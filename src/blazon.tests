@@ -34,14 +34,16 @@ type Blazon =
   | charged(ground: Blazon, Charge, own: Blazon)
   | counterchanged(ground: Blazon, Charge)  // This exchanges a and b.
 
-// A pixel's center, measured from the middle of the rectangle that encloses its field.
-data Spot { x: F64, y: F64, width: F64, height: F64 }
+// A pixel's center, measured from the middle of the rectangle that encloses its field. `tallness`
+// is the height over the width that this would have if the picture's height weren't rounded.
+data Spot { x: F64, y: F64, width: F64, height: F64, tallness: F64 }
 
 fn Spot.shorter_side(self) -> F64 { min(@width, @height) }
 
 // The same spot in another rectangle, whose middle is given as fractions of this one.
 fn Spot.seen_from(self, across: F64, down: F64, width: F64, height: F64) -> Spot {
-  Spot { x: @x - (across - 0.5) * @width, y: @y - (down - 0.5) * @height, width, height }
+  (x, y) = (@x - (across - 0.5) * @width, @y - (down - 0.5) * @height)
+  Spot { x, y, width, height, tallness: @tallness * (height / @height) / (width / @width) }
 }
 
 fn Spot.mirrored(self) -> Spot { Spot { ..self, x: -@x } }
@@ -87,7 +89,7 @@ fn Edge.is_first_side(
 
   // Diagonals part slowly in a long rectangle. Waves are straight there if they're steeper than
   // that.
-  length = if is_diagonal { max(spot.width, spot.height) / spot.shorter_side() } else { 1.0 }
+  length = if is_diagonal { max(spot.tallness, 1.0 / spot.tallness) } else { 1.0 }
   wave = height - 0.13 * repeat * (tau * along / repeat).cos()
   if @style is :wavy and 0.13 * tau * length <= 1.0 { return is_positive(wave) }
 
@@ -183,15 +185,16 @@ fn Charge.locate(self, spot: Spot) -> (Bool, Spot)? {
         try band_has(band, edge, size, spot),
         match band {
           :chief => spot.seen_from(0.5, size / 2.0, spot.width, size * spot.height)
-          :fess => Spot { ..spot, height: size * spot.height }
-          :pale => Spot { ..spot, width: size * spot.width }
+          :fess => spot.seen_from(0.5, 0.5, spot.width, size * spot.height)
+          :pale => spot.seen_from(0.5, 0.5, size * spot.width, spot.height)
           else => spot
         },
       )
     }
     :figure(figure, across, down, percent) => {
       side = F64(percent) / 100.0 * spot.shorter_side()
-      inner = spot.seen_from(F64(across) / 100.0, F64(down) / 100.0, side, side)
+      square = spot.seen_from(F64(across) / 100.0, F64(down) / 100.0, side, side)
+      inner = Spot { ..square, tallness: 1.0 }
       (try is_positive(side * figure_depth(figure, inner.x / side, inner.y / side)), inner)
     }
   }
@@ -281,6 +284,7 @@ fn expect_drawn_as_described(blazon: Blazon, width: Int) {
         y: F64(2 * y + 1 - height) / 2.0,
         width: F64(width),
         height: F64(height),
+        tallness: 1.2,
       }
 
       if colors_on_shield(blazon, spot) is some(expected) {

@@ -17,12 +17,18 @@ pub fn Vector.moved(self, direction: Vector, distance: F64) -> Vector {
 // This is what's on your left as you face along the vector.
 pub fn Vector.turned_left(self) -> Vector { Vector(@y, -@x) }
 
-// The rectangle that a field's divisions and charges are fitted to.
-pub data Frame { center: Vector, width: F64, height: F64 }
+// The rectangle that a field's divisions and charges are fitted to. A picture's height is rounded
+// up to whole pixels, and `stretch` is the factor by which that made this rectangle taller.
+pub data Frame { center: Vector, width: F64, height: F64, stretch: F64 = 1.0 }
+
+// Returns this frame with the proportions that it has at every size.
+pub fn Frame.unstretched(self) -> Frame {
+  Frame { ..self, height: @height / @stretch, stretch: 1.0 }
+}
 
 // Returns a frame inside this one. Its center and size are fractions of this one's size.
 pub fn Frame.part(self, x: F64, y: F64, width: F64, height: F64) -> Frame {
-  Frame { center: @at(x, y), width: @width * width, height: @height * height }
+  Frame { ..self, center: @at(x, y), width: @width * width, height: @height * height }
 }
 
 // (0, 0) is the top left corner, and (1, 1) is the bottom right.

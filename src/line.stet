@@ -35,9 +35,10 @@ fn Course.direction(self, frame: Frame) -> Vector {
   }
 }
 
-// Returns the smaller of the two angles at which these courses cross.
+// Returns the smaller of the two angles at which these courses cross, which is the same at every
+// size.
 pub fn Course.angle_to(self, other: Course, frame: Frame) -> F64 {
-  (ours, theirs) = (@direction(frame), other.direction(frame))
+  (ours, theirs) = (@direction(frame.unstretched()), other.direction(frame.unstretched()))
   (ours.x * theirs.y - ours.y * theirs.x).abs().atan2((ours.x * theirs.x + ours.y * theirs.y).abs())
 }
 

@@ -134,7 +134,12 @@ fn height_of(width: Width) -> Size { (6 * width).ceil_div(5) }
 
 fn frame_of(width: Width) -> Frame {
   (across, down) = (F64(width), F64(height_of(width)))
-  Frame { center: Vector(across / 2.0, down / 2.0), width: across, height: down }
+  Frame {
+    center: Vector(across / 2.0, down / 2.0),
+    width: across,
+    height: down,
+    stretch: down / (1.2 * across),
+  }
 }
 
 fn design_of(arms: Arms, width: Width) -> Design {
