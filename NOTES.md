@@ -1,6 +1,14 @@
 # Notes
 
 ## Open questions
+- **Should what's on an escutcheon, a billet or a lozenge be fitted to the figure itself?** Here it's
+  fitted to the square around it, which is wider. So a bend on an escutcheon misses its corner, a
+  figure in one of its quarters is off center and may be cut, and a pale of size 50 covers all of a
+  billet. Fitting them would also change the slope of `bendy` there, which the owner asked to keep.
+- **Should a line that's too fine to see get a note?** Waves or teeth that are shorter than a pixel
+  are drawn straight, and those of a few pixels are lost in the outline. Here only areas get notes.
+- **Should the teeth of `checky` stop where its lines cross?** Here they don't, so `(checky notched
+  ...)` has islands at the corners of its checks.
 - **What do stripes span on a part that's seen only in its waves or teeth?** Taken as straight, a
   shallow notched chief on a crescent misses the crescent, so README.md's rule leaves it nothing to
   span. Here its stripes span its whole rectangle.

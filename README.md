@@ -51,7 +51,8 @@ A shield is `(shield NAME FIELD CHARGE...)`. Each charge lies on top of those be
   in `(per-fess wavy (repeats 4) or azure)`. Five repeats is the default.
 - **Sizes and places** are percentages of the enclosing shield, quarter, chief, fess, pale, figure,
   or half per pale or per fess. A size is measured on that rectangle's shorter side, except that a
-  chief or a fess goes by its height, and a pale by its width.
+  chief or a fess goes by its height, and a pale by its width. A figure's rectangle is the square
+  that it's drawn in, even if the figure is narrower, as an escutcheon, a billet and a lozenge are.
 - **Stripes** of `paly`, `barry`, `bendy` and `bendy-sinister`, and the columns and rows of
   `checky`, are equally broad, and together span exactly the shape that they're on, measured square
   to the stripes. That's the same enclosing shape as for sizes and places. A shield or a figure
@@ -97,11 +98,12 @@ for every layout, key, width and outline on which it finishes.
   outlines are ink, and all that's outside the shield is paper.
 - Every area that's too small, by the first rule above, has a note with its color and the smallest
   rectangle around it. No other area is called too small.
-- A color or a counterchange of the layout has a note if it's left with no pixel in any of its
-  places.
+- A color or a counterchange of the layout has a note if it's left with no pixel at all. One that's
+  drawn in several places is proved to have a note only if it's lost in every one.
 
 Of the command, it's proved that no file or folder is made until the key and the arms have been read
-with no mistake found, and that a picture is saved only after its notes have been printed.
+with no mistake found, and that a picture is saved only after the text of its notes has been printed.
+That this text has a line for each note is only tested.
 
 The rest is only tested:
 
@@ -111,7 +113,8 @@ The rest is only tested:
   the shield's outline, and all four kinds of line. Stripes are counted in the picture, and their
   breadth and span are checked to within a pixel and a half on the shield and each figure, and on
   their halves, quarters, chiefs, fesses and pales. How far a shape reaches is tested on generated
-  shapes made of rectangles.
+  shapes made of rectangles. Lines that meet, other than those of `checky`, are checked for islands
+  in fields of many proportions, and bands and divisions are compared at two widths.
 - **Parts that are nearly hidden.** Generated layouts check that a part is flagged exactly when it
   has four pixels or fewer. Examples check the count of places.
 - **The notes' wording and order,** and that none is given twice.
