@@ -56,7 +56,7 @@ fn random_blocks(edit rng: random.Rng, depth: Int) -> Shape {
   }
 }
 
-test "a shape made of whole pixels reaches as far as their corners" (seed: u32, degrees: u16) {
+fn expect_reaches_its_corners(seed: u32, degrees: Int) {
   var rng = random.new(seed)
   shape = random_blocks(edit rng, 3)
   frame = random_frame(edit rng)
@@ -82,4 +82,12 @@ test "a shape made of whole pixels reaches as far as their corners" (seed: u32, 
       expect found is none
     }
   }
+}
+
+test "a shape made of whole pixels reaches as far as their corners" (seed: u32, degrees: u16) {
+  expect_reaches_its_corners(seed, degrees)
+}
+
+test "two edges that coincide have nothing between them, in a direction that's almost square" {
+  expect_reaches_its_corners(3_732_774_032, 24_210)
 }
