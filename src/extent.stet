@@ -22,13 +22,15 @@ pub fn Extent.of_frame(frame: Frame, direction: Vector) -> Extent {
 pub fn Extent.of_shape(shape: Shape, frame: Frame, direction: Vector) -> Extent? {
   outline = turn(shape, frame.center, direction)
   window = turn_ring(frame.outline(), frame.center, direction)
-  var cuts = corners_and_crossings(outline.all_rings() + [window]).sorted()
-  cuts.dedup()
+  cuts = corners_and_crossings(outline.all_rings() + [window]).sorted()
+  slices = List
+    .filled_by(cuts.size - 1, at => (cuts[at], cuts[at + 1]))
+    .filter(((from, to)) => to - from > hairline)
 
-  middles = List.filled_by(cuts.size - 1, at => (cuts[at] + cuts[at + 1]) / 2.0)
-  first = try middles.find_where(x => overlap_at(outline, window, x))
-  last = try middles.find_last_where(x => overlap_at(outline, window, x))
-  Extent { middle: (cuts[first] + cuts[last + 1]) / 2.0, span: cuts[last + 1] - cuts[first] }
+  (start, _) =
+    try slices.first_where(((from, to)) => overlap_at(outline, window, (from + to) / 2.0))
+  (_, end) = try slices.last_where(((from, to)) => overlap_at(outline, window, (from + to) / 2.0))
+  Extent { middle: (start + end) / 2.0, span: end - start }
 }
 
 // From here on, x is the distance from the frame's center in the direction that's being measured.
