@@ -125,3 +125,22 @@ test "the rim cuts two checks of a checky shield short" with scenarios {
     "warenne-400.png: azure in sinister base is too small to show its pattern (15x15 at 320,400)",
   ])
 }
+
+test "a pale of size 50 covers half of a billet" with scenarios {
+  expect_notes("(shield pale gules (billet (size 48) or (pale (size 50) azure)))", "-w 200", [
+    "pale-200.png: or in the center is too small to show its pattern (12x96 at 76,72)",
+    "pale-200.png: or in the center is too small to show its pattern (12x96 at 112,72)",
+  ])
+}
+
+test "sizes and places on an escutcheon or a lozenge go by its own width" with scenarios {
+  arms = """
+    (shield pretence gules
+      (escutcheon (size 60) (quarterly (field or (billet (size 8) azure)) argent argent or)))
+    (shield lozenge gules (lozenge argent (billet (size 20) (at 25 50) or)))
+    """
+  expect_notes(arms, "-w 400", [
+    "pretence-400.png: azure in the center is too small to show its pattern (4x8 at 148,176)",
+    "lozenge-400.png: or in the center is too small to show its pattern (14x28 at 158,226)",
+  ])
+}
