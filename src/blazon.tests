@@ -176,6 +176,14 @@ fn figure_depth(figure: Figure, x: F64, y: F64) -> F64 {
   }
 }
 
+// The width of the rectangle that encloses a figure's own field, whose height is 1.
+table enclosing_width(figure: Figure) -> F64 {
+  :escutcheon => 1.0 / 1.2
+  :billet     => 0.5
+  :lozenge    => 0.7
+  else        => 1.0
+}
+
 // Returns whether the charge has this spot, and where the spot is in the charge's own field.
 fn Charge.locate(self, spot: Spot) -> (Bool, Spot)? {
   match self {
@@ -194,7 +202,8 @@ fn Charge.locate(self, spot: Spot) -> (Bool, Spot)? {
     :figure(figure, across, down, percent) => {
       side = F64(percent) / 100.0 * spot.shorter_side()
       square = spot.seen_from(F64(across) / 100.0, F64(down) / 100.0, side, side)
-      inner = Spot { ..square, tallness: 1.0 }
+      width = enclosing_width(figure)
+      inner = Spot { ..square, width: width * side, tallness: 1.0 / width }
       (try is_positive(side * figure_depth(figure, inner.x / side, inner.y / side)), inner)
     }
   }
@@ -325,6 +334,14 @@ test "each band, with each line" {
 test "each figure" {
   figure: Charge = :figure(each(Figure.all), 48, 40, 85)
   expect_drawn_as_described(:charged(:plain(0), figure, :plain(1)), each(64, 401))
+}
+
+test "each figure, with quarters, a band and another figure on it" {
+  edge = Edge { style: :wavy, repeats: 3 }
+  first: Blazon = :charged(:plain(1), :figure(:roundel, 60, 60, 50), :plain(0))
+  quarters: Blazon = :parted(:quarterly, edge, [first, :plain(2), :plain(2), :plain(1)])
+  own: Blazon = :charged(quarters, :band(each(Band.pale, :bend_sinister), edge, 20), :plain(0))
+  expect_drawn_as_described(:charged(:plain(0), :figure(each(Figure.all), 48, 40, 85), own), 151)
 }
 
 fn random_edge(edit rng: random.Rng) -> Edge {

@@ -1,6 +1,9 @@
 // Checks that the same arms come out as the same picture at different sizes.
 import ./band { Band }
+import ./drawings { mask_where }
 import ./erosion { erode }
+import ./figure { Figure }
+import ./line { Style }
 import ./mask { Mask }
 import ./samples { pixels_of }
 
@@ -59,5 +62,29 @@ test "a saltire has the same teeth however the picture's height is rounded" {
   for size in 1..=50 {
     field = "(field a (saltire notched (repeats {repeats}) (size {size}) b))"
     expect_alike(place.replace("X", field), 201, 250)
+  }
+}
+
+// In a picture that's 200 wide, this escutcheon is 100 by 120, and its corner is at 50,60.
+fn expect_same_on_escutcheon(field: Str) {
+  description = field.replace("_", "-")
+  picture = pixels_of("a", ". (escutcheon (size 60) {description})", 200)
+  escutcheon = mask_where(100, 0, 120, (x, y) => picture.has(x + 50, y + 60))
+  expect (description, escutcheon == pixels_of("a", description, 100)) == (description, true)
+}
+
+test "arms on an escutcheon are those of a whole shield of its size, pixel for pixel" {
+  line = each(Style.all).name
+  divisions = "per-pale per-fess per-bend per-bend-sinister per-chevron per-saltire quarterly"
+  stripes = "paly barry bendy bendy-sinister"
+  var fields = "{divisions} {stripes}".words().map(division => "({division} {line} a b)")
+  fields.append(Band.all.map(band => "(field a ({band.name} {line} b))"))
+  fields.append(
+    Figure.all.map(figure => "(field a ({figure.name} (at 30 40) (per-bend {line} a b)))")
+  )
+  fields.extend(["(checky a b)", "(checky wavy a b)"])
+  for field in fields {
+    expect_same_on_escutcheon(field)
+    expect_same_on_escutcheon("(quarterly {field} b)")
   }
 }

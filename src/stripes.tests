@@ -34,8 +34,19 @@ fn Place.new(arms: Str, tallness: F64 = 1.0) -> Place { Place { arms, tallness }
 fn Place.with_field(self, field: Str) -> Text { @arms.replace("X", field) }
 
 fn holders() -> List<Place> {
-  figures = "roundel annulet crescent mullet lozenge billet cross-couped escutcheon".words()
-  [Place("X", 1.2)] + figures.map(figure => Place(". ({figure} (size 90) (at 50 42) X)"))
+  figures = [
+    ("roundel", 1.0),
+    ("annulet", 1.0),
+    ("crescent", 1.0),
+    ("mullet", 1.0),
+    ("lozenge", 1.0 / 0.7),
+    ("billet", 2.0),
+    ("cross-couped", 1.0),
+    ("escutcheon", 1.2),
+  ]
+
+  [Place("X", 1.2)]
+    + figures.map(((figure, tallness)) => Place(". ({figure} (size 90) (at 50 42) X)", tallness))
 }
 
 fn parts() -> List<Place> {
@@ -139,7 +150,7 @@ test "stripes span the whole rectangle of a chief that's seen only in its teeth"
 }
 
 test "wavy, notched and indented stripes follow the lines of straight ones" {
-  place = Place(". (lozenge (size 100) (at 50 45) X)")
+  place = Place(". (lozenge (size 100) (at 50 45) X)", 1.0 / 0.7)
   shape = pixels_of("a", place.with_field("a"), 200)
   style = each("wavy", "notched", "indented")
   tooth = 5.0  // A tooth is at most a quarter as high as its repeat is long.
