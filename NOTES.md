@@ -1,10 +1,6 @@
 # Notes
 
 ## Open questions
-- **Should what's on an escutcheon, a billet or a lozenge be fitted to the figure itself?** Here it's
-  fitted to the square around it, which is wider. So a bend on an escutcheon misses its corner, a
-  figure in one of its quarters is off center and may be cut, and a pale of size 50 covers all of a
-  billet. Fitting them would also change the slope of `bendy` there, which the owner asked to keep.
 - **Should a line that's too fine to see get a note?** Waves or teeth that are shorter than a pixel
   are drawn straight, and those of a few pixels are lost in the outline. Here only areas get notes.
 - **Should the teeth of `checky` stop where its lines cross?** Here they don't, so `(checky notched
@@ -28,6 +24,7 @@
 6. A mistake in the arms or the key is reported with its place, and nothing is drawn from it.
 7. A field of N straight stripes shows N, if nothing covers or cuts off a stripe and the picture is
    large enough.
+8. Arms on an escutcheon have the same proportions as on a whole shield.
 
 ## Other rules
 - Patterns start at the picture's top left corner.

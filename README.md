@@ -51,8 +51,9 @@ A shield is `(shield NAME FIELD CHARGE...)`. Each charge lies on top of those be
   in `(per-fess wavy (repeats 4) or azure)`. Five repeats is the default.
 - **Sizes and places** are percentages of the enclosing shield, quarter, chief, fess, pale, figure,
   or half per pale or per fess. A size is measured on that rectangle's shorter side, except that a
-  chief or a fess goes by its height, and a pale by its width. A figure's rectangle is the square
-  that it's drawn in, even if the figure is narrower, as an escutcheon, a billet and a lozenge are.
+  chief or a fess goes by its height, and a pale by its width. The rectangle of an escutcheon, a
+  billet or a lozenge is the smallest upright one around it, and any other figure's is the square
+  that it's drawn in.
 - **Stripes** of `paly`, `barry`, `bendy` and `bendy-sinister`, and the columns and rows of
   `checky`, are equally broad, and together span exactly the shape that they're on, measured square
   to the stripes. That's the same enclosing shape as for sizes and places. A shield or a figure

@@ -27,9 +27,8 @@ fn lay_out_charge(charge: Charge, frame: Frame, holder: Shape) -> Layer {
   (shape, inner_frame) = match charge.outline {
     :band(band, line, size) => (band.shape(line, size, frame), band.inner_frame(size, frame))
     :figure(figure, x, y, size) => {
-      side = size * frame.shorter_side()
-      square = Frame { center: frame.at(x, y), width: side, height: side }
-      (figure.shape(square), square)
+      own_frame = figure.frame(frame.at(x, y), size * frame.shorter_side())
+      (figure.shape(own_frame), own_frame)
     }
   }
 

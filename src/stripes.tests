@@ -135,8 +135,8 @@ test "stripes aren't moved by what covers them, cuts them off or makes their edg
     expect_same_stripes(covered, field)
   }
 
-  star = "(mullet (size 80) {field})"
-  expect_same_stripes(". (lozenge (size 100) . {star})", ". {star}")
+  cut_star = ". (lozenge (size 100) . (mullet (size 100) {field}))"
+  expect_same_stripes(cut_star, ". (mullet (size 70) {field})")
   expect_same_stripes("(per-pale wavy (repeats 1) {field} .)", "(per-pale {field} .)")
   expect_same_stripes(". (chief notched {field})", ". (chief {field})")
 }
