@@ -144,3 +144,26 @@ test "sizes and places on an escutcheon or a lozenge go by its own width" with s
     "lozenge-400.png: or in the center is too small to show its pattern (14x28 at 158,226)",
   ])
 }
+
+test "a narrow notched band is one area, and so gets one note" with scenarios {
+  arms = """
+    (shield bar (per-fess (field argent (fess notched (size 5) or)) gules))
+    (shield pallet (per-fess (field argent (pale notched (size 3) or)) gules))
+    """
+  expect_notes(arms, "-w 400", [
+    "bar-400.png: or in middle chief is too small to show its pattern (400x18 at 0,111)",
+    "pallet-400.png: or in middle chief is too small to show its pattern (18x240 at 191,0)",
+  ])
+}
+
+test "each narrow notched stripe is one area" with scenarios {
+  arms = "(shield teeth gules (billet (size 48) (paly notched (repeats 2) or azure)))"
+  expect_notes(arms, "-w 200", [
+    "teeth-200.png: or in the center is too small to show its pattern (10x96 at 76,72)",
+    "teeth-200.png: or in the center is too small to show its pattern (12x96 at 90,72)",
+    "teeth-200.png: or in the center is too small to show its pattern (12x96 at 106,72)",
+    "teeth-200.png: azure in the center is too small to show its pattern (12x96 at 82,72)",
+    "teeth-200.png: azure in the center is too small to show its pattern (12x96 at 98,72)",
+    "teeth-200.png: azure in the center is too small to show its pattern (10x96 at 114,72)",
+  ])
+}
