@@ -23,7 +23,10 @@ type Parting =
   | quarterly
   | per_saltire
 
-data Edge { style: Style, repeats: Int }
+// `breadth` is that of the band that it's an edge of.
+data Edge { style: Style, repeats: Int, breadth: F64 = F64.infinity() }
+
+fn Edge.of_band(self, breadth: F64) -> Edge { Edge { ..self, breadth } }
 
 // Sizes and places are percentages.
 type Charge = band(Band, Edge, size: Int) | figure(Figure, across: Int, down: Int, size: Int)
@@ -104,7 +107,8 @@ fn Edge.is_first_side(
   }
 
   if @style is :wavy { return is_positive(wave) }
-  is_positive(height - sign * if @style is :notched { 0.2 * repeat } else { to_its_end })
+  notch_depth = min(0.4 * repeat, @breadth / 2.0)
+  is_positive(height - sign * if @style is :notched { notch_depth / 2.0 } else { to_its_end })
 }
 
 fn Edge.is_on_band(
@@ -116,15 +120,17 @@ fn Edge.is_on_band(
   is_diagonal: Bool = false,
 ) -> Bool? {
   (along, height) = place
-  (try @is_first_side(spot, (along, height + breadth / 2.0), junction, is_diagonal))
-    and not try @is_first_side(spot, (along, height - breadth / 2.0), junction, is_diagonal)
+  edge = @of_band(breadth)
+  (try edge.is_first_side(spot, (along, height + breadth / 2.0), junction, is_diagonal))
+    and not try edge.is_first_side(spot, (along, height - breadth / 2.0), junction, is_diagonal)
 }
 
 fn band_has(band: Band, edge: Edge, size: F64, spot: Spot) -> Bool? {
   breadth = size * spot.shorter_side()
   half = breadth / 2.0
   match band {
-    :chief => edge.is_first_side(spot, (spot.x, (size - 0.5) * spot.height - spot.y))
+    :chief => edge.of_band(size * spot.height)
+      .is_first_side(spot, (spot.x, (size - 0.5) * spot.height - spot.y))
     :fess => edge.is_on_band(spot, spot.from_fess(), size * spot.height)
     :pale => edge.is_on_band(spot, spot.from_pale(), size * spot.width)
     :bend => edge.is_on_band(spot, spot.from_bend(), breadth)
@@ -136,8 +142,8 @@ fn band_has(band: Band, edge: Edge, size: F64, spot: Spot) -> Bool? {
     :chevron => {
       // Both edges count their repeats from the upper one's peak.
       (along, height) = spot.from_chevron()
-      (try edge.is_first_side(spot, (along + half, height + half), breadth))
-        and not try edge.is_first_side(spot, (along + half, height - half), 0.0)
+      (try edge.of_band(breadth).is_first_side(spot, (along + half, height + half), breadth))
+        and not try edge.of_band(breadth).is_first_side(spot, (along + half, height - half), 0.0)
     }
   }
 }

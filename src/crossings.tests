@@ -1,20 +1,6 @@
 // Checks the places where two wavy, notched or indented lines meet, in the finished picture.
 import random
-import ./area { Area }
-import ./model { areas_without }
-import ./samples { pixels_of }
-
-// Returns the areas of one color that the other surrounds, in a field whose colors are a and b.
-// Lone pixels don't count: two waves can cross at 12 degrees, and the wedge trails off in those.
-fn islands(color: Str, description: Str, width: Int) -> List<Area> {
-  (a, b) = (pixels_of("a", description, width), pixels_of("b", description, width))
-  surrounded = areas_without(if color == "a" { a } else { b }, (x, y) => {
-    neighbors = [(x - 1, y), (x + 1, y), (x, y - 1), (x, y + 1)]
-    neighbors.any(((u, v)) => not a.has(u, v) and not b.has(u, v))
-  })
-
-  surrounded.filter(area => area.pixels > 1)
-}
+import ./samples { islands }
 
 test "a saltire on half a shield has no holes" {
   style = each("wavy", "notched", "indented")

@@ -1,8 +1,10 @@
 // Helpers for tests that start from the text of some arms.
+import ./area { Area }
 import ./arms { Arms }
 import ./catalog
 import ./key { Key }
 import ./mask { Mask }
+import ./model { areas_without }
 import ./plate { draw }
 
 // Its colors are named by one character, so that a test can show them as a grid.
@@ -19,4 +21,16 @@ pub fn pixels_of(color: Str, description: Str, width: Int) -> Mask {
   arms = sample_arms(description)
   entries = arms.colors.map(name => "({name} {if name == color { "solid" } else { "blank" }})")
   draw(arms, Key.parse(entries.join("")), width, 0).ink
+}
+
+// Returns the areas of one color that the other surrounds, in a field whose colors are a and b.
+// Lone pixels don't count: two waves can cross at 12 degrees, and the wedge trails off in those.
+pub fn islands(color: Str, description: Str, width: Int) -> List<Area> {
+  (a, b) = (pixels_of("a", description, width), pixels_of("b", description, width))
+  surrounded = areas_without(if color == "a" { a } else { b }, (x, y) => {
+    neighbors = [(x - 1, y), (x + 1, y), (x, y - 1), (x, y + 1)]
+    neighbors.any(((u, v)) => not a.has(u, v) and not b.has(u, v))
+  })
+
+  surrounded.filter(area => area.pixels > 1)
 }

@@ -161,6 +161,43 @@ test "wavy, notched and indented stripes follow the lines of straight ones" {
   }
 }
 
+test "notches between stripes are 0.4 of a repeat deep, or half a stripe if that's less" {
+  (count, repeats) = each((3, 5), (4, 1), (9, 2), (14, 5))
+
+  // Each figure is 160 pixels high, and its center is at 100,96.
+  (figure, width) = each(("billet", 80.0), ("roundel", 160.0))
+  (division, x_step, y_step) = each(
+    ("paly", 1.0, 0.0),
+    ("barry", 0.0, 1.0),
+    ("bendy", -160.0, width),
+    ("bendy-sinister", 160.0, width),
+  )
+  toward = Vector(x_step / x_step.hypot(y_step), y_step / x_step.hypot(y_step))
+  span = if figure == "billet" { toward.x.abs() * width + toward.y * 160.0 } else { 160.0 }
+  (breadth, repeat) = (span / F64(count), width / F64(repeats))
+  depth = min(0.4 * repeat, breadth / 2.0)
+
+  place = Place(". ({figure} (size 80) (at 50 40) X)")
+  field = "({division} notched (of {count}) (repeats {repeats}) a b)"
+  shape = pixels_of("a", place.with_field("a"), 200)
+  first_color = pixels_of("a", place.with_field(field), 200)
+  for y in 0..shape.bottom {
+    for x in 0..shape.width {
+      if not shape.has(x, y) { continue }
+      (right, down) = (F64(x) - 99.5, F64(y) - 95.5)
+      along = (right * toward.y - down * toward.x) / repeat
+      past_crest = ((along - along.round()).abs() - 0.25) * repeat
+      shift = if past_crest < 0.0 { depth / 2.0 } else { -depth / 2.0 }
+      stripes = (right * toward.x + down * toward.y + span / 2.0 + shift) / breadth
+
+      // A pixel that's this close to an edge may fall on either side.
+      if min(past_crest.abs(), (stripes - stripes.round()).abs() * breadth) < 0.12 { continue }
+      stripe = stripes.floor().to_int_clamped(0, count - 1)
+      expect (x, y, first_color.has(x, y)) == (x, y, stripe % 2 == 0)
+    }
+  }
+}
+
 test "checks on a whole shield divide the picture's width and height, to the pixel" {
   width = each(1, 2, 7, 45, 64, 99)
   (columns, rows) = each((6, 1), (1, 6), (5, 6), (14, 9))
