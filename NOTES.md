@@ -8,9 +8,6 @@
 - **What do stripes span on a part that's seen only in its waves or teeth?** Taken as straight, a
   shallow notched chief on a crescent misses the crescent, so README.md's rule leaves it nothing to
   span. Here its stripes span its whole rectangle.
-- **Should a narrow notched band hold together?** Its edges run parallel, so its steps don't overlap
-  if it's narrower than 0.4 of a repeat, as `(pale notched (size 5) ...)` is. Here it's drawn as
-  separate blocks.
 - **Should there be a limit on a shield's parts?** A division in four with two fields, or a figure
   with two places, doubles the work for what's inside it. Eighteen nested `quarterly` take seconds,
   and the 100 levels that are allowed would run out of memory. Here there's no limit.
@@ -25,6 +22,8 @@
 7. A field of N straight stripes shows N, if nothing covers or cuts off a stripe and the picture is
    large enough.
 8. Arms on an escutcheon have the same proportions as on a whole shield.
+9. A notched band or stripe is in one piece, if nothing covers it or cuts it off and the picture is
+   large enough.
 
 ## Other rules
 - Patterns start at the picture's top left corner.

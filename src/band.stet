@@ -17,19 +17,28 @@ pub table Band  | usual_size: F64 {
 }
 
 pub fn Band.shape(self, line: Line, size: F64, frame: Frame) -> Shape {
-  breadth = size * frame.shorter_side()
+  breadth = @breadth(size, frame)
+  edge = line.as_edge(breadth)
   match self {
-    :chief => :rings([line.first_side(:fess, frame, (0.5 - size) * frame.height)])
-    :fess => stripe(:fess, line, size * frame.height, frame)
-    :pale => stripe(:pale, line, size * frame.width, frame)
-    :bend => stripe(:bend, line, breadth, frame)
-    :bend_sinister => stripe(:bend_sinister, line, breadth, frame)
+    :chief => :rings([edge.first_side(:fess, frame, (0.5 - size) * frame.height)])
+    :fess => stripe(:fess, edge, breadth, frame)
+    :pale => stripe(:pale, edge, breadth, frame)
+    :bend => stripe(:bend, edge, breadth, frame)
+    :bend_sinister => stripe(:bend_sinister, edge, breadth, frame)
     :chevron => :difference(
-      line.above_chevron(frame, breadth / 2.0, inset: breadth),
-      line.above_chevron(frame, breadth / 2.0),
+      edge.above_chevron(frame, breadth / 2.0, inset: breadth),
+      edge.above_chevron(frame, breadth / 2.0),
     )
-    :cross => crossed(:fess, :pale, line, breadth, frame)
-    :saltire => crossed(:bend, :bend_sinister, line, breadth, frame)
+    :cross => crossed(:fess, :pale, edge, breadth, frame)
+    :saltire => crossed(:bend, :bend_sinister, edge, breadth, frame)
+  }
+}
+
+fn Band.breadth(self, size: F64, frame: Frame) -> F64 {
+  match self {
+    :chief | :fess => size * frame.height
+    :pale => size * frame.width
+    :bend | :bend_sinister | :chevron | :cross | :saltire => size * frame.shorter_side()
   }
 }
 

@@ -6,11 +6,19 @@ import ./shape { Ring, Shape }
 
 const beyond_any_shield = F64(8 * max_width)
 const wave_height = 0.13  // This is in wavelengths, from the line to a crest.
+const notch_height = 0.2  // So is this.
 
 pub type Style = straight | wavy | notched | indented
 
-// `repeats` is how many waves or notches fit in the shorter side of a frame.
-pub data Line { style: Style, repeats: Int, junction: Junction? = none } where repeats > 0
+pub data Line {
+  style: Style,
+  repeats: Int,  // how many waves or notches fit in the shorter side of a frame
+  junction: Junction? = none,
+  max_notch_depth: F64 = F64.infinity(),  // in pixels, from crest to trough
+} where repeats > 0
+
+// Returns this line as the edge of a band or a stripe, which deep notches would cut into blocks.
+pub fn Line.as_edge(self, breadth: F64) -> Line { Line { ..self, max_notch_depth: breadth / 2.0 } }
 
 // Where a line meets another. If the angle is a right one, that's `distance` pixels from its
 // middle.
@@ -57,9 +65,10 @@ pub fn Line.stripes(self, course: Course, frame: Frame, holder: Shape, count: In
 
   // A frame can miss its holder, and its field still be seen in the waves of its edge.
   extent = Extent.of_shape(holder, frame, across) else Extent.of_frame(frame, across)
+  edge = @as_edge(extent.span / F64(count))
   List.filled_by(
     count - 1,
-    at => @first_side(
+    at => edge.first_side(
       course,
       frame,
       extent.middle + extent.span * (F64(at + 1) / F64(count) - 0.5),
@@ -96,7 +105,7 @@ fn Line.left_side(self, middle: Vector, along: Vector, frame: Frame) -> Ring {
   // Waves that are shorter than a pixel couldn't be seen, and there may be billions of them.
   wavelength = frame.shorter_side() / F64(@repeats)
   if @style is not :straight and wavelength >= 1.0 {
-    profile = @style.profile(wavelength)
+    profile = @profile(wavelength)
     reach = round_up(frame.diagonal() / wavelength)
     first_step = @straight_quarters(wavelength) * (profile.size / 4)
     for step in -reach * profile.size..=reach * profile.size {
@@ -136,8 +145,8 @@ fn round_up(count: F64) -> Int {
 // Returns one repeat, from a crest to just before the next. Here x is the distance along the line
 // and y is the height above it, both in wavelengths. The points that are a quarter and three
 // quarters of the way through the list have a height of 0.
-fn Style.profile(self, wavelength: F64) -> List<Vector> {
-  match self {
+fn Line.profile(self, wavelength: F64) -> List<Vector> {
+  match @style {
     :straight => []
     :wavy => {
       steps = segment_count(wavelength)
@@ -146,16 +155,19 @@ fn Style.profile(self, wavelength: F64) -> List<Vector> {
         Vector(x, wave_height * (tau * x).cos())
       })
     }
-    :notched => [
-      Vector(0.0, 0.2),
-      Vector(0.25, 0.2),
-      Vector(0.25, 0.0),
-      Vector(0.25, -0.2),
-      Vector(0.5, -0.2),
-      Vector(0.75, -0.2),
-      Vector(0.75, 0.0),
-      Vector(0.75, 0.2),
-    ]
+    :notched => {
+      height = min(notch_height, @max_notch_depth / 2.0 / wavelength)
+      [
+        Vector(0.0, height),
+        Vector(0.25, height),
+        Vector(0.25, 0.0),
+        Vector(0.25, -height),
+        Vector(0.5, -height),
+        Vector(0.75, -height),
+        Vector(0.75, 0.0),
+        Vector(0.75, height),
+      ]
+    }
     :indented => [Vector(0.0, 0.25), Vector(0.25, 0.0), Vector(0.5, -0.25), Vector(0.75, 0.0)]
   }
 }

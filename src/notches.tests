@@ -12,7 +12,7 @@ test count_pieces {
   "b", "a (pale notched (size 5) b)" => 1
   "b", "a (bend notched (size 8) b)" => 1
   "a", "(barry notched (of 20) a b)" => 10
-  "b", "(barry notched (of 20) a b)" => 10
+  "b", "(barry notched (of 20) a b)" => 12  // The rim cuts two corners off the last stripe.
 }
 
 // Returns some arms with this field, in a rectangle whose sides are half the shield's width or

@@ -142,10 +142,10 @@ test "stripes aren't moved by what covers them, cuts them off or makes their edg
 }
 
 test "stripes span the whole rectangle of a chief that's seen only in its teeth" {
-  expect_same_stripes(". (chief notched (size 0) (paly a b))", "(paly a b)")
+  expect_same_stripes(". (chief indented (size 0) (paly a b))", "(paly a b)")
 
   // Taken as straight, this one ends above the horns.
-  chief = "(chief notched (repeats 1) (size 10) (paly a b))"
+  chief = "(chief notched (repeats 1) (size 11) (paly a b))"
   expect_same_stripes(". (crescent (size 100) . {chief})", "(paly a b)")
 }
 
