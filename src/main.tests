@@ -167,3 +167,11 @@ test "each narrow notched stripe is one area" with scenarios {
     "teeth-200.png: azure in the center is too small to show its pattern (10x96 at 114,72)",
   ])
 }
+
+test "checky can't be notched" with scenarios {
+  with_tool(() => {
+    write_file("arms", "(shield plain argent)\n(shield broken (checky notched argent sable))\n")
+    expect run_command("arms -k key -w 400 -o out")
+      == refused("arms:2:16: checky can be straight or wavy, but not notched")
+  })
+}
