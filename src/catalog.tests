@@ -36,6 +36,19 @@ test "a line has one style, and a whole number of repeats" {
     == "2:16: repeats takes a whole number from 1 to 32768"
 }
 
+test "checky takes any line without teeth, wherever it is, and stripes take any at all" {
+  division = each("checky", "checky (columns 1) (repeats 9)", "paly", "barry")
+  style = each(Style.all).name
+  place = each("X", "(quarterly a X)", "a (fess X)", "a (billet (size 0) X)")
+  is_refused = division.starts_with("checky") and style != "straight" and style != "wavy"
+  expect field_refusal(place.replace("X", "\n({division} {style} a b)"))
+    == if is_refused {
+      "3:1: checky can be straight or wavy, but not {style}"
+    } else {
+      "no mistake"
+    }
+}
+
 test "a mistake in a charge is refused" {
   expect field_refusal("a (lion b)") == "2:3: lion isn't a band or a figure"
   expect field_refusal("a (mullet (at 5) b)") == "2:11: at takes two percentages, across and down"
