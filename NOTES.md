@@ -3,8 +3,6 @@
 ## Open questions
 - **Should a line that's too fine to see get a note?** Waves or teeth that are shorter than a pixel
   are drawn straight, and those of a few pixels are lost in the outline. Here only areas get notes.
-- **Should the teeth of `checky` stop where its lines cross?** Here they don't, so `(checky notched
-  ...)` has islands at the corners of its checks.
 - **What do stripes span on a part that's seen only in its waves or teeth?** Taken as straight, a
   shallow notched chief on a crescent misses the crescent, so README.md's rule leaves it nothing to
   span. Here its stripes span its whole rectangle.

@@ -49,7 +49,8 @@ A shield is `(shield NAME FIELD CHARGE...)`. Each charge lies on top of those be
 
 - **Lines.** A division or a band can be `straight`, `wavy`, `notched` (embattled) or `indented`, as
   in `(per-fess wavy (repeats 4) or azure)`. Five repeats is the default. Notches are 0.4 of a repeat
-  deep, from crest to trough, or half the breadth of their band or stripe if that's less.
+  deep, from crest to trough, or half the breadth of their band or stripe if that's less. `checky`
+  can only be straight or wavy.
 - **Sizes and places** are percentages of the enclosing shield, quarter, chief, fess, pale, figure,
   or half per pale or per fess. A size is measured on that rectangle's shorter side, except that a
   chief or a fess goes by its height, and a pale by its width. The rectangle of an escutcheon, a

@@ -105,6 +105,12 @@ fn Reader.color(edit self, form: Form) -> Size {
 fn Reader.divided_field(edit self, take form: Form) -> Field {
   division = take_division(edit form)
   line = take_line(edit form)
+
+  // Where such lines cross, their teeth would cut off islands or run the checks together.
+  if division is :checks(_, _) and line.style is :notched | :indented {
+    fail form.mistake("checky can be straight or wavy, but not {line.style.name}")
+  }
+
   var parts = form.arguments.map(part => @field(part))
   if division is :quarterly | :per_saltire {
     if parts.size == 2 { parts.append(parts.reversed()) }

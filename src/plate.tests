@@ -80,20 +80,25 @@ fn pick(edit rng: random.Rng, words: Str) -> Text {
   choices[rng.below(choices.size)]
 }
 
+fn random_line(edit rng: random.Rng, styles: Str) -> Text {
+  "{pick(edit rng, styles)} (repeats {pick(edit rng, "1 5 32768")})"
+}
+
 fn random_field(edit rng: random.Rng, depth: Int) -> Text {
   if depth == 0 { return pick(edit rng, ". a b c") }
   first = random_field(edit rng, rng.below(depth))
   second = random_field(edit rng, depth - 1)
-  line =
-    "{pick(edit rng, "straight wavy notched indented")} (repeats {pick(edit rng, "1 5 32768")})"
+  styles = "straight wavy notched indented"
   if rng.chance(0.4) {
     division =
       pick(edit rng, "per-pale per-fess per-bend per-chevron per-saltire quarterly bendy checky")
+    line = random_line(edit rng, if division == "checky" { "straight wavy" } else { styles })
     return "({division} {line} {first} {second})"
   }
 
   percentages = "0 1e-300 1 33.3 60 100"
   outline = if rng.chance(0.5) {
+    line = random_line(edit rng, styles)
     "{pick(edit rng, "chief fess pale bend bend-sinister chevron cross saltire")} {line}"
   } else {
     figure =

@@ -155,6 +155,7 @@ test "wavy, notched and indented stripes follow the lines of straight ones" {
   style = each("wavy", "notched", "indented")
   tooth = 5.0  // A tooth is at most a quarter as high as its repeat is long.
   for (division, count, toward) in striped_divisions(place.tallness) {
+    if division.starts_with("checky") and style != "wavy" { continue }
     stripes = pixels_of("a", place.with_field("({division} {style} (repeats 10) a b)"), 200)
     expect_spanned(shape, stripes, count, toward, pixel_margin + tooth)
     expect stripes != pixels_of("a", place.with_field("({division} a b)"), 200)
