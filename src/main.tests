@@ -175,3 +175,47 @@ test "checky can't be notched" with scenarios {
       == refused("arms:2:16: checky can be straight or wavy, but not notched")
   })
 }
+
+// The second shield has 9,999 parts, and one more for each place of its last billet.
+fn crowded_arms(places: Int) -> Text {
+  at = " (at 50 50)"
+  """
+    (shield plain argent)
+    (shield many
+      (quarterly
+        (field
+          gules
+          (billet{at.repeat(38)}
+            or
+            (billet{at.repeat(130)}
+              azure)))
+        (field
+          gules
+          (billet{at.repeat(19)}
+            or)))
+      (billet{at.repeat(places)}
+        azure)
+      (pale (size 100) argent))
+    """
+}
+
+test "a shield of 10,000 parts is drawn" with scenarios {
+  expect_notes(crowded_arms(1), "-w 100", [
+    "many-100.png: gules from line 5, column 7 is hidden or too small to draw in 2 places",
+    "many-100.png: or from line 7, column 9 is hidden or too small to draw in 76 places",
+    "many-100.png: azure from line 9, column 11 is hidden or too small to draw in 9880 places",
+    "many-100.png: gules from line 11, column 7 is hidden or too small to draw in 2 places",
+    "many-100.png: or from line 13, column 9 is hidden or too small to draw in 38 places",
+    "many-100.png: azure from line 15, column 5 is hidden or too small to draw",
+  ])
+}
+
+test "a shield of 10,001 parts is refused, and nothing is drawn" with scenarios {
+  with_tool(() => {
+    write_file("key", "(argent blank) (or blank) (gules solid) (azure solid)")
+    write_file("arms", crowded_arms(2))
+    expect run_command("arms -k key -w 100 -o out")
+      == refused("arms:2:1: a shield can have at most 10,000 parts")
+    expect read_file_bytes("out/plain-100.png") is none
+  })
+}
