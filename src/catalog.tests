@@ -1,3 +1,4 @@
+import random
 import ./mistakes { mistake_in }
 import ./samples { sample_arms, sample_key }
 
@@ -77,4 +78,55 @@ test "a counterchanged charge has no color of its own" {
 test "a comment ends at a carriage return, and doesn't hide the shields after it" {
   catalog = parse("(shield x a) ; Vere\r(shield y b)\r", sample_key())
   expect catalog.map(arms => arms.name) == ["x", "y"]
+}
+
+const too_many_parts = "1:1: a shield can have at most 10,000 parts"
+
+fn at_places(count: Int) -> Text { "(at 50 50)\n".repeat(count) }
+
+// Returns a field, and how many parts it has.
+fn random_field(edit rng: random.Rng, depth: Int) -> (Text, Int) {
+  if depth == 0 { return ("a", 1) }
+  (first, in_first) = random_field(edit rng, rng.below(depth))
+  (second, in_second) = random_field(edit rng, depth - 1)
+  in_both = in_first + in_second
+  count = 1 + rng.below(5)
+  match rng.below(7) {
+    0 => {
+      division = ["per-pale", "per-chevron", "paly (of 9)", "bendy", "checky"][rng.below(5)]
+      ("({division} {first} {second})", in_both)
+    }
+    1 => ("({["quarterly", "per-saltire"][rng.below(2)]} {first} {second})", 2 * in_both)
+    2 => ("({["quarterly", "per-saltire"][rng.below(2)]} {first} b c {second})", in_both + 2)
+    3 => ("(field {first} ({["cross", "mullet"][rng.below(2)]} {second}))", in_both)
+    4 => ("(field {first} (billet {at_places(count)} {second}))", in_first + count * in_second)
+    5 => ("(field {second} (billet {at_places(count)} (counterchanged a b)))", in_second + count)
+    else => ("(field (paly a b) (fess counterchanged) (pale {second}))", 3 + in_second)
+  }
+}
+
+test "any arms can be filled up to 10,000 parts, and no further" (seed: u32) {
+  var rng = random.new(seed)
+  (field, parts) = random_field(edit rng, 4)
+  hundred = "a (billet {at_places(99)} b)"
+  hundreds = (9999 - parts) / 100
+  for (total, expected) in [(10_000, "no mistake"), (10_001, too_many_parts)] {
+    ones = total - parts - 100 * hundreds
+    filling = "(billet {at_places(hundreds)} {hundred}) (billet {at_places(ones)} c)"
+    expect (field, field_refusal("{field} {filling}")) == (field, expected)
+  }
+}
+
+test "each way of doubling is refused, down to the deepest nesting" {
+  opening = each("(quarterly a ", "(per-saltire a ", "(billet {at_places(2)} a ")
+  for depth in 13..=98 {
+    (ground, innermost) = if opening.starts_with("(billet") { ("a", "") } else { ("", "b") }
+    expect field_refusal("{ground} {opening.repeat(depth)}{innermost}{")".repeat(depth)}")
+      == too_many_parts
+  }
+}
+
+test "each shield's parts are counted by themselves" {
+  field = "(quarterly a ".repeat(11) + "b" + ")".repeat(11)  // This has 6,142.
+  expect refusal("(shield x {field}) (shield y {field})") == "no mistake"
 }
