@@ -6,9 +6,6 @@
 - **What do stripes span on a part that's seen only in its waves or teeth?** Taken as straight, a
   shallow notched chief on a crescent misses the crescent, so README.md's rule leaves it nothing to
   span. Here its stripes span its whole rectangle.
-- **Should there be a limit on a shield's parts?** A division in four with two fields, or a figure
-  with two places, doubles the work for what's inside it. Eighteen nested `quarterly` take seconds,
-  and the 100 levels that are allowed would run out of memory. Here there's no limit.
 
 ## Rules that must always hold
 1. Every pixel inside the shield has exactly one color before hatching, and none outside has any.

@@ -1,13 +1,17 @@
 // Reads a file of arms.
+import scan { Position }
 import unicode
 import ./arms { Arms, Charge, Coloring, Division, Field, Outline }
 import ./band { Band }
 import ./design { Exchange, Source }
 import ./figure { Figure }
-import ./form { Form }
+import ./form { Form, Mistake }
 import ./geometry { max_width }
 import ./key { Key }
 import ./line { Course, Line, Style }
+
+// A color that stands as a field, or a counterchange, is one part for each place that it's in.
+const max_parts = 10_000
 
 pub fn parse(text: Str, key: Key) -> List<Arms> {
   var catalog = List<Arms>(), names = Set<Text>()
@@ -38,16 +42,29 @@ fn read_arms(take entry: Form, key: Key) -> Arms {
     fail title.mistake("a shield's name can have only letters, digits, - and _")
   }
 
-  var reader = Reader { key, colors: [] }
+  var reader = Reader { key, shield_position: entry.position, colors: [] }
   field = reader.charged_field(entry)
   Arms { name: title.name, colors: reader.colors, field }
 }
 
-// Reads one shield's fields, and collects the colors that they use.
-type Reader { key: read Key, colors: List<Text> }
+// Reads one shield's fields, collects the colors that they use, and counts their parts.
+type Reader { key: read Key, shield_position: Position, colors: List<Text>, part_count: Int = 0 }
+
+// Parts have to be counted before they're copied, since nested copies multiply.
+fn Reader.count_parts(edit self, more: Int) {
+  @part_count += more
+  if @part_count > max_parts {
+    message = "a shield can have at most {max_parts.with_commas()} parts"
+    fail Mistake { position: @shield_position, message }
+  }
+}
 
 fn Reader.field(edit self, take form: Form) -> Field {
-  if form.arguments.is_empty() { return :plain(@color(form), source_of(form)) }
+  if form.arguments.is_empty() {
+    @count_parts(1)
+    return :plain(@color(form), source_of(form))
+  }
+
   if form.name == "field" { @charged_field(form) } else { @divided_field(form) }
 }
 
@@ -63,13 +80,16 @@ fn Reader.charged_field(edit self, form: Form) -> Field {
 // A figure with several places is a charge for each of them.
 fn Reader.charges(edit self, take form: Form, ground: Field, earlier: [Charge]) -> List<Charge> {
   outlines = take_outlines(edit form)
+  parts_before = @part_count
   coloring: Coloring = if form.take_option("counterchanged") is some(option) {
     form.expect_no_more()
+    @count_parts(1)
     @counterchange(option, ground, earlier)
   } else {
     :own(@charged_field(form))
   }
 
+  @count_parts((outlines.size - 1) * (@part_count - parts_before))
   outlines.map(outline => Charge { outline, coloring })
 }
 
@@ -111,9 +131,14 @@ fn Reader.divided_field(edit self, take form: Form) -> Field {
     fail form.mistake("checky can be straight or wavy, but not {line.style.name}")
   }
 
+  parts_before = @part_count
   var parts = form.arguments.map(part => @field(part))
   if division is :quarterly | :per_saltire {
-    if parts.size == 2 { parts.append(parts.reversed()) }
+    if parts.size == 2 {
+      @count_parts(@part_count - parts_before)
+      parts.append(parts.reversed())
+    }
+
     if parts.size != 4 { fail form.mistake("{form.name} takes two fields, or four") }
   } else if parts.size != 2 {
     fail form.mistake("{form.name} takes two fields")

@@ -26,6 +26,19 @@ awk 'BEGIN {
 "$PROGRAM" arms -k key -w 4000 -o out > notes
 test "$(grep -c 'hidden or too small to draw' notes)" -eq 194
 
+# Each level doubles the parts, so this has to be refused before they're made.
+awk 'BEGIN {
+  printf "(shield doubled"
+  for (i = 0; i < 99; i++) printf " (quarterly"
+  printf " gules"
+  for (i = 0; i < 99; i++) printf " argent)"
+  printf ")"
+}' > arms
+status=0
+timeout 10 "$PROGRAM" arms -k key -w 4000 -o out 2> refusal || status=$?
+test "$status" -eq 2
+test "$(cat refusal)" = 'hatch: arms:1:1: a shield can have at most 10,000 parts'
+
 seq 1000 | sed 's/.*/(shield & (barry notched gules argent) (pale counterchanged))/' > arms
 "$PROGRAM" arms -k key -w 600 -o catalog > notes
 test "$(ls catalog | wc -l)" -eq 1000
