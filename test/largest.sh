@@ -26,6 +26,13 @@ awk 'BEGIN {
 "$PROGRAM" arms -k key -w 4000 -o out > notes
 test "$(grep -c 'hidden or too small to draw' notes)" -eq 194
 
+expect_refused_at_once() {
+  status=0
+  timeout 5 "$PROGRAM" arms -k key -w 4000 -o out 2> refusal || status=$?
+  test "$status" -eq 2
+  test "$(cat refusal)" = 'hatch: arms:1:1: a shield can have at most 10,000 parts'
+}
+
 # Each level doubles the parts, so this has to be refused before they're made.
 awk 'BEGIN {
   printf "(shield doubled"
@@ -34,10 +41,18 @@ awk 'BEGIN {
   for (i = 0; i < 99; i++) printf " argent)"
   printf ")"
 }' > arms
-status=0
-timeout 10 "$PROGRAM" arms -k key -w 4000 -o out 2> refusal || status=$?
-test "$status" -eq 2
-test "$(cat refusal)" = 'hatch: arms:1:1: a shield can have at most 10,000 parts'
+expect_refused_at_once
+
+# Here the limit is passed only after thousands of counterchanges on a large field.
+awk 'BEGIN {
+  printf "(shield exchanged"
+  for (i = 0; i < 98; i++) printf (i < 11 ? " (quarterly argent" : " (field")
+  printf " gules"
+  for (i = 0; i < 98; i++) printf ")"
+  for (i = 0; i < 4000; i++) print "(pale counterchanged)"
+  printf ")"
+}' > arms
+expect_refused_at_once
 
 seq 1000 | sed 's/.*/(shield & (barry notched gules argent) (pale counterchanged))/' > arms
 "$PROGRAM" arms -k key -w 600 -o catalog > notes
