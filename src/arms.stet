@@ -37,14 +37,15 @@ pub fn Field.colors(self) -> Set<Size> {
     :divided(_, _, parts) => Set.of(parts.flat_map(part => part.colors().keys()))
     :charged(ground, charges) => {
       var colors = ground.colors()
-      for charge in charges {
-        match charge.coloring {
-          :own(field) => colors.add_all(field.colors())
-          :counterchanged(exchange) => colors.extend([exchange.first, exchange.second])
-        }
-      }
-
+      for charge in charges { colors.add_all(charge.coloring.colors()) }
       colors
     }
+  }
+}
+
+pub fn Coloring.colors(self) -> Set<Size> {
+  match self {
+    :own(field) => field.colors()
+    :counterchanged(exchange) => Set.of([exchange.first, exchange.second])
   }
 }

@@ -72,19 +72,28 @@ fn Reader.field(edit self, take form: Form) -> Field {
 fn Reader.charged_field(edit self, form: Form) -> Field {
   first = form.arguments.first() else fail form.mistake("this {form.name} needs a color")
   ground = @field(first)
-  var charges = List<Charge>()
-  for argument in form.arguments[1..] { charges.append(@charges(argument, ground, charges)) }
+
+  // Unless a counterchange names its two colors, they're the field's. A field of one color gets its
+  // second from the charges that are already on it.
+  var usual_colors = ground.colors(), charges = List<Charge>()
+  has_one_color = usual_colors.size == 1
+  for argument in form.arguments[1..] {
+    copies = @charges(argument, usual_colors)
+    if has_one_color { usual_colors.add_all(copies[0].coloring.colors()) }
+    charges.append(copies)
+  }
+
   :charged(ground, charges)
 }
 
 // A figure with several places is a charge for each of them.
-fn Reader.charges(edit self, take form: Form, ground: Field, earlier: [Charge]) -> List<Charge> {
+fn Reader.charges(edit self, take form: Form, usual_colors: Set<Size>) -> List<Charge> {
   outlines = take_outlines(edit form)
   parts_before = @part_count
   coloring: Coloring = if form.take_option("counterchanged") is some(option) {
     form.expect_no_more()
     @count_parts(1)
-    @counterchange(option, ground, earlier)
+    @counterchange(option, usual_colors)
   } else {
     :own(@charged_field(form))
   }
@@ -93,15 +102,11 @@ fn Reader.charges(edit self, take form: Form, ground: Field, earlier: [Charge]) 
   outlines.map(outline => Charge { outline, coloring })
 }
 
-// Unless the two colors are named, they're the field's. A field of one color gets its second from
-// the charges that are already on it.
-fn Reader.counterchange(edit self, form: Form, ground: Field, earlier: [Charge]) -> Coloring {
-  colors = if not form.arguments.is_empty() {
-    form.arguments.map(name => @color(name))
-  } else if ground.colors().size > 1 {
-    ground.colors().keys()
+fn Reader.counterchange(edit self, form: Form, usual_colors: Set<Size>) -> Coloring {
+  colors = if form.arguments.is_empty() {
+    usual_colors.keys()
   } else {
-    Field.charged(ground, earlier).colors().keys()
+    form.arguments.map(name => @color(name))
   }
 
   if colors is [first, second] and first != second {
