@@ -219,3 +219,13 @@ test "a shield of 10,001 parts is refused, and nothing is drawn" with scenarios 
     expect read_file_bytes("out/plain-100.png") is none
   })
 }
+
+test "a byte that isn't UTF-8 is placed like any other mistake, in arms or key" with scenarios {
+  with_tool(() => {
+    write_file("bad", concat(["(shield x sable)\n(shield m", [0xfc], "ller sable)"]))
+    expect run_command("bad -k key -w 20 -o out") == refused("bad:2:10: this isn't UTF-8 text")
+    write_file("bad", concat(["(argent blank) (sable solid) ; gr", [0xfc], "n"]))
+    expect run_command("arms -k bad -w 20 -o out") == refused("bad:1:34: this isn't UTF-8 text")
+    expect read_file_bytes("out/x-20.png") is none
+  })
+}
