@@ -229,3 +229,52 @@ test "a byte that isn't UTF-8 is placed like any other mistake, in arms or key" 
     expect read_file_bytes("out/x-20.png") is none
   })
 }
+
+table Piece | spelling: Str | ends_line: Bool {
+  letter    | "a"           | false
+  accented  | "ü"           | false
+  emoji     | "\u{1f6e1}"   | false
+  tab       | "\t"          | false
+  comment   | ";"           | false
+  lf        | "\n"          | true
+  cr_lf     | "\r\n"        | true
+  cr        | "\r"          | true
+}
+
+type BadBytes = latin_1 | stray | cut_short | overlong | surrogate
+
+table bytes_of(bad: BadBytes) -> List<u8> {
+  :latin_1   => [0xfc]
+  :stray     => [0x80]
+  :cut_short => [0xe2, 0x82]
+  :overlong  => [0xc0, 0xaf]
+  :surrogate => [0xed, 0xa0, 0x80]
+}
+
+test "the first bad byte is placed by the characters and lines before it" (
+  pieces: List<Piece>,
+  bad: BadBytes,
+  has_mark: Bool,
+  is_last: Bool,
+) with scenarios {
+  var before: Text = if has_mark { "\u{feff}" } else { "" }, line = 1, column = 1
+  for piece in pieces {
+    if not piece.ends_line {
+      column += 1
+    } else if not (piece is :lf and before.ends_with("\r")) {
+      line += 1
+      column = 1
+    }
+
+    before.add(piece.spelling)
+  }
+
+  after: List<u8> = if is_last { [] } else { concat(["x\n", [0xff]]) }
+  with_tool(() => {
+    write_file("bad", concat([before, bytes_of(bad), after]))
+    for files in ["bad -k key", "arms -k bad"] {
+      expect run_command("{files} -w 20 -o out")
+        == refused("bad:{line}:{column}: this isn't UTF-8 text")
+    }
+  })
+}
