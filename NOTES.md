@@ -37,7 +37,9 @@
 - A band's two edges run parallel, so a notched one is what heralds call embattled counter-embattled.
   A chevron counts its waves or teeth from its upper edge's peak.
 - Outlines are drawn with a square pen, so a slanting one is somewhat thicker.
-- In the arms and the key, a line can end with LF, CR LF or CR.
+- In the arms and the key, a line can end with LF, CR LF or CR. Both have to be UTF-8, even in
+  comments, and the first byte that isn't is reported ahead of any other mistake in its file.
+- A mistake's column counts characters, and not bytes.
 - A key may give two colors the same pattern.
 - A shield's name has only letters, digits, - and _, and two names can't differ just in case.
 - Lists can be nested 100 deep, strokes can be 2 to 1,024 pixels apart, an outline can be 255 pixels

@@ -9,9 +9,21 @@ pub data Form { name: Text, position: Position, arguments: List<Form> }
 
 pub data Mistake { position: Position, message: Text }
 
+pub fn decode(file: [u8]) -> Str {
+  if file.utf8() is some(text) { return text }
+  bad_byte = file.find_invalid_utf8() else panic("bytes that aren't UTF-8 have a first bad one")
+  before = normalized(file[..bad_byte].utf8_lossy())
+  position = scan.LineIndex.new(before).position(before.size)
+  fail Mistake { position, message: "this isn't UTF-8 text" }
+}
+
+// Some editors begin a file with a byte-order mark, and some end a line with CR alone.
+fn normalized(file: Str) -> Text {
+  file.trim_prefix("\u{feff}").replace("\r\n", "\n").replace("\r", "\n")
+}
+
 pub fn parse(file: Str) -> List<Form> {
-  // Some editors begin a file with a byte-order mark, and some end a line with CR alone.
-  text = file.trim_prefix("\u{feff}").replace("\r\n", "\n").replace("\r", "\n")
+  text = normalized(file)
   lines = scan.LineIndex.new(text)
   var input = scan.new(text, scan.Comments { line: ";" }), forms = List<Form>()
   while input.skip_to_token() is not none { forms.push(parse_form(edit input, lines, 0)) }

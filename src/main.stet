@@ -40,8 +40,8 @@ Options is cli.Cli {
 type BadInput { message: Text }
 
 fn read_input<T: Owned>(file: cli.File, parse: fn(Str) -> T fails Mistake) -> T {
-  text = io.read_text(file.path()) catch e { fail BadInput { message: "{e.unquoted()}" } }
-  parse(text) catch e {
+  bytes = io.read(file.path()) catch e { fail BadInput { message: "{e.unquoted()}" } }
+  parse(form.decode(bytes)) catch e {
     fail BadInput { message: "{file.setting()}:{e.position.line}:{e.position.column}: {e.message}" }
   }
 }
