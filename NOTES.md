@@ -19,6 +19,7 @@
 8. Arms on an escutcheon have the same proportions as on a whole shield.
 9. A notched band or stripe is in one piece, if nothing covers it or cuts it off and the picture is
    large enough.
+10. Every note on a saved picture has been printed, on a line of its own.
 
 ## Other rules
 - Patterns start at the picture's top left corner.

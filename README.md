@@ -109,8 +109,8 @@ for every layout, key, width and outline on which it finishes.
   drawn in several places is proved to have a note only if it's lost in every one.
 
 Of the command, it's proved that no file or folder is made until the key and the arms have been read
-with no mistake found, and that a picture is saved only after the text of its notes has been printed.
-That this text has a line for each note is only tested.
+with no mistake found, and that a picture is saved only after every note that `draw` gave it has been
+printed, in order, each as the picture's name, the note's wording and a line ending.
 
 The rest is only tested:
 
@@ -124,7 +124,7 @@ The rest is only tested:
   in fields of many proportions, and bands and divisions are compared at two widths.
 - **Parts that are nearly hidden.** Generated layouts check that a part is flagged exactly when it
   has four pixels or fewer. Examples check the count of places.
-- **The notes' wording and order,** and that none is given twice.
+- **The notes' wording and order,** that none has a line break in it, and that none is given twice.
 - **Reading arms and keys,** which includes making each tile, and finding and placing mistakes.
 - **The image files,** and that each shield is saved at each width, with the options that were given.
 - **That the program ends, and never panics.** Indexes and arithmetic are checked at run time.

@@ -33,6 +33,12 @@ test "a number is checked against its range" {
     == "1:1: n takes a whole number from 1 to 9"
 }
 
+test "no word has a line break in it, so a note that quotes one stays on its line" {
+  expect parse("a\nb\rc\u{c}d").map(form => form.name) == ["a", "b", "c", "d"]
+  line_break = each("\u{b}", "\u{85}", "\u{2028}", "\u{2029}")
+  expect refusal("a{line_break}b") == "1:2: expected a word or ("
+}
+
 test "any text is either read or refused" (text: Text) { _ = refusal(text) }
 
 type Piece = word | list | comment | line_break

@@ -15,6 +15,11 @@ claim before io.make_folders(_, _) { Key.parse returned _ and catalog.parse retu
 claim before save_plate(_, _, _) { Key.parse returned _ and catalog.parse returned _ }
 claim never uses files except [files.read, io.make_folders, save_plate]
 
+// A plate loses no note between being drawn and being saved.
+claim before save_plate(saved, _, _) {
+  last plate.draw returned drawn and saved.notes == drawn.notes
+}
+
 type Format = png | pbm
 
 // Draws coats of arms in black and white, with hatching for their colors.
@@ -59,9 +64,9 @@ fn run(options: Options) {
 }
 
 fn save_plate(plate: Plate, name: Str, options: Options) {
-  // No picture is saved unless its notes were printed.
+  // No picture is saved unless all of its notes were printed.
   claim before io.save(_, _, _) {
-    last io.write_stdout(printed) returned _ and printed == lines_of_notes(plate, name).bytes
+    last io.write_stdout(printed) returned _ and printed == line_for_each_note(plate, name)
   }
 
   claim never uses files except [io.save]
@@ -71,6 +76,11 @@ fn save_plate(plate: Plate, name: Str, options: Options) {
     :png => png.encode(plate.ink, options.dpi)
     :pbm => pbm.encode(plate.ink)
   })
+}
+
+// What has to be printed for a plate. It mustn't call lines_of_notes, which it's there to check.
+spec fn line_for_each_note(plate: Plate, name: Str) -> [u8] {
+  plate.notes.flat_map(note => "{name}: {note.describe(plate.ink.width, plate.ink.bottom)}\n".bytes)
 }
 
 fn lines_of_notes(plate: Plate, name: Str) -> Text {

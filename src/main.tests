@@ -278,3 +278,40 @@ test "the first bad byte is placed by the characters and lines before it" (
     }
   })
 }
+
+test "a picture with twelve notes gets twelve lines" with scenarios {
+  lines = List.filled_by(12, at => {
+    (color, left) = if at < 6 { ("or", 76 + 8 * at) } else { ("azure", 80 + 8 * (at - 6)) }
+    "twelve-200.png: {color} in the center is too small to show its pattern (4x96 at {left},72)"
+  })
+
+  arms = "(shield twelve gules (billet (size 48) (paly (of 12) or azure)))"
+  expect_notes(arms, "-w 200", lines.map(line => line[..]))
+}
+
+type BilletCount = Int where 0 <= it <= 60  // That many fit in the center.
+
+// Each billet is 2 pixels by 4, and each roundel has no pixels at all.
+test "each note of each picture gets a line, however many there are" (small: BilletCount, lost: u8)
+    with scenarios {
+  var arms = "", lines = List<Text>()
+  for name in ["first", "second"] {
+    arms.add("(shield {name} argent\n")
+    for _ in 0..lost {
+      line = arms.count("\n") + 1
+      arms.add("(roundel or (size 0))\n")
+      lines.push("{name}-100.png: or from line {line}, column 10 is hidden or too small to draw")
+    }
+
+    for at in 0..small {
+      (across, down) = (36 + 3 * (at % 10), 40 + 5 * (at / 10))
+      arms.add("(billet gules (size 4) (at {across} {down}))\n")
+      box = "2x4 at {across - 1},{down * 6 / 5 - 2}"
+      lines.push("{name}-100.png: gules in the center is too small to show its pattern ({box})")
+    }
+
+    arms.add(")")
+  }
+
+  expect_notes(arms, "-w 100", lines.map(line => line[..]))
+}
