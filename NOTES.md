@@ -1,11 +1,10 @@
 # Notes
 
 ## Open questions
-- **Should a line that's too fine to see get a note?** Waves or teeth that are shorter than a pixel
-  are drawn straight, and those of a few pixels are lost in the outline. Here only areas get notes.
-- **What do stripes span on a part that's seen only in its waves or teeth?** Taken as straight, a
-  shallow notched chief on a crescent misses the crescent, so README.md's rule leaves it nothing to
-  span. Here its stripes span its whole rectangle.
+- **Should stripes count toward a shield's limit?** A striped field counts as its two fields, however
+  many stripes it has, so a short file can still stall the program. `(paly (of 32768) ...)` inside
+  eight nested `quarterly` is 1,022 parts, and takes 20 seconds and 2 GB. Each level doubles that,
+  and the limit allows three more.
 
 ## Rules that must always hold
 1. Every pixel inside the shield has exactly one color before hatching, and none outside has any.

@@ -62,6 +62,7 @@ A shield is `(shield NAME FIELD CHARGE...)`. Each charge lies on top of those be
   counts by its own outline. A half, quarter, chief, fess or pale counts as far as it lies inside
   the shield or figure that holds it, with its own edges taken as straight. What lies on top makes
   no difference, and wavy, notched and indented stripes follow the lines that straight ones would.
+  On a part that's seen only in its waves or teeth, they span its whole rectangle.
 - **Counterchanging.** Write `counterchanged` in place of a charge's FIELD and CHARGEs to exchange
   the field's two colors inside it. A field of one color gets its second from the earlier charges.
   If there are more than two, name the pair, as in `(counterchanged or gules)`.
@@ -89,6 +90,8 @@ A pattern is `blank`, `solid`, a `tile` that's drawn with a word for each row, o
   edges graze each other, a speck may stand further off than that, and it's then flagged.
 - A color or a counterchange that's left with four pixels or fewer is flagged by its line in the
   arms, since it may not be in the picture at all.
+- A line that's too fine to see gets no note. Waves or teeth that are shorter than a pixel are drawn
+  straight, and those of a few pixels are lost in the outline.
 
 ## What's proved, and what's tested
 
@@ -121,13 +124,16 @@ The rest is only tested:
   breadth and span are checked to within a pixel and a half on the shield and each figure, and on
   their halves, quarters, chiefs, fesses and pales. How far a shape reaches is tested on generated
   shapes made of rectangles. Lines that meet, other than those of `checky`, are checked for islands
-  in fields of many proportions, and bands and divisions are compared at two widths.
+  in fields of many proportions, and bands and divisions are compared at two widths. Notched bands
+  and stripes are checked for their depth and for loose pieces. Arms on an escutcheon are compared
+  with the same arms on a whole shield, pixel for pixel.
 - **Parts that are nearly hidden.** Generated layouts check that a part is flagged exactly when it
   has four pixels or fewer. Examples check the count of places.
 - **The notes' wording and order,** that none has a line break in it, and that none is given twice.
-- **Reading arms and keys,** which includes making each tile, and finding and placing mistakes.
+- **Reading arms and keys,** which includes making each tile, counting a shield's parts, and finding
+  and placing mistakes.
 - **The image files,** and that each shield is saved at each width, with the options that were given.
 - **That the program ends, and never panics.** Indexes and arithmetic are checked at run time.
 
 A thousand shields at 1,200 pixels take a few seconds. One with seven colors at the largest width
-takes about 8 seconds and 1.8 GB.
+takes about 8 seconds and 1.8 GB, and one with 6,000 parts at 8,000 pixels about half a minute.
