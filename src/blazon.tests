@@ -100,14 +100,17 @@ fn Edge.is_first_side(
   tooth = (2.0 * along / repeat).round()
   sign = (tau * tooth / 2.0).cos()
   to_its_end = repeat / 4.0 - (along - tooth * repeat / 2.0).abs()
-  if to_its_end < margin and @style is not :wavy { return none }
+  notch_depth = min(0.4 * repeat, @breadth / 2.0)
+  if @style is :notched and max(to_its_end, height.abs() - notch_depth / 2.0) < margin {
+    return none
+  }
+
   if junction is some(meeting) {
     clear = max(meeting + 0.375 * repeat, (meeting + 0.26 * repeat) * length)
     if try is_positive(clear - (tooth / 2.0 - 0.25) * repeat) { return is_positive(height) }
   }
 
   if @style is :wavy { return is_positive(wave) }
-  notch_depth = min(0.4 * repeat, @breadth / 2.0)
   is_positive(height - sign * if @style is :notched { notch_depth / 2.0 } else { to_its_end })
 }
 
@@ -379,7 +382,13 @@ fn random_blazon(edit rng: random.Rng, depth: Int) -> Blazon {
   }
 }
 
-test "divisions, bands and figures, nested in any way" (seed: u32) {
+fn expect_random_arms_drawn(seed: u32) {
   var rng = random.new(seed)
   expect_drawn_as_described(random_blazon(edit rng, 3), 50 + rng.below(90))
 }
+
+test "divisions, bands and figures, nested in any way" (seed: u32) {
+  expect_random_arms_drawn(seed)
+}
+
+test "a cross whose notches end on the centers of pixels" { expect_random_arms_drawn(655391) }
