@@ -1,10 +1,10 @@
 # Notes
 
 ## Open questions
-- **Should stripes count toward a shield's limit?** A striped field counts as its two fields, however
-  many stripes it has, so a short file can still stall the program. `(paly (of 32768) ...)` inside
-  eight nested `quarterly` is 1,022 parts, and takes 20 seconds and 2 GB. Each level doubles that,
-  and the limit allows three more.
+- **Is a room's edge in the room?** The ticket doesn't say. Here it isn't, so a row that runs along
+  the top of an earlier billet, or touches a lozenge's point, is broken there. Otherwise a figure
+  could land on the edge, and the whole group would have a size of 0. But the heights with room
+  aren't broken where two parts of it meet at a corner, as checks do.
 
 ## Rules that must always hold
 1. Every pixel inside the shield has exactly one color before hatching, and none outside has any.
@@ -19,6 +19,8 @@
 9. A notched band or stripe is in one piece, if nothing covers it or cuts it off and the picture is
    large enough.
 10. Every note on a saved picture has been printed, on a line of its own.
+11. Every figure of a group lies whole in its room, and overlaps no other of the group.
+12. A group is arranged the same way at every width, to within a pixel or two.
 
 ## Other rules
 - Patterns start at the picture's top left corner.
@@ -27,6 +29,14 @@
 - A counterchange leaves a third color beneath it alone.
 - A charge is cut off at the edge of the field that it's on.
 - A figure is centered unless it's placed. Its size is 50 by default, or 28 if it has several places.
+- A `(field ...)` is a field of its own. Its groups don't avoid the charges or the chief that are
+  listed outside it, and groups outside it don't avoid its charges.
+- A charge of size 0 takes nothing out of a room. An annulet's hole and a crescent's hollow are room.
+- A group is arranged as on a shield 30,000 pixels wide. Stretches tie if they would with an eighth
+  of a pixel more or less there. Where a picture's rounding would push a figure out of its room, the
+  group is drawn that much smaller.
+- A group with a place on its room's edge has a size of 0, and gets the note for what's hidden.
+- If the key has a color named `rows`, that word with no number is the color.
 - `bendy` and `bendy-sinister` run parallel to a diagonal of the enclosing rectangle, but no line of
   theirs need lie on it.
 - `repeats` counts along the enclosing rectangle's shorter side.
