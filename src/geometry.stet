@@ -14,6 +14,11 @@ pub fn Vector.moved(self, direction: Vector, distance: F64) -> Vector {
   Vector(@x + direction.x * distance, @y + direction.y * distance)
 }
 
+pub fn Vector.distance_to(self, other: Vector) -> F64 {
+  (across, down) = (other.x - @x, other.y - @y)
+  (across * across + down * down).sqrt()
+}
+
 // This is what's on your left as you face along the vector.
 pub fn Vector.turned_left(self) -> Vector { Vector(@y, -@x) }
 

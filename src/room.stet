@@ -1,4 +1,5 @@
 // A part of the plane that's cut from shapes, and measured to find where a group's figures go.
+import ./geometry { Vector }
 import ./shape { Ring, Shape, subpixels }
 
 // Corners are rounded both across and down, so two shapes with the same edge can leave a sliver
@@ -19,6 +20,12 @@ pub type Room { edges: List<Edge> }
 type Edge { top: F64, bottom: F64, x: F64, slant: F64 }
 
 fn Edge.x_at(self, y: F64) -> F64 { @x + (y - @top) * @slant }
+
+fn Edge.distance_to(self, point: Vector) -> F64 {
+  fall = (point.y - @top + (point.x - @x) * @slant) / (1.0 + @slant * @slant)
+  nearest = (@top + fall).clamp(@top, @bottom)
+  point.distance_to(Vector(@x_at(nearest), nearest))
+}
 
 // Returns the part of the edge that's between two heights.
 fn Edge.between(self, from: F64, to: F64) -> Edge? {
@@ -83,6 +90,40 @@ pub fn Room.along(self, y: F64) -> List<Stretch> {
   }
 
   stretches
+}
+
+// Returns the radius, up to `limit`, of the largest equal circles around these centers that lie in
+// the room. It's quickest if the centers are in rows.
+pub fn Room.clearance(self, centers: [Vector], limit: F64) -> F64 {
+  var radius = limit
+  for row in centers.chunks_by(center => center.y.bits()) {
+    y = row[0].y
+    near = @edges.filter(edge => y - radius < edge.bottom and edge.top < y + radius)
+    levels = level_edges(near, y - radius, y + radius)
+    for center in row {
+      passed = near.count(edge => edge.top <= y < edge.bottom and edge.x_at(y) < center.x)
+      if passed % 2 == 0 { return 0.0 }
+      for edge in near { radius = min(radius, edge.distance_to(center)) }
+      for (left, right) in levels {
+        radius = min(radius, center.distance_to(Vector(center.x.clamp(left.x, right.x), left.y)))
+      }
+    }
+  }
+
+  radius
+}
+
+// Returns the left and right end of each level edge that's strictly between two heights.
+fn level_edges(edges: [Edge], from: F64, to: F64) -> List<(Vector, Vector)> {
+  var ends = List<Vector>()
+  for edge in edges {
+    for y in [edge.top, edge.bottom] {
+      if from < y < to { ends.push(Vector(edge.x_at(y), y)) }
+    }
+  }
+
+  ends.sort_by(end => (end.y, end.x))
+  ends.chunks(2).map(pair => (pair[0], pair[1]))
 }
 
 fn shared_heights(first: [Edge], second: [Edge]) -> Stretch {

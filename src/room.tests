@@ -110,3 +110,50 @@ test "a room cut from any shapes has the pixels that they do" (seed: u32) {
     }
   }
 }
+
+fn radius_at(room: Room, x: F64, y: F64) -> Text {
+  room.clearance([Vector(x, y)], F64.infinity()).to_fixed(2)
+}
+
+test "a circle stops at a slanting edge or a corner, and not at an edge that's inside the room" {
+  wedge = square_without([polygon([(50.0, 50.0), (90.0, 80.0), (10.0, 80.0)])])
+  expect radius_at(wedge, 50.0, 40.0) == "10.00"
+  expect radius_at(wedge, 70.0, 55.0) == "8.00"
+  expect radius_at(wedge, 50.0, 70.0) == "0.00"
+  cross = Room.of(:union(rectangle(0.0, 47.0, 100.0, 53.0), rectangle(46.0, 0.0, 54.0, 100.0)))
+  expect radius_at(cross, 50.0, 50.0) == "5.00"
+}
+
+// The corners are on a coarse grid, so that edges often touch or overlap.
+fn random_block(edit rng: random.Rng) -> Shape {
+  (left, top) = (F64(rng.below(6)), F64(rng.below(6)))
+  rectangle(left, top, left + F64(rng.below(8)), top + F64(rng.below(8)))
+}
+
+test "in a room of whole pixels, circles reach just to the nearest that's outside it" (seed: u32) {
+  var rng = random.new(seed)
+  (room, shape) = random_room(edit rng, (edit source) => {
+    :union(random_block(edit source), random_block(edit source))
+  })
+
+  for _ in 0..20 {
+    centers = List.filled_by(1 + rng.below(2), _ => {
+      Vector(F64(rng.below(40)) / 4.0, F64(rng.below(20)) / 2.0)
+    })
+
+    limit = [0.5, 1.0, 99.0][rng.below(3)]
+    var expected = limit
+    for y in -1..14 {
+      for x in -1..14 {
+        if model.is_in(shape, x, y) { continue }
+        for center in centers {
+          across = max((center.x - F64(x) - 0.5).abs() - 0.5, 0.0)
+          down = max((center.y - F64(y) - 0.5).abs() - 0.5, 0.0)
+          expected = min(expected, across.hypot(down))
+        }
+      }
+    }
+
+    expect (room.clearance(centers, limit) - expected).abs() < 1.0e-9
+  }
+}
