@@ -2,6 +2,7 @@
 import ./band { Band }
 import ./design { Exchange, Source }
 import ./figure { Figure }
+import ./geometry { Vector }
 import ./line { Course, Line }
 
 // A field names a color by its position in `colors`, which has just those that these arms use.
@@ -29,6 +30,24 @@ pub type Coloring = own(Field) | counterchanged(Exchange)
 pub type Outline =
   | band(band: Band, line: Line, size: F64)
   | figure(figure: Figure, x: F64, y: F64, size: F64)
+  | group(Group)
+
+// Figures that find their own places. It has no arrangement until it's been given one, or if it has
+// no room.
+pub data Group {
+  figure: Figure,
+  rows: List<Size>,  // how many are in each, from the top
+  max_size: F64?,
+  arrangement: Arrangement? = none,
+}
+
+// The places are measured from the frame's center. They and the size are fractions of its width,
+// since a chief with no height still has room in its teeth.
+pub data Arrangement { places: List<Vector>, size: F64 }
+
+pub fn Outline.place_count(self) -> Int {
+  if self is :group(group) { group.rows.sum() } else { 1 }
+}
 
 // Returns the colors that can appear in this field.
 pub fn Field.colors(self) -> Set<Size> {
@@ -47,5 +66,16 @@ pub fn Coloring.colors(self) -> Set<Size> {
   match self {
     :own(field) => field.colors()
     :counterchanged(exchange) => Set.of([exchange.first, exchange.second])
+  }
+}
+
+// Whether there's a group anywhere in this field.
+pub fn Field.has_group(self) -> Bool {
+  match self {
+    :plain(_, _) => false
+    :divided(_, _, parts) => parts.any(part => part.has_group())
+    :charged(ground, charges) => ground.has_group() or charges.any(charge => {
+      charge.outline is :group(_) or (charge.coloring is :own(field) and field.has_group())
+    })
   }
 }

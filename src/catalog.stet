@@ -1,7 +1,7 @@
 // Reads a file of arms.
 import scan { Position }
 import unicode
-import ./arms { Arms, Charge, Coloring, Division, Field, Outline }
+import ./arms { Arms, Charge, Coloring, Division, Field, Group, Outline }
 import ./band { Band }
 import ./design { Exchange, Source }
 import ./figure { Figure }
@@ -86,9 +86,9 @@ fn Reader.charged_field(edit self, form: Form) -> Field {
   :charged(ground, charges)
 }
 
-// A figure with several places is a charge for each of them.
+// A figure that's given several places is a charge for each of them. A group is just one.
 fn Reader.charges(edit self, take form: Form, usual_colors: Set<Size>) -> List<Charge> {
-  outlines = take_outlines(edit form)
+  outlines = take_outlines(edit form, @key)
   parts_before = @part_count
   coloring: Coloring = if form.take_option("counterchanged") is some(option) {
     form.expect_no_more()
@@ -98,7 +98,8 @@ fn Reader.charges(edit self, take form: Form, usual_colors: Set<Size>) -> List<C
     :own(@charged_field(form))
   }
 
-  @count_parts((outlines.size - 1) * (@part_count - parts_before))
+  places = outlines.sum(outline => outline.place_count())
+  @count_parts((places - 1) * (@part_count - parts_before))
   outlines.map(outline => Charge { outline, coloring })
 }
 
@@ -177,19 +178,60 @@ fn take_stripes(edit form: Form, course: Course) -> Division {
   :stripes(course, take_count(edit form, "of") else 6)
 }
 
-fn take_outlines(edit form: Form) -> List<Outline> {
+fn take_outlines(edit form: Form, key: Key) -> List<Outline> {
   name = form.name.replace("-", "_")
   size = take_size(edit form)
+  rows = take_rows(edit form, key)
   if Band.from_name(name) is some(band) {
+    if rows is some(option) {
+      fail option.mistake("a figure can have rows, but a band can't")
+    }
+
     return [:band(band, take_line(edit form), size else band.usual_size)]
   }
 
   figure = Figure.from_name(name) else fail form.mistake("{form.name} isn't a band or a figure")
   var places = form.arguments.filter(argument => argument.name == "at").map(read_place)
   form.arguments.retain(argument => argument.name != "at")
+  if rows is some(option) {
+    if not places.is_empty() {
+      fail option.mistake("a figure can have rows or at, but not both")
+    }
+
+    return [:group(Group { figure, rows: read_rows(option), max_size: size })]
+  }
+
   if places.is_empty() { places.push((0.5, 0.5)) }
   usual_size = if places.size == 1 { 0.5 } else { 0.28 }
   places.map(((x, y)) => :figure(figure, x, y, size else usual_size))
+}
+
+// A key may have a color named rows, and then the word by itself is that color.
+fn take_rows(edit form: Form, key: Key) -> Form? {
+  option = form.arguments.remove(try form.arguments.find_where(each => is_rows(each, key)))
+  if form.arguments.first_where(each => is_rows(each, key)) is some(again) {
+    fail again.mistake("rows is given twice")
+  }
+
+  option
+}
+
+fn is_rows(form: Form, key: Key) -> Bool {
+  form.name == "rows" and not (form.arguments.is_empty() and key.patterns.has("rows"))
+}
+
+fn read_rows(form: Form) -> List<Size> {
+  mistake = form.mistake("rows takes a whole number from 1 to {max_width} for each row")
+  if form.arguments.is_empty() { fail mistake }
+  var rows = List<Size>()
+  for word in form.arguments {
+    count = word.name.to_int() else fail mistake
+    if not (1 <= count <= max_width) { fail mistake }
+    word.expect_no_more()
+    rows.push(count)
+  }
+
+  rows
 }
 
 fn read_place(form: Form) -> (F64, F64) {

@@ -130,3 +130,41 @@ test "each shield's parts are counted by themselves" {
   field = "(quarterly a ".repeat(11) + "b" + ")".repeat(11)  // This has 6,142.
   expect refusal("(shield x {field}) (shield y {field})") == "no mistake"
 }
+
+test "a group's rows are whole numbers from 1 to 32,768" {
+  rows =
+    each("rows", "(rows)", "(rows 0)", "(rows 2 -1)", "(rows 1.5)", "(rows 1 32769)", "(rows b)")
+  expect field_refusal("a (mullet {rows} b)")
+    == "2:11: rows takes a whole number from 1 to 32768 for each row"
+  expect field_refusal("a (mullet (rows (2 1)) b)") == "2:20: 1 doesn't belong in this 2"
+  expect field_refusal("a (mullet (rows 32768) b)") == too_many_parts
+}
+
+test "rows can be given once, to a figure with no place" {
+  expect field_refusal("a (mullet (rows 2) (rows 1) b)") == "2:20: rows is given twice"
+  expect field_refusal("a (mullet (at 5 5) (rows 1) b)")
+    == "2:20: a figure can have rows or at, but not both"
+  band = each(Band.all).name.replace("_", "-")
+  expect field_refusal("a ({band}\n(rows 2) b)") == "3:1: a figure can have rows, but a band can't"
+}
+
+test "the rows of checky are its own, even on a group" {
+  expect field_refusal("a (billet (checky (rows 3) a b) (rows 2 1))") == "no mistake"
+  expect field_refusal("(checky (rows 2 1) a b)")
+    == "2:9: rows takes a whole number from 1 to 32768"
+}
+
+test "a color can still be named rows" {
+  arms = "(shield x rows (fess rows) (mullet rows) (billet rows (rows 2 1)))"
+  expect parse(arms, Key.parse("(rows blank)"))[0].field.has_group()
+}
+
+test "groups can fill a shield up to 10,000 parts, and no further" {
+  for (last, expected) in [(49, "no mistake"), (50, too_many_parts)] {
+    expect field_refusal("a (billet (rows 50 51) b (billet (rows 49 {last}) c))") == expected
+    expect field_refusal("(paly a b) (billet (rows 9949 {last}) counterchanged)") == expected
+  }
+
+  nested = "(billet (rows 32768 32768) a ".repeat(98) + ")".repeat(98)
+  expect field_refusal("a {nested}") == too_many_parts
+}

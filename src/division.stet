@@ -7,6 +7,13 @@ import ./shape { Ring, Shape }
 // A part is named by its position among the field's parts.
 pub type Cut = part(Size) | split(shape: Shape, inside: Cut, outside: Cut)
 
+pub fn Cut.has(self, part: Size) -> Bool {
+  match self {
+    :part(at) => at == part
+    :split(_, inside, outside) => inside.has(part) or outside.has(part)
+  }
+}
+
 // A part that's a rectangle gets a frame of its own. Any other shows its piece of the whole frame.
 pub fn part_frame(division: Division, part: Int, frame: Frame) -> Frame {
   middles = [0.25, 0.75]

@@ -41,6 +41,15 @@ pub fn Frame.at(self, x: F64, y: F64) -> Vector {
   Vector(@center.x + (x - 0.5) * @width, @center.y + (y - 0.5) * @height)
 }
 
+// An offset is measured from the center of the unstretched frame, in widths both across and down.
+pub fn Frame.at_offset(self, offset: Vector) -> Vector {
+  Vector(@center.x + offset.x * @width, @center.y + offset.y * @width * @stretch)
+}
+
+pub fn Frame.offset_of(self, point: Vector) -> Vector {
+  Vector((point.x - @center.x) / @width, (point.y - @center.y) / (@width * @stretch))
+}
+
 pub fn Frame.shorter_side(self) -> F64 { min(@width, @height) }
 
 pub fn Frame.diagonal(self) -> F64 { @width.hypot(@height) }

@@ -1,4 +1,3 @@
-import ./geometry { Vector }
 import ./model
 import ./samples { sample_arms }
 

@@ -1,5 +1,6 @@
 // Draws a coat of arms at one size. Nothing is scaled from another size.
 import ./area { Area }
+import ./arrange { arrange_groups, model_width }
 import ./arms { Arms }
 import ./canvas { Canvas }
 import ./design { Design, Source }
@@ -144,5 +145,6 @@ fn frame_of(width: Width) -> Frame {
 
 fn design_of(arms: Arms, width: Width) -> Design {
   frame = frame_of(width)
-  lay_out(arms.field, frame, :rings([shield_outline(frame)]))
+  field = arrange_groups(arms.field, frame_of(model_width))
+  lay_out(field, frame, :rings([shield_outline(frame)]))
 }

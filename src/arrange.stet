@@ -1,0 +1,89 @@
+// Finds the room that each group stands in, and gives the group its places and its size.
+import ./arms { Arrangement, Charge, Field, Group }
+import ./division { Cut, divide, part_frame }
+import ./geometry { Frame, shield_outline }
+import ./layout { pieces_of }
+import ./room { Room }
+import ./shape { Shape }
+import ./spread { Circles }
+
+// The least change to a room can move a figure to another stretch. So groups are always arranged on
+// a model of this width, whose height needs no rounding, and then come out alike in every picture.
+pub const model_width = 30_000
+
+const size_per_diameter = 0.75
+
+pub fn arrange_groups(take field: Field, model: Frame) -> Field {
+  if not field.has_group() { return field }
+  shield: Shape = :rings([shield_outline(model)])
+  arrange_field(edit field, model, shield, Room.of(shield))
+  field
+}
+
+// `whole` is the shape that the field really has. The frame and the holder are as for lay_out.
+fn arrange_field(edit field: Field, frame: Frame, holder: Shape, whole: Room) {
+  match edit field {
+    :plain(_, _) => {}
+    :divided(division, line, parts) => {
+      cut = divide(division, line, frame, holder)
+      for at, edit part in parts {
+        if not part.has_group() { continue }
+        room = part_of(copy whole, cut, at)
+        arrange_field(edit part, part_frame(division, at, frame), holder, room)
+      }
+    }
+    :charged(ground, charges) => {
+      if ground.has_group() { arrange_field(edit ground, frame, holder, whole) }
+      arrange_among(edit charges, frame, whole)
+      for edit charge in charges { arrange_on(edit charge, frame, holder, whole) }
+    }
+  }
+}
+
+fn part_of(take room: Room, cut: Cut, part: Size) -> Room {
+  :split(shape, inside, outside) = cut else return room
+  if inside.has(part) { return part_of(room.within(shape), inside, part) }
+  room.take_out([shape])
+  part_of(room, outside, part)
+}
+
+// Arranges the groups among one field's charges. Each avoids those before it, and every chief.
+fn arrange_among(edit charges: [Charge], frame: Frame, whole: Room) {
+  last_group = charges.find_last_where(charge => charge.outline is :group(_)) else return
+  var room = copy whole
+  for charge in charges {
+    if is_chief(charge) { room.take_out(shapes_of(charge, frame)) }
+  }
+
+  for at, edit charge in charges[..last_group + 1] {
+    if edit charge.outline is :group(group) {
+      group.arrangement = arrangement_in(room, group, frame)
+    }
+
+    if at < last_group and not is_chief(charge) { room.take_out(shapes_of(charge, frame)) }
+  }
+}
+
+fn is_chief(charge: Charge) -> Bool { charge.outline is :band(:chief, _, _) }
+
+fn shapes_of(charge: Charge, frame: Frame) -> List<Shape> {
+  pieces_of(charge.outline, frame).map(((shape, _)) => shape)
+}
+
+// Arranges the groups in a charge's own field. A group's figures are alike, and nothing cuts any of
+// them off, so the first can stand for all.
+fn arrange_on(edit charge: Charge, frame: Frame, holder: Shape, whole: Room) {
+  if edit charge.coloring is :own(field) and field.has_group() {
+    (shape, inner_frame) = pieces_of(charge.outline, frame)[0]
+    inner_holder = if charge.outline is :band(_, _, _) { holder } else { shape }
+    arrange_field(edit field, inner_frame, inner_holder, whole.within(shape))
+  }
+}
+
+fn arrangement_in(room: Room, group: Group, frame: Frame) -> Arrangement? {
+  circles = try Circles.in_rows(group.rows, room)
+  Arrangement {
+    places: circles.centers.map(center => frame.offset_of(center)),
+    size: size_per_diameter * 2.0 * circles.radius / frame.width,
+  }
+}
