@@ -143,7 +143,7 @@ fn frame_of(width: Width) -> Frame {
   }
 }
 
-fn design_of(arms: Arms, width: Width) -> Design {
+pub fn design_of(arms: Arms, width: Width) -> Design {
   frame = frame_of(width)
   field = arrange_groups(arms.field, frame_of(model_width))
   lay_out(field, frame, :rings([shield_outline(frame)]))
