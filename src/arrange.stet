@@ -13,15 +13,29 @@ pub const model_width = 30_000
 
 const size_per_diameter = 0.75
 
-pub fn arrange_groups(take field: Field, model: Frame) -> Field {
+// No figure reaches further from its center than an escutcheon's corners, which are this many times
+// its size away. That's just inside its circle.
+const figure_reach = 0.651
+
+const corner_rounding = 0.02  // Rounding can't bring two outlines this many pixels closer.
+
+// A picture isn't quite a scaled model, since its height is rounded and its curves are coarser. So
+// once the groups are placed on the model, they're fitted to the rooms that they have in the
+// picture.
+type Step = place | fit
+
+pub fn arrange_groups(take field: Field, model: Frame, picture: Frame) -> Field {
   if not field.has_group() { return field }
-  shield: Shape = :rings([shield_outline(model)])
-  arrange_field(edit field, model, shield, Room.of(shield))
+  for (step, frame) in [(Step.place, model), (Step.fit, picture)] {
+    shield: Shape = :rings([shield_outline(frame)])
+    arrange_field(edit field, frame, shield, Room.of(shield), step)
+  }
+
   field
 }
 
 // `whole` is the shape that the field really has. The frame and the holder are as for lay_out.
-fn arrange_field(edit field: Field, frame: Frame, holder: Shape, whole: Room) {
+fn arrange_field(edit field: Field, frame: Frame, holder: Shape, whole: Room, step: Step) {
   match edit field {
     :plain(_, _) => {}
     :divided(division, line, parts) => {
@@ -29,13 +43,13 @@ fn arrange_field(edit field: Field, frame: Frame, holder: Shape, whole: Room) {
       for at, edit part in parts {
         if not part.has_group() { continue }
         room = part_of(copy whole, cut, at)
-        arrange_field(edit part, part_frame(division, at, frame), holder, room)
+        arrange_field(edit part, part_frame(division, at, frame), holder, room, step)
       }
     }
     :charged(ground, charges) => {
-      if ground.has_group() { arrange_field(edit ground, frame, holder, whole) }
-      arrange_among(edit charges, frame, whole)
-      for edit charge in charges { arrange_on(edit charge, frame, holder, whole) }
+      if ground.has_group() { arrange_field(edit ground, frame, holder, whole, step) }
+      arrange_among(edit charges, frame, whole, step)
+      for edit charge in charges { arrange_on(edit charge, frame, holder, whole, step) }
     }
   }
 }
@@ -48,7 +62,7 @@ fn part_of(take room: Room, cut: Cut, part: Size) -> Room {
 }
 
 // Arranges the groups among one field's charges. Each avoids those before it, and every chief.
-fn arrange_among(edit charges: [Charge], frame: Frame, whole: Room) {
+fn arrange_among(edit charges: [Charge], frame: Frame, whole: Room, step: Step) {
   last_group = charges.find_last_where(charge => charge.outline is :group(_)) else return
   var room = copy whole
   for charge in charges {
@@ -57,7 +71,12 @@ fn arrange_among(edit charges: [Charge], frame: Frame, whole: Room) {
 
   for at, edit charge in charges[..last_group + 1] {
     if edit charge.outline is :group(group) {
-      group.arrangement = arrangement_in(room, group, frame)
+      match step {
+        :place => group.arrangement = arrangement_in(room, group, frame)
+        :fit => if edit group.arrangement is some(placed) {
+          shrink_to_fit(edit placed, room, frame)
+        }
+      }
     }
 
     if at < last_group and not is_chief(charge) { room.take_out(shapes_of(charge, frame)) }
@@ -72,11 +91,11 @@ fn shapes_of(charge: Charge, frame: Frame) -> List<Shape> {
 
 // Arranges the groups in a charge's own field. A group's figures are alike, and nothing cuts any of
 // them off, so the first can stand for all.
-fn arrange_on(edit charge: Charge, frame: Frame, holder: Shape, whole: Room) {
+fn arrange_on(edit charge: Charge, frame: Frame, holder: Shape, whole: Room, step: Step) {
   if edit charge.coloring is :own(field) and field.has_group() {
     (shape, inner_frame) = pieces_of(charge.outline, frame)[0]
     inner_holder = if charge.outline is :band(_, _, _) { holder } else { shape }
-    arrange_field(edit field, inner_frame, inner_holder, whole.within(shape))
+    arrange_field(edit field, inner_frame, inner_holder, whole.within(shape), step)
   }
 }
 
@@ -85,5 +104,18 @@ fn arrangement_in(room: Room, group: Group, frame: Frame) -> Arrangement? {
   Arrangement {
     places: circles.centers.map(center => frame.offset_of(center)),
     size: size_per_diameter * 2.0 * circles.radius / frame.width,
+  }
+}
+
+// The figures can't overlap each other, since their places are at least as far apart as on the
+// model, for their size.
+fn shrink_to_fit(edit arrangement: Arrangement, room: Room, frame: Frame) {
+  centers = arrangement.places.map(place => frame.at_offset(place))
+  needed = figure_reach * arrangement.size * frame.width + corner_rounding
+  found = room.clearance(centers, needed)
+  if found <= corner_rounding {
+    arrangement.size = 0.0
+  } else if found < needed {
+    arrangement.size = (found - corner_rounding) / (figure_reach * frame.width)
   }
 }

@@ -1,14 +1,17 @@
 // In these arms a group's field is a, what's taken out of its room is b, and the group is c. So its
 // room is what's a in a picture without it, which owes nothing to the code that finds rooms.
+import random
 import ./band { Band }
 import ./design { Design }
+import ./drawings { full_mask }
 import ./figure { Figure }
 import ./geometry { Vector }
 import ./line { Style }
 import ./mask { Mask }
+import ./model
 import ./plate { design_of }
 import ./samples { pixels_of, sample_arms }
-import ./shape { fill_rings }
+import ./shape { Point, fill_rings }
 
 // Returns the shapes of the figures that are c, as they are before anything cuts them off.
 fn figures_in(description: Str, width: Int) -> List<Shape> {
@@ -149,9 +152,11 @@ fn spread_over(runs: [(F64, F64)], count: Int, lead: F64) -> List<F64> {
 }
 
 fn expect_near(arms: Str, found: [F64], expected: [F64]) {
-  is_near = found.size == expected.size
-    and List.filled_by(found.size, at => found[at] - expected[at]).all(error => error.abs() < 2.0)
-  if not is_near { expect (arms, found) == (arms, expected) }
+  expect (arms, found.size) == (arms, expected.size)
+  misses = List
+    .filled_by(found.size, at => (found[at], expected[at]))
+    .filter(((ours, theirs)) => not ((ours - theirs).abs() < 2.0))
+  expect (arms, misses) == (arms, [])
 }
 
 fn largest_radius(room: Mask, centers: [Vector]) -> F64 {
@@ -265,4 +270,136 @@ test "a group that several shapes hold" {
     ),
     each_rows(),
   )
+}
+
+fn random_line(edit rng: random.Rng) -> Text {
+  "{Style.all[rng.below(4)].name} (repeats {1 + rng.below(8)})"
+}
+
+// Sizes and places are often round numbers, which make for ties and for edges that coincide.
+fn random_percentage(edit rng: random.Rng) -> Int {
+  if rng.chance(0.5) { 10 * rng.below(11) } else { rng.below(101) }
+}
+
+fn random_outline(edit rng: random.Rng) -> Text {
+  (size, figure) = (random_percentage(edit rng), Figure.all[rng.below(Figure.all.size)].name)
+  (across, down) = (random_percentage(edit rng), random_percentage(edit rng))
+  match rng.below(5) {
+    0 => "{figure} (rows {1 + rng.below(2)})"
+    1 => "{figure} (size {size}) (at {across} {down})"
+    else => "{Band.all[rng.below(Band.all.size)].name} {random_line(edit rng)} (size {size})"
+  }
+}
+
+// Returns a field with a G in it, at this depth.
+fn random_setting(edit rng: random.Rng, depth: Int) -> Text {
+  if depth == 0 {
+    earlier = List.filled_by(rng.below(3), _ => "({random_outline(edit rng)} b)").join(" ")
+    later = if rng.chance(0.2) { "(chief {random_line(edit rng)} b)" } else { "" }
+    return "(field a {earlier} G {later})".replace("_", "-")
+  }
+
+  inner = random_setting(edit rng, depth - 1)
+  if rng.chance(0.5) {
+    return "(field b ({random_outline(edit rng).replace("_", "-")} {inner}))"
+  }
+
+  divisions = "per-pale per-fess per-bend per-chevron quarterly per-saltire paly barry bendy checky"
+  division = divisions.words().list()[rng.below(10)]
+  var line = random_line(edit rng)
+  if division == "checky" {
+    line = line.replace("notched", "straight").replace("indented", "wavy")
+  }
+
+  "({division} {line} {if rng.chance(0.5) { "{inner} b" } else { "b {inner}" }})"
+}
+
+fn random_rows(edit rng: random.Rng) -> Text {
+  "(rows {List.filled_by(1 + rng.below(4), _ => "{1 + rng.below(5)}").join(" ")})"
+}
+
+// The figures are taken as they are before anything cuts them off.
+fn expect_whole_and_apart(setting: Str, group: Str, width: Int) {
+  arms = setting.replace("G", group)
+  var free = pixels_of("a", setting.replace("G", ""), width)
+  picture = full_mask(width, free.bottom)
+  for figure in figures_in(arms, width) {
+    pixels = figure.mask(picture)
+    expect (arms, width, pixels.count_in(free)) == (arms, width, pixels.count())
+    free.remove(pixels)
+  }
+}
+
+// An escutcheon's corners come nearest to the edge of its circle.
+test "every figure lies whole in its room, and overlaps no other, at any width" (seed: u32) {
+  var rng = random.new(seed)
+  setting = random_setting(edit rng, rng.below(3))
+  figure = if rng.chance(0.5) { Figure.escutcheon } else { Figure.all[rng.below(Figure.all.size)] }
+  group = "({figure.name.replace("_", "-")} {random_rows(edit rng)} c)"
+  for widest in [30, 100, 400] {
+    expect_whole_and_apart(setting, group, 1 + rng.below(widest))
+  }
+}
+
+test "a group is arranged the same way at every width" (seed: u32) {
+  var rng = random.new(seed)
+  setting = random_setting(edit rng, rng.below(3))
+  arms = setting.replace("G", "(billet {random_rows(edit rng)} c)")
+  wide = billets_in(arms, 32_768)
+  for widest in [100, 1000, 32_768] {
+    width = 1 + rng.below(widest)
+    billets = billets_in(arms, width)
+    scale = F64(width) / 32_768.0
+    for (found, expected) in [
+      (billets.map(each => each.center.x), wide.map(each => scale * each.center.x)),
+      (billets.map(each => each.center.y), wide.map(each => scale * each.center.y)),
+      (billets.map(each => each.size), wide.map(each => scale * each.size)),
+    ] {
+      expect_near("{arms} at {width}", found, expected)
+    }
+  }
+}
+
+test "a group stays in its room where the picture's height is rounded" {
+  for width in 1..=40 {
+    expect_whole_and_apart(
+      "b (bend indented (repeats 2) (size 40) a G)",
+      "(escutcheon (rows 2 1 2) c)",
+      width,
+    )
+  }
+}
+
+fn encloses(shape: Shape, point: Point) -> Bool {
+  match shape {
+    :union(a, b) => encloses(a, point) or encloses(b, point)
+    :difference(a, b) => encloses(a, point) and not encloses(b, point)
+    :rings(rings) => rings.sum(ring => model.edges_to_the_left(ring, point.x, point.y)) % 2 == 1
+  }
+}
+
+fn color_at_point(design: Design, point: Point) -> Text {
+  match design {
+    :plain(_, source) => source.word
+    :layered(ground, layers) => {
+      top = layers.last_where(layer => encloses(layer.shape, point))
+        else return color_at_point(ground, point)
+      :cover(above) = top.fill else panic("these arms have no counterchange")
+      color_at_point(above, point)
+    }
+  }
+}
+
+// A corner that sticks out by a fraction of a pixel seldom covers one, but it could.
+test "an escutcheon's top corners are in its room, however the height is rounded" (seed: u32) {
+  var rng = random.new(seed)
+  setting = random_setting(edit rng, rng.below(3))
+  arms = setting.replace("G", "(escutcheon {random_rows(edit rng)} c)")
+  width = 1 + rng.below(100)
+  empty = design_of(sample_arms(setting.replace("G", "")), width)
+  for figure in figures_in(arms, width) {
+    :rings([[left, right, ..]]) = figure else panic("an escutcheon is one ring")
+    if left == right { continue }
+    expect (arms, color_at_point(empty, left), color_at_point(empty, right)) == (arms, "a", "a")
+  }
 }

@@ -55,7 +55,7 @@ pub fn is_in(shape: Shape, x: Int, y: Int) -> Bool {
   }
 }
 
-fn edges_to_the_left(ring: Ring, x: Int, y: Int) -> Int {
+pub fn edges_to_the_left(ring: Ring, x: Int, y: Int) -> Int {
   var count = 0
   for at, a in ring {
     b = ring[(at + 1) % ring.size]

@@ -145,6 +145,6 @@ fn frame_of(width: Width) -> Frame {
 
 pub fn design_of(arms: Arms, width: Width) -> Design {
   frame = frame_of(width)
-  field = arrange_groups(arms.field, frame_of(model_width))
+  field = arrange_groups(arms.field, frame_of(model_width), frame)
   lay_out(field, frame, :rings([shield_outline(frame)]))
 }

@@ -83,6 +83,7 @@ test "arms on an escutcheon are those of a whole shield of its size, pixel for p
     Figure.all.map(figure => "(field a ({figure.name} (at 30 40) (per-bend {line} a b)))")
   )
   fields.extend(["(checky a b)", "(checky wavy a b)"])
+  fields.append(Band.all.map(band => "(field a ({band.name} {line} b) (billet (rows 2 1) b))"))
   for field in fields {
     expect_same_on_escutcheon(field)
     expect_same_on_escutcheon("(quarterly {field} b)")
