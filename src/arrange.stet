@@ -65,12 +65,11 @@ fn part_of(take room: Room, cut: Cut, part: Size) -> Room {
 fn arrange_among(edit charges: [Charge], frame: Frame, whole: Room, step: Step) {
   last_group = charges.find_last_where(charge => charge.outline is :group(_)) else return
   var room = copy whole
-  for charge in charges {
-    if is_chief(charge) { room.take_out(shapes_of(charge, frame)) }
-  }
-
+  var obstacles = charges.filter(is_chief).flat_map(chief => shapes_of(chief, frame))
   for at, edit charge in charges[..last_group + 1] {
     if edit charge.outline is :group(group) {
+      room.take_out(obstacles)
+      obstacles.clear()
       match step {
         :place => group.arrangement = arrangement_in(room, group, frame)
         :fit => if edit group.arrangement is some(placed) {
@@ -79,7 +78,7 @@ fn arrange_among(edit charges: [Charge], frame: Frame, whole: Room, step: Step) 
       }
     }
 
-    if at < last_group and not is_chief(charge) { room.take_out(shapes_of(charge, frame)) }
+    if at < last_group and not is_chief(charge) { obstacles.append(shapes_of(charge, frame)) }
   }
 }
 

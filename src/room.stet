@@ -41,13 +41,12 @@ pub fn Room.within(self, shape: Shape) -> Room {
   Room { edges: combine(cut_to(ours, shared), cut_to(theirs, shared), :intersection) }
 }
 
-// The shapes mustn't overlap each other.
 pub fn Room.take_out(edit self, shapes: [Shape]) {
-  theirs = shapes.flat_map(edges_of)
+  theirs = edges_of_all(shapes)
   shared = shared_heights(@edges, theirs)
   if shared.from >= shared.to { return }
 
-  // A field can have thousands of small charges, so only the heights that one reaches are redone.
+  // A field can have thousands of small groups, so only the heights that one reaches are redone.
   var edges = combine(cut_to(@edges, shared), cut_to(theirs, shared), :difference)
   for edge in @edges {
     if edge.between(edge.top, shared.from) is some(above) { edges.push(above) }
@@ -144,6 +143,13 @@ fn top_to_bottom(edges: [Edge]) -> Stretch {
 
 fn cut_to(edges: [Edge], heights: Stretch) -> List<Edge> {
   edges.filter_map(edge => edge.between(heights.from, heights.to))
+}
+
+// Joins the shapes by halves, since adding thousands one at a time would take minutes.
+fn edges_of_all(shapes: [Shape]) -> List<Edge> {
+  if shapes.size <= 1 { return shapes.flat_map(edges_of) }
+  half = shapes.size / 2
+  combine(edges_of_all(shapes[..half]), edges_of_all(shapes[half..]), :union)
 }
 
 fn edges_of(shape: Shape) -> List<Edge> {

@@ -7,7 +7,7 @@ fn polygon(corners: [(F64, F64)]) -> Shape { :rings([corners.map(((x, y)) => Poi
 
 fn square_without(shapes: [Shape]) -> Room {
   var room = Room.of(rectangle(0.0, 0.0, 100.0, 100.0))
-  for shape in shapes { room.take_out([shape]) }
+  room.take_out(shapes)
   room
 }
 
@@ -64,8 +64,9 @@ fn random_room(edit rng: random.Rng, make: fn(edit random.Rng) -> Shape) -> (Roo
       room = room.within(other)
       shape = :difference(shape, :difference(shape, other))
     } else {
-      room.take_out([other])
-      shape = :difference(shape, other)
+      others = [other] + List.filled_by(rng.below(3), _ => make(edit rng))
+      room.take_out(others)
+      for each in others { shape = :difference(shape, each) }
     }
   }
 
