@@ -12,14 +12,14 @@
 
 ; Argent, on a chief gules two mullets or.
 (shield st-john argent
-  (chief gules (mullet or (size 90) (at 27 54) (at 73 54))))
+  (chief gules (mullet (rows 2) or)))
 
 ; Or, a chief indented azure.
 (shield butler or (chief indented azure))
 
 ; The rest are made up.
 (shield castle (per-fess notched vert argent)
-  (crescent counterchanged (at 27 22) (at 73 22) (at 50 74)))
+  (crescent (rows 2 1) counterchanged))
 
 (shield river (per-bend wavy purpure or)
   (annulet counterchanged (size 66) (at 50 46)))
@@ -29,7 +29,7 @@
 
 (shield gable azure
   (chevron argent)
-  (lozenge or (at 20 20) (at 80 20) (at 50 74)))
+  (lozenge (rows 2 1) or))
 
 (shield crossing (quarterly argent azure)
   (cross wavy counterchanged))
