@@ -88,7 +88,38 @@ fn is_near_an_edge(shape: Shape, x: F64, y: F64) -> Bool {
   }
 }
 
-test "a room cut from any shapes has the pixels that they do" (seed: u32) {
+fn crossings_at(shape: Shape, y: F64) -> List<F64> {
+  match shape {
+    :union(a, b) | :difference(a, b) => crossings_at(a, y) + crossings_at(b, y)
+    :rings(rings) => rings.flat_map(ring => {
+      List
+        .filled_by(ring.size, at => (ring[at], ring[(at + 1) % ring.size]))
+        .filter(((p, q)) => (F64(p.y) <= 256.0 * y) != (F64(q.y) <= 256.0 * y))
+        .map(((p, q)) => F64(p.x) + F64(q.x - p.x) * (256.0 * y - F64(p.y)) / F64(q.y - p.y))
+    })
+  }
+}
+
+fn encloses(shape: Shape, x: F64, y: F64) -> Bool {
+  match shape {
+    :union(a, b) => encloses(a, x, y) or encloses(b, x, y)
+    :difference(a, b) => encloses(a, x, y) and not encloses(b, x, y)
+    :rings(_) => crossings_at(shape, y).count(crossing => crossing < x) % 2 == 1
+  }
+}
+
+// Whether a level line passes through the shape for as much as a 256th of a pixel.
+fn is_at_height(shape: Shape, y: F64) -> Bool {
+  crossings = crossings_at(shape, y).sorted()
+  for at in 1..crossings.size {
+    (from, to) = (crossings[at - 1], crossings[at])
+    if to - from > 1.0 and encloses(shape, (from + to) / 2.0, y) { return true }
+  }
+
+  false
+}
+
+fn expect_room_as_its_shape(seed: u32) {
   var rng = random.new(seed)
   (room, shape) = random_room(edit rng, (edit source) => random_shape(edit source, 20, 20))
   heights = room.heights()
@@ -106,10 +137,18 @@ test "a room cut from any shapes has the pixels that they do" (seed: u32) {
   for stretch in heights {
     if stretch.to - stretch.from > 1.0 {
       expect [0.31, 0.57, 0.83].any(share => {
-        not room.along(stretch.from + share * (stretch.to - stretch.from)).is_empty()
+        is_at_height(shape, stretch.from + share * (stretch.to - stretch.from))
       })
     }
   }
+}
+
+test "a room cut from any shapes has the pixels that they do" (seed: u32) {
+  expect_room_as_its_shape(seed)
+}
+
+test "a wedge that's a hundredth of a pixel wide is still room" {
+  expect_room_as_its_shape(2_195_632_542)
 }
 
 fn radius_at(room: Room, x: F64, y: F64) -> Text {
