@@ -1,5 +1,6 @@
 #!/bin/sh
-# Runs the built program on the widest shield, the deepest nesting and a long catalog.
+# Runs the built program on the widest shield, the deepest nesting, the largest groups and a long
+# catalog.
 set -eu
 
 echo '(argent blank) (gules vertical (every 8) (weight 2))' > key
@@ -53,6 +54,26 @@ awk 'BEGIN {
   printf ")"
 }' > arms
 expect_refused_at_once
+
+echo '(shield many argent (roundel (rows 32768 32768) gules (roundel (rows 32768) argent)))' > arms
+expect_refused_at_once
+
+# The largest group fills the top half. Each of its billets is drawn, and is too small for its lines.
+awk 'BEGIN {
+  printf "(shield strewn (per-fess (field argent (billet (rows"
+  for (i = 0; i < 99; i++) printf (i < 98 ? " 101" : " 100")
+  printf ") gules)) argent))"
+}' > arms
+"$PROGRAM" arms -k key -w 2000 -o out > notes
+test "$(grep -c 'gules in .* is too small to show its pattern' notes)" -eq 9998
+
+# A group has to find its room among nearly as many figures as a shield can have.
+awk 'BEGIN {
+  printf "(shield crowded argent (roundel (size 0.6)"
+  for (i = 0; i < 9900; i++) print "(at " i % 100 + 0.5 " " int(i / 100) + 0.5 ")"
+  printf "argent) (billet (rows 3 2 1) gules))"
+}' > arms
+timeout 30 "$PROGRAM" arms -k key -w 4000 -o out > notes
 
 seq 1000 | sed 's/.*/(shield & (barry notched gules argent) (pale counterchanged))/' > arms
 "$PROGRAM" arms -k key -w 600 -o catalog > notes
