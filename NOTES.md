@@ -5,6 +5,10 @@
   the top of an earlier billet, or touches a lozenge's point, is broken there. Otherwise a figure
   could land on the edge, and the whole group would have a size of 0. But the heights with room
   aren't broken where two parts of it meet at a corner, as checks do.
+- **Should there be a limit on how intricate a group's room is?** There's none. A group is arranged
+  on a wide model, so it costs as much in a small picture as in a large one. Inside
+  `(bendy (of 32768) ...)` it takes over two minutes. Inside
+  `(barry wavy (of 20) (repeats 30000) ...)` it takes 3 GB, and more for each stripe.
 
 ## Rules that must always hold
 1. Every pixel inside the shield has exactly one color before hatching, and none outside has any.

@@ -29,7 +29,7 @@ A file has any number of shields, and `;` begins a comment.
     (shield chaucer (per-pale argent gules) (bend counterchanged))
 
     (shield st-john argent
-      (chief gules (mullet or (size 90) (at 27 54) (at 73 54))))
+      (chief gules (mullet (rows 2) or)))
 
 A shield is `(shield NAME FIELD CHARGE...)`. Each charge lies on top of those before it.
 
@@ -45,7 +45,7 @@ A shield is `(shield NAME FIELD CHARGE...)`. Each charge lies on top of those be
 | A CHARGE is | |
 |-|-|
 | `(BAND FIELD CHARGE...)` | `chief`, `fess`, `pale`, `bend`, `bend-sinister`, `chevron`, `cross` or `saltire`. `(size 20)` sets its breadth. |
-| `(FIGURE FIELD CHARGE...)` | `roundel`, `annulet`, `crescent`, `mullet`, `lozenge`, `billet`, `cross-couped` or `escutcheon`. `(size 30)` sets its size, and each `(at ACROSS DOWN)` places one. |
+| `(FIGURE FIELD CHARGE...)` | `roundel`, `annulet`, `crescent`, `mullet`, `lozenge`, `billet`, `cross-couped` or `escutcheon`. `(size 30)` sets its size, and each `(at ACROSS DOWN)` places one. Or `(rows 3 2 1)` makes a group, which places itself. |
 
 - **Lines.** A division or a band can be `straight`, `wavy`, `notched` (embattled) or `indented`, as
   in `(per-fess wavy (repeats 4) or azure)`. Five repeats is the default. Notches are 0.4 of a repeat
@@ -67,9 +67,31 @@ A shield is `(shield NAME FIELD CHARGE...)`. Each charge lies on top of those be
   the field's two colors inside it. A field of one color gets its second from the earlier charges.
   If there are more than two, name the pair, as in `(counterchanged or gules)`.
 - **Parts.** A shield can have up to 10,000. Each color that stands as a field, and each
-  counterchange, is one part for every place that it's in. So a figure with three places counts all
-  that's in it three times, and `quarterly` or `per-saltire` with two fields counts each twice.
-  Stripes and checks count each field once.
+  counterchange, is one part for every place that it's in. So a figure with three places, or a group of
+  three, counts all that's in it three times, and `quarterly` or `per-saltire` with two fields
+  counts each twice. Stripes and checks count each field once.
+
+## Groups
+
+    (shield between azure (chevron argent) (mullet (rows 2 1) or))
+    (shield upon argent (bend azure (mullet (rows 1 1 1) or)))
+
+A figure can have `(rows N...)` in place of `at`, with the number in each level row, from the top.
+Each is a whole number from 1 to 32,768. In every other way, it's a figure with that many places.
+
+- **The room** that a group stands in is the shape that its field really has, inside the shield and
+  every division, stripe, band and figure that holds it. The charges that are listed before it on
+  that field are taken out, and so is any chief of that field, even a later one. Nothing else is, so
+  a group may cross the divisions of the field beneath it.
+- **Places.** The rows are spread down the heights at which there's any room, and each row's figures
+  along the parts of its line that are in the room. One stretch is cut into equal shares, with an
+  item in the middle of each. If there are several, as around a fess, the items are first dealt out,
+  each to the stretch whose shares would then be longest. A tie goes to the lower stretch, or the
+  one on the reader's left.
+- **The size** is three quarters of the diameter of the largest equal circles, around those places,
+  that lie in the room and don't overlap. So one figure that lands near an edge makes them all
+  small. `(size 20)` is a ceiling, and moves no place.
+- A group with no room isn't drawn, and gets the note for what's hidden.
 
 ## The key
 
@@ -127,6 +149,10 @@ The rest is only tested:
   in fields of many proportions, and bands and divisions are compared at two widths. Notched bands
   and stripes are checked for their depth and for loose pieces. Arms on an escutcheon are compared
   with the same arms on a whole shield, pixel for pixel.
+- **Groups.** Their places and sizes are compared with a plain version that counts pixels, on and
+  around each band and figure, and in the parts of divisions, stripes and checks. Generated arms
+  check that each figure lies whole in its room and overlaps no other, and that a group is the same
+  at every width to within two pixels. Dealing is compared with exact arithmetic, ties included.
 - **Parts that are nearly hidden.** Generated layouts check that a part is flagged exactly when it
   has four pixels or fewer. Examples check the count of places.
 - **The notes' wording and order,** that none has a line break in it, and that none is given twice.
@@ -137,3 +163,11 @@ The rest is only tested:
 
 A thousand shields at 1,200 pixels take a few seconds. One with seven colors at the largest width
 takes about 8 seconds and 1.8 GB, and one with 6,000 parts at 8,000 pixels about half a minute.
+
+Thousands of stripes in many parts are slow, since stripes count each field once toward the limit.
+`(paly (of 32768) ...)` inside eight nested `quarterly` takes 20 seconds and 2 GB, and each level
+doubles that.
+
+A group adds up to about a hundredth of a second to a picture, and one with 9,999 figures a few
+tenths. An intricate room takes far longer, at any width: a minute or more for a group inside 32,768
+upright or slanting stripes, or 1,000 wavy ones, and 45 seconds for 9,999 small groups on one field.
