@@ -32,10 +32,12 @@
 - No line parts neighbors of one color, so a red figure on red can't be seen, and isn't flagged.
 - A counterchange leaves a third color beneath it alone.
 - A charge is cut off at the edge of the field that it's on.
-- A figure is centered unless it's placed. Its size is 50 by default, or 28 if it has several places.
+- A figure that isn't a group is centered unless it's placed. Its size is 50 by default, or 28 if it
+  has several places.
 - A `(field ...)` is a field of its own. Its groups don't avoid the charges or the chief that are
   listed outside it, and groups outside it don't avoid its charges.
-- A charge of size 0 takes nothing out of a room. An annulet's hole and a crescent's hollow are room.
+- A charge takes just its own shape out of a room, so an annulet's hole is room, and a fess of size
+  0 breaks no stretch.
 - A group is arranged as on a shield 30,000 pixels wide. Stretches tie if they would with an eighth
   of a pixel more or less there. Where a picture's rounding would push a figure out of its room, the
   group is drawn that much smaller.

@@ -67,8 +67,8 @@ A shield is `(shield NAME FIELD CHARGE...)`. Each charge lies on top of those be
   the field's two colors inside it. A field of one color gets its second from the earlier charges.
   If there are more than two, name the pair, as in `(counterchanged or gules)`.
 - **Parts.** A shield can have up to 10,000. Each color that stands as a field, and each
-  counterchange, is one part for every place that it's in. So a figure with three places, or a group of
-  three, counts all that's in it three times, and `quarterly` or `per-saltire` with two fields
+  counterchange, is one part for every place that it's in. So a figure with three places, or a group
+  of three, counts all that's in it three times, and `quarterly` or `per-saltire` with two fields
   counts each twice. Stripes and checks count each field once.
 
 ## Groups
