@@ -1,14 +1,9 @@
 # Notes
 
 ## Open questions
-- **Is a room's edge in the room?** The ticket doesn't say. Here it isn't, so a row that runs along
-  the top of an earlier billet, or touches a lozenge's point, is broken there. Otherwise a figure
-  could land on the edge, and the whole group would have a size of 0. But the heights with room
-  aren't broken where two parts of it meet at a corner, as checks do.
-- **Should there be a limit on how intricate a group's room is?** There's none. A group is arranged
-  on a wide model, so it costs as much in a small picture as in a large one. Inside
-  `(bendy (of 32768) ...)` it takes over two minutes. Inside
-  `(barry wavy (of 20) (repeats 30000) ...)` it takes 3 GB, and more for each stripe.
+- **Does a ruled line cut an area of one color in two?** The ticket doesn't say. Here it does, and
+  each side is judged by itself for a note. Otherwise a sliver that's ruled off from a large area of
+  its color would show no pattern and get no note, against rule 5. With `--line 0` nothing is cut.
 
 ## Rules that must always hold
 1. Every pixel inside the shield has exactly one color before hatching, and none outside has any.
@@ -25,11 +20,17 @@
 10. Every note on a saved picture has been printed, on a line of its own.
 11. Every figure of a group lies whole in its room, and overlaps no other of the group.
 12. A group is arranged the same way at every width, to within a pixel or two.
+13. A ruled line is unbroken wherever no charge hides it.
+14. Ruling a division only adds ink, and only along the edges between its parts.
 
 ## Other rules
 - Patterns start at the picture's top left corner.
 - Pixels that meet only at a corner are in different areas.
-- No line parts neighbors of one color, so a red figure on red can't be seen, and isn't flagged.
+- Only a ruled division's line parts neighbors of one color, so a red figure on red has no outline,
+  and isn't flagged.
+- A charge hides just those pixels of a ruled line that it covers. If it lies across the line, and
+  has the color of both sides, it makes them one area.
+- A charge in a part's own `(field ...)` doesn't lie over the division, and hides none of its line.
 - A counterchange leaves a third color beneath it alone.
 - A charge is cut off at the edge of the field that it's on.
 - A figure that isn't a group is centered unless it's placed. Its size is 50 by default, or 28 if it
@@ -41,8 +42,14 @@
 - A group is arranged as on a shield 30,000 pixels wide. Stretches tie if they would with an eighth
   of a pixel more or less there. Where a picture's rounding would push a figure out of its room, the
   group is drawn that much smaller.
+- A room's edge isn't in the room, so a row that runs along the top of an earlier billet, or touches
+  a lozenge's point, is broken there. But the heights with room aren't broken where two parts of it
+  meet at a corner, as checks do.
+- There's no limit on how intricate a room is.
 - A group with a place on its room's edge has a size of 0, and gets the note for what's hidden.
 - If the key has a color named `rows`, that word with no number is the color.
+- If the key has a color named `ruled`, that word is the color, unless a division would then have an
+  odd number of fields. There the first `ruled` asks for the line.
 - `bendy` and `bendy-sinister` run parallel to a diagonal of the enclosing rectangle, but no line of
   theirs need lie on it.
 - `repeats` counts along the enclosing rectangle's shorter side.
