@@ -15,7 +15,10 @@ pub type Design =
   | plain(color: Size, source: Source)
   | layered(ground: Design, layers: List<Layer>)  // The last layer is on top.
 
-pub data Layer { shape: Shape, fill: Fill }
+pub data Layer { shape: Shape, fill: Fill, role: Role = :charge }
+
+// A charge lies over what's beneath it, while a part of a division cuts that off at its edge.
+pub type Role = charge | part | ruled_part
 
 pub type Fill = cover(Design) | exchange(Exchange)
 
@@ -91,6 +94,17 @@ spec fn Exchange.changes(self, color: Int) -> Bool { color == @first or color ==
 
 pub spec fn Design.shows_in(self, region: Mask, part: Source) -> Bool {
   any x: Int, y: Int { region.covers(x, y) and @shows(part, x, y) }
+}
+
+// Whether there's a ruled division anywhere in this design.
+pub fn Design.is_ruled(self) -> Bool {
+  :layered(ground, layers) = self else return false
+  for layer in layers {
+    :cover(above) = layer.fill else continue
+    if layer.role is :ruled_part or above.is_ruled() { return true }
+  }
+
+  ground.is_ruled()
 }
 
 // Returns the parts that were lost, because they're tiny or hidden. They may have no pixels at all,

@@ -1,10 +1,8 @@
 import random
-import ./drawings { drawing_of, full_mask, mask_where, random_shape, rectangle }
+import ./drawings { drawing_of, full_mask, mask_where, on_line, random_design, rectangle }
 import ./model
 
 type TestWidth = Int where 1 <= it <= 130
-
-fn on_line(line: Int) -> Source { Source { word: "", position: Position { line, column: 1 } } }
 
 fn plain(color: Size) -> Design { :plain(color, on_line(1)) }
 
@@ -17,38 +15,6 @@ fn painted_row(design: Design) -> List<Text> {
   canvas.planes.map(drawing_of)
 }
 
-fn add_source(edit sources: List<Source>) -> Source {
-  sources.push(on_line(sources.size + 1))
-  on_line(sources.size)
-}
-
-// Each part gets a source of its own, which is added to the list.
-fn random_design(
-  edit rng: random.Rng,
-  edit sources: List<Source>,
-  width: Int,
-  depth: Int,
-) -> Design {
-  if depth == 0 or rng.chance(0.2) { return :plain(rng.below(4), add_source(edit sources)) }
-  layers = List.filled_by(rng.below(4), _ => {
-    color = rng.below(4)
-    Layer {
-      shape: random_shape(edit rng, width, 6),
-      fill: if rng.chance(0.4) {
-        :exchange(Exchange {
-          first: color,
-          second: (color + 1 + rng.below(3)) % 4,
-          source: add_source(edit sources),
-        })
-      } else {
-        :cover(random_design(edit rng, edit sources, width, depth - 1))
-      },
-    }
-  })
-
-  :layered(random_design(edit rng, edit sources, width, depth - 1), layers)
-}
-
 test "a layer inside another is cut off at that one's edge" {
   inner: Design = :layered(plain(1), [Layer { shape: columns(2.0, 6.0), fill: :cover(plain(2)) }])
   expect painted_row(:layered(plain(0), [Layer { shape: columns(1.0, 4.0), fill: :cover(inner) }]))
@@ -58,7 +24,7 @@ test "a layer inside another is cut off at that one's edge" {
 test "each pixel has just the color that the plain version gives it" (seed: u32, width: TestWidth) {
   var rng = random.new(seed), sources = List<Source>()
   shield = mask_where(width, 0, 6, (_, _) => rng.chance(0.9))
-  design = random_design(edit rng, edit sources, width, 2)
+  design = random_design(edit rng, edit sources, width, 6, 2)
   var canvas = Canvas.new(shield, 4)
   _ = design.paint(edit canvas)
   for color, plane in canvas.planes {
@@ -77,7 +43,7 @@ test "a part is lost exactly when it colors or changes four pixels or fewer" (
 ) {
   var rng = random.new(seed), sources = List<Source>()
   shield = mask_where(width, 0, 6, (_, _) => rng.chance(0.9))
-  design = random_design(edit rng, edit sources, width, 2)
+  design = random_design(edit rng, edit sources, width, 6, 2)
   counts = model.pixel_counts(design, shield)
   var canvas = Canvas.new(shield, 4)
   expect design.paint(edit canvas).sorted_by(source => source.position.line)

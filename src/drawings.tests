@@ -1,6 +1,8 @@
-// Helpers that make shapes and masks for tests, and show them.
+// Helpers that make shapes, masks and designs for tests, and show them.
 import random
+import scan { Position }
 import ./canvas { Canvas }
+import ./design { Design, Exchange, Layer, Role, Source }
 import ./mask { Mask }
 import ./shape { Point, Shape }
 
@@ -69,4 +71,40 @@ pub fn random_canvas(edit rng: random.Rng, width: Size, height: Size) -> Canvas 
   }
 
   canvas
+}
+
+pub fn on_line(line: Int) -> Source { Source { word: "", position: Position { line, column: 1 } } }
+
+fn add_source(edit sources: List<Source>) -> Source {
+  sources.push(on_line(sources.size + 1))
+  on_line(sources.size)
+}
+
+// Each part gets a source of its own, which is added to the list.
+pub fn random_design(
+  edit rng: random.Rng,
+  edit sources: List<Source>,
+  width: Int,
+  height: Int,
+  depth: Int,
+) -> Design {
+  if depth == 0 or rng.chance(0.2) { return :plain(rng.below(4), add_source(edit sources)) }
+  layers = List.filled_by(rng.below(4), _ => {
+    color = rng.below(4)
+    Layer {
+      shape: random_shape(edit rng, width, height),
+      fill: if rng.chance(0.4) {
+        :exchange(Exchange {
+          first: color,
+          second: (color + 1 + rng.below(3)) % 4,
+          source: add_source(edit sources),
+        })
+      } else {
+        :cover(random_design(edit rng, edit sources, width, height, depth - 1))
+      },
+      role: Role.all[rng.below(3)],
+    }
+  })
+
+  :layered(random_design(edit rng, edit sources, width, height, depth - 1), layers)
 }

@@ -46,6 +46,33 @@ pub fn pixel_counts(design: Design, shield: Mask) -> Map<Source, Int> {
   counts
 }
 
+// Whether a ruled division is seen at the first pixel, and has the second in another of its parts.
+pub fn rules_off(design: Design, first: (Int, Int), second: (Int, Int)) -> Bool {
+  :layered(ground, layers) = design else return false
+  var is_ruled = rules_off(ground, first, second)
+  for layer in layers {
+    :cover(above) = layer.fill else continue
+    match (is_in(layer.shape, first.0, first.1), is_in(layer.shape, second.0, second.1)) {
+      (true, true) => is_ruled = rules_off(above, first, second)
+      (false, false) => {}
+      (false, true) if layer.role is :charge => {}
+      else => is_ruled = layer.role is :ruled_part
+    }
+  }
+
+  is_ruled
+}
+
+pub fn is_on_ruled_line(design: Design, x: Int, y: Int, line: Int) -> Bool {
+  for row in y - line / 2..=y + (line + 1) / 2 {
+    for column in x - line / 2..=x + (line + 1) / 2 {
+      if rules_off(design, (x, y), (column, row)) { return true }
+    }
+  }
+
+  false
+}
+
 pub fn is_in(shape: Shape, x: Int, y: Int) -> Bool {
   match shape {
     :rings(rings) =>
