@@ -5,6 +5,7 @@ import ./erosion { erode, has_square }
 import ./mask { Mask }
 import ./pattern { Pattern }
 import ./pixel { Pixel, are_joined }
+import ./ruling { Lines }
 
 // An area shows the pattern if a square of side `room_needed` fits in it, clear of the outlines.
 pub data Hatching { pattern: Pattern, room_needed: Size }
@@ -12,47 +13,48 @@ pub data Hatching { pattern: Pattern, room_needed: Size }
 // `small_areas` has a list for each color, of the areas that don't show its pattern.
 pub data Engraving { ink: Mask, small_areas: List<List<Area>> }
 
-// Whether a pixel has this color, and is on neither the rim nor a line between two colors.
-pub spec fn is_clear(canvas: Canvas, color: Int, x: Int, y: Int, line: Size) -> Bool {
+// Whether a pixel has this color, and isn't on the rim, a line between colors or a ruled line.
+pub spec fn is_clear(canvas: Canvas, color: Int, x: Int, y: Int, lines: Lines) -> Bool {
   opaque
 
   claim if result { canvas.color_at(x, y) == color and color >= 0 }
 
   0 <= color < canvas.planes.size
-    and has_square(canvas.planes[color], x, y, line + 1)
-    and has_square(canvas.shield, x, y, 2 * line + 1)
+    and has_square(canvas.planes[color], x, y, lines.thickness + 1)
+    and has_square(canvas.shield, x, y, 2 * lines.thickness + 1)
+    and not lines.ruled.covers(x, y)
 }
 
 // A pixel that's clear of the outlines has its color's pattern, as that's laid from the picture's
 // corner. The rest of the shield is ink, and nothing outside it is.
-pub spec fn is_hatched(ink: Mask, canvas: Canvas, hatchings: [Hatching], line: Size) -> Bool {
+pub spec fn is_hatched(ink: Mask, canvas: Canvas, hatchings: [Hatching], lines: Lines) -> Bool {
   every x in 0..ink.width, y in 0..ink.bottom {
     ink.covers(x, y)
       == (canvas.shield.covers(x, y) and every color in 0..hatchings.size {
-        if is_clear(canvas, color, x, y, line) { hatchings[color].pattern.covers(x, y) }
+        if is_clear(canvas, color, x, y, lines) { hatchings[color].pattern.covers(x, y) }
       })
   }
 }
 
 // Whether the square around this pixel is all of one color, and clear of the outlines.
-pub spec fn has_room(canvas: Canvas, color: Int, center: Pixel, side: Int, line: Size) -> Bool {
+pub spec fn has_room(canvas: Canvas, color: Int, center: Pixel, side: Int, lines: Lines) -> Bool {
   opaque
 
-  claim if result and side > 0 { is_clear(canvas, color, center.x, center.y, line) }
+  claim if result and side > 0 { is_clear(canvas, color, center.x, center.y, lines) }
 
   (left, top) = (center.x - (side - 1) / 2, center.y - (side - 1) / 2)
   every y in top..center.y + side / 2 + 1, x in left..center.x + side / 2 + 1 {
-    is_clear(canvas, color, x, y, line)
+    is_clear(canvas, color, x, y, lines)
   }
 }
 
 // Whether this pixel is in an area of this color that has no room for the square, and isn't a tip.
-pub spec fn needs_note(canvas: Canvas, color: Int, pixel: Pixel, side: Int, line: Size) -> Bool {
+pub spec fn needs_note(canvas: Canvas, color: Int, pixel: Pixel, side: Int, lines: Lines) -> Bool {
   opaque
 
   plane = canvas.planes.get(color) else return false
   pixel.is_in(plane) and not pixel.is_tip(plane) and not any center: Pixel {
-    are_joined(plane, pixel, center) and has_room(canvas, color, center, side, line)
+    are_joined(plane, pixel, center) and has_room(canvas, color, center, side, lines)
   }
 }
 
@@ -62,44 +64,43 @@ pub spec fn are_small_areas(
   canvas: Canvas,
   color: Int,
   side: Int,
-  line: Size,
+  lines: Lines,
 ) -> Bool {
   plane = canvas.planes.get(color) else return false
   (every pixel: Pixel {
-    if needs_note(canvas, color, pixel, side, line) {
+    if needs_note(canvas, color, pixel, side, lines) {
       any area in areas { area.is_around(plane, pixel) }
     }
   })
     and every area in areas {
       any pixel: Pixel {
-        area.is_around(plane, pixel) and needs_note(canvas, color, pixel, side, line)
+        area.is_around(plane, pixel) and needs_note(canvas, color, pixel, side, lines)
       }
     }
 }
 
 // The shield starts out all black, and each pattern's white is cut
-// out of the inside of its color's areas. What's left uncut is the outlines, `line` pixels wide.
-pub fn engrave(canvas: Canvas, hatchings: [Hatching], line: Size) -> Engraving {
+// out of the inside of its color's areas. What's left uncut is the outlines.
+pub fn engrave(canvas: Canvas, hatchings: [Hatching], lines: Lines) -> Engraving {
   require hatchings.size == canvas.planes.size
   claim result.ink.has_bounds_of(canvas.shield)
-  claim is_hatched(result.ink, canvas, hatchings, line)
+  claim is_hatched(result.ink, canvas, hatchings, lines)
   claim result.small_areas.size == hatchings.size and every color, areas in result.small_areas {
-    are_small_areas(areas, canvas, color, hatchings[color].room_needed, line)
+    are_small_areas(areas, canvas, color, hatchings[color].room_needed, lines)
   }
 
   var ink = copy canvas.shield, inside_rim = copy canvas.shield, small_areas = List<List<Area>>()
-  erode(edit inside_rim, 2 * line + 1)
+  erode(edit inside_rim, 2 * lines.thickness + 1)
   for color, plane in canvas.planes {
-    invariant is_hatched(ink, canvas, hatchings[..color], line)
+    invariant is_hatched(ink, canvas, hatchings[..color], lines)
 
     // Each of two neighbors gives up half of the line between them.
     var interior = copy plane
-    erode(edit interior, line + 1)
+    erode(edit interior, lines.thickness + 1)
     interior.intersect(inside_rim)
+    interior.remove(lines.ruled)
     cut_pattern(edit ink, interior, hatchings[color].pattern)
-    small_areas.push(
-      find_small_areas(canvas, color, interior, hatchings[color].room_needed, proof_only(line))
-    )
+    small_areas.push(find_small_areas(canvas, color, interior, hatchings[color].room_needed, lines))
   }
 
   Engraving { ink, small_areas }
@@ -110,26 +111,27 @@ fn find_small_areas(
   color: Size,
   take interior: Mask,
   side: Size,
-  line: ProofOnly<Size>,
+  lines: Lines,
 ) -> List<Area> {
   proved require every x: Int, y: Int {
-    interior.covers(x, y) == is_clear(canvas, color, x, y, line)
+    interior.covers(x, y) == is_clear(canvas, color, x, y, lines)
   }
 
-  claim are_small_areas(result, canvas, color, side, line)
+  claim are_small_areas(result, canvas, color, side, lines)
 
   plane = canvas.planes[color]
   erode(edit interior, side)
   prove every pixel: Pixel {
-    pixel.is_in(interior) == has_room(canvas, color, pixel, side, line)
+    pixel.is_in(interior) == has_room(canvas, color, pixel, side, lines)
   } by {
     prove if pixel.is_in(plane) {
-      has_square(old interior, pixel.x, pixel.y, side) == has_room(canvas, color, pixel, side, line)
+      has_square(old interior, pixel.x, pixel.y, side)
+        == has_room(canvas, color, pixel, side, lines)
     }
   }
 
   prove every pixel: Pixel {
-    needs_note(canvas, color, pixel, side, line)
+    needs_note(canvas, color, pixel, side, lines)
       == (pixel.is_in(plane) and not pixel.is_tip(plane) and not has_mark(plane, interior, pixel))
   }
 

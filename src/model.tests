@@ -4,6 +4,7 @@ import ./canvas { Canvas }
 import ./design { Design, Exchange, Source }
 import ./drawings { mask_where }
 import ./mask { Mask }
+import ./ruling { Lines }
 import ./shape { Ring, Shape }
 
 // `sources` has the part that's seen at a pixel, and then each exchange that changed its color.
@@ -104,17 +105,18 @@ pub fn has_square(mask: Mask, x: Int, y: Int, side: Int) -> Bool {
   true
 }
 
-// Whether a pixel of this color is near another color, or near the shield's edge.
-pub fn is_outline(canvas: Canvas, color: Int, x: Int, y: Int, line: Int) -> Bool {
-  not has_square(canvas.planes[color], x, y, line + 1)
-    or not has_square(canvas.shield, x, y, 2 * line + 1)
+// Whether a pixel of this color is near another color or the shield's edge, or is ruled.
+pub fn is_outline(canvas: Canvas, color: Int, x: Int, y: Int, lines: Lines) -> Bool {
+  not has_square(canvas.planes[color], x, y, lines.thickness + 1)
+    or not has_square(canvas.shield, x, y, 2 * lines.thickness + 1)
+    or lines.ruled.has(x, y)
 }
 
 // Returns the areas of this color that have no room for a square, clear of the outlines.
-pub fn small_areas(canvas: Canvas, color: Int, side: Int, line: Int) -> List<Area> {
+pub fn small_areas(canvas: Canvas, color: Int, side: Int, lines: Lines) -> List<Area> {
   plane = canvas.planes[color]
   clear =
-    mask_where(plane.width, 0, plane.bottom, (x, y) => not is_outline(canvas, color, x, y, line))
+    mask_where(plane.width, 0, plane.bottom, (x, y) => not is_outline(canvas, color, x, y, lines))
   areas_without(plane, (x, y) => has_square(clear, x, y, side))
     .filter(area => area.pixels > 1 or not is_beside_larger_area(plane, area.left, area.top))
 }

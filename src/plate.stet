@@ -11,10 +11,11 @@ import ./layout { lay_out }
 import ./mask { Mask }
 import ./note { Note }
 import ./pixel { Pixel }
+import ./ruling { Lines }
 import ./shape { fill_rings, rings_cover }
 
 // `canvas` has the colors before hatching.
-pub data Plate { ink: Mask, notes: List<Note>, canvas: ProofOnly<Canvas> }
+pub data Plate { ink: Mask, notes: List<Note>, canvas: ProofOnly<Canvas>, lines: ProofOnly<Lines> }
 
 pub fn draw(arms: Arms, key: Key, width: Width, line: Size) -> Plate {
   claim result.ink.width == width
@@ -32,12 +33,14 @@ pub fn draw(arms: Arms, key: Key, width: Width, line: Size) -> Plate {
     }
   }
 
+  claim result.lines.thickness == line
+
   // Clear of the outlines, a pixel is the key's pattern for its color, laid from the picture's
   // corner. So that pattern is the same in every area and at every size.
   claim every x in 0..width, y in 0..result.ink.bottom {
     color = result.canvas.color_at(x, y)
     result.ink.covers(x, y)
-      == if is_clear(result.canvas, color, x, y, line) {
+      == if is_clear(result.canvas, color, x, y, result.lines) {
         key.patterns[arms.colors[color]].covers(x, y)
       } else {
         result.canvas.shield.covers(x, y)
@@ -47,7 +50,7 @@ pub fn draw(arms: Arms, key: Key, width: Width, line: Size) -> Plate {
   // Every area that's too small to show its pattern has a note, with its color and its rectangle.
   claim every color, name in arms.colors {
     every pixel: Pixel {
-      if needs_note(result.canvas, color, pixel, key.room_needed(name), line) {
+      if needs_note(result.canvas, color, pixel, key.room_needed(name), result.lines) {
         any note in result.notes {
           note is :small_area(noted, area)
             and noted == name
@@ -62,7 +65,7 @@ pub fn draw(arms: Arms, key: Key, width: Width, line: Size) -> Plate {
     if note is :small_area(noted, area) {
       any color, name in arms.colors {
         noted == name and any pixel: Pixel {
-          needs_note(result.canvas, color, pixel, key.room_needed(name), line)
+          needs_note(result.canvas, color, pixel, key.room_needed(name), result.lines)
             and area.is_around(result.canvas.planes[color], pixel)
         }
       }
@@ -78,8 +81,10 @@ pub fn draw(arms: Arms, key: Key, width: Width, line: Size) -> Plate {
   }
 
   shield = fill_rings([shield_outline(frame_of(width))], width, 0, height_of(width))
+  design = design_of(arms, width)
+  lines = Lines.of(design, shield, line)
   var canvas = Canvas.new(shield, arms.colors.size)
-  lost = design_of(arms, width).paint(edit canvas)
+  lost = design.paint(edit canvas)
   hatchings = arms.colors.map(color => Hatching {
     pattern: key.patterns[color],
     room_needed: key.room_needed(color),
@@ -89,10 +94,10 @@ pub fn draw(arms: Arms, key: Key, width: Width, line: Size) -> Plate {
     hatchings[color].pattern == key.patterns[arms.colors[color]]
   }
 
-  engraving = engrave(canvas, hatchings, line)
+  engraving = engrave(canvas, hatchings, lines)
   var notes = notes_on_lost_parts(lost)
   note_small_areas(edit notes, arms.colors, engraving.small_areas)
-  Plate { ink: engraving.ink, notes, canvas: proof_only(canvas) }
+  Plate { ink: engraving.ink, notes, canvas: proof_only(canvas), lines: proof_only(lines) }
 }
 
 fn notes_on_lost_parts(lost: [Source]) -> List<Note> {
