@@ -1,6 +1,6 @@
 // Finds the areas of a mask, which are the groups of pixels that are joined side to side. Pixels
 // that meet only at a corner aren't joined, or half of a counterchanged figure would count as part
-// of the field on the division's other side.
+// of the field on the division's other side. Nor are two with a seam between them.
 //
 // It reads each row as runs of pixels, and joins those to the runs above them by union-find.
 part proofs/area
@@ -12,6 +12,7 @@ import ./pixel {
   neighbors_are_joined,
 }
 import ./run { Run, are_runs_of, read_runs }
+import ./seams { Seams }
 
 // `right` and `bottom` are just past the area.
 pub data Area { left: Int, top: Int, right: Int, bottom: Int, pixels: Int }
@@ -25,60 +26,64 @@ pub spec fn Area.contains(self, pixel: Pixel) -> Bool {
 }
 
 // Whether this pixel's area reaches all four sides, and the count tells if it's a lone pixel.
-pub spec fn Area.is_tight(self, mask: Mask, pixel: Pixel) -> Bool {
+pub spec fn Area.is_tight(self, mask: Mask, seams: Seams, pixel: Pixel) -> Bool {
   @pixels >= 1
     and (@pixels == 1) == (@right == @left + 1 and @bottom == @top + 1)
-    and (any other: Pixel { are_joined(mask, pixel, other) and other.x == @left })
-    and (any other: Pixel { are_joined(mask, pixel, other) and other.x == @right - 1 })
-    and (any other: Pixel { are_joined(mask, pixel, other) and other.y == @top })
-    and any other: Pixel { are_joined(mask, pixel, other) and other.y == @bottom - 1 }
+    and (any other: Pixel { are_joined(mask, seams, pixel, other) and other.x == @left })
+    and (any other: Pixel {
+      are_joined(mask, seams, pixel, other) and other.x == @right - 1
+    })
+    and (any other: Pixel { are_joined(mask, seams, pixel, other) and other.y == @top })
+    and any other: Pixel {
+      are_joined(mask, seams, pixel, other) and other.y == @bottom - 1
+    }
 }
 
 // Whether this is the smallest rectangle that holds all of this pixel's area.
-pub spec fn Area.is_around(self, mask: Mask, pixel: Pixel) -> Bool {
+pub spec fn Area.is_around(self, mask: Mask, seams: Seams, pixel: Pixel) -> Bool {
   opaque
 
   claim if result { pixel.is_in(mask) }
 
-  @is_tight(mask, pixel) and every other: Pixel {
-    if are_joined(mask, pixel, other) { @contains(other) }
+  @is_tight(mask, seams, pixel) and every other: Pixel {
+    if are_joined(mask, seams, pixel, other) { @contains(other) }
   }
 }
 
-pub spec fn has_mark(mask: Mask, marks: Mask, pixel: Pixel) -> Bool {
-  any other: Pixel { are_joined(mask, pixel, other) and other.is_in(marks) }
+pub spec fn has_mark(mask: Mask, seams: Seams, marks: Mask, pixel: Pixel) -> Bool {
+  any other: Pixel { are_joined(mask, seams, pixel, other) and other.is_in(marks) }
 }
 
 // Whether the list has every area that's without a mark, and nothing else.
-pub spec fn are_unmarked_areas(areas: [Area], mask: Mask, marks: Mask) -> Bool {
+pub spec fn are_unmarked_areas(areas: [Area], mask: Mask, seams: Seams, marks: Mask) -> Bool {
   (every pixel: Pixel {
-    if pixel.is_in(mask) and not has_mark(mask, marks, pixel) {
-      any area in areas { area.is_around(mask, pixel) }
+    if pixel.is_in(mask) and not has_mark(mask, seams, marks, pixel) {
+      any area in areas { area.is_around(mask, seams, pixel) }
     }
   })
     and every area in areas {
       any pixel: Pixel {
-        area.is_around(mask, pixel) and not has_mark(mask, marks, pixel)
+        area.is_around(mask, seams, pixel) and not has_mark(mask, seams, marks, pixel)
       }
     }
 }
 
 // Returns the areas that have none of the marks in them, in the order of their first pixels.
-pub fn unmarked_areas(mask: Mask, marks: Mask) -> List<Area> {
+pub fn unmarked_areas(mask: Mask, seams: Seams, marks: Mask) -> List<Area> {
   proved require every pixel: Pixel {
     if pixel.is_in(marks) { pixel.is_in(mask) }
   }
 
-  claim are_unmarked_areas(result, mask, marks)
+  claim are_unmarked_areas(result, mask, seams, marks)
 
-  var groups = Groups.new(mask, marks), above = Row {}, row = Row {}, marked = List<Run>()
+  var groups = Groups.new(mask, seams, marks), above = Row {}, row = Row {}, marked = List<Run>()
   for y in mask.top..mask.bottom {
     // The groups are the areas as far as the rows above show them, with the marks in those rows.
     invariant groups.has_rows_above(y) and groups.has_marks_above(y)
 
-    read_runs(mask, y, edit row.runs)
-    row.add_to(edit groups, above, y)
-    read_runs(marks, y, edit marked)
+    read_runs(mask, seams, y, edit row.runs)
+    row.add_to(edit groups, above, seams, y)
+    read_runs(marks, seams, y, edit marked)
     row.mark(edit groups, marked, proof_only(y))
     swap(edit above, edit row)
   }
@@ -89,14 +94,14 @@ pub fn unmarked_areas(mask: Mask, marks: Mask) -> List<Area> {
 // `groups` has the group of each run.
 type Row { runs: List<Run> = [], groups: List<Size> = [] }
 
-fn Row.add_to(edit self, edit groups: Groups, above: Row, y: Size) {
+fn Row.add_to(edit self, edit groups: Groups, above: Row, seams: Seams, y: Size) {
   proved require groups.has_rows_above(y),
     above.is_added(groups, y - 1),
-    are_runs_of(@runs, groups.mask, y)
+    are_runs_of(@runs, groups.mask, groups.seams, y)
   claim groups.builds_on(old groups) and groups.has_rows_above(y + 1) and @is_added(groups, y)
 
   @groups.clear()
-  var first = 0
+  var first = 0, touching = List<Size>()
   for at, run in @runs {
     invariant @runs == old @runs and @groups.size == at and @agrees_with(groups, y)
     invariant groups.builds_on(old groups) and groups.keeps_neighbors_together()
@@ -108,7 +113,11 @@ fn Row.add_to(edit self, edit groups: Groups, above: Row, y: Size) {
 
     (start, end) = run.overlapping(above.runs, first)
     first = start
-    touching = above.groups[start..end]
+    touching.clear()
+    for other in start..end {
+      if run.touches(above.runs[other], seams, y) { touching.push(above.groups[other]) }
+    }
+
     proof overlapping_runs_have_the_groups_above(groups, above, run, y, start, end)
 
     @groups.push(add_run(edit groups, run, y, touching))
@@ -145,7 +154,7 @@ fn add_run(edit groups: Groups, run: Run, y: Size, touching: [Size]) -> Size {
 }
 
 fn Row.mark(self, edit groups: Groups, marked: [Run], y: ProofOnly<Int>) {
-  proved require @is_added(groups, y), are_runs_of(marked, groups.marks, y)
+  proved require @is_added(groups, y), are_runs_of(marked, groups.marks, groups.seams, y)
   proved require groups.has_marks_above(y)
   proved require every pixel: Pixel {
     if pixel.is_in(groups.marks) { pixel.is_in(groups.mask) }
@@ -172,19 +181,25 @@ fn Row.mark(self, edit groups: Groups, marked: [Run], y: ProofOnly<Int>) {
 
 // Whether this is one pixel that touches a larger area at a corner. A sharp point that runs at a
 // slant, such as a star's, often ends in one.
-pub fn Area.is_loose_tip(self, mask: Mask) -> Bool {
+pub fn Area.is_loose_tip(self, mask: Mask, seams: Seams) -> Bool {
   proved require mask.ends_at_its_width()
   claim every pixel: Pixel {
-    if @is_around(mask, pixel) { result == pixel.is_tip(mask) }
+    if @is_around(mask, seams, pixel) { result == pixel.is_tip(mask, seams) }
   } by {
-    only_a_lone_pixel_counts_one(self, mask, pixel)
+    only_a_lone_pixel_counts_one(self, mask, seams, pixel)
   }
 
   @pixels == 1 and [(-1, -1), (1, -1), (-1, 1), (1, 1)].any(((dx, dy)) => {
-    x = @left + dx
-    y = @top + dy
-    mask.has(x, y) and (mask.has(x + dx, y) or mask.has(x, y + dy))
+    is_in_larger_area(mask, seams, @left + dx, @top + dy)
   })
+}
+
+fn is_in_larger_area(mask: Mask, seams: Seams, x: Int, y: Int) -> Bool {
+  mask.has(x, y)
+    and (mask.has(x - 1, y) and not seams.left.has(x, y)
+      or mask.has(x + 1, y) and not seams.left.has(x + 1, y)
+      or mask.has(x, y - 1) and not seams.above.has(x, y)
+      or mask.has(x, y + 1) and not seams.above.has(x, y + 1))
 }
 
 pub fn Area.absorb(edit self, other: Area) {

@@ -6,6 +6,7 @@ import ./mask { Mask }
 import ./pattern { Pattern }
 import ./pixel { Pixel, are_joined }
 import ./ruling { Lines }
+import ./seams { Seams }
 
 // An area shows the pattern if a square of side `room_needed` fits in it, clear of the outlines.
 pub data Hatching { pattern: Pattern, room_needed: Size }
@@ -53,8 +54,8 @@ pub spec fn needs_note(canvas: Canvas, color: Int, pixel: Pixel, side: Int, line
   opaque
 
   plane = canvas.planes.get(color) else return false
-  pixel.is_in(plane) and not pixel.is_tip(plane) and not any center: Pixel {
-    are_joined(plane, pixel, center) and has_room(canvas, color, center, side, lines)
+  pixel.is_in(plane) and not pixel.is_tip(plane, lines.seams) and not any center: Pixel {
+    are_joined(plane, lines.seams, pixel, center) and has_room(canvas, color, center, side, lines)
   }
 }
 
@@ -69,12 +70,12 @@ pub spec fn are_small_areas(
   plane = canvas.planes.get(color) else return false
   (every pixel: Pixel {
     if needs_note(canvas, color, pixel, side, lines) {
-      any area in areas { area.is_around(plane, pixel) }
+      any area in areas { area.is_around(plane, lines.seams, pixel) }
     }
   })
     and every area in areas {
       any pixel: Pixel {
-        area.is_around(plane, pixel) and needs_note(canvas, color, pixel, side, lines)
+        area.is_around(plane, lines.seams, pixel) and needs_note(canvas, color, pixel, side, lines)
       }
     }
 }
@@ -132,22 +133,24 @@ fn find_small_areas(
 
   prove every pixel: Pixel {
     needs_note(canvas, color, pixel, side, lines)
-      == (pixel.is_in(plane) and not pixel.is_tip(plane) and not has_mark(plane, interior, pixel))
+      == (pixel.is_in(plane)
+        and not pixel.is_tip(plane, lines.seams)
+        and not has_mark(plane, lines.seams, interior, pixel))
   }
 
-  without_tips(unmarked_areas(plane, interior), plane)
+  without_tips(unmarked_areas(plane, lines.seams, interior), plane, lines.seams)
 }
 
-fn without_tips(areas: [Area], plane: Mask) -> List<Area> {
+fn without_tips(areas: [Area], plane: Mask, seams: Seams) -> List<Area> {
   proved require plane.ends_at_its_width()
   claim every area in result { areas.has(area) }
   claim every area in areas {
     every pixel: Pixel {
-      if area.is_around(plane, pixel) { result.has(area) != pixel.is_tip(plane) }
+      if area.is_around(plane, seams, pixel) { result.has(area) != pixel.is_tip(plane, seams) }
     }
   }
 
-  areas.filter(area => not area.is_loose_tip(plane))
+  areas.filter(area => not area.is_loose_tip(plane, seams))
 }
 
 fn cut_pattern(edit ink: Mask, interior: Mask, pattern: Pattern) {

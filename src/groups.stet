@@ -5,6 +5,7 @@ import ./area { Area, are_unmarked_areas, has_mark }
 import ./mask { Mask }
 import ./pixel { Pixel, Walk, a_run_is_joined, are_joined, joined_pixels_share_an_area }
 import ./run { Run }
+import ./seams { Seams }
 
 // Only a root, which is its own parent, is up to date. `seed` is one of its pixels.
 type Group { parent: Size, area: Area, is_marked: Bool, seed: ProofOnly<Pixel> }
@@ -16,6 +17,7 @@ pub type Groups {
   list: List<Group>,
   entries: ProofOnly<List<Entry>>,
   pub readonly mask: ProofOnly<Mask>,
+  pub readonly seams: ProofOnly<Seams>,
   pub readonly marks: ProofOnly<Mask>,
 }
   claim parents_come_first(@list)
@@ -25,14 +27,14 @@ pub type Groups {
   claim every root, group in @list {
     if root_of(@list, root) == root {
       root_of(@list, entered_group(@entries, group.seed)) == root
-        and group.area.is_tight(@mask, group.seed)
-        and (has_mark(@mask, @marks, group.seed) or not group.is_marked)
+        and group.area.is_tight(@mask, @seams, group.seed)
+        and (has_mark(@mask, @seams, @marks, group.seed) or not group.is_marked)
     }
   }
   claim every pixel: Pixel {
     root = root_of(@list, entered_group(@entries, pixel))
     if root >= 0 {
-      are_joined(@mask, @list[root].seed, pixel) and @list[root].area.contains(pixel)
+      are_joined(@mask, @seams, @list[root].seed, pixel) and @list[root].area.contains(pixel)
     }
   }
 
@@ -80,6 +82,7 @@ pub spec fn Groups.is_marked_at(self, pixel: Pixel) -> Bool {
 // Whether no group has been split, or has lost its mark.
 pub spec fn Groups.builds_on(self, earlier: Groups) -> Bool {
   @mask == earlier.mask
+    and @seams == earlier.seams
     and @marks == earlier.marks
     and (every a: Pixel, b: Pixel {
       if earlier.root_at(a) == earlier.root_at(b) and earlier.root_at(a) >= 0 {
@@ -97,11 +100,17 @@ pub spec fn Groups.has_added(self, earlier: Groups, run: Run, y: Size, group: Si
   }
 }
 
-pub fn Groups.new(mask: Mask, marks: Mask) -> Groups {
-  claim result.mask == mask and result.marks == marks
+pub fn Groups.new(mask: Mask, seams: Seams, marks: Mask) -> Groups {
+  claim result.mask == mask and result.seams == seams and result.marks == marks
   claim every pixel: Pixel { result.group_at(pixel) == -1 }
 
-  Groups { list: [], entries: proof_only([]), mask: proof_only(mask), marks: proof_only(marks) }
+  Groups {
+    list: [],
+    entries: proof_only([]),
+    mask: proof_only(mask),
+    seams: proof_only(seams),
+    marks: proof_only(marks),
+  }
 }
 
 // Adds a run as a new group, and returns that.
@@ -110,7 +119,7 @@ pub fn Groups.start(edit self, run: Run, y: Size) -> Size {
   claim @builds_on(old self)
   claim @has_added(old self, run, y, result)
 
-  proof a_run_is_a_piece(@mask, run, y)
+  proof a_run_is_a_piece(@mask, @seams, run, y)
   group = @list.size
   seed: ProofOnly<Pixel> = proof_only(run.first(y))
   @list.push(Group { parent: group, area: Area.of_run(run, y), is_marked: false, seed })
@@ -130,7 +139,7 @@ pub fn Groups.extend(edit self, group: Size, run: Run, y: Size) {
   claim @builds_on(old self)
   claim @has_added(old self, run, y, group)
 
-  proof a_run_is_a_piece(@mask, run, y)
+  proof a_run_is_a_piece(@mask, @seams, run, y)
   proof seed_shares_its_area(self, group, run.first(y))
   root = find_root(edit @list, group)
   spec before = @list
@@ -163,13 +172,14 @@ pub fn Groups.merge(edit self, first: Size, second: Size, pixel: ProofOnly<Pixel
   @list[root].area.absorb(@list[child].area)
   @list[root].is_marked |= @list[child].is_marked
   prove every other: Pixel {
-    are_joined(@mask, before[root].seed, other) == are_joined(@mask, before[child].seed, other)
+    are_joined(@mask, @seams, before[root].seed, other)
+      == are_joined(@mask, @seams, before[child].seed, other)
   }
 
-  prove before[root].area.is_tight(@mask, before[root].seed)
-  prove before[child].area.is_tight(@mask, before[child].seed)
-  prove @list[root].area.is_tight(@mask, before[root].seed)
-  prove has_mark(@mask, @marks, before[root].seed) or not @list[root].is_marked
+  prove before[root].area.is_tight(@mask, @seams, before[root].seed)
+  prove before[child].area.is_tight(@mask, @seams, before[child].seed)
+  prove @list[root].area.is_tight(@mask, @seams, before[root].seed)
+  prove has_mark(@mask, @seams, @marks, before[root].seed) or not @list[root].is_marked
   prove every other in 0..@list.size {
     root_of(@list, other)
       == if root_of(before, other) == child { root } else { root_of(before, other) }
@@ -199,7 +209,9 @@ pub spec fn Groups.has_rows_above(self, y: Int) -> Bool {
 
 pub spec fn Groups.keeps_neighbors_together(self) -> Bool {
   every a: Pixel, b: Pixel {
-    if @group_at(a) >= 0 and @group_at(b) >= 0 and a.is_beside(b) { @root_at(a) == @root_at(b) }
+    if @group_at(a) >= 0 and @group_at(b) >= 0 and a.touches(b, @seams) {
+      @root_at(a) == @root_at(b)
+    }
   }
 }
 
@@ -211,7 +223,7 @@ pub spec fn Groups.has_marks_above(self, y: Int) -> Bool {
 
 pub fn Groups.unmarked_areas(self) -> List<Area> {
   proved require @has_rows_above(@mask.bottom), @has_marks_above(@mask.bottom)
-  claim are_unmarked_areas(result, @mask, @marks)
+  claim are_unmarked_areas(result, @mask, @seams, @marks)
 
   proof groups_are_whole_areas(self)
   var areas = List<Area>()
@@ -228,16 +240,14 @@ pub fn Groups.unmarked_areas(self) -> List<Area> {
 
 // Whether these are pixels of the mask that haven't been added yet.
 pub spec fn Groups.lacks(self, run: Run, y: Size) -> Bool {
-  run.start < run.end
-    and (every x in run.start..run.end { @mask.covers(x, y) })
-    and every pixel: Pixel {
-      if run.has(y, pixel) { @group_at(pixel) == -1 }
-    }
+  run.start < run.end and run.is_unbroken(@mask, @seams, y) and every pixel: Pixel {
+    if run.has(y, pixel) { @group_at(pixel) == -1 }
+  }
 }
 
 pub spec fn Groups.is_in_area_of(self, group: Size, pixel: Pixel) -> Bool {
   any member: Pixel {
-    @group_at(member) == group and are_joined(@mask, pixel, member)
+    @group_at(member) == group and are_joined(@mask, @seams, pixel, member)
   }
 }
 

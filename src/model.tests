@@ -5,6 +5,7 @@ import ./design { Design, Exchange, Source }
 import ./drawings { mask_where }
 import ./mask { Mask }
 import ./ruling { Lines }
+import ./seams { Seams }
 import ./shape { Ring, Shape }
 
 // `sources` has the part that's seen at a pixel, and then each exchange that changed its color.
@@ -117,12 +118,17 @@ pub fn small_areas(canvas: Canvas, color: Int, side: Int, lines: Lines) -> List<
   plane = canvas.planes[color]
   clear =
     mask_where(plane.width, 0, plane.bottom, (x, y) => not is_outline(canvas, color, x, y, lines))
-  areas_without(plane, (x, y) => has_square(clear, x, y, side))
-    .filter(area => area.pixels > 1 or not is_beside_larger_area(plane, area.left, area.top))
+  seamed_areas_without(plane, lines.seams, (x, y) => has_square(clear, x, y, side)).filter(
+    area => area.pixels > 1 or not is_beside_larger_area(plane, lines.seams, area.left, area.top)
+  )
+}
+
+pub fn areas_without(mask: Mask, passes: fn(Int, Int) -> Bool) -> List<Area> {
+  seamed_areas_without(mask, Seams.empty(mask.width), passes)
 }
 
 // Floods each area in turn, and returns those in which no pixel passes the test.
-pub fn areas_without(mask: Mask, passes: fn(Int, Int) -> Bool) -> List<Area> {
+pub fn seamed_areas_without(mask: Mask, seams: Seams, passes: fn(Int, Int) -> Bool) -> List<Area> {
   var areas = List<Area>(), seen = List.filled(mask.width * mask.bottom, false)
   for y in 0..mask.bottom {
     for x in 0..mask.width {
@@ -137,7 +143,7 @@ pub fn areas_without(mask: Mask, passes: fn(Int, Int) -> Bool) -> List<Area> {
         area.bottom = max(area.bottom, v + 1)
         area.pixels += 1
         any_passes = any_passes or passes(u, v)
-        waiting.extend([(u - 1, v), (u + 1, v), (u, v - 1), (u, v + 1)])
+        waiting.append(steps_from(u, v, seams))
       }
 
       if not any_passes { areas.push(area) }
@@ -147,12 +153,18 @@ pub fn areas_without(mask: Mask, passes: fn(Int, Int) -> Bool) -> List<Area> {
   areas
 }
 
+// Returns the pixels beside this one that no seam parts from it.
+fn steps_from(x: Int, y: Int, seams: Seams) -> List<(Int, Int)> {
+  [(x - 1, y), (x + 1, y), (x, y - 1), (x, y + 1)].filter(((u, v)) => {
+    if v == y { not seams.left.has(max(x, u), y) } else { not seams.above.has(x, max(y, v)) }
+  })
+}
+
 // Whether any of the eight pixels around this one is in an area of more than one pixel.
-fn is_beside_larger_area(mask: Mask, x: Int, y: Int) -> Bool {
+fn is_beside_larger_area(mask: Mask, seams: Seams, x: Int, y: Int) -> Bool {
   for v in y - 1..=y + 1 {
     for u in x - 1..=x + 1 {
-      is_joined =
-        mask.has(u - 1, v) or mask.has(u + 1, v) or mask.has(u, v - 1) or mask.has(u, v + 1)
+      is_joined = steps_from(u, v, seams).any(step => mask.has(step.0, step.1))
       if mask.has(u, v) and is_joined { return true }
     }
   }

@@ -54,7 +54,7 @@ pub fn draw(arms: Arms, key: Key, width: Width, line: Size) -> Plate {
         any note in result.notes {
           note is :small_area(noted, area)
             and noted == name
-            and area.is_around(result.canvas.planes[color], pixel)
+            and area.is_around(result.canvas.planes[color], result.lines.seams, pixel)
         }
       }
     }
@@ -66,7 +66,7 @@ pub fn draw(arms: Arms, key: Key, width: Width, line: Size) -> Plate {
       any color, name in arms.colors {
         noted == name and any pixel: Pixel {
           needs_note(result.canvas, color, pixel, key.room_needed(name), result.lines)
-            and area.is_around(result.canvas.planes[color], pixel)
+            and area.is_around(result.canvas.planes[color], result.lines.seams, pixel)
         }
       }
     }

@@ -2,18 +2,24 @@
 import ./design { Design }
 import ./erosion { erode }
 import ./mask { Mask }
+import ./seams { Seams }
 
 // A picture's outlines, apart from what its colors decide. `ruled` has the pixels of the ruled
 // lines, and may have some of the rim's.
-pub data Lines { thickness: Size, ruled: Mask }
+pub data Lines { thickness: Size, ruled: Mask, seams: Seams }
 
 pub fn Lines.unruled(width: Size, thickness: Size) -> Lines {
-  Lines { thickness, ruled: Mask.empty(width, 0, 0) }
+  Lines { thickness, ruled: Mask.empty(width, 0, 0), seams: Seams.empty(width) }
 }
 
 pub fn Lines.of(design: Design, shield: Mask, thickness: Size) -> Lines {
   if thickness == 0 or not design.is_ruled() { return Lines.unruled(shield.width, thickness) }
-  var lines = Lines { thickness, ruled: Mask.empty(shield.width, shield.top, shield.bottom) }
+  var lines = Lines {
+    thickness,
+    ruled: Mask.empty(shield.width, 0, shield.bottom),
+    seams: Seams.empty(shield.width),
+  }
+
   lines.rule(design, shield, shield, shield)
   lines
 }

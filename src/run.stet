@@ -1,6 +1,7 @@
-// Reads a row of a mask as runs of pixels.
+// Reads a row of a mask as runs of pixels, which end at a gap or a seam.
 import ./mask { Mask, row_covers }
 import ./pixel { Pixel }
+import ./seams { Seams }
 
 // `end` is just past the run.
 pub data Run { start: Int, end: Int }
@@ -13,11 +14,27 @@ pub spec fn Run.has(self, y: Int, pixel: Pixel) -> Bool {
 
 pub spec fn Run.overlaps(self, other: Run) -> Bool { other.start < @end and @start < other.end }
 
+// Whether these pixels are all in the mask, with no seam among them.
+pub spec fn Run.is_unbroken(self, mask: Mask, seams: Seams, y: Int) -> Bool {
+  (every x in @start..@end { mask.covers(x, y) })
+    and every x in @start + 1..@end { not seams.left.covers(x, y) }
+}
+
+// Whether this run, in row y, shares a column that has no seam with a run of the row above.
+pub fn Run.touches(self, above: Run, seams: Seams, y: Int) -> Bool {
+  for x in max(@start, above.start)..min(@end, above.end) {
+    if not seams.above.has(x, y) { return true }
+  }
+
+  false
+}
+
 // Whether these are all the runs in one row of the mask, in order.
-pub spec fn are_runs_of(runs: [Run], mask: Mask, y: Int) -> Bool {
+pub spec fn are_runs_of(runs: [Run], mask: Mask, seams: Seams, y: Int) -> Bool {
   are_in_order(runs)
     and (every run in runs {
-      not mask.covers(run.end, y) and every x in run.start..run.end { mask.covers(x, y) }
+      run.is_unbroken(mask, seams, y)
+        and (seams.left.covers(run.end, y) or not mask.covers(run.end, y))
     })
     and every pixel: Pixel {
       if pixel.y == y and pixel.is_in(mask) {
@@ -28,15 +45,16 @@ pub spec fn are_runs_of(runs: [Run], mask: Mask, y: Int) -> Bool {
 
 pub spec fn are_in_order(runs: [Run]) -> Bool {
   (every run in runs { run.start < run.end })
-    and every later in 0..runs.size, earlier in 0..later { runs[earlier].end < runs[later].start }
+    and every later in 0..runs.size, earlier in 0..later { runs[earlier].end <= runs[later].start }
 }
 
 // Replaces the list's runs with those in one row of the mask.
-pub fn read_runs(mask: Mask, y: Int, edit runs: List<Run>) {
-  claim are_runs_of(runs, mask, y)
+pub fn read_runs(mask: Mask, seams: Seams, y: Int, edit runs: List<Run>) {
+  claim are_runs_of(runs, mask, seams, y)
 
   row = mask.row(y)
-  find_runs(row, edit runs)
+  cuts: [u64] = if seams.left.top <= y < seams.left.bottom { seams.left.row(y) } else { [] }
+  find_runs(row, cuts, edit runs)
 }
 
 // Returns where those that share a column with this run start and end, looking from `from` on.
@@ -72,13 +90,14 @@ spec fn is_run(run: Run, row: [u64]) -> Bool {
     and every x in run.start..run.end { row_covers(row, x) }
 }
 
-fn find_runs(row: [u64], edit runs: List<Run>) {
+// `cuts` has the pixels with a seam on their left.
+fn find_runs(row: [u64], cuts: [u64], edit runs: List<Run>) {
   claim are_runs_before(runs, row, 64 * row.size)
 
   runs.clear()
   var start: Int? = none
   for at, word in row {
-    var changes = changes_in(word, start is not none)
+    var changes = changes_in(word, start is not none) | (word & (cuts.get(at) else 0))
     spec var bit = 0
     while changes != 0 {
       invariant 0 <= bit <= 64 and has_scanned(row, 64 * at + bit, runs, start)
@@ -88,9 +107,11 @@ fn find_runs(row: [u64], edit runs: List<Run>) {
             and row_covers(row, 64 * at + each) != row_covers(row, 64 * at + each - 1))
       }
 
-      x = 64 * at + take_lowest_bit(edit changes)
+      lowest = take_lowest_bit(edit changes)
+      x = 64 * at + lowest
       prove every each in 64 * at + bit..x { row_covers(row, each) == (start is not none) }
-      if start.take() is some(from) { runs.push(Run { start: from, end: x }) } else { start = x }
+      if start.take() is some(from) { runs.push(Run { start: from, end: x }) }
+      if (word >> lowest) & 1 == 1 { start = x }
       spec bit = x - 64 * at + 1
     }
 

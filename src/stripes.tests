@@ -4,12 +4,14 @@ import ./drawings { mask_where }
 import ./geometry { Vector }
 import ./mask { Mask }
 import ./samples { pixels_of }
+import ./seams { Seams }
 
 fn count_stripes(description: Str, width: Int) -> Int {
   ["a", "b"].sum(color => {
     mask = pixels_of(color, description, width)
-    areas = unmarked_areas(mask, Mask.empty(mask.width, mask.top, mask.bottom))
-    areas.count(area => not area.is_loose_tip(mask))
+    areas =
+      unmarked_areas(mask, Seams.empty(mask.width), Mask.empty(mask.width, mask.top, mask.bottom))
+    areas.count(area => not area.is_loose_tip(mask, Seams.empty(mask.width)))
   })
 }
 

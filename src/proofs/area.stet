@@ -2,7 +2,9 @@
 part of area
 
 spec fn Row.is_added(self, groups: Groups, y: Int) -> Bool {
-  are_runs_of(@runs, groups.mask, y) and @groups.size == @runs.size and @agrees_with(groups, y)
+  are_runs_of(@runs, groups.mask, groups.seams, y)
+    and @groups.size == @runs.size
+    and @agrees_with(groups, y)
 }
 
 spec fn Row.agrees_with(self, groups: Groups, y: Int) -> Bool {
@@ -33,22 +35,22 @@ proof fn overlapping_runs_have_the_groups_above(
   require every at, other in above.runs { run.overlaps(other) == (start <= at < end) }
   claim are_groups_above(above.groups[start..end], groups, run, y)
 
-  a_run_is_a_piece(groups.mask, run, y)
+  a_run_is_a_piece(groups.mask, groups.seams, run, y)
   prove every at in start..end { groups.is_in_area_of(above.groups[at], run.first(y)) } by {
     x = max(run.start, above.runs[at].start)
-    joined_pixels_share_an_area(groups.mask, run.first(y), Pixel { x, y })
-    neighbors_are_joined(groups.mask, Pixel { x, y }, Pixel { x, y: y - 1 })
+    joined_pixels_share_an_area(groups.mask, groups.seams, run.first(y), Pixel { x, y })
+    neighbors_are_joined(groups.mask, groups.seams, Pixel { x, y }, Pixel { x, y: y - 1 })
   }
 }
 
-proof fn only_a_lone_pixel_counts_one(area: Area, mask: Mask, pixel: Pixel) {
-  require area.is_around(mask, pixel)
-  claim (area.pixels == 1) == pixel.is_alone(mask)
+proof fn only_a_lone_pixel_counts_one(area: Area, mask: Mask, seams: Seams, pixel: Pixel) {
+  require area.is_around(mask, seams, pixel)
+  claim (area.pixels == 1) == pixel.is_alone(mask, seams)
   claim if area.pixels == 1 { area.left == pixel.x and area.top == pixel.y }
 
-  neighbors_are_joined(mask, pixel, pixel)
-  if pixel.is_alone(mask) {
-    a_lone_pixel_is_its_own_area(mask, pixel)
+  neighbors_are_joined(mask, seams, pixel, pixel)
+  if pixel.is_alone(mask, seams) {
+    a_lone_pixel_is_its_own_area(mask, seams, pixel)
   } else {
     prove every x in pixel.x - 1..pixel.x + 2, y in pixel.y - 1..pixel.y + 2 {
       if mask.covers(x, y) and pixel.is_beside(Pixel { x, y }) { area.pixels != 1 }

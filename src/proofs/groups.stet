@@ -11,31 +11,32 @@ spec fn has_same_groups(list: [Group], earlier: [Group]) -> Bool {
 proof fn seed_shares_its_area(groups: Groups, group: Size, pixel: Pixel) {
   require groups.is_in_area_of(group, pixel)
   claim group < groups.list.size and every other: Pixel {
-    are_joined(groups.mask, groups.list[root_of(groups.list, group)].seed, other)
-      == are_joined(groups.mask, pixel, other)
+    are_joined(groups.mask, groups.seams, groups.list[root_of(groups.list, group)].seed, other)
+      == are_joined(groups.mask, groups.seams, pixel, other)
   }
 
   seed = groups.list[root_of(groups.list, group)].seed
   prove every member: Pixel, other: Pixel {
-    if groups.group_at(member) == group and are_joined(groups.mask, pixel, member) {
-      are_joined(groups.mask, seed, other) == are_joined(groups.mask, pixel, other)
+    if groups.group_at(member) == group and are_joined(groups.mask, groups.seams, pixel, member) {
+      are_joined(groups.mask, groups.seams, seed, other)
+        == are_joined(groups.mask, groups.seams, pixel, other)
     }
   } by {
-    joined_pixels_share_an_area(groups.mask, pixel, member)
-    joined_pixels_share_an_area(groups.mask, seed, member)
+    joined_pixels_share_an_area(groups.mask, groups.seams, pixel, member)
+    joined_pixels_share_an_area(groups.mask, groups.seams, seed, member)
   }
 }
 
-pub proof fn a_run_is_a_piece(mask: Mask, run: Run, y: Size) {
-  require run.start < run.end, every x in run.start..run.end { mask.covers(x, y) }
+pub proof fn a_run_is_a_piece(mask: Mask, seams: Seams, run: Run, y: Size) {
+  require run.start < run.end, run.is_unbroken(mask, seams, y)
   claim every pixel: Pixel {
-    if run.has(y, pixel) { are_joined(mask, run.first(y), pixel) }
+    if run.has(y, pixel) { are_joined(mask, seams, run.first(y), pixel) }
   } by {
-    a_run_is_joined(mask, run.first(y), pixel)
+    a_run_is_joined(mask, seams, run.first(y), pixel)
   }
 
-  claim are_joined(mask, run.first(y), run.first(y))
-  claim are_joined(mask, run.first(y), Pixel { x: run.end - 1, y })
+  claim are_joined(mask, seams, run.first(y), run.first(y))
+  claim are_joined(mask, seams, run.first(y), Pixel { x: run.end - 1, y })
 }
 
 proof fn groups_are_whole_areas(groups: Groups) {
@@ -43,26 +44,33 @@ proof fn groups_are_whole_areas(groups: Groups) {
   claim every pixel: Pixel {
     if pixel.is_in(groups.mask) {
       groups.root_at(pixel) >= 0
-        and groups.list[groups.root_at(pixel)].area.is_around(groups.mask, pixel)
-        and groups.is_marked_at(pixel) == has_mark(groups.mask, groups.marks, pixel)
+        and groups.list[groups.root_at(pixel)].area.is_around(groups.mask, groups.seams, pixel)
+        and groups.is_marked_at(pixel) == has_mark(groups.mask, groups.seams, groups.marks, pixel)
     }
   } by {
     prove every other: Pixel {
-      if are_joined(groups.mask, pixel, other) { groups.root_at(other) == groups.root_at(pixel) }
+      if are_joined(groups.mask, groups.seams, pixel, other) {
+        groups.root_at(other) == groups.root_at(pixel)
+      }
     } by {
       joined_pixels_share_a_root(groups, pixel, other)
     }
 
-    joined_pixels_share_an_area(groups.mask, groups.list[groups.root_at(pixel)].seed, pixel)
+    joined_pixels_share_an_area(
+      groups.mask,
+      groups.seams,
+      groups.list[groups.root_at(pixel)].seed,
+      pixel,
+    )
   }
 }
 
 proof fn joined_pixels_share_a_root(groups: Groups, a: Pixel, b: Pixel) {
-  require groups.has_rows_above(groups.mask.bottom), are_joined(groups.mask, a, b)
+  require groups.has_rows_above(groups.mask.bottom), are_joined(groups.mask, groups.seams, a, b)
   claim groups.root_at(a) == groups.root_at(b)
 
   prove every walk: Walk {
-    if walk.leads(groups.mask, a, b) { groups.root_at(a) == groups.root_at(b) }
+    if walk.leads(groups.mask, groups.seams, a, b) { groups.root_at(a) == groups.root_at(b) }
   } by {
     prove every step in 0..walk.pixels.size {
       groups.root_at(walk.pixels[step]) == groups.root_at(a)
