@@ -65,3 +65,11 @@ test "lone pixels that seams part from each other aren't tips" {
   areas = unmarked_areas(mask, seams, Mask.empty(2, 0, 2))
   expect areas.map(area => area.is_loose_tip(mask, seams)) == [false, false, false, false]
 }
+
+test "a pixel isn't the tip of an area that it meets only across a seam" {
+  mask = full_mask(3, 1)
+  seams = Seams { left: mask_of(".#."), above: mask_of("...") }
+  areas = unmarked_areas(mask, seams, Mask.empty(3, 0, 1))
+  expect areas.map(area => (area.pixels, area.is_loose_tip(mask, seams)))
+    == [(1, false), (2, false)]
+}

@@ -160,10 +160,10 @@ fn steps_from(x: Int, y: Int, seams: Seams) -> List<(Int, Int)> {
   })
 }
 
-// Whether any of the eight pixels around this one is in an area of more than one pixel.
+// Whether any of the four pixels at this one's corners is in an area of more than one pixel.
 fn is_beside_larger_area(mask: Mask, seams: Seams, x: Int, y: Int) -> Bool {
-  for v in y - 1..=y + 1 {
-    for u in x - 1..=x + 1 {
+  for v in [y - 1, y + 1] {
+    for u in [x - 1, x + 1] {
       is_joined = steps_from(u, v, seams).any(step => mask.has(step.0, step.1))
       if mask.has(u, v) and is_joined { return true }
     }

@@ -17,7 +17,7 @@ pub fn Lines.of(design: Design, shield: Mask, thickness: Size) -> Lines {
   var lines = Lines {
     thickness,
     ruled: Mask.empty(shield.width, 0, shield.bottom),
-    seams: Seams.empty(shield.width),
+    seams: Seams.empty(shield.width, shield.bottom),
   }
 
   lines.rule(design, shield, shield, shield)
@@ -57,4 +57,6 @@ fn Lines.rule_side(edit self, seen: Mask, other: Mask, shield: Mask) {
   var edge = copy seen
   edge.remove(clear)
   @ruled.add(edge)
+  @seams.add(seen, other)
+  @seams.add(other, seen)
 }

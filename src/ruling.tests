@@ -55,3 +55,25 @@ test "inside the rim, it rules the same pixels as the plain version" (
     }
   }
 }
+
+test "there's a seam between two parts wherever either is seen, unless lines aren't drawn" (
+  seed: u32,
+  width: TestWidth,
+  line: TestLine,
+) {
+  var rng = random.new(seed), sources = List<Source>()
+  shield = mask_where(width, 0, 12, (x, y) => x + y > 3)
+  design = random_design(edit rng, edit sources, width, 12, 2)
+  seams = Lines.of(design, shield, line).seams
+  for (mask, dx, dy) in [(seams.left, 1, 0), (seams.above, 0, 1)] {
+    expect mask_where(width, 0, 12, (x, y) => mask.has(x, y))
+      == mask_where(width, 0, 12, (x, y) => {
+        here = (x, y)
+        there = (x - dx, y - dy)
+        line > 0
+          and shield.has(x, y)
+          and shield.has(there.0, there.1)
+          and (model.rules_off(design, here, there) or model.rules_off(design, there, here))
+      })
+  }
+}
