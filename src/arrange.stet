@@ -38,7 +38,7 @@ pub fn arrange_groups(take field: Field, model: Frame, picture: Frame) -> Field 
 fn arrange_field(edit field: Field, frame: Frame, holder: Shape, whole: Room, step: Step) {
   match edit field {
     :plain(_, _) => {}
-    :divided(division, line, parts) => {
+    :divided(division, line, _, parts) => {
       cut = divide(division, line, frame, holder)
       for at, edit part in parts {
         if not part.has_group() { continue }

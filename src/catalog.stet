@@ -89,6 +89,11 @@ fn Reader.charged_field(edit self, form: Form) -> Field {
 // A figure that's given several places is a charge for each of them. A group is just one.
 fn Reader.charges(edit self, take form: Form, usual_colors: Set<Size>) -> List<Charge> {
   outlines = take_outlines(edit form, @key)
+  if not @key.patterns.has("ruled")
+      and form.arguments.first_where(argument => argument.name == "ruled") is some(word) {
+    fail cannot_rule(form, word)
+  }
+
   parts_before = @part_count
   coloring: Coloring = if form.take_option("counterchanged") is some(option) {
     form.expect_no_more()
@@ -137,6 +142,7 @@ fn Reader.divided_field(edit self, take form: Form) -> Field {
     fail form.mistake("checky can be straight or wavy, but not {line.style.name}")
   }
 
+  is_ruled = take_ruled(edit form, division, @key)
   parts_before = @part_count
   var parts = form.arguments.map(part => @field(part))
   if division is :quarterly | :per_saltire {
@@ -150,7 +156,7 @@ fn Reader.divided_field(edit self, take form: Form) -> Field {
     fail form.mistake("{form.name} takes two fields")
   }
 
-  :divided(division, line, parts)
+  :divided(division, line, is_ruled, parts)
 }
 
 fn source_of(form: Form) -> Source { Source { word: form.name, position: form.position } }
@@ -177,6 +183,20 @@ fn take_division(edit form: Form) -> Division {
 fn take_stripes(edit form: Form, course: Course) -> Division {
   :stripes(course, take_count(edit form, "of") else 6)
 }
+
+// A key may have a color named ruled. Fields come in twos and fours, so the word is then that color
+// unless it's one too many.
+fn take_ruled(edit form: Form, division: Division, key: Key) -> Bool {
+  at = form.arguments.find_where(argument => argument.name == "ruled") else return false
+  is_color = key.patterns.has("ruled")
+  if is_color and form.arguments.size % 2 == 0 { return false }
+  if division is :stripes(_, _) | :checks(_, _) { fail cannot_rule(form, form.arguments[at]) }
+  if not is_color { return form.take_flag("ruled") }
+  form.arguments.remove(at).expect_no_more()
+  true
+}
+
+fn cannot_rule(form: Form, word: Form) -> Mistake { word.mistake("{form.name} can't be ruled") }
 
 fn take_outlines(edit form: Form, key: Key) -> List<Outline> {
   name = form.name.replace("-", "_")

@@ -168,3 +168,48 @@ test "groups can fill a shield up to 10,000 parts, and no further" {
   nested = "(billet (rows 32768 32768) a ".repeat(98) + ")".repeat(98)
   expect field_refusal("a {nested}") == too_many_parts
 }
+
+test "a division in two or four can be ruled once, wherever it can be wavy" {
+  division = each(
+    "per-pale",
+    "per-fess",
+    "per-bend",
+    "per-bend-sinister",
+    "per-chevron",
+    "quarterly",
+    "per-saltire",
+  )
+  place = each("X", "(paly a X)", "a (fess X)", "a (billet (rows 2) X)")
+  (words, expected) = each(
+    ("ruled a b", "no mistake"),
+    ("a ruled notched b", "no mistake"),
+    ("wavy (repeats 3) a b ruled", "no mistake"),
+    ("ruled ruled a b", "3:7: ruled is given twice"),
+    ("(ruled 3) a b", "3:8: 3 doesn't belong in this ruled"),
+  )
+  expect field_refusal(place.replace("X", "({division}\n{words})")) == expected
+}
+
+test "stripes and checks can't be ruled" {
+  division = each("paly", "barry", "bendy", "bendy-sinister", "checky")
+  expect field_refusal("({division} wavy\nruled a b)") == "3:1: {division} can't be ruled"
+}
+
+test "bands and figures can't be ruled" {
+  names = Band.all.map(band => band.name) + Figure.all.map(figure => figure.name)
+  charge = each(names).replace("_", "-")
+  words = each("\nruled c", "c\nruled", "counterchanged\nruled")
+  expect field_refusal("(paly a b) ({charge} {words})") == "3:1: {charge} can't be ruled"
+}
+
+test "a color can still be named ruled" {
+  (field, expected) = each(
+    ("(per-pale ruled a)", false),
+    ("(quarterly ruled ruled a a)", false),
+    ("(paly a ruled)", false),
+    ("(per-pale ruled a a)", true),
+    ("(per-pale ruled ruled a)", true),
+  )
+  arms = parse("(shield x {field} (fess ruled))", Key.parse("(ruled blank) (a solid)"))[0]
+  expect arms.field is :charged(:divided(_, _, is_ruled, _), _) and is_ruled == expected
+}

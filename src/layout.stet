@@ -1,6 +1,6 @@
 // Works out the shapes of a coat of arms for one size.
 import ./arms { Arrangement, Charge, Field, Group, Outline }
-import ./design { Design, Fill, Layer }
+import ./design { Design, Fill, Layer, Role }
 import ./division { Cut, divide, part_frame }
 import ./figure { Figure }
 import ./geometry { Frame, Vector }
@@ -11,12 +11,16 @@ import ./shape { Shape }
 pub fn lay_out(field: Field, frame: Frame, holder: Shape) -> Design {
   match field {
     :plain(color, source) => :plain(color, source)
-    :divided(division, line, parts) => {
+    :divided(division, line, is_ruled, parts) => {
       designs = List.filled_by(
         parts.size,
         at => lay_out(parts[at], part_frame(division, at, frame), holder),
       )
-      fill(divide(division, line, frame, holder), designs)
+      fill(
+        divide(division, line, frame, holder),
+        designs,
+        if is_ruled { :ruled_part } else { :part },
+      )
     }
     :charged(ground, charges) => :layered(
       lay_out(ground, frame, holder),
@@ -61,10 +65,11 @@ fn piece(figure: Figure, center: Vector, height: F64) -> (Shape, Frame) {
   (figure.shape(frame), frame)
 }
 
-fn fill(take cut: Cut, parts: [Design]) -> Design {
+fn fill(take cut: Cut, parts: [Design], role: Role) -> Design {
   match take cut {
     :part(at) => parts[at]
-    :split(shape, inside, outside) =>
-      :layered(fill(outside, parts), [Layer { shape, fill: :cover(fill(inside, parts)) }])
+    :split(shape, inside, outside) => :layered(fill(outside, parts, role), [
+      Layer { shape, fill: :cover(fill(inside, parts, role)), role },
+    ])
   }
 }
