@@ -1,7 +1,9 @@
 import random
-import ./samples { sample_arms, sample_key }
+import ./catalog
+import ./samples { pixels_of, sample_arms, sample_key }
 
 type TestWidth = Int where 1 <= it <= 70
+type TestLine = Int where 0 <= it <= 4
 
 fn sample_plate(description: Str, width: Width, line: Size = 1) -> Plate {
   draw(sample_arms(description), sample_key(), width, line)
@@ -84,10 +86,11 @@ fn random_line(edit rng: random.Rng, styles: Str) -> Text {
   "{pick(edit rng, styles)} (repeats {pick(edit rng, "1 5 32768")})"
 }
 
-fn random_field(edit rng: random.Rng, depth: Int) -> Text {
-  if depth == 0 { return pick(edit rng, ". a b c") }
-  first = random_field(edit rng, rng.below(depth))
-  second = random_field(edit rng, depth - 1)
+// The suffix is added to each color's name.
+fn random_field(edit rng: random.Rng, depth: Int, suffix: Str = "") -> Text {
+  if depth == 0 { return pick(edit rng, ". a b c") + suffix }
+  first = random_field(edit rng, rng.below(depth), suffix)
+  second = random_field(edit rng, depth - 1, suffix)
   styles = "straight wavy notched indented"
   if rng.chance(0.4) {
     division =
@@ -106,7 +109,7 @@ fn random_field(edit rng: random.Rng, depth: Int) -> Text {
     "{figure} (at {pick(edit rng, percentages)} {pick(edit rng, percentages)})"
   }
 
-  coloring = if rng.chance(0.3) { "(counterchanged a b)" } else { second }
+  coloring = if rng.chance(0.3) { "(counterchanged a{suffix} b{suffix})" } else { second }
   "(field {first} ({outline} (size {pick(edit rng, percentages)}) {coloring}))"
 }
 
@@ -125,4 +128,88 @@ test "notches cut off no islands where two lines meet" {
     "(per-saltire notched a b)",
   )
   expect not notes_on(description, each(150, 360)).any(note => note.contains("the center"))
+}
+
+// Returns a division with its line, and how many parts it has.
+fn random_division(edit rng: random.Rng) -> (Text, Size) {
+  name =
+    pick(edit rng, "per-pale per-fess per-bend per-bend-sinister per-chevron quarterly per-saltire")
+  line = random_line(edit rng, "straight wavy notched indented")
+  ("{name} {line}", if name == "quarterly" or name == "per-saltire" { 4 } else { 2 })
+}
+
+// Here a color with a digit after its name is another with the same pattern.
+fn ink_of(description: Str, width: Width, line: Size) -> Mask {
+  entries = ["", "0", "1", "2", "3", "4"].map(n => {
+    "(.{n} blank) (a{n} vertical (every 7)) (b{n} blank) (c{n} dots (every 6))"
+  })
+
+  key = Key.parse(entries.join(""))
+  draw(catalog.parse("(shield x {description})", key)[0], key, width, line).ink
+}
+
+test "a ruled division is drawn as if its parts had no color in common" (
+  seed: u32,
+  line: TestLine,
+) {
+  var rng = random.new(seed)
+  width = 1 + rng.below(200)
+  (division, count) = random_division(edit rng)
+  var alike = "", unlike = ""
+  for part in 0..count {
+    var twin = copy rng
+    alike += " " + random_field(edit rng, 2)
+    unlike += " " + random_field(edit twin, 2, "{part}")
+  }
+
+  // What's around it has colors of its own, and so the same outlines in both.
+  for place in ["X", "X (mullet a4)", "(per-bend a4 X)", "(paly X b4)", "c4 (escutcheon X)"] {
+    ruled = place.replace("X", "({division} ruled {alike})")
+    recolored = place.replace("X", "({division} {unlike})")
+    expect (ruled, ink_of(ruled, width, line)) == (ruled, ink_of(recolored, width, line))
+  }
+}
+
+test "ruling adds all of the line that no charge covers, and changes nothing else" (
+  seed: u32,
+  line: TestLine,
+) {
+  var rng = random.new(seed)
+  width = 1 + rng.below(200)
+  (division, count) = random_division(edit rng)
+  parts = List.filled_by(count, _ => random_field(edit rng, rng.below(3))).join(" ")
+  figure = "{pick(edit rng, "annulet mullet lozenge escutcheon")} (at {rng.below(100)} 50)"
+  charges = "({figure} {random_field(edit rng, rng.below(2))}) (bend (counterchanged a b))"
+
+  var expected = ink_of("({division} {[".0", ".1", ".2", ".3"][..count].join(" ")})", width, line)
+  expected.remove(pixels_of("a", ". ({figure} a)", width))
+  expected.add(ink_of("({division} {parts}) {charges}", width, line))
+  ruled = "({division} ruled {parts}) {charges}"
+  expect (ruled, ink_of(ruled, width, line)) == (ruled, expected)
+}
+
+test "divisions inside and around a ruled one are ruled only if they say so" {
+  halves = ink_of("(per-pale ruled . .)", 100, 3)
+  expect ink_of("(per-pale ruled (per-fess . .) (quarterly . .))", 100, 3) == halves
+  expect ink_of("(per-fess (per-pale ruled . .) (per-pale ruled . .))", 100, 3) == halves
+  expect ink_of("(barry (per-pale ruled . .) (per-pale ruled . .))", 100, 3) == halves
+  expect ink_of("(per-pale ruled (per-fess ruled . .) (per-fess ruled . .))", 100, 3)
+    == ink_of("(quarterly ruled . .)", 100, 3)
+}
+
+test "a sliver that's ruled off from the rest of its color is flagged" {
+  coats = "(field b (billet a (size 20) (at 98 50))) a"
+  expect notes_on("(per-pale {coats})", 50) == []
+  expect notes_on("(per-pale ruled {coats})", 50)
+    == ["a in the center is too small to show its pattern (2x5 at 23,27)"]
+  expect sample_plate("(per-pale ruled {coats})", 50, 0).notes == []
+}
+
+test "a ruled line takes room from a pattern, and a charge across it joins its two sides" {
+  expect notes_on("b (billet (size 16) (per-pale a a))", 100) == []
+  expect notes_on("b (billet (size 16) (per-pale ruled a a))", 100) == [
+    "a in the center is too small to show its pattern (4x16 at 46,52)",
+    "a in the center is too small to show its pattern (4x16 at 50,52)",
+  ]
+  expect notes_on("b (billet (size 16) (per-pale ruled a a) (fess (size 50) a))", 100) == []
 }
