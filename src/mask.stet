@@ -94,6 +94,23 @@ pub fn Mask.pack_row(self, y: Int, edit bytes: List<u8>) {
   bytes.truncate(end)
 }
 
+// Returns a mask that holds just these rows.
+pub fn Mask.with_rows(self, top: Size, bottom: Size) -> Mask {
+  var mask = Mask.empty(@width, top, bottom)
+  mask.add(self)
+  mask
+}
+
+// Returns the same pixels, without the blank rows above and below them.
+pub fn Mask.trimmed(self) -> Mask {
+  var top = @top, bottom = @bottom
+  while top < bottom and @is_blank(top) { top += 1 }
+  while top < bottom and @is_blank(bottom - 1) { bottom -= 1 }
+  @with_rows(top, bottom)
+}
+
+fn Mask.is_blank(self, y: Int) -> Bool { @row(y).all(word => word == 0) }
+
 // Adds those of the other mask's pixels that are in this one's rows.
 pub fn Mask.add(edit self, other: Mask) {
   claim @has_bounds_of(old self)

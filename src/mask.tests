@@ -21,3 +21,8 @@ test "masks with different rows combine as their pixels do" (seed: u32, width: T
   expect only_tall == mask_where(width, 1, 7, (x, y) => tall.has(x, y) and not short.has(x, y))
   expect both == mask_where(width, 3, 5, (x, y) => tall.has(x, y) and short.has(x, y))
 }
+
+test "trimming drops the blank rows at each end, and no others" {
+  expect mask_of(".. #. .. .# ..").trimmed() == mask_where(2, 1, 4, (x, y) => y == 2 * x + 1)
+  expect mask_of(".. ..").trimmed().words == []
+}

@@ -29,6 +29,8 @@ pub fn Lines.of(design: Design, shield: Mask, thickness: Size) -> Lines {
 fn Lines.rule(edit self, design: Design, shield: Mask, take field: Mask, take seen: Mask) {
   :layered(ground, layers) = design else return
   if not design.is_ruled() { return }
+  field = field.trimmed()
+  seen = seen.with_rows(field.top, field.bottom)
   for layer in reverse layers {
     :cover(above) = layer.fill else continue
     inside = layer.shape.mask(field)
@@ -49,8 +51,7 @@ fn Lines.rule(edit self, design: Design, shield: Mask, take field: Mask, take se
 
 // Adds the half of a line that lies on what's seen of one part, along its edge with another.
 fn Lines.rule_side(edit self, seen: Mask, other: Mask, shield: Mask) {
-  var clear = Mask.empty(shield.width, max(seen.top - @thickness, 0), seen.bottom + @thickness)
-  clear.add(shield)
+  var clear = shield.with_rows(max(seen.top - @thickness, 0), seen.bottom + @thickness)
   clear.remove(other)
   erode(edit clear, @thickness + 1)
 
