@@ -101,7 +101,7 @@ fn Row.add_to(edit self, edit groups: Groups, above: Row, seams: Seams, y: Size)
   claim groups.builds_on(old groups) and groups.has_rows_above(y + 1) and @is_added(groups, y)
 
   @groups.clear()
-  var first = 0, touching = List<Size>()
+  var first = 0, unparted = List<Size>()
   for at, run in @runs {
     invariant @runs == old @runs and @groups.size == at and @agrees_with(groups, y)
     invariant groups.builds_on(old groups) and groups.keeps_neighbors_together()
@@ -113,9 +113,15 @@ fn Row.add_to(edit self, edit groups: Groups, above: Row, seams: Seams, y: Size)
 
     (start, end) = run.overlapping(above.runs, first)
     first = start
-    touching.clear()
-    for other in start..end {
-      if run.touches(above.runs[other], seams, y) { touching.push(above.groups[other]) }
+    touching: [Size] = if seams.above.top <= y < seams.above.bottom {
+      unparted.clear()
+      for other in start..end {
+        if run.touches(above.runs[other], seams, y) { unparted.push(above.groups[other]) }
+      }
+
+      unparted[..]
+    } else {
+      above.groups[start..end]
     }
 
     proof overlapping_runs_have_the_groups_above(groups, above, run, y, start, end)

@@ -53,8 +53,11 @@ pub fn read_runs(mask: Mask, seams: Seams, y: Int, edit runs: List<Run>) {
   claim are_runs_of(runs, mask, seams, y)
 
   row = mask.row(y)
-  cuts: [u64] = if seams.left.top <= y < seams.left.bottom { seams.left.row(y) } else { [] }
-  find_runs(row, cuts, edit runs)
+  if seams.left.top <= y < seams.left.bottom {
+    find_runs(row, seams.left.row(y), edit runs)
+  } else {
+    find_runs(row, [], edit runs)
+  }
 }
 
 // Returns where those that share a column with this run start and end, looking from `from` on.
@@ -90,8 +93,8 @@ spec fn is_run(run: Run, row: [u64]) -> Bool {
     and every x in run.start..run.end { row_covers(row, x) }
 }
 
-// `cuts` has the pixels with a seam on their left.
-fn find_runs(row: [u64], cuts: [u64], edit runs: List<Run>) {
+// `cuts` has the pixels with a seam on their left. It's inline so that having none costs nothing.
+inline fn find_runs(row: [u64], cuts: [u64], edit runs: List<Run>) {
   claim are_runs_before(runs, row, 64 * row.size)
 
   runs.clear()
