@@ -36,3 +36,11 @@
 
 (shield heir (per-saltire vert or)
   (escutcheon (size 50) argent (cross-couped gules (at 50 45))))
+
+(shield marriage (per-pale ruled
+  (field argent (roundel (rows 2 1) gules))
+  (field argent (mullet (rows 2 1) azure))))
+
+(shield descent (quarterly ruled
+  (field or (chevron gules))
+  (field or (crescent (rows 1) sable))))

@@ -11,7 +11,7 @@ test "$(head -n 2 new/plates/waldegrave-80.pbm)" = "P4
 # This is the example in README.md.
 examples=$(dirname "$0")/../examples
 "$PROGRAM" "$examples/roll.arms" --key "$examples/petra-sancta.key" -w 400 -w 1200 --out roll > notes
-test "$(ls roll | wc -l)" -eq 24
+test "$(ls roll | wc -l)" -eq 28
 diff - notes <<'END'
 clifford-400.png: azure in dexter base is too small to show its pattern (15x15 at 65,400)
 clifford-400.png: azure in sinister base is too small to show its pattern (15x15 at 320,400)
