@@ -95,7 +95,8 @@ pub fn unmarked_areas(mask: Mask, seams: Seams, marks: Mask) -> List<Area> {
 type Row { runs: List<Run> = [], groups: List<Size> = [] }
 
 fn Row.add_to(edit self, edit groups: Groups, above: Row, seams: Seams, y: Size) {
-  proved require groups.has_rows_above(y),
+  proved require groups.seams == seams,
+    groups.has_rows_above(y),
     above.is_added(groups, y - 1),
     are_runs_of(@runs, groups.mask, groups.seams, y)
   claim groups.builds_on(old groups) and groups.has_rows_above(y + 1) and @is_added(groups, y)
@@ -114,19 +115,38 @@ fn Row.add_to(edit self, edit groups: Groups, above: Row, seams: Seams, y: Size)
     (start, end) = run.overlapping(above.runs, first)
     first = start
     touching: [Size] = if seams.above.top <= y < seams.above.bottom {
-      unparted.clear()
-      for other in start..end {
-        if run.touches(above.runs[other], seams, y) { unparted.push(above.groups[other]) }
-      }
-
+      above.find_touching(start, end, run, seams, y, edit unparted)
       unparted[..]
     } else {
+      proof overlapping_runs_touch(above, start, end, run, seams, y)
       above.groups[start..end]
     }
 
-    proof overlapping_runs_have_the_groups_above(groups, above, run, y, start, end)
+    proof touching_runs_have_the_groups_above(groups, above, touching, run, y, start, end)
 
     @groups.push(add_run(edit groups, run, y, touching))
+  }
+}
+
+// Replaces the list's groups with those of the runs from `start` to `end` that the one below
+// touches.
+fn Row.find_touching(
+  self,
+  start: Size,
+  end: Size,
+  below: Run,
+  seams: Seams,
+  y: Size,
+  edit touching: List<Size>,
+) {
+  proved require start <= end <= @runs.size, @groups.size == @runs.size
+  claim @are_touching(touching, start, end, below, seams, y)
+
+  touching.clear()
+  for at in start..end {
+    invariant @are_touching(touching, start, at, below, seams, y)
+
+    if below.touches(@runs[at], seams, y) { touching.push(@groups[at]) }
   }
 }
 
@@ -135,7 +155,10 @@ fn add_run(edit groups: Groups, run: Run, y: Size, touching: [Size]) -> Size {
   proved require groups.lacks(run, y), are_groups_above(touching, groups, run, y)
   proved require groups.keeps_neighbors_together()
   proved require every pixel: Pixel {
-    if groups.group_at(pixel) >= 0 { pixel.y < y or pixel.y == y and pixel.x < run.start - 1 }
+    if groups.group_at(pixel) >= 0 {
+      pixel.y < y
+        or pixel.y == y and pixel.x < run.start and not pixel.touches(run.first(y), groups.seams)
+    }
   }
 
   claim groups.builds_on(old groups) and groups.keeps_neighbors_together()
@@ -179,7 +202,8 @@ fn Row.mark(self, edit groups: Groups, marked: [Run], y: ProofOnly<Int>) {
     holder = @runs.partition_point(run => run.end <= mark.start)
     prove mark.first(y).is_in(groups.marks) and mark.first(y).is_in(groups.mask)
     prove holder < @runs.size and @runs[holder].has(y, mark.first(y))
-    prove not Pixel { x: @runs[holder].end, y }.is_in(groups.marks)
+    prove groups.seams.left.covers(@runs[holder].end, y)
+      or not Pixel { x: @runs[holder].end, y }.is_in(groups.marks)
     prove mark.end <= @runs[holder].end
     groups.mark(@groups[holder], proof_only(mark.first(y)))
   }
@@ -188,7 +212,6 @@ fn Row.mark(self, edit groups: Groups, marked: [Run], y: ProofOnly<Int>) {
 // Whether this is one pixel that touches a larger area at a corner. A sharp point that runs at a
 // slant, such as a star's, often ends in one.
 pub fn Area.is_loose_tip(self, mask: Mask, seams: Seams) -> Bool {
-  proved require mask.ends_at_its_width()
   claim every pixel: Pixel {
     if @is_around(mask, seams, pixel) { result == pixel.is_tip(mask, seams) }
   } by {
@@ -201,6 +224,8 @@ pub fn Area.is_loose_tip(self, mask: Mask, seams: Seams) -> Bool {
 }
 
 fn is_in_larger_area(mask: Mask, seams: Seams, x: Int, y: Int) -> Bool {
+  claim result == Pixel { x, y }.is_in_larger_area(mask, seams)
+
   mask.has(x, y)
     and (mask.has(x - 1, y) and not seams.left.has(x, y)
       or mask.has(x + 1, y) and not seams.left.has(x + 1, y)

@@ -142,7 +142,6 @@ fn find_small_areas(
 }
 
 fn without_tips(areas: [Area], plane: Mask, seams: Seams) -> List<Area> {
-  proved require plane.ends_at_its_width()
   claim every area in result { areas.has(area) }
   claim every area in areas {
     every pixel: Pixel {

@@ -52,9 +52,9 @@ pub fn Mask.row(self, y: Int) -> edit [u64] {
 }
 
 pub fn Mask.has(self, x: Int, y: Int) -> Bool {
-  claim result == (x < @width and @covers(x, y))
+  claim result == @covers(x, y)
 
-  0 <= x < @width and @top <= y < @bottom and (@row(y)[x / 64] >> (x % 64)) & 1 == 1
+  0 <= x < 64 * @stride() and @top <= y < @bottom and (@row(y)[x / 64] >> (x % 64)) & 1 == 1
 }
 
 pub inline fn Mask.flip(edit self, x: Int, y: Int) {

@@ -21,7 +21,13 @@ pub spec fn Run.is_unbroken(self, mask: Mask, seams: Seams, y: Int) -> Bool {
 }
 
 // Whether this run, in row y, shares a column that has no seam with a run of the row above.
+pub spec fn Run.is_open_to(self, above: Run, seams: Seams, y: Int) -> Bool {
+  any x in max(@start, above.start)..min(@end, above.end) { not seams.above.covers(x, y) }
+}
+
 pub fn Run.touches(self, above: Run, seams: Seams, y: Int) -> Bool {
+  claim result == @is_open_to(above, seams, y)
+
   for x in max(@start, above.start)..min(@end, above.end) {
     if not seams.above.has(x, y) { return true }
   }
@@ -76,8 +82,8 @@ pub fn Run.overlapping(self, others: [Run], from: Size) -> (Size, Size) {
 }
 
 // Whether these are all of the row's runs that come before `limit`, in order.
-spec fn are_runs_before(runs: [Run], row: [u64], limit: Int) -> Bool {
-  (every run in runs { is_run(run, row) and run.end <= limit })
+spec fn are_runs_before(runs: [Run], row: [u64], cuts: [u64], limit: Int) -> Bool {
+  (every run in runs { is_run(run, row, cuts) and run.end <= limit })
     and are_in_order(runs)
     and every x in 0..limit {
       if row_covers(row, x) {
@@ -86,16 +92,20 @@ spec fn are_runs_before(runs: [Run], row: [u64], limit: Int) -> Bool {
     }
 }
 
-spec fn is_run(run: Run, row: [u64]) -> Bool {
-  0 <= run.start < run.end
-    and not row_covers(row, run.start - 1)
-    and not row_covers(row, run.end)
-    and every x in run.start..run.end { row_covers(row, x) }
+spec fn is_run(run: Run, row: [u64], cuts: [u64]) -> Bool {
+  0 <= run.start < run.end and is_break(row, cuts, run.end) and every x in run.start..run.end {
+    row_covers(row, x) and is_break(row, cuts, x) == (x == run.start)
+  }
+}
+
+// Whether a run starts or ends at this pixel's left side.
+spec fn is_break(row: [u64], cuts: [u64], x: Int) -> Bool {
+  row_covers(row, x) != row_covers(row, x - 1) or row_covers(row, x) and row_covers(cuts, x)
 }
 
 // `cuts` has the pixels with a seam on their left. It's inline so that having none costs nothing.
 inline fn find_runs(row: [u64], cuts: [u64], edit runs: List<Run>) {
-  claim are_runs_before(runs, row, 64 * row.size)
+  claim are_runs_before(runs, row, cuts, 64 * row.size)
 
   runs.clear()
   var start: Int? = none
@@ -103,34 +113,37 @@ inline fn find_runs(row: [u64], cuts: [u64], edit runs: List<Run>) {
     var changes = changes_in(word, start is not none) | (word & (cuts.get(at) else 0))
     spec var bit = 0
     while changes != 0 {
-      invariant 0 <= bit <= 64 and has_scanned(row, 64 * at + bit, runs, start)
+      invariant 0 <= bit <= 64 and has_scanned(row, cuts, 64 * at + bit, runs, start)
       invariant every each in 0..64 {
-        has_bit(changes, each)
-          == (each >= bit
-            and row_covers(row, 64 * at + each) != row_covers(row, 64 * at + each - 1))
+        has_bit(changes, each) == (each >= bit and is_break(row, cuts, 64 * at + each))
       }
 
       lowest = take_lowest_bit(edit changes)
       x = 64 * at + lowest
-      prove every each in 64 * at + bit..x { row_covers(row, each) == (start is not none) }
+      prove every each in 64 * at + bit..x {
+        row_covers(row, each) == (start is not none) and not is_break(row, cuts, each)
+      }
+
       if start.take() is some(from) { runs.push(Run { start: from, end: x }) }
       if (word >> lowest) & 1 == 1 { start = x }
       spec bit = x - 64 * at + 1
     }
 
-    prove every each in 64 * at + bit..64 * at + 64 { row_covers(row, each) == (start is not none) }
+    prove every each in 64 * at + bit..64 * at + 64 {
+      row_covers(row, each) == (start is not none) and not is_break(row, cuts, each)
+    }
   }
 
   if start is some(from) { runs.push(Run { start: from, end: 64 * row.size }) }
 }
 
 // `start` is where the run began that hasn't ended before `limit`, if there is one.
-spec fn has_scanned(row: [u64], limit: Int, runs: [Run], start: Int?) -> Bool {
-  from = start else return are_runs_before(runs, row, limit) and not row_covers(row, limit - 1)
+spec fn has_scanned(row: [u64], cuts: [u64], limit: Int, runs: [Run], start: Int?) -> Bool {
+  from =
+    start else return are_runs_before(runs, row, cuts, limit) and not row_covers(row, limit - 1)
   0 <= from < limit
-    and are_runs_before(runs, row, from)
-    and not row_covers(row, from - 1)
-    and every x in from..limit { row_covers(row, x) }
+    and are_runs_before(runs, row, cuts, from)
+    and every x in from..limit { row_covers(row, x) and is_break(row, cuts, x) == (x == from) }
 }
 
 // Returns a bit for each pixel that differs from the one on its left.

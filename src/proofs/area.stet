@@ -15,29 +15,79 @@ spec fn Row.agrees_with(self, groups: Groups, y: Int) -> Bool {
   }
 }
 
+spec fn Row.are_touching(
+  self,
+  touching: [Size],
+  start: Int,
+  end: Int,
+  below: Run,
+  seams: Seams,
+  y: Size,
+) -> Bool {
+  0 <= start
+    and end <= @runs.size
+    and @groups.size == @runs.size
+    and (every at in start..end {
+      if below.is_open_to(@runs[at], seams, y) { touching.has(@groups[at]) }
+    })
+    and every group in touching {
+      any at in start..end {
+        group == @groups[at] and below.is_open_to(@runs[at], seams, y)
+      }
+    }
+}
+
 spec fn are_groups_above(touching: [Size], groups: Groups, run: Run, y: Size) -> Bool {
   (every group in touching { groups.is_in_area_of(group, run.first(y)) }) and every pixel: Pixel {
-    if run.has(y - 1, pixel) and groups.group_at(pixel) >= 0 {
+    if run.has(y - 1, pixel)
+        and not groups.seams.above.covers(pixel.x, y)
+        and groups.group_at(pixel) >= 0 {
       any group in touching { group == groups.group_at(pixel) }
     }
   }
 }
 
-proof fn overlapping_runs_have_the_groups_above(
+proof fn overlapping_runs_touch(
+  above: Row,
+  start: Size,
+  end: Size,
+  run: Run,
+  seams: Seams,
+  y: Size,
+) {
+  require start <= end <= above.runs.size, above.groups.size == above.runs.size, run.start < run.end
+  require every at in start..end {
+    run.overlaps(above.runs[at]) and above.runs[at].start < above.runs[at].end
+  }
+
+  require not (seams.above.top <= y < seams.above.bottom)
+  claim above.are_touching(above.groups[start..end], start, end, run, seams, y)
+
+  prove every at in start..end { run.is_open_to(above.runs[at], seams, y) } by {
+    prove not seams.above.covers(max(run.start, above.runs[at].start), y)
+  }
+}
+
+proof fn touching_runs_have_the_groups_above(
   groups: Groups,
   above: Row,
+  touching: [Size],
   run: Run,
   y: Size,
   start: Size,
   end: Size,
 ) {
-  require above.is_added(groups, y - 1), groups.lacks(run, y), start <= end <= above.runs.size
+  require above.is_added(groups, y - 1), groups.lacks(run, y)
+  require above.are_touching(touching, start, end, run, groups.seams, y)
   require every at, other in above.runs { run.overlaps(other) == (start <= at < end) }
-  claim are_groups_above(above.groups[start..end], groups, run, y)
+  claim are_groups_above(touching, groups, run, y)
 
   a_run_is_a_piece(groups.mask, groups.seams, run, y)
-  prove every at in start..end { groups.is_in_area_of(above.groups[at], run.first(y)) } by {
-    x = max(run.start, above.runs[at].start)
+  prove every at in start..end, x in run.start..run.end {
+    if above.runs[at].start <= x < above.runs[at].end and not groups.seams.above.covers(x, y) {
+      groups.is_in_area_of(above.groups[at], run.first(y))
+    }
+  } by {
     joined_pixels_share_an_area(groups.mask, groups.seams, run.first(y), Pixel { x, y })
     neighbors_are_joined(groups.mask, groups.seams, Pixel { x, y }, Pixel { x, y: y - 1 })
   }
@@ -53,7 +103,7 @@ proof fn only_a_lone_pixel_counts_one(area: Area, mask: Mask, seams: Seams, pixe
     a_lone_pixel_is_its_own_area(mask, seams, pixel)
   } else {
     prove every x in pixel.x - 1..pixel.x + 2, y in pixel.y - 1..pixel.y + 2 {
-      if mask.covers(x, y) and pixel.is_beside(Pixel { x, y }) { area.pixels != 1 }
+      if mask.covers(x, y) and pixel.touches(Pixel { x, y }, seams) { area.pixels != 1 }
     }
   }
 }
