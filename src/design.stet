@@ -5,6 +5,7 @@ part proofs/design
 import scan { Position }
 import ./canvas { Canvas, partner }
 import ./mask { Mask }
+import ./pixel { Pixel }
 import ./shape { Shape }
 
 // A figure this small could have one pixel in each of four quarters, and each would then pass for
@@ -96,10 +97,46 @@ pub spec fn Design.shows_in(self, region: Mask, part: Source) -> Bool {
   any x: Int, y: Int { region.covers(x, y) and @shows(part, x, y) }
 }
 
+// Whether a ruled division is seen at one pixel, and has the other in a different part. A charge
+// may hide the other.
+pub spec fn Design.rules_off(self, pixel: Pixel, other: Pixel) -> Bool {
+  claim if result { pixel != other }
+
+  :layered(ground, layers) = self else return false
+  rules_off_after(layers, layers.size, ground.rules_off(pixel, other), pixel, other)
+}
+
+pub spec fn rules_off_after(
+  layers: [Layer],
+  count: Int,
+  in_ground: Bool,
+  pixel: Pixel,
+  other: Pixel,
+) -> Bool {
+  claim if result { in_ground or pixel != other }
+
+  if not (0 < count <= layers.size) { return in_ground }
+  beneath = rules_off_after(layers, count - 1, in_ground, pixel, other)
+  layer = layers[count - 1]
+  :cover(design) = layer.fill else return beneath
+  match (layer.shape.covers(pixel.x, pixel.y), layer.shape.covers(other.x, other.y)) {
+    (true, true) => design.rules_off(pixel, other)
+    (false, false) => beneath
+    (false, true) if layer.role is :charge => beneath
+    else => layer.role is :ruled_part
+  }
+}
+
 // Whether there's a ruled division anywhere in this design.
 pub fn Design.is_ruled(self) -> Bool {
+  claim result or every pixel: Pixel, other: Pixel { not @rules_off(pixel, other) }
+
   :layered(ground, layers) = self else return false
-  for layer in layers {
+  for at, layer in layers {
+    invariant every pixel: Pixel, other: Pixel {
+      not rules_off_after(layers, at, false, pixel, other)
+    }
+
     :cover(above) = layer.fill else continue
     if layer.role is :ruled_part or above.is_ruled() { return true }
   }

@@ -96,6 +96,9 @@ pub fn Mask.pack_row(self, y: Int, edit bytes: List<u8>) {
 
 // Returns a mask that holds just these rows.
 pub fn Mask.with_rows(self, top: Size, bottom: Size) -> Mask {
+  claim result.width == @width and result.top == top and result.bottom == bottom
+  claim every x: Int, y: Int { result.covers(x, y) == (top <= y < bottom and @covers(x, y)) }
+
   var mask = Mask.empty(@width, top, bottom)
   mask.add(self)
   mask
@@ -103,13 +106,26 @@ pub fn Mask.with_rows(self, top: Size, bottom: Size) -> Mask {
 
 // Returns the same pixels, without the blank rows above and below them.
 pub fn Mask.trimmed(self) -> Mask {
+  claim result.width == @width
+  claim every x: Int, y: Int { result.covers(x, y) == @covers(x, y) }
+
   var top = @top, bottom = @bottom
-  while top < bottom and @is_blank(top) { top += 1 }
-  while top < bottom and @is_blank(bottom - 1) { bottom -= 1 }
+  while top < bottom {
+    invariant every x: Int, y: Int { top <= y < bottom or not @covers(x, y) }
+
+    if @is_blank(top) { top += 1 } else if @is_blank(bottom - 1) { bottom -= 1 } else { break }
+  }
+
   @with_rows(top, bottom)
 }
 
-fn Mask.is_blank(self, y: Int) -> Bool { @row(y).all(word => word == 0) }
+fn Mask.is_blank(self, y: Int) -> Bool {
+  claim if result {
+    every x: Int { not @covers(x, y) }
+  }
+
+  @row(y).all(word => word == 0)
+}
 
 // Adds those of the other mask's pixels that are in this one's rows.
 pub fn Mask.add(edit self, other: Mask) {

@@ -11,7 +11,7 @@ import ./layout { lay_out }
 import ./mask { Mask }
 import ./note { Note }
 import ./pixel { Pixel }
-import ./ruling { Lines }
+import ./ruling { Lines, is_near, is_ruled_off }
 import ./shape { fill_rings, rings_cover }
 
 // `canvas` has the colors before hatching.
@@ -33,7 +33,18 @@ pub fn draw(arms: Arms, key: Key, width: Width, line: Size) -> Plate {
     }
   }
 
+  // The ruled lines are those of the layout, and no others.
   claim result.lines.thickness == line
+    and result.lines.are_unbroken(design_of(arms, width), result.canvas.shield)
+    and result.lines.keep_to_edges(design_of(arms, width), result.canvas.shield)
+
+  // Whatever their colors, the parts of a ruled division never run together on the paper.
+  claim every pixel: Pixel, other: Pixel {
+    if is_ruled_off(design_of(arms, width), result.canvas.shield, pixel, other)
+        and is_near(pixel, other, line) {
+      pixel.is_in(result.ink)
+    }
+  }
 
   // Clear of the outlines, a pixel is the key's pattern for its color, laid from the picture's
   // corner. So that pattern is the same in every area and at every size.

@@ -1,18 +1,64 @@
 // Finds the lines that ruled divisions have between their parts. The colors play no part in that.
-import ./design { Design }
-import ./erosion { erode }
+part proofs/ruling
+
+import ./design { Design, rules_off_after }
+import ./erosion { erode, has_square }
 import ./mask { Mask }
+import ./pixel { Pixel }
 import ./seams { Seams }
 
 // A picture's outlines, apart from what its colors decide. `ruled` has the pixels of the ruled
 // lines, and may have some of the rim's.
 pub data Lines { thickness: Size, ruled: Mask, seams: Seams }
 
+// Whether the other pixel is near enough that this one would be outline, if their colors differed.
+pub spec fn is_near(pixel: Pixel, other: Pixel, thickness: Size) -> Bool {
+  -(thickness / 2) <= other.x - pixel.x <= (thickness + 1) / 2
+    and -(thickness / 2) <= other.y - pixel.y <= (thickness + 1) / 2
+}
+
+// Whether it has the ink and the seams of every ruled edge, wherever no charge hides that.
+pub spec fn Lines.are_unbroken(self, design: Design, shield: Mask) -> Bool {
+  @thickness == 0 or every pixel: Pixel, other: Pixel {
+    if is_ruled_off(design, shield, pixel, other) { @divides(pixel, other) }
+  }
+}
+
+// Whether it has no other seams, and no other ink inside the rim.
+pub spec fn Lines.keep_to_edges(self, design: Design, shield: Mask) -> Bool {
+  (every pixel: Pixel {
+    if pixel.is_in(@ruled) and has_square(shield, pixel.x, pixel.y, @thickness + 1) {
+      any other: Pixel {
+        is_near(pixel, other, @thickness) and is_ruled_off(design, shield, pixel, other)
+      }
+    }
+  })
+    and every a: Pixel, b: Pixel {
+      if a.is_beside(b) and a.is_parted_from(b, @seams) {
+        @thickness > 0
+          and (is_ruled_off(design, shield, a, b) or is_ruled_off(design, shield, b, a))
+      }
+    }
+}
+
+pub spec fn is_ruled_off(design: Design, shield: Mask, pixel: Pixel, other: Pixel) -> Bool {
+  pixel.is_in(shield) and other.is_in(shield) and design.rules_off(pixel, other)
+}
+
+spec fn Lines.divides(self, pixel: Pixel, other: Pixel) -> Bool {
+  (pixel.is_in(@ruled) or not is_near(pixel, other, @thickness))
+    and (pixel.is_parted_from(other, @seams) or not pixel.is_beside(other))
+}
+
 pub fn Lines.unruled(width: Size, thickness: Size) -> Lines {
   Lines { thickness, ruled: Mask.empty(width, 0, 0), seams: Seams.empty(width) }
 }
 
 pub fn Lines.of(design: Design, shield: Mask, thickness: Size) -> Lines {
+  proved require shield.ends_at_its_width()
+  claim result.thickness == thickness
+  claim result.are_unbroken(design, shield) and result.keep_to_edges(design, shield)
+
   if thickness == 0 or not design.is_ruled() { return Lines.unruled(shield.width, thickness) }
   var lines = Lines {
     thickness,
@@ -20,18 +66,48 @@ pub fn Lines.of(design: Design, shield: Mask, thickness: Size) -> Lines {
     seams: Seams.empty(shield.width, shield.bottom),
   }
 
-  lines.rule(design, shield, shield, shield)
+  lines.rule(design, shield, shield, shield, proof_only(design))
   lines
 }
 
 // `field` is the shape that the design really has, and `seen` is as much of that as no charge
 // hides. It works from the top layer down.
-fn Lines.rule(edit self, design: Design, shield: Mask, take field: Mask, take seen: Mask) {
+fn Lines.rule(
+  edit self,
+  design: Design,
+  shield: Mask,
+  take field: Mask,
+  take seen: Mask,
+  whole: ProofOnly<Design>,
+) {
+  proved require @are_begun(whole, shield), are_nested(seen, field)
+  proved require every a: Pixel, b: Pixel {
+    if a.is_in(seen) and b.is_in(field) and design.rules_off(a, b) {
+      is_ruled_off(whole, shield, a, b)
+    }
+  }
+
+  claim @builds_on(old self) and @are_begun(whole, shield)
+  claim every a: Pixel, b: Pixel {
+    if a.is_in(old seen) and b.is_in(old field) and design.rules_off(a, b) { @divides(a, b) }
+  }
+
   :layered(ground, layers) = design else return
   if not design.is_ruled() { return }
   field = field.trimmed()
   seen = seen.with_rows(field.top, field.bottom)
-  for layer in reverse layers {
+  for at, layer in reverse layers {
+    invariant @builds_on(old self) and @are_begun(whole, shield) and are_nested(seen, field)
+    invariant every a: Pixel, b: Pixel {
+      if a.is_in(seen)
+          and b.is_in(field)
+          and rules_off_after(layers, at, ground.rules_off(a, b), a, b) {
+        is_ruled_off(whole, shield, a, b)
+      } else if a.is_in(old seen) and b.is_in(old field) and design.rules_off(a, b) {
+        @divides(a, b)
+      }
+    }
+
     :cover(above) = layer.fill else continue
     inside = layer.shape.mask(field)
     var seen_inside = copy inside
@@ -39,25 +115,50 @@ fn Lines.rule(edit self, design: Design, shield: Mask, take field: Mask, take se
     seen.remove(inside)
     if layer.role is not :charge { field.remove(inside) }
     if layer.role is :ruled_part {
-      @rule_side(seen_inside, field, shield)
-      @rule_side(seen, inside, shield)
+      @rule_side(seen_inside, field, shield, whole)
+      @rule_side(seen, inside, shield, whole)
     }
 
-    @rule(above, shield, inside, seen_inside)
+    @rule(above, shield, inside, seen_inside, whole)
   }
 
-  @rule(ground, shield, field, seen)
+  @rule(ground, shield, field, seen, whole)
 }
 
 // Adds the half of a line that lies on what's seen of one part, along its edge with another.
-fn Lines.rule_side(edit self, seen: Mask, other: Mask, shield: Mask) {
-  var clear = shield.with_rows(max(seen.top - @thickness, 0), seen.bottom + @thickness)
-  clear.remove(other)
-  erode(edit clear, @thickness + 1)
+fn Lines.rule_side(edit self, seen: Mask, other: Mask, shield: Mask, whole: ProofOnly<Design>) {
+  proved require @are_begun(whole, shield)
+  proved require every a: Pixel, b: Pixel {
+    if a.is_in(seen) and b.is_in(other) { is_ruled_off(whole, shield, a, b) }
+  }
 
-  var edge = copy seen
-  edge.remove(clear)
-  @ruled.add(edge)
+  claim @builds_on(old self) and @are_begun(whole, shield)
+  claim every a: Pixel, b: Pixel {
+    if a.is_in(seen) and b.is_in(other) { @divides(a, b) }
+  }
+
+  @ruled.add(pixels_near(seen, other, shield, @thickness))
   @seams.add(seen, other)
   @seams.add(other, seen)
+}
+
+// Returns those of the pixels that are near the other mask, or near the shield's edge.
+fn pixels_near(pixels: Mask, other: Mask, shield: Mask, thickness: Size) -> Mask {
+  claim every a: Pixel, b: Pixel {
+    if a.is_in(pixels) and b.is_in(other) and is_near(a, b, thickness) { a.is_in(result) }
+  }
+
+  claim every a: Pixel {
+    if a.is_in(result) and has_square(shield, a.x, a.y, thickness + 1) {
+      a.is_in(pixels) and any b: Pixel { b.is_in(other) and is_near(a, b, thickness) }
+    }
+  }
+
+  var clear = shield.with_rows(max(pixels.top - thickness, 0), pixels.bottom + thickness)
+  clear.remove(other)
+  erode(edit clear, thickness + 1)
+
+  var near = copy pixels
+  near.remove(clear)
+  near
 }
