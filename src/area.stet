@@ -118,7 +118,6 @@ fn Row.add_to(edit self, edit groups: Groups, above: Row, seams: Seams, y: Size)
       above.find_touching(start, end, run, seams, y, edit unparted)
       unparted[..]
     } else {
-      proof overlapping_runs_touch(above, start, end, run, seams, y)
       above.groups[start..end]
     }
 
@@ -144,8 +143,6 @@ fn Row.find_touching(
 
   touching.clear()
   for at in start..end {
-    invariant @are_touching(touching, start, at, below, seams, y)
-
     if below.touches(@runs[at], seams, y) { touching.push(@groups[at]) }
   }
 }
@@ -200,10 +197,7 @@ fn Row.mark(self, edit groups: Groups, marked: [Run], y: ProofOnly<Int>) {
     }
 
     holder = @runs.partition_point(run => run.end <= mark.start)
-    prove mark.first(y).is_in(groups.marks) and mark.first(y).is_in(groups.mask)
     prove holder < @runs.size and @runs[holder].has(y, mark.first(y))
-    prove groups.seams.left.covers(@runs[holder].end, y)
-      or not Pixel { x: @runs[holder].end, y }.is_in(groups.marks)
     prove mark.end <= @runs[holder].end
     groups.mark(@groups[holder], proof_only(mark.first(y)))
   }

@@ -264,7 +264,6 @@ fn find_root(edit list: [Group], group: Size) -> Size {
     list[at].parent = list[list[at].parent].parent  // This shortens later searches.
     prove root_of(before, list[at].parent) == root_of(before, at)
 
-    prove every other in 0..list.size { root_of(list, other) == root_of(before, other) }
     at = list[at].parent
   }
 

@@ -23,7 +23,6 @@ fn add_left(edit seams: Mask, first: Mask, second: Mask) {
   }
 
   for y in max(first.top, second.top)..min(first.bottom, second.bottom) {
-    invariant seams.has_bounds_of(old seams)
     invariant every x: Int, row: Int {
       seams.covers(x, row)
         == ((old seams).covers(x, row)

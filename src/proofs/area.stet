@@ -47,27 +47,6 @@ spec fn are_groups_above(touching: [Size], groups: Groups, run: Run, y: Size) ->
   }
 }
 
-proof fn overlapping_runs_touch(
-  above: Row,
-  start: Size,
-  end: Size,
-  run: Run,
-  seams: Seams,
-  y: Size,
-) {
-  require start <= end <= above.runs.size, above.groups.size == above.runs.size, run.start < run.end
-  require every at in start..end {
-    run.overlaps(above.runs[at]) and above.runs[at].start < above.runs[at].end
-  }
-
-  require not (seams.above.top <= y < seams.above.bottom)
-  claim above.are_touching(above.groups[start..end], start, end, run, seams, y)
-
-  prove every at in start..end { run.is_open_to(above.runs[at], seams, y) } by {
-    prove not seams.above.covers(max(run.start, above.runs[at].start), y)
-  }
-}
-
 proof fn touching_runs_have_the_groups_above(
   groups: Groups,
   above: Row,
