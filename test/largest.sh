@@ -1,6 +1,6 @@
 #!/bin/sh
-# Runs the built program on the widest shield, the deepest nesting, the largest groups and a long
-# catalog.
+# Runs the built program on the widest shield, the deepest nesting, the largest groups, the largest
+# ruled arms and a long catalog.
 set -eu
 
 echo '(argent blank) (gules vertical (every 8) (weight 2))' > key
@@ -74,6 +74,35 @@ awk 'BEGIN {
   printf "argent) (billet (rows 3 2 1) gules))"
 }' > arms
 timeout 30 "$PROGRAM" arms -k key -w 4000 -o out > notes
+
+# A ruled line is still three pixels thick on the widest shield, here in row 100.
+echo '(shield ruled (quarterly ruled argent argent))' > arms
+"$PROGRAM" arms -k key -w 32768 --format pbm -o out > notes
+test ! -s notes
+test "$(od -An -tx1 -j $((15 + 4096 * 100 + 2046)) -N 4 out/ruled-32768.pbm)" = " 00 03 80 00"
+rm out/ruled-32768.pbm
+
+# Prints a shield with this many nested divisions, each with argent as its first part.
+nested() {
+  awk -v depth="$1" -v division="$2" 'BEGIN {
+    printf "(shield nested"
+    for (i = 0; i < depth; i++) printf " (%s argent", division
+    printf " argent"
+    for (i = 0; i <= depth; i++) printf ")"
+  }'
+}
+
+# The deepest ruled divisions all have the same line, and don't thicken it.
+for depth in 1 99; do
+  nested $depth 'per-bend wavy ruled' > arms
+  "$PROGRAM" arms -k key -w 4000 -o depth-$depth > notes
+done
+cmp depth-1/nested-4000.png depth-99/nested-4000.png
+
+# This has 6,142 parts, all of one color, and the small ones are flagged.
+nested 11 'quarterly ruled' > arms
+"$PROGRAM" arms -k key -w 2000 -o out > notes
+grep -q 'argent in .* is too small to show its pattern' notes
 
 seq 1000 | sed 's/.*/(shield & (barry notched gules argent) (pale counterchanged))/' > arms
 "$PROGRAM" arms -k key -w 600 -o catalog > notes
