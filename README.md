@@ -51,6 +51,11 @@ A shield is `(shield NAME FIELD CHARGE...)`. Each charge lies on top of those be
   in `(per-fess wavy (repeats 4) or azure)`. Five repeats is the default. Notches are 0.4 of a repeat
   deep, from crest to trough, or half the breadth of their band or stripe if that's less. `checky`
   can only be straight or wavy.
+- **Ruling.** Neighbors of one color have no outline between them, so two coats can run together.
+  `(per-pale ruled FIELD FIELD)` has an outline all along the edges between its parts, whatever
+  colors meet there, on the same pixels as between different colors. Any division can be `ruled`,
+  with any kind of line, except stripes and `checky`. Those inside its parts are ruled only if they
+  say so. A charge that lies over the division hides the line, unless it's counterchanged.
 - **Sizes and places** are percentages of the enclosing shield, quarter, chief, fess, pale, figure,
   or half per pale or per fess. A size is measured on that rectangle's shorter side, except that a
   chief or a fess goes by its height, and a pale by its width. The rectangle of an escutcheon, a
@@ -110,6 +115,8 @@ A pattern is `blank`, `solid`, a `tile` that's drawn with a word for each row, o
   clear of the outlines. A blank or solid color needs room for the largest repeat in the key. One
   pixel that touches a larger area of its color at a corner counts as that area's tip. Where two
   edges graze each other, a speck may stand further off than that, and it's then flagged.
+- A ruled line is an outline, and an area ends at it, so each side is judged by itself. With
+  `--line 0`, ruling changes neither the picture nor the notes.
 - A color or a counterchange that's left with four pixels or fewer is flagged by its line in the
   arms, since it may not be in the picture at all.
 - A line that's too fine to see gets no note. Waves or teeth that are shorter than a pixel are drawn
@@ -128,8 +135,11 @@ for every layout, key, width and outline on which it finishes.
 - Clear of the outlines, each pixel is the key's tile for its color, repeated pixel for pixel from
   the picture's top left corner. So a color's pattern is continuous, and is never stretched. The
   outlines are ink, and all that's outside the shield is paper.
-- Every area that's too small, by the first rule above, has a note with its color and the smallest
-  rectangle around it. No other area is called too small.
+- A ruled line is unbroken. A pixel of one part that's within half an outline of another part is ink,
+  unless a charge hides it. Inside the rim, no other pixel is ruled, and no area is cut anywhere but
+  along those edges.
+- Every area that's too small, by the first two rules above, has a note with its color and the
+  smallest rectangle around it. No other area is called too small.
 - A color or a counterchange of the layout has a note if it's left with no pixel at all. One that's
   drawn in several places is proved to have a note only if it's lost in every one.
 
@@ -153,7 +163,9 @@ The rest is only tested:
   around each band and figure, and in the parts of divisions, stripes and checks. Generated arms
   check that each figure lies whole in its room and overlaps no other, and that a group is the same
   at every width to within two pixels. Dealing is compared with exact arithmetic, ties included.
-- **Parts that are nearly hidden.** Generated layouts check that a part is flagged exactly when it
+- **Which edges of the layout are ruled,** and that the word moves nothing. Generated ruled arms are
+  compared, pixel for pixel, with the same arms unruled, and with different colors in each part.
+ Generated layouts check that a part is flagged exactly when it
   has four pixels or fewer. Examples check the count of places.
 - **The notes' wording and order,** that none has a line break in it, and that none is given twice.
 - **Reading arms and keys,** which includes making each tile, counting a shield's parts, and finding
@@ -163,6 +175,8 @@ The rest is only tested:
 
 A thousand shields at 1,200 pixels take a few seconds. One with seven colors at the largest width
 takes about 8 seconds and 1.8 GB, and one with 6,000 parts at 8,000 pixels about half a minute.
+Ruling adds about 3 seconds and 0.5 GB at the largest width, and doubles the memory that deeply
+nested charges take.
 
 Thousands of stripes in many parts are slow, since stripes count each field once toward the limit.
 `(paly (of 32768) ...)` inside eight nested `quarterly` takes 20 seconds and 2 GB, and each level
@@ -171,3 +185,7 @@ doubles that.
 A group adds up to about a hundredth of a second to a picture, and one with 9,999 figures a few
 tenths. An intricate room takes far longer, at any width: a minute or more for a group inside 32,768
 upright or slanting stripes, or 1,000 wavy ones, and 45 seconds for 9,999 small groups on one field.
+
+There's no limit on how intricate a room is, so one can also use up all of a machine's memory, even
+for a small picture. A group inside `(barry wavy (of 20) (repeats 30000) ...)` takes 3 GB, and
+another 150 MB for each further stripe.
