@@ -135,9 +135,9 @@ for every layout, key, width and outline on which it finishes.
 - Clear of the outlines, each pixel is the key's tile for its color, repeated pixel for pixel from
   the picture's top left corner. So a color's pattern is continuous, and is never stretched. The
   outlines are ink, and all that's outside the shield is paper.
-- A ruled line is unbroken. A pixel of one part that's within half an outline of another part is ink,
-  unless a charge hides it. Inside the rim, no other pixel is ruled, and no area is cut anywhere but
-  along those edges.
+- A ruled line is unbroken. A pixel of one part that's within half an outline of another part is
+  ink, unless a charge hides it. Inside the rim, no other pixel is ruled, and no area is cut
+  anywhere but along those edges.
 - Every area that's too small, by the first two rules above, has a note with its color and the
   smallest rectangle around it. No other area is called too small.
 - A color or a counterchange of the layout has a note if it's left with no pixel at all. One that's
