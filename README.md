@@ -135,17 +135,23 @@ for every layout, key, width and outline on which it finishes.
 - Clear of the outlines, each pixel is the key's tile for its color, repeated pixel for pixel from
   the picture's top left corner. So a color's pattern is continuous, and is never stretched. The
   outlines are ink, and all that's outside the shield is paper.
-- A ruled line is unbroken. A pixel of one part that's within half an outline of another part is
-  ink, unless a charge hides it. Inside the rim, no other pixel is ruled, and no area is cut
-  anywhere but along those edges.
-- Every area that's too small, by the first two rules above, has a note with its color and the
-  smallest rectangle around it. No other area is called too small.
+- A ruled line is unbroken. Wherever two parts of a ruled division meet, each has its half of an
+  outline, unless a charge hides it. Ruling inks no other pixel, and cuts an area nowhere else.
+- Every area that's too small, by the first two rules under "What's flagged", has a note with its
+  color and the smallest rectangle around it. No other area is called too small.
 - A color or a counterchange of the layout has a note if it's left with no pixel at all. One that's
   drawn in several places is proved to have a note only if it's lost in every one.
 
-Of the command, it's proved that no file or folder is made until the key and the arms have been read
-with no mistake found, and that a picture is saved only after every note that `draw` gave it has been
-printed, in order, each as the picture's name, the note's wording and a line ending.
+A piece can still be too small to read and get no note. In these proofs, an *area* is all the pixels
+of one color that are joined side to side before hatching, with no ruled line between them. So a
+small piece counts as part of any large area that it touches, even where an outline covers the join.
+That often happens to half of a counterchanged figure. And stripes that are finer than a pixel can
+merge into broad ones. REVIEWS.md has examples of both.
+
+Two things are proved of the command itself:
+
+- No file or folder is made until the key and the arms have been read with no mistake found.
+- A picture is saved only after all of its notes have been printed, each with the picture's name.
 
 The rest is only tested:
 
@@ -165,7 +171,7 @@ The rest is only tested:
   at every width to within two pixels. Dealing is compared with exact arithmetic, ties included.
 - **Which edges of the layout are ruled,** and that the word moves nothing. Generated ruled arms are
   compared, pixel for pixel, with the same arms unruled, and with different colors in each part.
- Generated layouts check that a part is flagged exactly when it
+- **Parts that are nearly hidden.** Generated layouts check that a part is flagged exactly when it
   has four pixels or fewer. Examples check the count of places.
 - **The notes' wording and order,** that none has a line break in it, and that none is given twice.
 - **Reading arms and keys,** which includes making each tile, counting a shield's parts, and finding
