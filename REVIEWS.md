@@ -68,3 +68,62 @@ These follow README.md or NOTES.md, but could hurt a user. Each was tried.
   `argent (fess indented or (roundel (rows 2 1) gules))` has roundels 4 pixels wide. They're flagged.
 - **A short file can take gigabytes.** A group inside `(barry wavy (of 20) (repeats 30000) ...)` took
   3 GB at `-w 100`. The last ticket accepts this.
+
+## 2027-01-08, at 67418b5
+
+A second look at the same code, where the review above didn't look. Its four bugs are still open.
+
+Tried on the built program, with no fault found but the one below:
+- Every mix of strokes and dots in a key, at spacings from 4 to 20 and weights up to 4.
+- 6,000 generated groups in nested rooms. Each that was drawn stayed in its room, and was arranged
+  alike at widths 401 and 1,000. Another 600 were alike on a small escutcheon and a whole shield.
+- 1,200 groups against places and sizes that were worked out from the room's pixels. 61 differed in
+  their places. Those that I followed up were ties or grazing edges, which pixels can't settle.
+- 984 striped fields on figures and their parts, for missing stripes, and 384 notched bands, for
+  loose pieces. The only losses were where the rim or a figure's edge cut them off.
+- 3,000 arms and keys with a stray word, among tabs, comments and mixed line ends. Each was refused
+  with a place, and nothing was written. Also a file cut short, and 10,000 and 10,001 parts.
+- PNG against PBM at 79 widths, and four runs at once into one folder.
+- The time for huge tiles, 1,000 colors, 9,997 counterchanges, 550,000 notes, and a group after
+  thousands of figures. The slowest took 7 seconds.
+
+### Bugs
+1. **Dots vanish when they're mixed with slanting strokes, so two colors print alike.** The key is
+
+       (vert  falling (every 14))
+       (tenne falling dots (every 14))
+
+   and the arms are `(shield a vert) (shield b tenne)`, at `-w 400`.
+
+   *Right:* tenne shows both strokes and dots, since README.md allows "any mix" of them, or else the
+   key is refused. `vertical dots` does show both.
+
+   *Seen:* the two pictures are the same, pixel for pixel, with no note and exit 0. So every tenne
+   in the catalog reads as vert, though the key asks for different patterns. At the default weight,
+   that happens at every spacing tried, and with `rising dots` at every even one.
+   `falling rising dots` loses its dots at `(weight 2)` as well. At `(every 14) (weight 3)`, the dots
+   of `falling dots` and `rising dots` are just bumps on the strokes.
+
+### For the owner to decide
+These follow README.md or NOTES.md, but could hurt a user. Each was tried, and the pictures use
+examples/petra-sancta.key and `-w 400`.
+- **A thin band gets no note if it touches its own color.** That's the gap behind the first review's
+  bug 1, and it needs no counterchange. In `(per-pale gules (field argent (fess (size 1) gules)))`,
+  the fess prints as a nearly black line, with no note. Beside azure, it gets one.
+- **A chief can hide whole stripes, with no note.** `(barry (of 8) argent azure) (chief gules)` prints
+  as a barry of six under a chief.
+- **A counterchanged figure seems to lie beneath a third color.** In
+  `(per-pale or gules) (fess azure) (roundel counterchanged)`, the fess looks to be on top. No note.
+- **A figure in a slanting part is centered on the line, and loses half of itself,** with no note, as
+  in `(per-bend (field or (mullet gules)) azure)`.
+- **A place that's given twice erases a counterchanged figure.**
+  `(per-pale or gules) (roundel (at 30 30) (at 30 30) (at 50 70) counterchanged)` prints one roundel,
+  with no note.
+- **The straight stretch near a junction can take up the whole line.**
+  `or (chevron notched (repeats 1) gules)` gives the same picture as a plain chevron, with no note.
+  So do `cross`, `saltire`, `per-chevron` and `quarterly`, notched or indented.
+- **A heavy mix can be solid ink,** as `horizontal vertical dots (every 8) (weight 4)` is. It's
+  accepted, though one stroke that heavy, `horizontal (every 8) (weight 8)`, is refused.
+- **A name can't have a combining mark.** So `सिंह` is refused for not being letters, and so is `müller`
+  if its ü is stored as two characters. A color `tenné` that's stored one way in the key and the other
+  way in the arms gets "the key has no color named tenné".
