@@ -1,9 +1,7 @@
 # Notes
 
 ## Open questions
-- **Does a ruled line cut an area of one color in two?** The ticket doesn't say. Here it does, and
-  each side is judged by itself for a note. Otherwise a sliver that's ruled off from a large area of
-  its color would show no pattern and get no note, against rule 5. With `--line 0` nothing is cut.
+None.
 
 ## Rules that must always hold
 1. Every pixel inside the shield has exactly one color before hatching, and none outside has any.
