@@ -508,3 +508,31 @@ test "ruled is refused on stripes, on a band, and a second time" with scenarios 
     expect read_file_bytes("out/good-400.png") is none
   })
 }
+
+test "each half of a small counterchanged charge is flagged" with scenarios {
+  arms = """
+    (shield a (per-bend or gules) (roundel (size 6) counterchanged))
+    (shield b (per-pale or gules) (bend (size 3) counterchanged))
+    (shield c or (bend gules) (roundel (size 6) (at 67 50) counterchanged))
+    """
+  expect_notes(arms, "-w 400", [
+    "a-400.png: or in the center is too small to show its pattern (19x21 at 188,231)",
+    "a-400.png: gules in the center is too small to show its pattern (19x21 at 193,228)",
+    "b-400.png: or in the sinister flank is too small to show its pattern (138x174 at 200,231)",
+    "b-400.png: gules in dexter chief is too small to show its pattern (200x249 at 0,0)",
+    "c-400.png: or in the center is too small to show its pattern (19x21 at 256,231)",
+    "c-400.png: gules in the sinister flank is too small to show its pattern (19x21 at 261,228)",
+  ])
+}
+
+test "a counterchange ends an area with no outlines too, but not a third color's" with scenarios {
+  arms = """
+    (shield small (per-bend or gules) (roundel (size 4) counterchanged))
+    (shield large (per-pale or gules) (bend counterchanged))
+    (shield third (per-pale or gules) (fess azure) (billet (size 40) (at 25 21) counterchanged))
+    """
+  expect_notes(arms, "-w 400 --line 0", [
+    "small-400.png: or in the center is too small to show its pattern (13x14 at 192,234)",
+    "small-400.png: gules in the center is too small to show its pattern (13x14 at 195,232)",
+  ])
+}
