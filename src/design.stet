@@ -97,6 +97,37 @@ pub spec fn Design.shows_in(self, region: Mask, part: Source) -> Bool {
   any x: Int, y: Int { region.covers(x, y) and @shows(part, x, y) }
 }
 
+// Whether a counterchange is seen to change one pixel's color, and stops short of the other pixel.
+pub spec fn Design.cuts_off(self, pixel: Pixel, other: Pixel) -> Bool {
+  :layered(ground, layers) = self else return false
+  color = ground.color_at(pixel.x, pixel.y)
+  cuts_off_after(layers, layers.size, color, ground.cuts_off(pixel, other), pixel, other)
+}
+
+spec fn cuts_off_after(
+  layers: [Layer],
+  count: Int,
+  ground: Int,
+  in_ground: Bool,
+  pixel: Pixel,
+  other: Pixel,
+) -> Bool {
+  if not (0 < count <= layers.size) { return in_ground }
+  beneath = cuts_off_after(layers, count - 1, ground, in_ground, pixel, other)
+  layer = layers[count - 1]
+  if not layer.shape.covers(pixel.x, pixel.y) { return beneath }
+  match layer.fill {
+    :cover(design) => design.cuts_off(pixel, other)
+    :exchange(exchange) => beneath
+      or (exchange.changes(color_after(layers, count - 1, ground, pixel.x, pixel.y))
+        and not layer.shape.covers(other.x, other.y))
+  }
+}
+
+pub spec fn is_cut_off(design: Design, shield: Mask, pixel: Pixel, other: Pixel) -> Bool {
+  pixel.is_in(shield) and other.is_in(shield) and design.cuts_off(pixel, other)
+}
+
 // Whether a ruled division is seen at one pixel, and has the other in a different part. A charge
 // may hide the other.
 pub spec fn Design.rules_off(self, pixel: Pixel, other: Pixel) -> Bool {

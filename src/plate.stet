@@ -3,7 +3,7 @@ import ./area { Area }
 import ./arrange { arrange_groups, model_width }
 import ./arms { Arms }
 import ./canvas { Canvas }
-import ./design { Design, Source }
+import ./design { Design, Source, is_cut_off }
 import ./engraving { Hatching, engrave, is_clear, needs_note }
 import ./geometry { Frame, Vector, Width, shield_outline }
 import ./key { Key }
@@ -43,6 +43,13 @@ pub fn draw(arms: Arms, key: Key, width: Width, line: Size) -> Plate {
     if is_ruled_off(design_of(arms, width), result.canvas.shield, pixel, other)
         and is_near(pixel, other, line) {
       pixel.is_in(result.ink)
+    }
+  }
+
+  // No area carries on across a counterchange's edge, however thin the outlines are.
+  claim every pixel: Pixel, other: Pixel {
+    if is_cut_off(design_of(arms, width), result.canvas.shield, pixel, other) {
+      not pixel.touches(other, result.lines.seams)
     }
   }
 

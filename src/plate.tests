@@ -139,13 +139,17 @@ fn random_division(edit rng: random.Rng) -> (Text, Size) {
 }
 
 // Here a color with a digit after its name is another with the same pattern.
-fn ink_of(description: Str, width: Width, line: Size) -> Mask {
+fn plate_of(description: Str, width: Width, line: Size) -> Plate {
   entries = ["", "0", "1", "2", "3", "4"].map(n => {
     "(.{n} blank) (a{n} vertical (every 7)) (b{n} blank) (c{n} dots (every 6))"
   })
 
   key = Key.parse(entries.join(""))
-  draw(catalog.parse("(shield x {description})", key)[0], key, width, line).ink
+  draw(catalog.parse("(shield x {description})", key)[0], key, width, line)
+}
+
+fn ink_of(description: Str, width: Width, line: Size) -> Mask {
+  plate_of(description, width, line).ink
 }
 
 test "a ruled division is drawn as if its parts had no color in common" (
@@ -212,4 +216,49 @@ test "a ruled line takes room from a pattern, and a charge across it joins its t
     "a in the center is too small to show its pattern (4x16 at 50,52)",
   ]
   expect notes_on("b (billet (size 16) (per-pale ruled a a) (fess (size 50) a))", 100) == []
+}
+
+// It leaves out lone pixels, since whether one is a tip depends on the colors at its corners.
+fn flagged_areas(description: Str, width: Width, line: Size) -> Set<Area> {
+  Set.of(plate_of(description, width, line).notes.filter_map(note => {
+    if note is :small_area(_, area) and area.pixels > 1 { area } else { none }
+  }))
+}
+
+// Round sizes and places often put a charge's edge right on a division's.
+test "a counterchanged charge is flagged as if it had no color in common with its field" (
+  seed: u32,
+) {
+  var rng = random.new(seed)
+  width = if rng.chance(0.5) { 100 } else { 1 + rng.below(200) }
+  divided = "({random_division(edit rng).0} a b)"
+  for field in [divided, "(checky (columns 10) a b)", random_field(edit rng, 3)] {
+    figure = "{pick(edit rng, "roundel annulet mullet billet billet cross-couped")}"
+    placed = "{figure} (at {rng.below(101)} {rng.below(101)})"
+    for outline in [placed, pick(edit rng, "fess pale bend chevron saltire")] {
+      charge = "{outline} (size {4 * rng.below(8)})"
+      alike = "{field} ({charge} (counterchanged a b))"
+      unlike = "{field} ({charge} (counterchanged a b0)) ({charge} (counterchanged b a0))"
+      expect (alike, flagged_areas(alike, width, 0)) == (alike, flagged_areas(unlike, width, 0))
+    }
+  }
+}
+
+test "a counterchanged piece borrows no room from an area of its color that it lies along" {
+  (arms, box) = each(
+    ("(per-pale a b) (billet counterchanged (size 8) (at 48 50))", "4x8 at 46,56"),
+    ("(per-pale b a) (billet counterchanged (size 8) (at 52 50))", "4x8 at 50,56"),
+    ("(per-fess a b) (chief counterchanged (size 50)) (chief c (size 47))", "100x4 at 0,56"),
+  )
+  notes = sample_plate(arms, 100, each(0, 1)).notes.map(note => note.describe(100, 120))
+  expect notes == ["b in the center is too small to show its pattern ({box})"]
+}
+
+test "a later charge joins the two sides of a counterchange's edge only if it covers that" {
+  arms = "(per-pale a b) (billet counterchanged (size 8) (at 48 50))"
+  expect notes_on("{arms} (fess b (size 2))", 100) == []
+  expect notes_on("{arms} (fess counterchanged (size 50))", 100)
+    == ["a in the center is too small to show its pattern (4x8 at 46,56)"]
+  expect notes_on("{arms} (billet b (size 8) (at 48 50))", 100)
+    == ["counterchanged from line 2, column 24 is hidden or too small to draw"]
 }
