@@ -8,7 +8,8 @@ None.
 2. Areas of the same color share one continuous pattern.
 3. A pattern is never stretched. At every size it's the key's pattern, pixel for pixel.
 4. A counterchanged figure exchanges two colors of the field beneath it, and changes nothing else.
-5. An area that's too small to show its pattern is flagged for a written note.
+5. An area that's too small to show its pattern is flagged for a written note, counterchanged or
+   not.
 6. A mistake in the arms or the key is reported with its place, and nothing is drawn from it.
 7. A field of N straight stripes shows N, if nothing covers or cuts off a stripe and the picture is
    large enough.
@@ -30,7 +31,10 @@ None.
   has the color of both sides, it makes them one area.
 - A charge in a part's own `(field ...)` doesn't lie over the division, and hides none of its line.
 - A counterchange leaves a third color beneath it alone.
-- A charge is cut off at the edge of the field that it's on.
+- A counterchanged charge's edge is covered wherever the pixel just inside it is. Another
+  counterchange covers nothing.
+- A charge is cut off at the edge of the field that it's on. That cut isn't the charge's own edge,
+  so it ends no area.
 - A figure that isn't a group is centered unless it's placed. Its size is 50 by default, or 28 if it
   has several places.
 - A `(field ...)` is a field of its own. Its groups don't avoid the charges or the chief that are

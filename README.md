@@ -117,6 +117,11 @@ A pattern is `blank`, `solid`, a `tile` that's drawn with a word for each row, o
   edges graze each other, a speck may stand further off than that, and it's then flagged.
 - A ruled line is an outline, and an area ends at it, so each side is judged by itself. With
   `--line 0`, ruling changes neither the picture nor the notes.
+- An area also ends at a counterchanged charge's edge, wherever no later charge covers that edge, at
+  any `--line`. A third color beneath the charge isn't cut.
+- Elsewhere, a thin piece that joins a large area of its color counts as part of it, even where an
+  outline covers the join. So the fess in `(per-pale gules (field argent (fess (size 1) gules)))`
+  gets no note.
 - A color or a counterchange that's left with four pixels or fewer is flagged by its line in the
   arms, since it may not be in the picture at all.
 - A line that's too fine to see gets no note. Waves or teeth that are shorter than a pixel are drawn
@@ -136,17 +141,18 @@ for every layout, key, width and outline on which it finishes.
   the picture's top left corner. So a color's pattern is continuous, and is never stretched. The
   outlines are ink, and all that's outside the shield is paper.
 - A ruled line is unbroken. Wherever two parts of a ruled division meet, each has its half of an
-  outline, unless a charge hides it. Ruling inks no other pixel, and cuts an area nowhere else.
-- Every area that's too small, by the first two rules under "What's flagged", has a note with its
+  outline, unless a charge hides it. Ruling inks no other pixel.
+- An area ends at a ruled line, and at a counterchange's edge wherever that's seen to change a
+  pixel's color. It's cut nowhere else.
+- Every area that's too small, by the first three rules under "What's flagged", has a note with its
   color and the smallest rectangle around it. No other area is called too small.
 - A color or a counterchange of the layout has a note if it's left with no pixel at all. One that's
   drawn in several places is proved to have a note only if it's lost in every one.
 
 A piece can still be too small to read and get no note. In these proofs, an *area* is all the pixels
-of one color that are joined side to side before hatching, with no ruled line between them. So a
-small piece counts as part of any large area that it touches, even where an outline covers the join.
-That often happens to half of a counterchanged figure. And stripes that are finer than a pixel can
-merge into broad ones. REVIEWS.md has examples of both.
+of one color that are joined side to side before hatching, with no ruled line or counterchange's
+edge between them. So a small piece counts as part of any large area that it touches in that way.
+And stripes that are finer than a pixel can merge into broad ones.
 
 Two things are proved of the command itself:
 

@@ -3,7 +3,7 @@
 import random
 import ./band { Band }
 import ./design { Design }
-import ./drawings { full_mask }
+import ./drawings { count_shared, full_mask }
 import ./figure { Figure }
 import ./geometry { Vector }
 import ./line { Style }
@@ -325,7 +325,7 @@ fn expect_whole_and_apart(setting: Str, group: Str, width: Int) {
   picture = full_mask(width, free.bottom)
   for figure in figures_in(arms, width) {
     pixels = figure.mask(picture)
-    expect (arms, width, pixels.count_in(free)) == (arms, width, pixels.count())
+    expect (arms, width, count_shared(pixels, free)) == (arms, width, pixels.count())
     free.remove(pixels)
   }
 }

@@ -6,6 +6,7 @@ import scan { Position }
 import ./canvas { Canvas, partner }
 import ./mask { Mask }
 import ./pixel { Pixel }
+import ./seams { Seams }
 import ./shape { Shape }
 
 // A figure this small could have one pixel in each of four quarters, and each would then pass for
@@ -176,8 +177,9 @@ pub fn Design.is_ruled(self) -> Bool {
 }
 
 // Returns the parts that were lost, because they're tiny or hidden. They may have no pixels at all,
-// so a search of the canvas couldn't find them.
-pub fn Design.paint(self, edit canvas: Canvas) -> List<Source> {
+// so a search of the canvas couldn't find them. It adds a seam along each counterchange's edge,
+// since that depends on the colors beneath it.
+pub fn Design.paint(self, edit canvas: Canvas, edit seams: Seams) -> List<Source> {
   claim canvas.shield == old canvas.shield and canvas.planes.size == old canvas.planes.size
   claim every x in 0..canvas.shield.width, y in 0..canvas.shield.bottom {
     if canvas.shield.covers(x, y) { canvas.color_at(x, y) == @color_at(x, y) }
@@ -187,14 +189,30 @@ pub fn Design.paint(self, edit canvas: Canvas) -> List<Source> {
     if @has_part(part) { @shows_in(canvas.shield, part) or result.has(part) }
   }
 
+  claim every a: Pixel, b: Pixel {
+    a.touches(b, seams)
+      == (a.touches(b, old seams)
+        and not is_cut_off(self, canvas.shield, a, b)
+        and not is_cut_off(self, canvas.shield, b, a))
+  }
+
   var lost = List<Source>()
-  @paint_region(edit canvas, canvas.shield, edit lost)
+  @paint_region(edit canvas, edit seams, canvas.shield, edit lost)
   lost
 }
 
+// `visible` is as much of the shape as is in its field, and under no later cover.
+type Waiting { exchange: Exchange, shape: Shape, visible: Mask }
+
 // Works from the top layer down, and takes each layer's pixels out of the region, so that each part
 // gets just the pixels where it's seen. An exchange waits until what's beneath it has been painted.
-fn Design.paint_region(self, edit canvas: Canvas, take region: Mask, edit lost: List<Source>) {
+fn Design.paint_region(
+  self,
+  edit canvas: Canvas,
+  edit seams: Seams,
+  take region: Mask,
+  edit lost: List<Source>,
+) {
   proved require region.width == canvas.shield.width
   proved require every x: Int, y: Int {
     if region.covers(x, y) { canvas.shield.covers(x, y) }
@@ -211,13 +229,20 @@ fn Design.paint_region(self, edit canvas: Canvas, take region: Mask, edit lost: 
     }
   }
 
+  claim every a: Pixel, b: Pixel {
+    a.touches(b, seams)
+      == (a.touches(b, old seams)
+        and not @cuts_off_in(old region, canvas.shield, a, b)
+        and not @cuts_off_in(old region, canvas.shield, b, a))
+  }
+
   match self {
     :plain(color, source) => {
       canvas.paint(region, color)
       if region.count() <= max_lost_pixels { lost.push(source) }
     }
     :layered(ground, layers) => {
-      var exchanges = List<(Mask, Exchange)>()
+      var exchanges = List<Waiting>()
       for at, layer in reverse layers {
         invariant every x: Int, y: Int {
           if region.covers(x, y) { (old region).covers(x, y) }
@@ -258,11 +283,36 @@ fn Design.paint_region(self, edit canvas: Canvas, take region: Mask, edit lost: 
           }
         }
 
+        invariant every a: Pixel, b: Pixel {
+          if a.touches(b, seams) {
+            a.touches(b, old seams)
+          } else if a.touches(b, old seams) {
+            @cuts_off_in(old region, canvas.shield, a, b)
+              or @cuts_off_in(old region, canvas.shield, b, a)
+          }
+        }
+
+        invariant every a: Pixel, b: Pixel {
+          color = ground.color_at(a.x, a.y)
+          is_pending = if a.is_in(region) {
+            cuts_off_after(layers, at, color, ground.cuts_off(a, b), a, b)
+              or will_cut_off(color_after(layers, at, color, a.x, a.y), exchanges, a, b)
+          } else {
+            will_cut_off(canvas.color_at(a.x, a.y), exchanges, a, b)
+          }
+
+          if @cuts_off_in(old region, canvas.shield, a, b) {
+            is_pending or not a.touches(b, seams)
+          } else {
+            not (is_pending and b.is_in(canvas.shield))
+          }
+        }
+
         visible = layer.shape.mask(region)
         match layer.fill {
           :cover(design) => {
             region.remove(visible)
-            design.paint_region(edit canvas, visible, edit lost)
+            design.paint_region(edit canvas, edit seams, visible, edit lost)
           }
           :exchange(exchange) => {
             prove every color: Int, x: Int, y: Int {
@@ -281,21 +331,29 @@ fn Design.paint_region(self, edit canvas: Canvas, take region: Mask, edit lost: 
               )
             }
 
-            exchanges.push((visible, exchange))
+            exchanges.push(Waiting { exchange, shape: layer.shape, visible })
           }
         }
       }
 
-      ground.paint_region(edit canvas, region, edit lost)
-      make_exchanges(exchanges, edit canvas, edit lost, proof_only(self), proof_only(old region))
+      ground.paint_region(edit canvas, edit seams, region, edit lost)
+      make_exchanges(
+        exchanges,
+        edit canvas,
+        edit seams,
+        edit lost,
+        proof_only(self),
+        proof_only(old region),
+      )
     }
   }
 }
 
 // Makes the exchanges that are all that's left to paint of a design in a region, lowest first.
 fn make_exchanges(
-  waiting: [(Mask, Exchange)],
+  waiting: [Waiting],
   edit canvas: Canvas,
+  edit seams: Seams,
   edit lost: List<Source>,
   design: ProofOnly<Design>,
   region: ProofOnly<Mask>,
@@ -318,7 +376,11 @@ fn make_exchanges(
     }
   }
 
-  for at, (visible, Exchange { first, second, source }) in reverse waiting {
+  claim every a: Pixel, b: Pixel {
+    a.touches(b, seams) == will_touch(a, b, old canvas, old seams, waiting)
+  }
+
+  for at, next in reverse waiting {
     invariant canvas.shield == old canvas.shield and canvas.planes.size == old canvas.planes.size
     invariant every x: Int, y: Int {
       exchanged(canvas.color_at(x, y), waiting[..at], x, y)
@@ -328,10 +390,16 @@ fn make_exchanges(
     invariant design.shows_what_changes(region, waiting[..at])
     invariant every part in old lost { lost.has(part) }
     invariant every made in at..waiting.size {
-      part = waiting[made].1.source
+      part = waiting[made].exchange.source
       lost.has(part) or design.shows_in(region, part)
     }
 
+    invariant every a: Pixel, b: Pixel {
+      will_touch(a, b, canvas, seams, waiting[..at])
+        == will_touch(a, b, old canvas, old seams, waiting)
+    }
+
+    Waiting { exchange: Exchange { first, second, source }, shape, visible } = next
     canvas.exchange(visible, first, second)
     prove every x: Int, y: Int {
       if visible.covers(x, y)
@@ -342,7 +410,36 @@ fn make_exchanges(
       prove exchanged(canvas.color_at(x, y), waiting[..at], x, y) == design.color_at(x, y)
     }
 
-    changed = visible.count_in(canvas.planes[first]) + visible.count_in(canvas.planes[second])
-    if changed <= max_lost_pixels { lost.push(source) }
+    changed = pixels_of_either(canvas, first, second, visible)
+    if changed.count() <= max_lost_pixels { lost.push(source) }
+    cut_along(shape, changed, canvas.shield, edit seams)
   }
+}
+
+// Returns the pixels of the region that have one of these two colors.
+fn pixels_of_either(canvas: Canvas, first: Size, second: Size, region: Mask) -> Mask {
+  claim every x: Int, y: Int {
+    color = canvas.color_at(x, y)
+    result.covers(x, y) == (region.covers(x, y) and (color == first or color == second))
+  }
+
+  var pixels = canvas.planes[first].with_rows(region.top, region.bottom)
+  pixels.add(canvas.planes[second])
+  pixels.intersect(region)
+  pixels.trimmed()
+}
+
+// Parts these pixels from any that are outside the shape.
+fn cut_along(shape: Shape, pixels: Mask, shield: Mask, edit seams: Seams) {
+  proved require shield.ends_at_its_width()
+  claim every a: Pixel, b: Pixel {
+    a.touches(b, seams)
+      == (a.touches(b, old seams)
+        and not (a.is_in(pixels) and b.is_in(shield) and not shape.covers(b.x, b.y))
+        and not (b.is_in(pixels) and a.is_in(shield) and not shape.covers(a.x, a.y)))
+  }
+
+  var outside = shield.rows_near(pixels, 1)
+  outside.remove(shape.mask(outside))
+  seams.add(pixels, outside, shield.bottom)
 }

@@ -37,6 +37,11 @@ pub fn drawing_of(mask: Mask) -> Text {
 
 pub fn full_mask(width: Size, height: Size) -> Mask { mask_where(width, 0, height, (_, _) => true) }
 
+pub fn count_shared(take mask: Mask, other: Mask) -> Int {
+  mask.intersect(other)
+  mask.count()
+}
+
 pub fn rectangle(left: F64, top: F64, right: F64, bottom: F64) -> Shape {
   :rings([
     [

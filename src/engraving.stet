@@ -37,15 +37,18 @@ pub spec fn is_hatched(ink: Mask, canvas: Canvas, hatchings: [Hatching], lines: 
   }
 }
 
-// Whether the square around this pixel is all of one color, and clear of the outlines.
+// Whether the square around this pixel is all of one color, clear of the outlines, and uncut by
+// seams.
 pub spec fn has_room(canvas: Canvas, color: Int, center: Pixel, side: Int, lines: Lines) -> Bool {
   opaque
 
   claim if result and side > 0 { is_clear(canvas, color, center.x, center.y, lines) }
 
-  (left, top) = (center.x - (side - 1) / 2, center.y - (side - 1) / 2)
-  every y in top..center.y + side / 2 + 1, x in left..center.x + side / 2 + 1 {
+  (left, top) = (center.x - side / 2, center.y - side / 2)
+  every y in top..top + side, x in left..left + side {
     is_clear(canvas, color, x, y, lines)
+      and (x == left or not lines.seams.left.covers(x, y))
+      and (y == top or not lines.seams.above.covers(x, y))
   }
 }
 
@@ -114,6 +117,7 @@ fn find_small_areas(
   side: Size,
   lines: Lines,
 ) -> List<Area> {
+  require side > 0
   proved require every x: Int, y: Int {
     interior.covers(x, y) == is_clear(canvas, color, x, y, lines)
   }
@@ -121,14 +125,15 @@ fn find_small_areas(
   claim are_small_areas(result, canvas, color, side, lines)
 
   plane = canvas.planes[color]
-  erode(edit interior, side)
+
+  // A larger square is made of overlapping blocks of two by two, and any seam in it is inside one.
+  if side > 1 {
+    lines.seams.keep_blocks(edit interior)
+    erode(edit interior, side - 1)
+  }
+
   prove every pixel: Pixel {
     pixel.is_in(interior) == has_room(canvas, color, pixel, side, lines)
-  } by {
-    prove if pixel.is_in(plane) {
-      has_square(old interior, pixel.x, pixel.y, side)
-        == has_room(canvas, color, pixel, side, lines)
-    }
   }
 
   prove every pixel: Pixel {

@@ -1,6 +1,8 @@
 import random
 import ./design { Source }
-import ./drawings { drawing_of, full_mask, mask_of, mask_where, random_canvas, random_design }
+import ./drawings {
+  drawing_of, full_mask, mask_of, mask_where, random_canvas, random_design, random_shape,
+}
 import ./model
 
 type TestWidth = Int where 1 <= it <= 140
@@ -93,6 +95,17 @@ test "ruled lines count as outlines, in the ink and in what's flagged" (seed: u3
   canvas = random_canvas(edit rng, 70, 16)
   lines = Lines.of(random_design(edit rng, edit sources, 70, 16, 2), canvas.shield, line)
   expect_plain_ink(canvas, random_tiles(edit rng, 9, 5), lines)
+  expect_plain_small_areas(canvas, List.filled_by(3, _ => 1 + rng.below(5)), lines)
+}
+
+test "a square has no room across a seam, even where there's no ink" (seed: u32, line: TestLine) {
+  var rng = random.new(seed), lines = Lines.unruled(70, line)
+  canvas = random_canvas(edit rng, 70, 16)
+  for _ in 0..3 {
+    inside = random_shape(edit rng, 70, 16).mask(canvas.shield)
+    lines.seams.add(inside, mask_where(70, 0, 16, (x, y) => not inside.has(x, y)), 16)
+  }
+
   expect_plain_small_areas(canvas, List.filled_by(3, _ => 1 + rng.below(5)), lines)
 }
 

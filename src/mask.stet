@@ -77,16 +77,6 @@ pub fn Mask.count(self) -> Int {
   @words.sum(word => word.count_ones())
 }
 
-pub fn Mask.count_in(self, other: Mask) -> Int {
-  claim if result > 0 {
-    any x: Int, y: Int { @covers(x, y) and other.covers(x, y) }
-  }
-
-  var shared = copy self
-  shared.intersect(other)
-  shared.count()
-}
-
 // Appends a row as image files have it, with each byte's leftmost pixel in its highest bit.
 pub fn Mask.pack_row(self, y: Int, edit bytes: List<u8>) {
   end = bytes.size + @width.ceil_div(8)
@@ -102,6 +92,11 @@ pub fn Mask.with_rows(self, top: Size, bottom: Size) -> Mask {
   var mask = Mask.empty(@width, top, bottom)
   mask.add(self)
   mask
+}
+
+// Returns as many of this mask's rows as are within `margin` of the other one's.
+pub fn Mask.rows_near(self, other: Mask, margin: Size) -> Mask {
+  @with_rows(max(other.top - margin, @top), min(other.bottom + margin, @bottom))
 }
 
 // Returns the same pixels, without the blank rows above and below them.

@@ -9,7 +9,8 @@ import ./seams { Seams }
 import ./shape { Ring, Shape }
 
 // `sources` has the part that's seen at a pixel, and then each exchange that changed its color.
-data Pixel { color: Int, sources: List<Source> }
+// `changed_by` has the shapes of those exchanges.
+data Pixel { color: Int, sources: List<Source>, changed_by: List<Shape> = [] }
 
 // Works from the ground up, as a painter would.
 fn pixel_at(design: Design, x: Int, y: Int) -> Pixel {
@@ -24,6 +25,7 @@ fn pixel_at(design: Design, x: Int, y: Int) -> Pixel {
           :exchange(Exchange { first, second, source }) => if [first, second].has(pixel.color) {
             pixel.color = if pixel.color == first { second } else { first }
             pixel.sources.push(source)
+            pixel.changed_by.push(layer.shape)
           }
         }
       }
@@ -46,6 +48,11 @@ pub fn pixel_counts(design: Design, shield: Mask) -> Map<Source, Int> {
   }
 
   counts
+}
+
+// Whether the first pixel's color was changed by a counterchange that doesn't have the second.
+pub fn cuts_off(design: Design, first: (Int, Int), second: (Int, Int)) -> Bool {
+  pixel_at(design, first.0, first.1).changed_by.any(shape => not is_in(shape, second.0, second.1))
 }
 
 // Whether a ruled division is seen at the first pixel, and has the second in another of its parts.
@@ -118,9 +125,22 @@ pub fn small_areas(canvas: Canvas, color: Int, side: Int, lines: Lines) -> List<
   plane = canvas.planes[color]
   clear =
     mask_where(plane.width, 0, plane.bottom, (x, y) => not is_outline(canvas, color, x, y, lines))
-  seamed_areas_without(plane, lines.seams, (x, y) => has_square(clear, x, y, side)).filter(
+  areas = seamed_areas_without(plane, lines.seams, (x, y) => fits(clear, lines.seams, x, y, side))
+  areas.filter(
     area => area.pixels > 1 or not is_beside_larger_area(plane, lines.seams, area.left, area.top)
   )
+}
+
+// Whether the mask has all of the square with this corner, and no seam passes through that.
+fn fits(mask: Mask, seams: Seams, left: Int, top: Int, side: Int) -> Bool {
+  for y in top..top + side {
+    for x in left..left + side {
+      is_cut = (x > left and seams.left.has(x, y)) or (y > top and seams.above.has(x, y))
+      if is_cut or not mask.has(x, y) { return false }
+    }
+  }
+
+  true
 }
 
 pub fn areas_without(mask: Mask, passes: fn(Int, Int) -> Bool) -> List<Area> {

@@ -100,9 +100,9 @@ pub fn draw(arms: Arms, key: Key, width: Width, line: Size) -> Plate {
 
   shield = fill_rings([shield_outline(frame_of(width))], width, 0, height_of(width))
   design = design_of(arms, width)
-  lines = Lines.of(design, shield, line)
+  var lines = Lines.of(design, shield, line)
   var canvas = Canvas.new(shield, arms.colors.size)
-  lost = design.paint(edit canvas)
+  lost = design.paint(edit canvas, edit lines.seams)
   hatchings = arms.colors.map(color => Hatching {
     pattern: key.patterns[color],
     room_needed: key.room_needed(color),

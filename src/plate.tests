@@ -257,8 +257,8 @@ test "a counterchanged piece borrows no room from an area of its color that it l
 test "a later charge joins the two sides of a counterchange's edge only if it covers that" {
   arms = "(per-pale a b) (billet counterchanged (size 8) (at 48 50))"
   expect notes_on("{arms} (fess b (size 2))", 100) == []
-  expect notes_on("{arms} (fess counterchanged (size 50))", 100)
-    == ["a in the center is too small to show its pattern (4x8 at 46,56)"]
+  expect notes_on("{arms} (fess (counterchanged b c) (size 50))", 100)
+    == ["c in the center is too small to show its pattern (4x8 at 46,56)"]
   expect notes_on("{arms} (billet b (size 8) (at 48 50))", 100)
     == ["counterchanged from line 2, column 24 is hidden or too small to draw"]
 }

@@ -1,7 +1,7 @@
 // Finds the lines that ruled divisions have between their parts. The colors play no part in that.
 part proofs/ruling
 
-import ./design { Design, rules_off_after }
+import ./design { Design, is_cut_off, rules_off_after }
 import ./erosion { erode, has_square }
 import ./mask { Mask }
 import ./pixel { Pixel }
@@ -24,7 +24,7 @@ pub spec fn Lines.are_unbroken(self, design: Design, shield: Mask) -> Bool {
   }
 }
 
-// Whether it has no other seams, and no other ink inside the rim.
+// Whether it has no other ink inside the rim, and no other seams but those of counterchanges.
 pub spec fn Lines.keep_to_edges(self, design: Design, shield: Mask) -> Bool {
   (every pixel: Pixel {
     if pixel.is_in(@ruled) and has_square(shield, pixel.x, pixel.y, @thickness + 1) {
@@ -35,8 +35,10 @@ pub spec fn Lines.keep_to_edges(self, design: Design, shield: Mask) -> Bool {
   })
     and every a: Pixel, b: Pixel {
       if a.is_beside(b) and a.is_parted_from(b, @seams) {
-        @thickness > 0
-          and (is_ruled_off(design, shield, a, b) or is_ruled_off(design, shield, b, a))
+        is_cut_off(design, shield, a, b)
+          or is_cut_off(design, shield, b, a)
+          or (@thickness > 0
+            and (is_ruled_off(design, shield, a, b) or is_ruled_off(design, shield, b, a)))
       }
     }
 }
@@ -63,7 +65,7 @@ pub fn Lines.of(design: Design, shield: Mask, thickness: Size) -> Lines {
   var lines = Lines {
     thickness,
     ruled: Mask.empty(shield.width, 0, shield.bottom),
-    seams: Seams.empty(shield.width, shield.bottom),
+    seams: Seams.empty(shield.width),
   }
 
   lines.rule(design, shield, shield, shield, proof_only(design))
@@ -138,8 +140,7 @@ fn Lines.rule_side(edit self, seen: Mask, other: Mask, shield: Mask, whole: Proo
   }
 
   @ruled.add(pixels_near(seen, other, shield, @thickness))
-  @seams.add(seen, other)
-  @seams.add(other, seen)
+  @seams.add(seen, other, shield.bottom)
 }
 
 // Returns those of the pixels that are near the other mask, or near the shield's edge.
@@ -154,7 +155,7 @@ fn pixels_near(pixels: Mask, other: Mask, shield: Mask, thickness: Size) -> Mask
     }
   }
 
-  var clear = shield.with_rows(max(pixels.top - thickness, 0), pixels.bottom + thickness)
+  var clear = shield.rows_near(pixels, thickness)
   clear.remove(other)
   erode(edit clear, thickness + 1)
 

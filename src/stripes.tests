@@ -1,6 +1,6 @@
 // Checks striped fields in the finished picture.
 import ./area { unmarked_areas }
-import ./drawings { mask_where }
+import ./drawings { count_shared, mask_where }
 import ./geometry { Vector }
 import ./mask { Mask }
 import ./samples { pixels_of }
@@ -126,8 +126,8 @@ test "stripes are equally broad, and together span the shape that they're on" {
 fn expect_same_stripes(first: Str, second: Str) {
   for (color, other) in [("a", "b"), ("b", "a")] {
     stripes = pixels_of(color, first, 100)
-    expect stripes.count_in(pixels_of(color, second, 100)) > 0
-    expect stripes.count_in(pixels_of(other, second, 100)) == 0
+    expect count_shared(stripes, pixels_of(color, second, 100)) > 0
+    expect count_shared(stripes, pixels_of(other, second, 100)) == 0
   }
 }
 

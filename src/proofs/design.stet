@@ -6,19 +6,40 @@ spec fn Design.painted_color(self, canvas: Canvas, region: Mask, x: Int, y: Int)
 }
 
 // What a pixel's color will be once the waiting exchanges are made, from the last to the first.
-spec fn exchanged(color: Int, waiting: [(Mask, Exchange)], x: Int, y: Int) -> Int {
-  (visible, exchange) = waiting.last() else return color
+spec fn exchanged(color: Int, waiting: [Waiting], x: Int, y: Int) -> Int {
+  Waiting { exchange, visible, .. } = waiting.last() else return color
   next = if visible.covers(x, y) { partner(color, exchange.first, exchange.second) } else { color }
   exchanged(next, waiting[..waiting.size - 1], x, y)
 }
 
-spec fn is_waiting(part: Source, waiting: [(Mask, Exchange)]) -> Bool {
-  any each in waiting { each.1.source == part }
+spec fn Design.cuts_off_in(self, region: Mask, shield: Mask, pixel: Pixel, other: Pixel) -> Bool {
+  pixel.is_in(region) and other.is_in(shield) and @cuts_off(pixel, other)
+}
+
+// Whether a waiting exchange will change a pixel that has this color now, and stop short of the
+// other.
+spec fn will_cut_off(color: Int, waiting: [Waiting], pixel: Pixel, other: Pixel) -> Bool {
+  Waiting { exchange, shape, visible } = waiting.last() else return false
+  later = waiting[..waiting.size - 1]
+  if not pixel.is_in(visible) { return will_cut_off(color, later, pixel, other) }
+  (exchange.changes(color) and not shape.covers(other.x, other.y))
+    or will_cut_off(partner(color, exchange.first, exchange.second), later, pixel, other)
+}
+
+// Whether two pixels will still touch once the waiting exchanges are made.
+spec fn will_touch(a: Pixel, b: Pixel, canvas: Canvas, seams: Seams, waiting: [Waiting]) -> Bool {
+  a.touches(b, seams)
+    and not (b.is_in(canvas.shield) and will_cut_off(canvas.color_at(a.x, a.y), waiting, a, b))
+    and not (a.is_in(canvas.shield) and will_cut_off(canvas.color_at(b.x, b.y), waiting, b, a))
+}
+
+spec fn is_waiting(part: Source, waiting: [Waiting]) -> Bool {
+  any each in waiting { each.exchange.source == part }
 }
 
 // Whether each waiting exchange is seen in the end, if it leaves some pixel with one of its colors.
-spec fn Design.shows_what_changes(self, region: Mask, waiting: [(Mask, Exchange)]) -> Bool {
-  (visible, exchange) = waiting.last() else return true
+spec fn Design.shows_what_changes(self, region: Mask, waiting: [Waiting]) -> Bool {
+  Waiting { exchange, visible, .. } = waiting.last() else return true
   later = waiting[..waiting.size - 1]
   @shows_what_changes(region, later)
     and (every x: Int, y: Int {
@@ -33,6 +54,6 @@ spec fn Design.shows_what_changes(self, region: Mask, waiting: [(Mask, Exchange)
     }
 }
 
-proof fn exchanges_keep_colors_apart(waiting: [(Mask, Exchange)], a: Int, b: Int, x: Int, y: Int) {
+proof fn exchanges_keep_colors_apart(waiting: [Waiting], a: Int, b: Int, x: Int, y: Int) {
   claim a == b or exchanged(a, waiting, x, y) != exchanged(b, waiting, x, y)
 }
