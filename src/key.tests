@@ -40,3 +40,8 @@ test "a pattern needs room for one repeat, and a flat color for the key's larges
   key = Key.parse("(a blank) (b solid) (c dots (every 9)) (d (tile # . .))")
   expect ["a", "b", "c", "d"].map(color => key.room_needed(color)) == [9, 9, 9, 3]
 }
+
+test "slanting strokes with dots don't print as the strokes alone" {
+  strokes = each("falling", "rising", "falling rising (weight 2)")
+  expect tile_of("{strokes} dots (every 14)") != tile_of("{strokes} (every 14)")
+}

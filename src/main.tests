@@ -536,3 +536,32 @@ test "a counterchange ends an area with no outlines too, but not a third color's
     "small-400.png: gules in the center is too small to show its pattern (13x14 at 195,232)",
   ])
 }
+
+test "a key can mix dots with slanting strokes" with scenarios {
+  with_tool(() => {
+    write_file(
+      "key",
+      """
+        (vert falling (every 14))
+        (tenne falling dots (every 14))
+        (sanguine rising dots (every 14) (weight 3))
+        (murrey falling rising dots (every 14) (weight 2))
+        """,
+    )
+    write_file("arms", "(shield a (quarterly vert tenne sanguine murrey))")
+    expect run_command("arms -k key -w 400 -o out") == CommandResult {}
+  })
+}
+
+test "a key is refused if its strokes leave no room for its dots" with scenarios {
+  (first, mix) = each(
+    ("falling (every 8) (weight 3)", "falling dots (every 8) (weight 3)"),
+    ("dots (every 8) (weight 4)", "horizontal vertical dots (every 8) (weight 4)"),
+  )
+  with_tool(() => {
+    write_file("key", "(vert {first})\n(tenne {mix})\n")
+    write_file("arms", "(shield a (per-pale vert tenne))")
+    expect run_command("arms -k key -w 400 -o out")
+      == refused("key:2:1: tenne has no room for a dot between its strokes")
+  })
+}
