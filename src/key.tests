@@ -1,3 +1,4 @@
+import random
 import ./drawings { drawing_of }
 import ./mistakes { mistake_in }
 
@@ -44,4 +45,69 @@ test "a pattern needs room for one repeat, and a flat color for the key's larges
 test "slanting strokes with dots don't print as the strokes alone" {
   strokes = each("falling", "rising", "falling rising (weight 2)")
   expect tile_of("{strokes} dots (every 14)") != tile_of("{strokes} (every 14)")
+}
+
+fn pattern_of(description: Str) -> Pattern { Key.parse("(color {description})").patterns["color"] }
+
+// Returns the corner of each square that's all ink, or all paper, and has only paper around it.
+// They are taken from the second repeat each way, so a square may run on into the next.
+fn lone_squares(pattern: Pattern, side: Int, is_ink: Bool) -> List<(Int, Int)> {
+  square(pattern.width, pattern.width, pattern.width).filter(((left, top)) => {
+    for y in -1..=side {
+      for x in -1..=side {
+        is_inside = 0 <= x < side and 0 <= y < side
+        if pattern.is_ink(left + x, top + y) != (is_ink and is_inside) { return false }
+      }
+    }
+
+    true
+  })
+}
+
+fn square(left: Int, top: Int, side: Int) -> List<(Int, Int)> {
+  List.filled_by(side * side, at => (left + at % side, top + at / side))
+}
+
+fn expect_dots_or_refusal(strokes: Str, spacing: Int, weight: Int) {
+  sizes = "(every {spacing}) (weight {weight})"
+  mix = "{strokes} dots {sizes}"
+  (bare, dots) = (pattern_of("{strokes} {sizes}"), pattern_of("dots {sizes}"))
+  if lone_squares(bare, weight, is_ink: false).is_empty() {
+    expect (mix, refusal("(or {mix})"))
+      == (mix, "1:1: or has no room for a dot between its strokes")
+    return
+  }
+
+  shown = lone_squares(pattern_of(mix), weight, is_ink: true)
+  expect (mix, shown.is_empty()) == (mix, false)
+
+  // The dots stay where they are if one of them shows. Otherwise there's no ink but the strokes and
+  // whole dots.
+  var expected = Pattern.new(spacing, spacing, (x, y) => bare.is_ink(x, y) or dots.is_ink(x, y))
+  if lone_squares(expected, weight, is_ink: true).is_empty() {
+    pixels = shown.flat_map(((left, top)) => square(left, top, weight))
+    in_tile = Set.of(pixels.map(((x, y)) => (x % spacing, y % spacing)))
+    expected = Pattern.new(spacing, spacing, (x, y) => bare.is_ink(x, y) or in_tile.has((x, y)))
+  }
+
+  expect (mix, tile_of(mix)) == (mix, drawing_of(expected.strip(spacing)))
+}
+
+// Each bit of the number stands for one kind of stroke.
+fn strokes_numbered(number: Int) -> Text {
+  names: List<Str> = ["horizontal", "vertical", "falling", "rising"]
+  [0, 1, 2, 3].filter(bit => (number >> bit) % 2 == 1).map(bit => names[bit]).join(" ")
+}
+
+test "every fine mix shows a whole dot that touches no stroke, unless there's no room for one" {
+  strokes = strokes_numbered(each(1..16))
+  for spacing in 2..=20 {
+    for weight in 1..=spacing / 2 { expect_dots_or_refusal(strokes, spacing, weight) }
+  }
+}
+
+test "coarser mixes show their dots too" (seed: u32) {
+  var rng = random.new(seed)
+  spacing = 21 + rng.below(40)
+  expect_dots_or_refusal(strokes_numbered(1 + rng.below(15)), spacing, 1 + rng.below(spacing / 3))
 }
