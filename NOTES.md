@@ -21,9 +21,11 @@ None.
 12. A group is arranged the same way at every width, to within a pixel or two.
 13. A ruled line is unbroken wherever no charge hides it.
 14. Ruling a division only adds ink, and only along the edges between its parts.
+15. A key that asks for dots shows them, or is refused.
 
 ## Other rules
 - Patterns start at the picture's top left corner.
+- A dot that has moved may lie across the border between two repeats.
 - Pixels that meet only at a corner are in different areas.
 - Only a ruled division's line parts neighbors of one color, so a red figure on red has no outline,
   and isn't flagged.

@@ -109,6 +109,11 @@ A pattern is `blank`, `solid`, a `tile` that's drawn with a word for each row, o
 `horizontal`, `vertical`, `falling`, `rising` and `dots`. `every` is how often it repeats, and
 `weight` is how thick its strokes are, 1 by default. Both count pixels along a row or a column.
 
+In a mix of dots and strokes, each repeat shows at least one whole dot that touches no stroke, even
+at a corner. If neither of the usual two dots would, they move to where the strokes leave the most
+room, and one that would still touch a stroke is left out. A mix with no room for such a dot is a
+mistake in the key.
+
 ## What's flagged
 
 - An area of one color is too small unless a square the size of its pattern's repeat fits in it,
@@ -181,7 +186,8 @@ The rest is only tested:
   has four pixels or fewer. Examples check the count of places.
 - **The notes' wording and order,** that none has a line break in it, and that none is given twice.
 - **Reading arms and keys,** which includes making each tile, counting a shield's parts, and finding
-  and placing mistakes.
+  and placing mistakes. Each mix of dots and strokes is searched for a whole dot, at every weight
+  and spacing up to 20, and at generated spacings up to 60.
 - **The image files,** and that each shield is saved at each width, with the options that were given.
 - **That the program ends, and never panics.** Indexes and arithmetic are checked at run time.
 

@@ -1,12 +1,11 @@
 // The hatching key, which gives each color its pattern.
 import ./form { Form }
 import ./pattern { Pattern }
+import ./strokes { Stroke, Strokes }
 
 const max_spacing = 1024
 
 pub data Key { patterns: Map<Text, Pattern> }
-
-type Stroke = horizontal | vertical | falling | rising | dots
 
 pub fn Key.parse(text: Str) -> Key {
   var patterns = Map<Text, Pattern>()
@@ -71,10 +70,11 @@ fn read_tile(tile: Form) -> Pattern {
 }
 
 fn take_strokes(edit entry: Form) -> Pattern {
-  strokes = Stroke.all.filter(stroke => entry.take_flag(stroke.name))
-  if strokes.is_empty() {
+  kinds = Stroke.all.filter(stroke => entry.take_flag(stroke.name))
+  has_dots = entry.take_flag("dots")
+  if kinds.is_empty() and not has_dots {
     names = Stroke.all.map(stroke => stroke.name).join(", ")
-    fail entry.mistake("{entry.name} needs a pattern: {names}, blank, solid or (tile ROW...)")
+    fail entry.mistake("{entry.name} needs a pattern: {names}, dots, blank, solid or (tile ROW...)")
   }
 
   repeat = entry.take_option("every")
@@ -82,31 +82,19 @@ fn take_strokes(edit entry: Form) -> Pattern {
   spacing = repeat.whole_number(2, max_spacing)
 
   // Heavier strokes would run together.
-  max_weight = if strokes.has(:dots) { spacing / 2 } else { spacing - 1 }
+  max_weight = if has_dots { spacing / 2 } else { spacing - 1 }
   weight = if entry.take_option("weight") is some(option) {
     option.whole_number(1, max_weight)
   } else {
     1
   }
 
-  Pattern.new(
-    spacing,
-    spacing,
-    (x, y) => strokes.any(stroke => stroke.distance(x, y, spacing) < weight),
-  )
-}
-
-// Returns how far a pixel of the tile is past the start of a stroke.
-fn Stroke.distance(self, x: Int, y: Int, spacing: Int) -> Int {
-  match self {
-    :horizontal => y
-    :vertical => x
-    :falling => (x - y).floor_mod(spacing)
-    :rising => (x + y) % spacing
-    :dots => {
-      // A second dot, in the middle of the tile, staggers the rows.
-      start = if min(x, y) >= spacing / 2 { spacing / 2 } else { 0 }
-      max(x, y) - start
-    }
+  hatching = Strokes { kinds, spacing, weight }
+  if not has_dots { return hatching.pattern([]) }
+  dots = hatching.place_dots()
+  if dots.is_empty() {
+    fail entry.mistake("{entry.name} has no room for a dot between its strokes")
   }
+
+  hatching.pattern(dots)
 }

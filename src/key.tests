@@ -47,6 +47,11 @@ test "slanting strokes with dots don't print as the strokes alone" {
   expect tile_of("{strokes} dots (every 14)") != tile_of("{strokes} (every 14)")
 }
 
+test "dots that have to move go midway between the strokes" {
+  expect tile_of("falling dots (every 8)")
+    == "#...#... .#...... ..#..... ...#.... #...#... .....#.. ......#. .......#"
+}
+
 fn pattern_of(description: Str) -> Pattern { Key.parse("(color {description})").patterns["color"] }
 
 // Returns the corner of each square that's all ink, or all paper, and has only paper around it.
