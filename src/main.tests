@@ -81,6 +81,7 @@ fn expect_notes(arms: Str, widths: Str, notes: [Str]) {
         (or dots (every 16) (weight 3))
         (gules vertical (every 10) (weight 2))
         (azure horizontal (every 10) (weight 2))
+        (sable horizontal vertical (every 8) (weight 2))
         """,
     )
     write_file("arms", arms)
@@ -564,4 +565,18 @@ test "a key is refused if its strokes leave no room for its dots" with scenarios
     expect run_command("arms -k key -w 400 -o out")
       == refused("key:2:1: tenne has no room for a dot between its strokes")
   })
+}
+
+test "an escutcheon in its field's color is an area of its own, unlike a roundel" with scenarios {
+  arms = """
+    (shield heiress (per-pale ruled
+        (field argent (roundel (rows 2 1) gules))
+        (field argent (mullet (rows 2 1) azure)))
+      (escutcheon (size 30) argent (crescent sable)))
+    (shield tiny argent (escutcheon (size 5) argent))
+    (shield other argent (roundel (size 5) argent))
+    """
+  expect_notes(arms, "-w 400", [
+    "tiny-400.png: argent in the center is too small to show its pattern (16x20 at 192,230)",
+  ])
 }

@@ -262,3 +262,8 @@ test "a later charge joins the two sides of a counterchange's edge only if it co
   expect notes_on("{arms} (billet b (size 8) (at 48 50))", 100)
     == ["counterchanged from line 2, column 24 is hidden or too small to draw"]
 }
+
+test "an escutcheon of pretence shows on its own color" {
+  expect ink_of("(per-pale ruled . .) (escutcheon (size 30) . (crescent a))", 400, 3)
+    == ink_of("(per-pale ruled . .) (escutcheon (size 30) .0 (crescent a))", 400, 3)
+}
