@@ -27,7 +27,7 @@ None.
 - Patterns start at the picture's top left corner.
 - A dot that has moved may lie across the border between two repeats.
 - Pixels that meet only at a corner are in different areas.
-- Only a ruled division's line parts neighbors of one color, so a red figure on red has no outline,
+- Only a ruled line is drawn between neighbors of one color, so a red roundel on red has no outline,
   and isn't flagged.
 - A charge hides just those pixels of a ruled line that it covers. If it lies across the line, and
   has the color of both sides, it makes them one area.
@@ -36,7 +36,9 @@ None.
 - A counterchanged charge's edge is covered wherever the pixel just inside it is. Another
   counterchange covers nothing.
 - A charge is cut off at the edge of the field that it's on. That cut isn't the charge's own edge,
-  so it ends no area.
+  so it ends no area, and an escutcheon has no line along it.
+- Where an escutcheon's own edge runs along its field's, the outer half of its line lies outside
+  that field.
 - A figure that isn't a group is centered unless it's placed. Its size is 50 by default, or 28 if it
   has several places.
 - A `(field ...)` is a field of its own. Its groups don't avoid the charges or the chief that are

@@ -56,6 +56,8 @@ A shield is `(shield NAME FIELD CHARGE...)`. Each charge lies on top of those be
   colors meet there, on the same pixels as between different colors. Any division can be `ruled`,
   with any kind of line, except stripes and `checky`. Those inside its parts are ruled only if they
   say so. A charge that lies over the division hides the line, unless it's counterchanged.
+- **An escutcheon's** own edge is a ruled line too, so it shows on a field of its own color. That
+  holds at any depth and in groups, but not if it's counterchanged, and for no other figure.
 - **Sizes and places** are percentages of the enclosing shield, quarter, chief, fess, pale, figure,
   or half per pale or per fess. A size is measured on that rectangle's shorter side, except that a
   chief or a fess goes by its height, and a pale by its width. The rectangle of an escutcheon, a
@@ -145,8 +147,9 @@ for every layout, key, width and outline on which it finishes.
 - Clear of the outlines, each pixel is the key's tile for its color, repeated pixel for pixel from
   the picture's top left corner. So a color's pattern is continuous, and is never stretched. The
   outlines are ink, and all that's outside the shield is paper.
-- A ruled line is unbroken. Wherever two parts of a ruled division meet, each has its half of an
-  outline, unless a charge hides it. Ruling inks no other pixel.
+- A ruled line is unbroken. Wherever two parts of a ruled division meet, and all along an
+  escutcheon's own edge, each side has its half of an outline, unless a charge hides it. Ruling inks
+  no other pixel.
 - An area ends at a ruled line, and at a counterchange's edge wherever that's seen to change a
   pixel's color. It's cut nowhere else.
 - Every area that's too small, by the first three rules under "What's flagged", has a note with its
@@ -182,6 +185,7 @@ The rest is only tested:
   at every width to within two pixels. Dealing is compared with exact arithmetic, ties included.
 - **Which edges of the layout are ruled,** and that the word moves nothing. Generated ruled arms are
   compared, pixel for pixel, with the same arms unruled, and with different colors in each part.
+  Generated escutcheons and counterchanges are compared with the same in colors of their own.
 - **Parts that are nearly hidden.** Generated layouts check that a part is flagged exactly when it
   has four pixels or fewer. Examples check the count of places.
 - **The notes' wording and order,** that none has a line break in it, and that none is given twice.

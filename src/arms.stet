@@ -45,6 +45,12 @@ pub data Group {
 // since a chief with no height still has room in its teeth.
 pub data Arrangement { places: List<Vector>, size: F64 }
 
+// An escutcheon is a shield in its own right, so it has an outline whatever colors meet there.
+pub fn Charge.is_ruled(self) -> Bool {
+  @coloring is :own(_)
+    and @outline is :figure(:escutcheon, _, _, _) | :group(Group { figure: :escutcheon, .. })
+}
+
 pub fn Outline.place_count(self) -> Int {
   if self is :group(group) { group.rows.sum() } else { 1 }
 }

@@ -20,7 +20,7 @@ pub type Design =
 pub data Layer { shape: Shape, fill: Fill, role: Role = :charge }
 
 // A charge lies over what's beneath it, while a part of a division cuts that off at its edge.
-pub type Role = charge | part | ruled_part
+pub type Role = charge | ruled_charge | part | ruled_part
 
 pub type Fill = cover(Design) | exchange(Exchange)
 
@@ -154,14 +154,51 @@ pub spec fn rules_off_after(
   match (layer.shape.covers(pixel.x, pixel.y), layer.shape.covers(other.x, other.y)) {
     (true, true) => design.rules_off(pixel, other)
     (false, false) => beneath
-    (false, true) if layer.role is :charge => beneath
+    (false, true) if layer.role is :charge | :ruled_charge => beneath
     else => layer.role is :ruled_part
   }
 }
 
-// Whether there's a ruled division anywhere in this design.
+// Whether a ruled charge has `inner`, and its own edge passes between that and `outer`, which
+// needn't be in its field. No later charge may hide `seen`, which is one of the two.
+pub spec fn Design.encloses(self, inner: Pixel, outer: Pixel, seen: Pixel) -> Bool {
+  claim if result { inner != outer }
+
+  :layered(ground, layers) = self else return false
+  encloses_after(layers, layers.size, ground.encloses(inner, outer, seen), inner, outer, seen)
+}
+
+pub spec fn encloses_after(
+  layers: [Layer],
+  count: Int,
+  in_ground: Bool,
+  inner: Pixel,
+  outer: Pixel,
+  seen: Pixel,
+) -> Bool {
+  claim if result { in_ground or inner != outer }
+
+  if not (0 < count <= layers.size) { return in_ground }
+  beneath = encloses_after(layers, count - 1, in_ground, inner, outer, seen)
+  layer = layers[count - 1]
+  :cover(design) = layer.fill else return beneath
+  has_inner = layer.shape.covers(inner.x, inner.y)
+  hides = if layer.role is :charge | :ruled_charge {
+    layer.shape.covers(seen.x, seen.y)
+  } else {
+    has_inner
+  }
+
+  (beneath and not hides)
+    or (has_inner and design.encloses(inner, outer, seen))
+    or (has_inner and layer.role is :ruled_charge and not layer.shape.covers(outer.x, outer.y))
+}
+
+// Whether there's a ruled division or charge anywhere in this design.
 pub fn Design.is_ruled(self) -> Bool {
   claim result or every pixel: Pixel, other: Pixel { not @rules_off(pixel, other) }
+  claim result
+    or every inner: Pixel, outer: Pixel, seen: Pixel { not @encloses(inner, outer, seen) }
 
   :layered(ground, layers) = self else return false
   for at, layer in layers {
@@ -169,8 +206,12 @@ pub fn Design.is_ruled(self) -> Bool {
       not rules_off_after(layers, at, false, pixel, other)
     }
 
+    invariant every inner: Pixel, outer: Pixel, seen: Pixel {
+      not encloses_after(layers, at, false, inner, outer, seen)
+    }
+
     :cover(above) = layer.fill else continue
-    if layer.role is :ruled_part or above.is_ruled() { return true }
+    if layer.role is :ruled_part | :ruled_charge or above.is_ruled() { return true }
   }
 
   ground.is_ruled()
@@ -439,7 +480,5 @@ fn cut_along(shape: Shape, pixels: Mask, shield: Mask, edit seams: Seams) {
         and not (b.is_in(pixels) and a.is_in(shield) and not shape.covers(a.x, a.y)))
   }
 
-  var outside = shield.rows_near(pixels, 1)
-  outside.remove(shape.mask(outside))
-  seams.add(pixels, outside, shield.bottom)
+  seams.add(pixels, shape.outside(shield.rows_near(pixels, 1)), shield.bottom)
 }

@@ -107,7 +107,7 @@ pub fn random_design(
       } else {
         :cover(random_design(edit rng, edit sources, width, height, depth - 1))
       },
-      role: Role.all[rng.below(3)],
+      role: Role.all[rng.below(Role.all.size)],
     }
   })
 

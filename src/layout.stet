@@ -30,6 +30,7 @@ pub fn lay_out(field: Field, frame: Frame, holder: Shape) -> Design {
 }
 
 fn lay_out_charge(charge: Charge, frame: Frame, holder: Shape) -> List<Layer> {
+  role: Role = if charge.is_ruled() { :ruled_charge } else { :charge }
   var layers = List<Layer>()
   for (shape, inner_frame) in take pieces_of(charge.outline, frame) {
     coloring: Fill = match charge.coloring {
@@ -38,7 +39,7 @@ fn lay_out_charge(charge: Charge, frame: Frame, holder: Shape) -> List<Layer> {
       :counterchanged(exchange) => :exchange(exchange)
     }
 
-    layers.push(Layer { shape, fill: coloring })
+    layers.push(Layer { shape, fill: coloring, role })
   }
 
   layers

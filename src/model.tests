@@ -55,16 +55,40 @@ pub fn cuts_off(design: Design, first: (Int, Int), second: (Int, Int)) -> Bool {
   pixel_at(design, first.0, first.1).changed_by.any(shape => not is_in(shape, second.0, second.1))
 }
 
-// Whether a ruled division is seen at the first pixel, and has the second in another of its parts.
+// Whether a ruled line passes between two pixels, and is seen at the first.
 pub fn rules_off(design: Design, first: (Int, Int), second: (Int, Int)) -> Bool {
+  are_in_ruled_parts(design, first, second)
+    or ruled_charges_at(design, first, first).any(shape => not is_in(shape, second.0, second.1))
+    or ruled_charges_at(design, second, first).any(shape => not is_in(shape, first.0, first.1))
+}
+
+// Returns the shapes of the ruled charges that have a pixel, apart from those that are hidden at
+// `seen`.
+fn ruled_charges_at(design: Design, pixel: (Int, Int), seen: (Int, Int)) -> List<Shape> {
+  :layered(ground, layers) = design else return []
+  var shapes = ruled_charges_at(ground, pixel, seen)
+  for layer in layers {
+    :cover(above) = layer.fill else continue
+    (x, y) = if layer.role is :part | :ruled_part { pixel } else { seen }
+    if is_in(layer.shape, x, y) { shapes.clear() }
+    if not is_in(layer.shape, pixel.0, pixel.1) { continue }
+    if layer.role is :ruled_charge { shapes.push(layer.shape) }
+    shapes.append(ruled_charges_at(above, pixel, seen))
+  }
+
+  shapes
+}
+
+// Whether a ruled division is seen at the first pixel, and has the second in another of its parts.
+fn are_in_ruled_parts(design: Design, first: (Int, Int), second: (Int, Int)) -> Bool {
   :layered(ground, layers) = design else return false
-  var is_ruled = rules_off(ground, first, second)
+  var is_ruled = are_in_ruled_parts(ground, first, second)
   for layer in layers {
     :cover(above) = layer.fill else continue
     match (is_in(layer.shape, first.0, first.1), is_in(layer.shape, second.0, second.1)) {
-      (true, true) => is_ruled = rules_off(above, first, second)
+      (true, true) => is_ruled = are_in_ruled_parts(above, first, second)
       (false, false) => {}
-      (false, true) if layer.role is :charge => {}
+      (false, true) if layer.role is :charge | :ruled_charge => {}
       else => is_ruled = layer.role is :ruled_part
     }
   }

@@ -1,7 +1,8 @@
-// Finds the lines that ruled divisions have between their parts. The colors play no part in that.
+// Finds the lines that ruled divisions have between their parts, and ruled charges have around
+// them. The colors play no part in that.
 part proofs/ruling
 
-import ./design { Design, is_cut_off, rules_off_after }
+import ./design { Design, encloses_after, is_cut_off, rules_off_after }
 import ./erosion { erode, has_square }
 import ./mask { Mask }
 import ./pixel { Pixel }
@@ -44,7 +45,11 @@ pub spec fn Lines.keep_to_edges(self, design: Design, shield: Mask) -> Bool {
 }
 
 pub spec fn is_ruled_off(design: Design, shield: Mask, pixel: Pixel, other: Pixel) -> Bool {
-  pixel.is_in(shield) and other.is_in(shield) and design.rules_off(pixel, other)
+  pixel.is_in(shield)
+    and other.is_in(shield)
+    and (design.rules_off(pixel, other)
+      or design.encloses(pixel, other, pixel)
+      or design.encloses(other, pixel, pixel))
 }
 
 spec fn Lines.divides(self, pixel: Pixel, other: Pixel) -> Bool {
@@ -72,62 +77,91 @@ pub fn Lines.of(design: Design, shield: Mask, thickness: Size) -> Lines {
   lines
 }
 
-// `field` is the shape that the design really has, and `seen` is as much of that as no charge
-// hides. It works from the top layer down.
+// `field` is the shape that the design really has. `bare` is what no charge hides, in the field and
+// around it, since half of a charge's line can lie outside. It works from the top layer down.
 fn Lines.rule(
   edit self,
   design: Design,
   shield: Mask,
   take field: Mask,
-  take seen: Mask,
+  bare: Mask,
   whole: ProofOnly<Design>,
 ) {
-  proved require @are_begun(whole, shield), are_nested(seen, field)
+  proved require @are_begun(whole, shield), is_inside(field, shield), is_inside(bare, shield)
   proved require every a: Pixel, b: Pixel {
-    if a.is_in(seen) and b.is_in(field) and design.rules_off(a, b) {
-      is_ruled_off(whole, shield, a, b)
-    }
+    if has_edge(design, shield, field, bare, a, b) { is_ruled_off(whole, shield, a, b) }
   }
 
   claim @builds_on(old self) and @are_begun(whole, shield)
   claim every a: Pixel, b: Pixel {
-    if a.is_in(old seen) and b.is_in(old field) and design.rules_off(a, b) { @divides(a, b) }
+    if has_edge(design, shield, old field, bare, a, b) { @divides(a, b) }
   }
 
   :layered(ground, layers) = design else return
   if not design.is_ruled() { return }
   field = field.trimmed()
-  seen = seen.with_rows(field.top, field.bottom)
+  var seen = bare.rows_near(field, @thickness)
   for at, layer in reverse layers {
-    invariant @builds_on(old self) and @are_begun(whole, shield) and are_nested(seen, field)
+    invariant @builds_on(old self) and @are_begun(whole, shield)
+    invariant is_inside(field, shield) and is_inside(seen, shield)
     invariant every a: Pixel, b: Pixel {
-      if a.is_in(seen)
-          and b.is_in(field)
-          and rules_off_after(layers, at, ground.rules_off(a, b), a, b) {
+      if has_edge_after(ground, layers, at, shield, field, seen, a, b) {
         is_ruled_off(whole, shield, a, b)
-      } else if a.is_in(old seen) and b.is_in(old field) and design.rules_off(a, b) {
+      } else if has_edge(design, shield, old field, bare, a, b) {
         @divides(a, b)
       }
     }
 
     :cover(above) = layer.fill else continue
     inside = layer.shape.mask(field)
-    var seen_inside = copy inside
-    seen_inside.intersect(seen)
-    seen.remove(inside)
-    if layer.role is not :charge { field.remove(inside) }
-    if layer.role is :ruled_part {
-      @rule_side(seen_inside, field, shield, whole)
-      @rule_side(seen, inside, shield, whole)
+    if layer.role is :part | :ruled_part { field.remove(inside) }
+    if layer.role is :ruled_part { @rule_edge(inside, field, seen, shield, whole) }
+    if layer.role is :ruled_charge {
+      @rule_edge(
+        inside,
+        layer.shape.outside(shield.rows_near(inside, @thickness)),
+        seen,
+        shield,
+        whole,
+      )
     }
 
-    @rule(above, shield, inside, seen_inside, whole)
+    @rule(above, shield, inside, seen, whole)
+    if layer.role is :charge | :ruled_charge { seen = layer.shape.outside(seen) }
   }
 
   @rule(ground, shield, field, seen, whole)
 }
 
-// Adds the half of a line that lies on what's seen of one part, along its edge with another.
+// Adds what's seen of the line between two masks.
+fn Lines.rule_edge(
+  edit self,
+  first: Mask,
+  second: Mask,
+  seen: Mask,
+  shield: Mask,
+  whole: ProofOnly<Design>,
+) {
+  proved require @are_begun(whole, shield)
+  proved require every a: Pixel, b: Pixel {
+    if a.is_in(seen) and are_across(a, b, first, second) { is_ruled_off(whole, shield, a, b) }
+  }
+
+  claim @builds_on(old self) and @are_begun(whole, shield)
+  claim every a: Pixel, b: Pixel {
+    if a.is_in(seen) and are_across(a, b, first, second) { @divides(a, b) }
+  }
+
+  @rule_side(part_seen(first, seen), second, shield, whole)
+  @rule_side(part_seen(second, seen), first, shield, whole)
+}
+
+fn part_seen(take side: Mask, seen: Mask) -> Mask {
+  side.intersect(seen)
+  side
+}
+
+// Adds the half of a line that lies on what's seen of one side, along its edge with the other.
 fn Lines.rule_side(edit self, seen: Mask, other: Mask, shield: Mask, whole: ProofOnly<Design>) {
   proved require @are_begun(whole, shield)
   proved require every a: Pixel, b: Pixel {

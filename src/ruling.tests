@@ -33,6 +33,10 @@ test "a charge hides just the pixels that it covers, and an exchange hides none"
   expect middle_row(:layered(halves(), [columns(4.0, 7.0, :charge, exchange)])) == "....###....."
 }
 
+test "a ruled charge hides the line beneath it, and has one of its own" {
+  expect middle_row(:layered(halves(), [columns(3.0, 9.0, :ruled_charge)]), 2) == "..##....##.."
+}
+
 test "there's no line if one part is cut off altogether" {
   expect middle_row(:layered(halves(), [columns(0.0, 6.0, :part)])) == "............"
   expect middle_row(:layered(plain(), [columns(0.0, 6.0, each(:part, :charge), :cover(halves()))]))

@@ -74,6 +74,12 @@ pub fn Shape.mask(self, region: Mask) -> Mask {
   mask
 }
 
+// Returns those pixels of the region that aren't in this shape.
+pub fn Shape.outside(self, take region: Mask) -> Mask {
+  region.remove(@mask(region))
+  region
+}
+
 // Returns the first row that the shape may touch, and the one after its last.
 fn Shape.rows(self) -> (Int, Int) {
   claim every x: Int, y: Int {

@@ -7,10 +7,50 @@ spec fn Lines.builds_on(self, earlier: Lines) -> Bool {
   }
 }
 
-spec fn are_nested(seen: Mask, field: Mask) -> Bool {
-  field.ends_at_its_width() and every pixel: Pixel {
-    if pixel.is_in(seen) { pixel.is_in(field) }
+spec fn is_inside(mask: Mask, shield: Mask) -> Bool {
+  shield.ends_at_its_width() and every x: Int, y: Int {
+    if mask.covers(x, y) { shield.covers(x, y) }
   }
+}
+
+spec fn are_across(a: Pixel, b: Pixel, first: Mask, second: Mask) -> Bool {
+  (a.is_in(first) and b.is_in(second)) or (a.is_in(second) and b.is_in(first))
+}
+
+// Whether a design that fills this field has a ruled edge between the pixels, and `a` is seen.
+spec fn has_edge(
+  design: Design,
+  shield: Mask,
+  field: Mask,
+  seen: Mask,
+  a: Pixel,
+  b: Pixel,
+) -> Bool {
+  a.is_in(seen)
+    and ((a.is_in(field) and b.is_in(field) and design.rules_off(a, b))
+      or (a.is_in(field) and b.is_in(shield) and design.encloses(a, b, a))
+      or (b.is_in(field) and design.encloses(b, a, a)))
+}
+
+// The same, of the ground and the first `count` layers.
+spec fn has_edge_after(
+  ground: Design,
+  layers: [design.Layer],
+  count: Int,
+  shield: Mask,
+  field: Mask,
+  seen: Mask,
+  a: Pixel,
+  b: Pixel,
+) -> Bool {
+  a.is_in(seen)
+    and ((a.is_in(field)
+        and b.is_in(field)
+        and rules_off_after(layers, count, ground.rules_off(a, b), a, b))
+      or (a.is_in(field)
+        and b.is_in(shield)
+        and encloses_after(layers, count, ground.encloses(a, b, a), a, b, a))
+      or (b.is_in(field) and encloses_after(layers, count, ground.encloses(b, a, a), b, a, a)))
 }
 
 // Whether these are some of the design's lines, with room for the rest.
