@@ -580,3 +580,17 @@ test "an escutcheon in its field's color is an area of its own, unlike a roundel
     "tiny-400.png: argent in the center is too small to show its pattern (16x20 at 192,230)",
   ])
 }
+
+test "stripes and checks that are finer than a pixel get a note" with scenarios {
+  arms = """
+    (shield a (paly (of 806) or gules))
+    (shield b (barry (of 966) or gules))
+    (shield c (checky (columns 806) (rows 2) or gules))
+    (shield d (paly or gules))
+    """
+  expect_notes(arms, "-w 400", [
+    "a-400.png: paly from line 1, column 11 is hidden or too small to draw",
+    "b-400.png: barry from line 2, column 11 is hidden or too small to draw",
+    "c-400.png: checky from line 3, column 11 is hidden or too small to draw",
+  ])
+}
