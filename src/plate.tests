@@ -337,3 +337,16 @@ test "an escutcheon has no line where its field cuts it off" {
   ink = ink_of("(per-pale (field . (escutcheon (size 96) (at 100 50) .)) .)", 100, 2)
   expect List.filled_by(90, at => 5 + at).filter(x => ink.has(x, 50)) == [29, 30]
 }
+
+test "a field that's too fine is counted once for each place, and noted among the lost parts" {
+  checks = "(checky (columns 99) (rows 99) b\nc)"
+  expect notes_on("(quarterly a\n{checks}) (pale (size 100) .) (billet b (size 8))", 100) == [
+    "a from line 2, column 12 is hidden or too small to draw in 2 places",
+    "checky from line 3, column 1 is hidden or too small to draw in 2 places",
+    "b from line 3, column 32 is hidden or too small to draw in 2 places",
+    "c from line 4, column 1 is hidden or too small to draw in 2 places",
+    "b in the center is too small to show its pattern (4x8 at 48,56)",
+  ]
+  expect notes_on("a (roundel (rows 2 1) (bendy-sinister (of 99) a a))", 100)
+    == ["bendy-sinister from line 2, column 23 is hidden or too small to draw in 3 places"]
+}

@@ -1,9 +1,11 @@
 // Checks striped fields in the finished picture.
+import random
 import ./area { unmarked_areas }
 import ./drawings { count_shared, mask_where }
 import ./geometry { Vector }
 import ./mask { Mask }
-import ./samples { pixels_of }
+import ./plate { draw }
+import ./samples { pixels_of, sample_arms, sample_key }
 import ./seams { Seams }
 
 fn count_stripes(description: Str, width: Int) -> Int {
@@ -211,4 +213,60 @@ test "checks on a whole shield divide the picture's width and height, to the pix
     row = (2 * y + 1) * rows / (2 * shield.bottom)
     shield.has(x, y) and (column + row) % 2 == 0
   })
+}
+
+// Returns the number of places in which this word is noted as hidden or too small to draw.
+fn places_lost(word: Str, description: Str, width: Int) -> Int {
+  draw(sample_arms(description), sample_key(), width, 1).notes.sum(note => {
+    if note is :lost(source, copies) and source.word == word { copies } else { 0 }
+  })
+}
+
+// Returns how far a mask's pixels reach in one direction.
+fn span_of(mask: Mask, toward: Vector) -> F64 {
+  var start = F64.infinity(), end = -F64.infinity()
+  for y in 0..mask.bottom {
+    for x in 0..mask.width {
+      if not mask.has(x, y) { continue }
+      distance = F64(x) * toward.x + F64(y) * toward.y
+      (start, end) = (min(start, distance), max(end, distance))
+    }
+  }
+
+  (end - start) / toward.x.hypot(toward.y)
+}
+
+test "a field gets a note if it has more stripes than its shape has pixels, square to them" {
+  holder = each(holders())
+  part = each(parts())
+  place = Place(holder.with_field(part.arms), holder.tallness * part.tallness)
+  shape = pixels_of("a", place.with_field("a"), 200)
+  for (division, usual_count, toward) in striped_divisions(place.tallness) {
+    (word, _) = division.cut(' ')
+    span = span_of(shape, toward)
+    for (stripes, expected) in [(span - 2.0 * pixel_margin, 0), (span + 2.0 * pixel_margin, 1)] {
+      arms = place.with_field("({division.replace("{usual_count}", "{stripes.ceil()}")} a b)")
+      expect (arms, places_lost(word, arms, 200)) == (arms, expected)
+    }
+  }
+}
+
+// The billet is `width` by twice that, wherever it's put.
+test "stripes of just one pixel get no note, and any finer do, whatever lies on top" (seed: u32) {
+  var rng = random.new(seed)
+  width = 1 + rng.below(50)
+  billet = "billet (size {2 * width}) (at {100.0 * rng.float()} {100.0 * rng.float()})"
+  line = if rng.chance(0.5) { "straight" } else { "wavy" }
+  for (word, option, pixels) in [
+    ("paly", "(of N)", width),
+    ("barry", "(of N)", 2 * width),
+    ("checky", "(columns N) (rows 1)", width),
+    ("checky", "(columns 1) (rows N)", 2 * width),
+  ] {
+    for more in [0, 1, rng.below(300)] {
+      field = "({word} {line} {option.replace("N", "{pixels + more}")} a b)"
+      arms = ". ({billet} {field}) (pale (size {50 * rng.below(3)}) c)"
+      expect (arms, places_lost(word, arms, 100)) == (arms, min(more, 1))
+    }
+  }
 }
