@@ -58,6 +58,7 @@ None.
   odd number of fields. There the first `ruled` asks for the line.
 - `bendy` and `bendy-sinister` run parallel to a diagonal of the enclosing rectangle, but no line of
   theirs need lie on it.
+- A striped field on a shape with no breadth gets the note for fine stripes, even if it has just one.
 - `repeats` counts along the enclosing rectangle's shorter side.
 - A line whose waves would be shorter than a pixel is drawn straight.
 - Notched and indented lines are straight near a chevron's peak, and near the middle of a cross, a

@@ -131,6 +131,8 @@ mistake in the key.
   gets no note.
 - A color or a counterchange that's left with four pixels or fewer is flagged by its line in the
   arms, since it may not be in the picture at all.
+- So is a striped field or `checky` whose stripes, columns or rows are less than a pixel broad,
+  measured square to them, whatever lies on top. It may print as fewer and broader stripes.
 - A line that's too fine to see gets no note. Waves or teeth that are shorter than a pixel are drawn
   straight, and those of a few pixels are lost in the outline.
 
@@ -156,11 +158,12 @@ for every layout, key, width and outline on which it finishes.
   color and the smallest rectangle around it. No other area is called too small.
 - A color or a counterchange of the layout has a note if it's left with no pixel at all. One that's
   drawn in several places is proved to have a note only if it's lost in every one.
+- A field whose stripes were found to be finer than a pixel has a note. Measuring them is only
+  tested.
 
 A piece can still be too small to read and get no note. In these proofs, an *area* is all the pixels
 of one color that are joined side to side before hatching, with no ruled line or counterchange's
 edge between them. So a small piece counts as part of any large area that it touches in that way.
-And stripes that are finer than a pixel can merge into broad ones.
 
 Two things are proved of the command itself:
 

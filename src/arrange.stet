@@ -38,8 +38,8 @@ pub fn arrange_groups(take field: Field, model: Frame, picture: Frame) -> Field 
 fn arrange_field(edit field: Field, frame: Frame, holder: Shape, whole: Room, step: Step) {
   match edit field {
     :plain(_, _) => {}
-    :divided(division, line, _, parts) => {
-      cut = divide(division, line, frame, holder)
+    :divided(division, line, _, parts, _) => {
+      cut = divide(division, line, frame, holder).cut
       for at, edit part in parts {
         if not part.has_group() { continue }
         room = part_of(copy whole, cut, at)

@@ -156,7 +156,7 @@ fn Reader.divided_field(edit self, take form: Form) -> Field {
     fail form.mistake("{form.name} takes two fields")
   }
 
-  :divided(division, line, is_ruled, parts)
+  :divided(division, line, is_ruled, parts, source_of(form))
 }
 
 fn source_of(form: Form) -> Source { Source { word: form.name, position: form.position } }

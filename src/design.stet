@@ -26,7 +26,7 @@ pub type Fill = cover(Design) | exchange(Exchange)
 
 pub data Exchange { first: Size, second: Size, source: Source }
 
-// The word in the arms that asked for a color or an exchange.
+// The word in the arms that asked for a color, an exchange or a division.
 pub data Source { word: Text, position: Position }
 
 // The color that a painter would give this pixel, who worked from the ground up.

@@ -1,7 +1,7 @@
 // Works out which part of a divided field lies where.
 import ./arms { Division }
 import ./geometry { Frame }
-import ./line { Course, Line }
+import ./line { Course, Line, Stripes }
 import ./shape { Ring, Shape }
 
 // A part is named by its position among the field's parts.
@@ -25,16 +25,19 @@ pub fn part_frame(division: Division, part: Int, frame: Frame) -> Frame {
   }
 }
 
-pub fn divide(division: Division, line: Line, frame: Frame, holder: Shape) -> Cut {
+pub data Divided { cut: Cut, is_too_fine: Bool = false }
+
+pub fn divide(division: Division, line: Line, frame: Frame, holder: Shape) -> Divided {
   match division {
-    :halves(course) => split(:rings([line.first_side(course, frame)]), 0, 1)
-    :per_chevron => split(line.above_chevron(frame), 0, 1)
-    :stripes(course, count) => alternate(line.stripes(course, frame, holder, count))
-    :checks(columns, rows) => alternate(
-      line.stripes(:pale, frame, holder, columns) + line.stripes(:fess, frame, holder, rows)
-    )
-    :quarterly => quarter(:fess, :pale, line, frame)
-    :per_saltire => quarter(:bend_sinister, :bend, line, frame)
+    :halves(course) => Divided { cut: split(:rings([line.first_side(course, frame)]), 0, 1) }
+    :per_chevron => Divided { cut: split(line.above_chevron(frame), 0, 1) }
+    :stripes(course, count) => alternate([line.stripes(course, frame, holder, count)])
+    :checks(columns, rows) => alternate([
+      line.stripes(:pale, frame, holder, columns),
+      line.stripes(:fess, frame, holder, rows),
+    ])
+    :quarterly => Divided { cut: quarter(:fess, :pale, line, frame) }
+    :per_saltire => Divided { cut: quarter(:bend_sinister, :bend, line, frame) }
   }
 }
 
@@ -49,6 +52,10 @@ fn quarter(first: Course, second: Course, line: Line, frame: Frame) -> Cut {
 }
 
 // Changes parts at each cut. The piece that's on the first side of them all gets the first part.
-fn alternate(take cuts: List<Ring>) -> Cut {
-  if cuts.size % 2 == 1 { split(:rings(cuts), 0, 1) } else { split(:rings(cuts), 1, 0) }
+fn alternate(take sets: List<Stripes>) -> Divided {
+  is_too_fine = sets.any(stripes => stripes.are_too_fine)
+  var cuts = List<Ring>()
+  for stripes in take sets { cuts.append(stripes.sides) }
+  cut = if cuts.size % 2 == 1 { split(:rings(cuts), 0, 1) } else { split(:rings(cuts), 1, 0) }
+  Divided { cut, is_too_fine }
 }

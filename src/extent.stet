@@ -33,6 +33,8 @@ pub fn Extent.of_shape(shape: Shape, frame: Frame, direction: Vector) -> Extent?
   Extent { middle: (start + end) / 2.0, span: end - start }
 }
 
+pub fn Extent.is_less_than(self, pixels: Int) -> Bool { @span < F64(pixels) - hairline }
+
 // From here on, x is the distance from the frame's center in the direction that's being measured.
 type Edge { from: Vector, to: Vector }
 

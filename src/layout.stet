@@ -1,41 +1,56 @@
 // Works out the shapes of a coat of arms for one size.
 import ./arms { Arrangement, Charge, Field, Group, Outline }
-import ./design { Design, Fill, Layer, Role }
-import ./division { Cut, divide, part_frame }
+import ./design { Design, Fill, Layer, Role, Source }
+import ./division { Cut, Divided, divide, part_frame }
 import ./figure { Figure }
 import ./geometry { Frame, Vector }
 import ./shape { Shape }
 
+// `too_fine` has each field whose stripes are finer than a pixel, once for every place that it's
+// in.
+pub data Layout { design: Design, too_fine: List<Source> }
+
 // The holder is the outline of the nearest shield or figure that the field is on. The field's
 // groups have already been arranged.
-pub fn lay_out(field: Field, frame: Frame, holder: Shape) -> Design {
+pub fn Layout.of(field: Field, frame: Frame, holder: Shape) -> Layout {
+  var too_fine = List<Source>()
+  design = lay_out(field, frame, holder, edit too_fine)
+  Layout { design, too_fine }
+}
+
+fn lay_out(field: Field, frame: Frame, holder: Shape, edit too_fine: List<Source>) -> Design {
   match field {
     :plain(color, source) => :plain(color, source)
-    :divided(division, line, is_ruled, parts) => {
+    :divided(division, line, is_ruled, parts, source) => {
       designs = List.filled_by(
         parts.size,
-        at => lay_out(parts[at], part_frame(division, at, frame), holder),
+        at => lay_out(parts[at], part_frame(division, at, frame), holder, edit too_fine),
       )
-      fill(
-        divide(division, line, frame, holder),
-        designs,
-        if is_ruled { :ruled_part } else { :part },
-      )
+      Divided { cut, is_too_fine } = divide(division, line, frame, holder)
+      if is_too_fine { too_fine.push(source) }
+      fill(cut, designs, if is_ruled { :ruled_part } else { :part })
     }
     :charged(ground, charges) => :layered(
-      lay_out(ground, frame, holder),
-      charges.flat_map(charge => lay_out_charge(charge, frame, holder)),
+      lay_out(ground, frame, holder, edit too_fine),
+      charges.flat_map(charge => lay_out_charge(charge, frame, holder, edit too_fine)),
     )
   }
 }
 
-fn lay_out_charge(charge: Charge, frame: Frame, holder: Shape) -> List<Layer> {
+fn lay_out_charge(
+  charge: Charge,
+  frame: Frame,
+  holder: Shape,
+  edit too_fine: List<Source>,
+) -> List<Layer> {
   role: Role = if charge.is_ruled() { :ruled_charge } else { :charge }
   var layers = List<Layer>()
   for (shape, inner_frame) in take pieces_of(charge.outline, frame) {
     coloring: Fill = match charge.coloring {
-      :own(field) if charge.outline is :band(_, _, _) => :cover(lay_out(field, inner_frame, holder))
-      :own(field) => :cover(lay_out(field, inner_frame, shape))
+      :own(field) => {
+        inner_holder = if charge.outline is :band(_, _, _) { holder } else { shape }
+        :cover(lay_out(field, inner_frame, inner_holder, edit too_fine))
+      }
       :counterchanged(exchange) => :exchange(exchange)
     }
 

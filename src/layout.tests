@@ -10,7 +10,7 @@ fn grid(description: Str, width: Int = 4, height: Int = 4) -> Text {
     height: F64(height),
   }
 
-  design = lay_out(arms.field, frame, :rings([frame.outline()]))
+  design = Layout.of(arms.field, frame, :rings([frame.outline()])).design
   rows = List.filled_by(
     height,
     y => List.filled_by(width, x => arms.colors[model.color_at(design, x, y)]),

@@ -56,9 +56,13 @@ pub fn Line.first_side(self, course: Course, frame: Frame, offset: F64 = 0.0) ->
   @left_side(frame.center.moved(along.turned_left(), offset), along, frame)
 }
 
-// Returns the first side of each line between `count` equal stripes, which together span as much of
-// the holder as is in the frame.
-pub fn Line.stripes(self, course: Course, frame: Frame, holder: Shape, count: Int) -> List<Ring> {
+// `sides` has the first side of each line between two stripes. If those are less than a pixel
+// broad, they're too fine, since pixels would catch only some, and could show fewer and broader
+// ones.
+pub data Stripes { sides: List<Ring>, are_too_fine: Bool }
+
+// Returns `count` equal stripes, which together span as much of the holder as is in the frame.
+pub fn Line.stripes(self, course: Course, frame: Frame, holder: Shape, count: Int) -> Stripes {
   require count > 0
 
   across = course.direction(frame).turned_left()
@@ -66,7 +70,7 @@ pub fn Line.stripes(self, course: Course, frame: Frame, holder: Shape, count: In
   // A frame can miss its holder, and its field still be seen in the waves of its edge.
   extent = Extent.of_shape(holder, frame, across) else Extent.of_frame(frame, across)
   edge = @as_edge(extent.span / F64(count))
-  List.filled_by(
+  sides = List.filled_by(
     count - 1,
     at => edge.first_side(
       course,
@@ -74,6 +78,7 @@ pub fn Line.stripes(self, course: Course, frame: Frame, holder: Shape, count: In
       extent.middle + extent.span * (F64(at + 1) / F64(count) - 0.5),
     ),
   )
+  Stripes { sides, are_too_fine: extent.is_less_than(count) }
 }
 
 // Returns what's above a chevron, whose arms are moved `offset` pixels upward and outward, with a

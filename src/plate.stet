@@ -7,7 +7,7 @@ import ./design { Design, Source, is_cut_off }
 import ./engraving { Hatching, engrave, is_clear, needs_note }
 import ./geometry { Frame, Vector, Width, shield_outline }
 import ./key { Key }
-import ./layout { lay_out }
+import ./layout { Layout }
 import ./mask { Mask }
 import ./note { Note }
 import ./pixel { Pixel }
@@ -98,8 +98,13 @@ pub fn draw(arms: Arms, key: Key, width: Width, line: Size) -> Plate {
     }
   }
 
+  // So does a field whose stripes are finer than a pixel, whatever lies on it.
+  claim every field in layout_of(arms, width).too_fine {
+    any note in result.notes { note is :lost(source, _) and source == field }
+  }
+
   shield = fill_rings([shield_outline(frame_of(width))], width, 0, height_of(width))
-  design = design_of(arms, width)
+  Layout { design, too_fine } = layout_of(arms, width)
   var lines = Lines.of(design, shield, line)
   var canvas = Canvas.new(shield, arms.colors.size)
   lost = design.paint(edit canvas, edit lines.seams)
@@ -113,7 +118,7 @@ pub fn draw(arms: Arms, key: Key, width: Width, line: Size) -> Plate {
   }
 
   engraving = engrave(canvas, hatchings, lines)
-  var notes = notes_on_lost_parts(lost)
+  var notes = notes_on_lost_parts(lost + too_fine)
   note_small_areas(edit notes, arms.colors, engraving.small_areas)
   Plate { ink: engraving.ink, notes, canvas: proof_only(canvas), lines: proof_only(lines) }
 }
@@ -166,8 +171,10 @@ fn frame_of(width: Width) -> Frame {
   }
 }
 
-pub fn design_of(arms: Arms, width: Width) -> Design {
+pub fn design_of(arms: Arms, width: Width) -> Design { layout_of(arms, width).design }
+
+fn layout_of(arms: Arms, width: Width) -> Layout {
   frame = frame_of(width)
   field = arrange_groups(arms.field, frame_of(model_width), frame)
-  lay_out(field, frame, :rings([shield_outline(frame)]))
+  Layout.of(field, frame, :rings([shield_outline(frame)]))
 }

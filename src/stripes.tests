@@ -245,7 +245,8 @@ test "a field gets a note if it has more stripes than its shape has pixels, squa
     (word, _) = division.cut(' ')
     span = span_of(shape, toward)
     for (stripes, expected) in [(span - 2.0 * pixel_margin, 0), (span + 2.0 * pixel_margin, 1)] {
-      arms = place.with_field("({division.replace("{usual_count}", "{stripes.ceil()}")} a b)")
+      arms =
+        place.with_field("({division.replace("{usual_count}", "{stripes.floor() + 1.0}")} a b)")
       expect (arms, places_lost(word, arms, 200)) == (arms, expected)
     }
   }
