@@ -594,3 +594,15 @@ test "stripes and checks that are finer than a pixel get a note" with scenarios 
     "c-400.png: checky from line 3, column 11 is hidden or too small to draw",
   ])
 }
+
+test "a column counts the characters of all the shields before it on its line" with scenarios {
+  with_tool(() => {
+    write_file("key", "(or blank) (gules solid)")
+    write_file(
+      "arms",
+      "; exported\n(shield müller or) (shield señor gules) (shield c (per-pale or vair))\n",
+    )
+    expect run_command("arms -k key -w 400 -o out")
+      == refused("arms:2:64: the key has no color named vair")
+  })
+}
