@@ -1,3 +1,4 @@
+import random
 import ./mistakes { mistake_in }
 
 fn refusal(text: Str) -> Text {
@@ -57,4 +58,24 @@ test "every kind of line ending gives the same forms, at the same places" (piece
   other = text.replace("\n", each("\r\n", "\r"))
   expect refusal(other) == refusal(text)
   if refusal(text) == "no mistake" { expect parse(other) == parse(text) }
+}
+
+fn places_in(forms: [Form]) -> List<Position> {
+  forms.flat_map(form => [form.position] + places_in(form.arguments))
+}
+
+test "every form is placed by the lines and characters before it" (seed: u32) {
+  gaps: List<Str> = [" ", "\t ", "\n", " \n\n  ", "; é \u{1f6e1} (\n"]
+  starts: List<Str> = ["or", "tenné", "\u{1f6e1}", "(fess", "( 紋章", "(\nfess"]
+  var rng = random.new(seed), text = "", depth = 0, expected = List<Position>()
+  for _ in 0..rng.below(40) {
+    expected.push(scan.position(text, text.size))
+    start = starts[rng.below(starts.size)]
+    if start.starts_with("(") { depth += 1 }
+    closed = rng.below(depth + 1)
+    depth -= closed
+    text.add("{start}{")".repeat(closed)}{gaps[rng.below(gaps.size)]}")
+  }
+
+  expect places_in(parse(text + ")".repeat(depth))) == expected
 }

@@ -29,3 +29,11 @@ def expect_as_quick(name, items, separator):
 
 
 expect_as_quick("arms", [f"(shield s{n} (per-pale ruled {COATS}))" for n in range(20_000)], " ")
+
+# The same goes for any long run of forms: in a key or in arms, in a list or not, and in any script.
+for separator in [" ", "\t", ""]:
+    for word in ["s", "señor", "紋章"]:
+        expect_as_quick("arms", [f"(shield {word}{n} argent)" for n in range(40_000)], separator)
+        expect_as_quick("key", [f"({word}{n} blank)" for n in range(40_000)], separator)
+for separator in [" ", "\t"]:
+    expect_as_quick("key", ["(tall (tile"] + ["#..#"] * 200_000 + ["))"], separator)
