@@ -24,14 +24,30 @@ fn normalized(file: Str) -> Text {
 
 pub fn parse(file: Str) -> List<Form> {
   text = normalized(file)
-  lines = scan.LineIndex.new(text)
-  var input = scan.new(text, scan.Comments { line: ";" }), forms = List<Form>()
-  while input.skip_to_token() is not none { forms.push(parse_form(edit input, lines, 0)) }
+  var input = scan.new(text, scan.Comments { line: ";" }), mark = Mark {}, forms = List<Form>()
+  while input.skip_to_token() is not none { forms.push(parse_form(edit input, edit mark, 0)) }
   forms
 }
 
-fn parse_form(edit input: scan.Scanner, lines: scan.LineIndex, depth: Int) -> Form {
-  position = lines.position(input.offset())
+// The last place that was worked out. The next is counted from there, since a line can be very
+// long.
+type Mark { offset: Size = 0, position: Position = Position { line: 1, column: 1 } }
+
+fn Mark.advance_to(edit self, input: scan.Scanner) -> Position {
+  for c in input.text_since(@offset).chars {
+    if c == '\n' {
+      @position = Position { line: @position.line + 1, column: 1 }
+    } else {
+      @position.column += 1
+    }
+  }
+
+  @offset = input.offset()
+  @position
+}
+
+fn parse_form(edit input: scan.Scanner, edit mark: Mark, depth: Int) -> Form {
+  position = mark.advance_to(input)
   is_list = input.eat("(")
   _ = input.skip_to_token()
   name = input.eat_chars_while(c => not c.is_space() and c is not '(' | ')' | ';')
@@ -47,7 +63,7 @@ fn parse_form(edit input: scan.Scanner, lines: scan.LineIndex, depth: Int) -> Fo
 
   while not input.eat_token(")") {
     if input.skip_to_token() is none { fail form.mistake("this ( is never closed") }
-    form.arguments.push(parse_form(edit input, lines, depth + 1))
+    form.arguments.push(parse_form(edit input, edit mark, depth + 1))
   }
 
   form
