@@ -134,6 +134,11 @@ fn find_small_areas(
 
   prove every pixel: Pixel {
     pixel.is_in(interior) == has_room(canvas, color, pixel, side, lines)
+  } by {
+    (left, top) = (pixel.x - side / 2, pixel.y - side / 2)
+    if side > 1 {
+      a_square_is_made_of_blocks(old interior, lines.seams, left, top, side)
+    }
   }
 
   prove every pixel: Pixel {
@@ -144,6 +149,27 @@ fn find_small_areas(
   }
 
   without_tips(unmarked_areas(plane, lines.seams, interior), plane, lines.seams)
+}
+
+proof fn a_square_is_made_of_blocks(mask: Mask, seams: Seams, left: Int, top: Int, side: Int) {
+  require side > 1
+  claim if (every y in top + 1..top + side, x in left + 1..left + side {
+    seams.has_block(mask, x, y)
+  }) {
+    every y in top..top + side, x in left..left + side {
+      mask.covers(x, y)
+        and (x == left or not seams.left.covers(x, y))
+        and (y == top or not seams.above.covers(x, y))
+    }
+  } by {
+    prove every y in top..top + side, x in left..left + side {
+      mask.covers(x, y)
+        and (x == left or not seams.left.covers(x, y))
+        and (y == top or not seams.above.covers(x, y))
+    } by {
+      prove seams.has_block(mask, max(x, left + 1), max(y, top + 1))
+    }
+  }
 }
 
 fn without_tips(areas: [Area], plane: Mask, seams: Seams) -> List<Area> {

@@ -96,6 +96,11 @@ pub fn Mask.with_rows(self, top: Size, bottom: Size) -> Mask {
 
 // Returns as many of this mask's rows as are within `margin` of the other one's.
 pub fn Mask.rows_near(self, other: Mask, margin: Size) -> Mask {
+  claim result.width == @width
+  claim every x: Int, y: Int {
+    result.covers(x, y) == (@covers(x, y) and other.top - margin <= y < other.bottom + margin)
+  }
+
   @with_rows(max(other.top - margin, @top), min(other.bottom + margin, @bottom))
 }
 

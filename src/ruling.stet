@@ -2,11 +2,12 @@
 // them. The colors play no part in that.
 part proofs/ruling
 
-import ./design { Design, encloses_after, is_cut_off, rules_off_after }
+import ./design { Design, Layer, encloses_after, is_cut_off, rules_off_after }
 import ./erosion { erode, has_square }
 import ./mask { Mask }
 import ./pixel { Pixel }
 import ./seams { Seams }
+import ./shape { Shape }
 
 // A picture's outlines, apart from what its colors decide. `ruled` has the pixels of the ruled
 // lines, and may have some of the rim's.
@@ -101,6 +102,12 @@ fn Lines.rule(
   if not design.is_ruled() { return }
   field = field.trimmed()
   var seen = bare.rows_near(field, @thickness)
+  prove every a: Pixel, b: Pixel {
+    if a.is_in(bare) and not a.is_in(seen) {
+      not a.is_in(field) and (@divides(a, b) or not b.is_in(field))
+    }
+  }
+
   for at, layer in reverse layers {
     invariant @builds_on(old self) and @are_begun(whole, shield)
     invariant is_inside(field, shield) and is_inside(seen, shield)
@@ -112,25 +119,86 @@ fn Lines.rule(
       }
     }
 
-    :cover(above) = layer.fill else continue
-    inside = layer.shape.mask(field)
-    if layer.role is :part | :ruled_part { field.remove(inside) }
-    if layer.role is :ruled_part { @rule_edge(inside, field, seen, shield, whole) }
-    if layer.role is :ruled_charge {
-      @rule_edge(
-        inside,
-        layer.shape.outside(shield.rows_near(inside, @thickness)),
-        seen,
-        shield,
-        whole,
-      )
+    spec field_before = field
+    spec seen_before = seen
+    @rule_layer(layer, shield, edit field, edit seen, whole)
+    prove every a: Pixel, b: Pixel {
+      has_edge_after(ground, layers, at + 1, shield, field_before, seen_before, a, b)
+        == (has_edge_after(ground, layers, at, shield, field, seen, a, b)
+          or layer_has_edge(layer, shield, field_before, seen_before, a, b))
     }
-
-    @rule(above, shield, inside, seen, whole)
-    if layer.role is :charge | :ruled_charge { seen = layer.shape.outside(seen) }
   }
 
   @rule(ground, shield, field, seen, whole)
+}
+
+// Adds the lines around a layer and on it, and leaves the masks as they are beneath it.
+fn Lines.rule_layer(
+  edit self,
+  layer: Layer,
+  shield: Mask,
+  edit field: Mask,
+  edit seen: Mask,
+  whole: ProofOnly<Design>,
+) {
+  proved require @are_begun(whole, shield), is_inside(field, shield), is_inside(seen, shield)
+  proved require every a: Pixel, b: Pixel {
+    if layer_has_edge(layer, shield, field, seen, a, b) { is_ruled_off(whole, shield, a, b) }
+  }
+
+  claim @builds_on(old self) and @are_begun(whole, shield)
+  claim every a: Pixel, b: Pixel {
+    if layer_has_edge(layer, shield, old field, old seen, a, b) { @divides(a, b) }
+  }
+
+  claim every x: Int, y: Int {
+    is_covered = layer.fill is :cover(_) and layer.shape.covers(x, y)
+    is_part = layer.role is :part | :ruled_part
+    field.covers(x, y) == ((old field).covers(x, y) and not (is_covered and is_part))
+      and seen.covers(x, y) == ((old seen).covers(x, y) and not (is_covered and not is_part))
+  }
+
+  :cover(above) = layer.fill else return
+  inside = layer.shape.mask(field)
+  if layer.role is :part | :ruled_part { field.remove(inside) }
+  prove every a: Pixel, b: Pixel {
+    layer_has_edge(layer, shield, old field, seen, a, b)
+      == (has_edge(above, shield, inside, seen, a, b)
+        or a.is_in(seen) and match layer.role {
+          :ruled_part => are_across(a, b, inside, field)
+          :ruled_charge => are_astride(a, b, layer.shape, inside, shield)
+          :part | :charge => false
+        })
+  }
+
+  if layer.role is :ruled_part { @rule_edge(inside, field, seen, shield, whole) }
+  if layer.role is :ruled_charge { @rule_around(layer.shape, inside, seen, shield, whole) }
+  @rule(above, shield, inside, seen, whole)
+  if layer.role is :charge | :ruled_charge { seen.remove(layer.shape.mask(seen)) }
+}
+
+// Adds what's seen of the line along a shape's own edge. `inside` is as much as is in its field.
+fn Lines.rule_around(
+  edit self,
+  shape: Shape,
+  inside: Mask,
+  seen: Mask,
+  shield: Mask,
+  whole: ProofOnly<Design>,
+) {
+  proved require @are_begun(whole, shield), shield.ends_at_its_width()
+  proved require every a: Pixel, b: Pixel {
+    if a.is_in(seen) and are_astride(a, b, shape, inside, shield) {
+      is_ruled_off(whole, shield, a, b)
+    }
+  }
+
+  claim @builds_on(old self) and @are_begun(whole, shield)
+  claim every a: Pixel, b: Pixel {
+    if a.is_in(seen) and are_astride(a, b, shape, inside, shield) { @divides(a, b) }
+  }
+
+  @rule_edge(inside, shape.outside(shield.rows_near(inside, @thickness)), seen, shield, whole)
 }
 
 // Adds what's seen of the line between two masks.

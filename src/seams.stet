@@ -94,6 +94,27 @@ fn keep_blocks_in_row(edit row: [u64], edit pairs: [u64], left: [u64], above: [u
   }
 
   for at in reverse 0..row.size {
+    invariant every next in 0..at {
+      row[next] == (old row)[next] and pairs[next] == (old pairs)[next]
+    }
+
+    invariant every done in at..row.size, bit in 0..64 {
+      x = 64 * done + bit
+      has_bit(pairs[done], bit)
+        == (has_bit((old row)[done], bit)
+          and row_covers(old row, x - 1)
+          and not has_bit(left[done], bit))
+    }
+
+    invariant every done in at..row.size, bit in 0..64 {
+      x = 64 * done + bit
+      has_bit(row[done], bit)
+        == (has_bit(pairs[done], bit)
+          and has_bit((old pairs)[done], bit)
+          and not has_bit(above[done], bit)
+          and not row_covers(above, x - 1))
+    }
+
     pair = row[at] & moved_right(row[at], row.get(at - 1) else 0) & ~left[at]
     row[at] = pair & pairs[at] & ~above[at] & ~moved_right(above[at], above.get(at - 1) else 0)
     pairs[at] = pair

@@ -76,6 +76,11 @@ pub fn Shape.mask(self, region: Mask) -> Mask {
 
 // Returns those pixels of the region that aren't in this shape.
 pub fn Shape.outside(self, take region: Mask) -> Mask {
+  proved require region.ends_at_its_width()
+  claim every x: Int, y: Int {
+    result.covers(x, y) == ((old region).covers(x, y) and not @covers(x, y))
+  }
+
   region.remove(@mask(region))
   region
 }

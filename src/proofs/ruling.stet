@@ -8,13 +8,18 @@ spec fn Lines.builds_on(self, earlier: Lines) -> Bool {
 }
 
 spec fn is_inside(mask: Mask, shield: Mask) -> Bool {
-  shield.ends_at_its_width() and every x: Int, y: Int {
+  mask.width == shield.width and shield.ends_at_its_width() and every x: Int, y: Int {
     if mask.covers(x, y) { shield.covers(x, y) }
   }
 }
 
 spec fn are_across(a: Pixel, b: Pixel, first: Mask, second: Mask) -> Bool {
   (a.is_in(first) and b.is_in(second)) or (a.is_in(second) and b.is_in(first))
+}
+
+spec fn are_astride(a: Pixel, b: Pixel, shape: Shape, inside: Mask, shield: Mask) -> Bool {
+  (a.is_in(inside) and b.is_in(shield) and not shape.covers(b.x, b.y))
+    or (b.is_in(inside) and a.is_in(shield) and not shape.covers(a.x, a.y))
 }
 
 // Whether a design that fills this field has a ruled edge between the pixels, and `a` is seen.
@@ -51,6 +56,29 @@ spec fn has_edge_after(
         and b.is_in(shield)
         and encloses_after(layers, count, ground.encloses(a, b, a), a, b, a))
       or (b.is_in(field) and encloses_after(layers, count, ground.encloses(b, a, a), b, a, a)))
+}
+
+// The same, of the edges around one layer and on it.
+spec fn layer_has_edge(
+  layer: Layer,
+  shield: Mask,
+  field: Mask,
+  seen: Mask,
+  a: Pixel,
+  b: Pixel,
+) -> Bool {
+  :cover(design) = layer.fill else return false
+  (covers_a, covers_b) = (layer.shape.covers(a.x, a.y), layer.shape.covers(b.x, b.y))
+  (has_a, has_b) = (covers_a and a.is_in(field), covers_b and b.is_in(field))
+  a.is_in(seen)
+    and ((has_a and has_b and design.rules_off(a, b))
+      or (has_a and b.is_in(shield) and design.encloses(a, b, a))
+      or (has_b and design.encloses(b, a, a))
+      or match layer.role {
+        :ruled_part => a.is_in(field) and b.is_in(field) and covers_a != covers_b
+        :ruled_charge => (has_a and b.is_in(shield) and not covers_b) or (has_b and not covers_a)
+        :part | :charge => false
+      })
 }
 
 // Whether these are some of the design's lines, with room for the rest.
