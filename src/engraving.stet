@@ -161,14 +161,6 @@ proof fn a_square_is_made_of_blocks(mask: Mask, seams: Seams, left: Int, top: In
         and (x == left or not seams.left.covers(x, y))
         and (y == top or not seams.above.covers(x, y))
     }
-  } by {
-    prove every y in top..top + side, x in left..left + side {
-      mask.covers(x, y)
-        and (x == left or not seams.left.covers(x, y))
-        and (y == top or not seams.above.covers(x, y))
-    } by {
-      prove seams.has_block(mask, max(x, left + 1), max(y, top + 1))
-    }
   }
 }
 

@@ -102,14 +102,8 @@ fn Lines.rule(
   if not design.is_ruled() { return }
   field = field.trimmed()
   var seen = bare.rows_near(field, @thickness)
-  prove every a: Pixel, b: Pixel {
-    if a.is_in(bare) and not a.is_in(seen) {
-      not a.is_in(field) and (@divides(a, b) or not b.is_in(field))
-    }
-  }
 
   for at, layer in reverse layers {
-    invariant @builds_on(old self) and @are_begun(whole, shield)
     invariant is_inside(field, shield) and is_inside(seen, shield)
     invariant every a: Pixel, b: Pixel {
       if has_edge_after(ground, layers, at, shield, field, seen, a, b) {

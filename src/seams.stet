@@ -50,7 +50,6 @@ pub fn Seams.keep_blocks(self, edit mask: Mask) {
   blank = List.filled(mask.stride(), u64(0))
   var pairs = copy blank
   for y in mask.top..mask.bottom {
-    invariant mask.has_bounds_of(old mask)
     invariant every x: Int { row_covers(pairs, x) == @has_pair(old mask, x, y - 1) }
     invariant every x: Int, row: Int {
       mask.covers(x, row)
@@ -94,10 +93,6 @@ fn keep_blocks_in_row(edit row: [u64], edit pairs: [u64], left: [u64], above: [u
   }
 
   for at in reverse 0..row.size {
-    invariant every next in 0..at {
-      row[next] == (old row)[next] and pairs[next] == (old pairs)[next]
-    }
-
     invariant every done in at..row.size, bit in 0..64 {
       x = 64 * done + bit
       has_bit(pairs[done], bit)
