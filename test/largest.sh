@@ -67,6 +67,14 @@ awk 'BEGIN {
 "$PROGRAM" arms -k key -w 2000 -o out > notes
 test "$(grep -c 'gules in .* is too small to show its pattern' notes)" -eq 9998
 
+# As many counterchanges, or escutcheons of their field's color, are each an area of their own.
+mv arms strewn
+for change in 's/gules/(counterchanged argent gules)/' 's/billet/escutcheon/; s/gules/argent/'; do
+  sed "$change" strewn > arms
+  "$PROGRAM" arms -k key -w 2000 -o out > notes
+  test "$(grep -c 'is too small to show its pattern' notes)" -eq 9998
+done
+
 # A group has to find its room among nearly as many figures as a shield can have.
 awk 'BEGIN {
   printf "(shield crowded argent (roundel (size 0.6)"
