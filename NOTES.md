@@ -1,7 +1,9 @@
 # Notes
 
 ## Open questions
-None.
+- **Where a charge's field cuts it off, is that cut part of the charge's edge?** The ticket doesn't
+  say. Here it isn't. So an escutcheon has no line along the cut, and a counterchanged piece joins
+  any area of its color that lies beyond it, as any other charge would.
 
 ## Rules that must always hold
 1. Every pixel inside the shield has exactly one color before hatching, and none outside has any.
@@ -35,8 +37,7 @@ None.
 - A counterchange leaves a third color beneath it alone.
 - A counterchanged charge's edge is covered wherever the pixel just inside it is. Another
   counterchange covers nothing.
-- A charge is cut off at the edge of the field that it's on. That cut isn't the charge's own edge,
-  so it ends no area, and an escutcheon has no line along it.
+- A charge is cut off at the edge of the field that it's on.
 - Where an escutcheon's own edge runs along its field's, the outer half of its line lies outside
   that field.
 - A figure that isn't a group is centered unless it's placed. Its size is 50 by default, or 28 if it

@@ -119,9 +119,10 @@ mistake in the key.
 ## What's flagged
 
 - An area of one color is too small unless a square the size of its pattern's repeat fits in it,
-  clear of the outlines. A blank or solid color needs room for the largest repeat in the key. One
-  pixel that touches a larger area of its color at a corner counts as that area's tip. Where two
-  edges graze each other, a speck may stand further off than that, and it's then flagged.
+  clear of the outlines and of any edge that ends an area. A blank or solid color needs room for the
+  largest repeat in the key. One pixel that touches a larger area of its color at a corner counts as
+  that area's tip. Where two edges graze each other, a speck may stand further off than that, and
+  it's then flagged.
 - A ruled line is an outline, and an area ends at it, so each side is judged by itself. With
   `--line 0`, ruling changes neither the picture nor the notes.
 - An area also ends at a counterchanged charge's edge, wherever no later charge covers that edge, at
@@ -152,8 +153,8 @@ for every layout, key, width and outline on which it finishes.
 - A ruled line is unbroken. Wherever two parts of a ruled division meet, and all along an
   escutcheon's own edge, each side has its half of an outline, unless a charge hides it. Ruling inks
   no other pixel.
-- An area ends at a ruled line, and at a counterchange's edge wherever that's seen to change a
-  pixel's color. It's cut nowhere else.
+- An area ends at a ruled line, unless `--line` is 0. It ends at a counterchange's edge wherever that
+  changes a pixel that no later charge covers. It's cut nowhere else.
 - Every area that's too small, by the first three rules under "What's flagged", has a note with its
   color and the smallest rectangle around it. No other area is called too small.
 - A color or a counterchange of the layout has a note if it's left with no pixel at all. One that's
@@ -201,7 +202,8 @@ The rest is only tested:
 A thousand shields at 1,200 pixels take a few seconds. One with seven colors at the largest width
 takes about 8 seconds and 1.8 GB, and one with 6,000 parts at 8,000 pixels about half a minute.
 Ruling adds about 3 seconds and 0.5 GB at the largest width, and doubles the memory that deeply
-nested charges take.
+nested charges take. An escutcheon counts as ruling, so 9,999 large ones on top of each other take
+half a minute at 2,000 pixels.
 
 Thousands of stripes in many parts are slow, since stripes count each field once toward the limit.
 `(paly (of 32768) ...)` inside eight nested `quarterly` takes 20 seconds and 2 GB, and each level

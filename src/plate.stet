@@ -33,12 +33,12 @@ pub fn draw(arms: Arms, key: Key, width: Width, line: Size) -> Plate {
     }
   }
 
-  // The ruled lines are those of the layout, and no others.
+  // The ruled lines and the seams are those of the layout, and no others.
   claim result.lines.thickness == line
     and result.lines.are_unbroken(design_of(arms, width), result.canvas.shield)
     and result.lines.keep_to_edges(design_of(arms, width), result.canvas.shield)
 
-  // Whatever their colors, the parts of a ruled division never run together on the paper.
+  // Whatever their colors, the two sides of a ruled line never run together on the paper.
   claim every pixel: Pixel, other: Pixel {
     if is_ruled_off(design_of(arms, width), result.canvas.shield, pixel, other)
         and is_near(pixel, other, line) {

@@ -10,7 +10,7 @@ import ./seams { Seams }
 import ./shape { Shape }
 
 // A picture's outlines, apart from what its colors decide. `ruled` has the pixels of the ruled
-// lines, and may have some of the rim's.
+// lines, and may have some of the rim's. Painting adds the seams of counterchanges to theirs.
 pub data Lines { thickness: Size, ruled: Mask, seams: Seams }
 
 // Whether the other pixel is near enough that this one would be outline, if their colors differed.
