@@ -59,7 +59,7 @@
   odd number of fields. There the first `ruled` asks for the line.
 - `bendy` and `bendy-sinister` run parallel to a diagonal of the enclosing rectangle, but no line of
   theirs need lie on it.
-- A striped field on a shape with no breadth gets the note for fine stripes, even if it has just one.
+- A striped field on a shape with no breadth gets the note for fine stripes, even with `(of 1)`.
 - `repeats` counts along the enclosing rectangle's shorter side.
 - A line whose waves would be shorter than a pixel is drawn straight.
 - Notched and indented lines are straight near a chevron's peak, and near the middle of a cross, a

@@ -150,11 +150,11 @@ for every layout, key, width and outline on which it finishes.
 - Clear of the outlines, each pixel is the key's tile for its color, repeated pixel for pixel from
   the picture's top left corner. So a color's pattern is continuous, and is never stretched. The
   outlines are ink, and all that's outside the shield is paper.
-- A ruled line is unbroken. Wherever two parts of a ruled division meet, and all along an
-  escutcheon's own edge, each side has its half of an outline, unless a charge hides it. Ruling inks
-  no other pixel.
-- An area ends at a ruled line, unless `--line` is 0. It ends at a counterchange's edge wherever that
-  changes a pixel that no later charge covers. It's cut nowhere else.
+- A ruled line is unbroken. All along each edge that the layout marks as ruled, each side has its
+  half of an outline, unless a charge hides it. Ruling inks no other pixel. That those are the edges
+  of ruled divisions and of escutcheons is only tested.
+- An area ends at a ruled line, unless `--line` is 0. It ends at a counterchange's edge wherever
+  that changes a pixel that no later charge covers. It's cut nowhere else.
 - Every area that's too small, by the first three rules under "What's flagged", has a note with its
   color and the smallest rectangle around it. No other area is called too small.
 - A color or a counterchange of the layout has a note if it's left with no pixel at all. One that's
