@@ -4,6 +4,7 @@ part proofs/design
 
 import scan { Position }
 import ./canvas { Canvas, partner }
+import ./edges { cuts_off, cuts_off_after, is_cut_off }
 import ./mask { Mask }
 import ./pixel { Pixel }
 import ./seams { Seams }
@@ -38,7 +39,7 @@ pub spec fn Design.color_at(self, x: Int, y: Int) -> Int {
 }
 
 // A pixel's color once the first `count` layers are on the ground.
-spec fn color_after(layers: [Layer], count: Int, ground: Int, x: Int, y: Int) -> Int {
+pub spec fn color_after(layers: [Layer], count: Int, ground: Int, x: Int, y: Int) -> Int {
   if not (0 < count <= layers.size) { return ground }
   beneath = color_after(layers, count - 1, ground, x, y)
   if not layers[count - 1].shape.covers(x, y) { return beneath }
@@ -92,129 +93,10 @@ spec fn shows_after(
   }
 }
 
-spec fn Exchange.changes(self, color: Int) -> Bool { color == @first or color == @second }
+pub spec fn Exchange.changes(self, color: Int) -> Bool { color == @first or color == @second }
 
 pub spec fn Design.shows_in(self, region: Mask, part: Source) -> Bool {
   any x: Int, y: Int { region.covers(x, y) and @shows(part, x, y) }
-}
-
-// Whether a counterchange is seen to change one pixel's color, and stops short of the other pixel.
-pub spec fn Design.cuts_off(self, pixel: Pixel, other: Pixel) -> Bool {
-  :layered(ground, layers) = self else return false
-  color = ground.color_at(pixel.x, pixel.y)
-  cuts_off_after(layers, layers.size, color, ground.cuts_off(pixel, other), pixel, other)
-}
-
-spec fn cuts_off_after(
-  layers: [Layer],
-  count: Int,
-  ground: Int,
-  in_ground: Bool,
-  pixel: Pixel,
-  other: Pixel,
-) -> Bool {
-  if not (0 < count <= layers.size) { return in_ground }
-  beneath = cuts_off_after(layers, count - 1, ground, in_ground, pixel, other)
-  layer = layers[count - 1]
-  if not layer.shape.covers(pixel.x, pixel.y) { return beneath }
-  match layer.fill {
-    :cover(design) => design.cuts_off(pixel, other)
-    :exchange(exchange) => beneath
-      or (exchange.changes(color_after(layers, count - 1, ground, pixel.x, pixel.y))
-        and not layer.shape.covers(other.x, other.y))
-  }
-}
-
-pub spec fn is_cut_off(design: Design, shield: Mask, pixel: Pixel, other: Pixel) -> Bool {
-  pixel.is_in(shield) and other.is_in(shield) and design.cuts_off(pixel, other)
-}
-
-// Whether a ruled division is seen at one pixel, and has the other in a different part. A charge
-// may hide the other.
-pub spec fn Design.rules_off(self, pixel: Pixel, other: Pixel) -> Bool {
-  claim if result { pixel != other }
-
-  :layered(ground, layers) = self else return false
-  rules_off_after(layers, layers.size, ground.rules_off(pixel, other), pixel, other)
-}
-
-pub spec fn rules_off_after(
-  layers: [Layer],
-  count: Int,
-  in_ground: Bool,
-  pixel: Pixel,
-  other: Pixel,
-) -> Bool {
-  claim if result { in_ground or pixel != other }
-
-  if not (0 < count <= layers.size) { return in_ground }
-  beneath = rules_off_after(layers, count - 1, in_ground, pixel, other)
-  layer = layers[count - 1]
-  :cover(design) = layer.fill else return beneath
-  match (layer.shape.covers(pixel.x, pixel.y), layer.shape.covers(other.x, other.y)) {
-    (true, true) => design.rules_off(pixel, other)
-    (false, false) => beneath
-    (false, true) if layer.role is :charge | :ruled_charge => beneath
-    else => layer.role is :ruled_part
-  }
-}
-
-// Whether a ruled charge has `inner`, and its own edge passes between that and `outer`, which
-// needn't be in its field. No later charge may hide `seen`, which is one of the two.
-pub spec fn Design.encloses(self, inner: Pixel, outer: Pixel, seen: Pixel) -> Bool {
-  claim if result { inner != outer }
-
-  :layered(ground, layers) = self else return false
-  encloses_after(layers, layers.size, ground.encloses(inner, outer, seen), inner, outer, seen)
-}
-
-pub spec fn encloses_after(
-  layers: [Layer],
-  count: Int,
-  in_ground: Bool,
-  inner: Pixel,
-  outer: Pixel,
-  seen: Pixel,
-) -> Bool {
-  claim if result { in_ground or inner != outer }
-
-  if not (0 < count <= layers.size) { return in_ground }
-  beneath = encloses_after(layers, count - 1, in_ground, inner, outer, seen)
-  layer = layers[count - 1]
-  :cover(design) = layer.fill else return beneath
-  has_inner = layer.shape.covers(inner.x, inner.y)
-  hides = if layer.role is :charge | :ruled_charge {
-    layer.shape.covers(seen.x, seen.y)
-  } else {
-    has_inner
-  }
-
-  (beneath and not hides)
-    or (has_inner and design.encloses(inner, outer, seen))
-    or (has_inner and layer.role is :ruled_charge and not layer.shape.covers(outer.x, outer.y))
-}
-
-// Whether there's a ruled division or charge anywhere in this design.
-pub fn Design.is_ruled(self) -> Bool {
-  claim result or every pixel: Pixel, other: Pixel { not @rules_off(pixel, other) }
-  claim result
-    or every inner: Pixel, outer: Pixel, seen: Pixel { not @encloses(inner, outer, seen) }
-
-  :layered(ground, layers) = self else return false
-  for at, layer in layers {
-    invariant every pixel: Pixel, other: Pixel {
-      not rules_off_after(layers, at, false, pixel, other)
-    }
-
-    invariant every inner: Pixel, outer: Pixel, seen: Pixel {
-      not encloses_after(layers, at, false, inner, outer, seen)
-    }
-
-    :cover(above) = layer.fill else continue
-    if layer.role is :ruled_part | :ruled_charge or above.is_ruled() { return true }
-  }
-
-  ground.is_ruled()
 }
 
 // Returns the parts that were lost, because they're tiny or hidden. They may have no pixels at all,
@@ -336,7 +218,7 @@ fn Design.paint_region(
         invariant every a: Pixel, b: Pixel {
           color = ground.color_at(a.x, a.y)
           is_pending = if a.is_in(region) {
-            cuts_off_after(layers, at, color, ground.cuts_off(a, b), a, b)
+            cuts_off_after(layers, at, color, cuts_off(ground, a, b), a, b)
               or will_cut_off(color_after(layers, at, color, a.x, a.y), exchanges, a, b)
           } else {
             will_cut_off(canvas.color_at(a.x, a.y), exchanges, a, b)

@@ -3,7 +3,8 @@ import ./area { Area }
 import ./arrange { arrange_groups, model_width }
 import ./arms { Arms }
 import ./canvas { Canvas }
-import ./design { Design, Source, is_cut_off }
+import ./design { Design, Source }
+import ./edges { is_cut_off, is_ruled_off }
 import ./engraving { Hatching, engrave, is_clear, needs_note }
 import ./geometry { Frame, Vector, Width, shield_outline }
 import ./key { Key }
@@ -11,7 +12,7 @@ import ./layout { Layout }
 import ./mask { Mask }
 import ./note { Note }
 import ./pixel { Pixel }
-import ./ruling { Lines, is_near, is_ruled_off }
+import ./ruling { Lines, is_near }
 import ./shape { fill_rings, rings_cover }
 
 // `canvas` has the colors before hatching.

@@ -2,7 +2,8 @@
 // them. The colors play no part in that.
 part proofs/ruling
 
-import ./design { Design, Layer, encloses_after, is_cut_off, rules_off_after }
+import ./design { Design, Layer }
+import ./edges { encloses, encloses_after, is_cut_off, is_ruled_off, rules_off, rules_off_after }
 import ./erosion { erode, has_square }
 import ./mask { Mask }
 import ./pixel { Pixel }
@@ -45,14 +46,6 @@ pub spec fn Lines.keep_to_edges(self, design: Design, shield: Mask) -> Bool {
     }
 }
 
-pub spec fn is_ruled_off(design: Design, shield: Mask, pixel: Pixel, other: Pixel) -> Bool {
-  pixel.is_in(shield)
-    and other.is_in(shield)
-    and (design.rules_off(pixel, other)
-      or design.encloses(pixel, other, pixel)
-      or design.encloses(other, pixel, pixel))
-}
-
 spec fn Lines.divides(self, pixel: Pixel, other: Pixel) -> Bool {
   (pixel.is_in(@ruled) or not is_near(pixel, other, @thickness))
     and (pixel.is_parted_from(other, @seams) or not pixel.is_beside(other))
@@ -67,7 +60,7 @@ pub fn Lines.of(design: Design, shield: Mask, thickness: Size) -> Lines {
   claim result.thickness == thickness
   claim result.are_unbroken(design, shield) and result.keep_to_edges(design, shield)
 
-  if thickness == 0 or not design.is_ruled() { return Lines.unruled(shield.width, thickness) }
+  if thickness == 0 or not has_ruled_layer(design) { return Lines.unruled(shield.width, thickness) }
   var lines = Lines {
     thickness,
     ruled: Mask.empty(shield.width, 0, shield.bottom),
@@ -76,6 +69,29 @@ pub fn Lines.of(design: Design, shield: Mask, thickness: Size) -> Lines {
 
   lines.rule(design, shield, shield, shield, proof_only(design))
   lines
+}
+
+// Whether there's a ruled division or charge anywhere in this design.
+fn has_ruled_layer(design: Design) -> Bool {
+  claim result or every pixel: Pixel, other: Pixel { not rules_off(design, pixel, other) }
+  claim result
+    or every inner: Pixel, outer: Pixel, seen: Pixel { not encloses(design, inner, outer, seen) }
+
+  :layered(ground, layers) = design else return false
+  for at, layer in layers {
+    invariant every pixel: Pixel, other: Pixel {
+      not rules_off_after(layers, at, false, pixel, other)
+    }
+
+    invariant every inner: Pixel, outer: Pixel, seen: Pixel {
+      not encloses_after(layers, at, false, inner, outer, seen)
+    }
+
+    :cover(above) = layer.fill else continue
+    if layer.role is :ruled_part | :ruled_charge or has_ruled_layer(above) { return true }
+  }
+
+  has_ruled_layer(ground)
 }
 
 // `field` is the shape that the design really has. `bare` is what no charge hides, in the field and
@@ -99,7 +115,7 @@ fn Lines.rule(
   }
 
   :layered(ground, layers) = design else return
-  if not design.is_ruled() { return }
+  if not has_ruled_layer(design) { return }
   field = field.trimmed()
   var seen = bare.rows_near(field, @thickness)
 

@@ -13,7 +13,7 @@ spec fn exchanged(color: Int, waiting: [Waiting], x: Int, y: Int) -> Int {
 }
 
 spec fn Design.cuts_off_in(self, region: Mask, shield: Mask, pixel: Pixel, other: Pixel) -> Bool {
-  pixel.is_in(region) and other.is_in(shield) and @cuts_off(pixel, other)
+  pixel.is_in(region) and other.is_in(shield) and cuts_off(self, pixel, other)
 }
 
 // Whether a waiting exchange will change a pixel that has this color now, and stop short of the

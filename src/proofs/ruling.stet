@@ -32,9 +32,9 @@ spec fn has_edge(
   b: Pixel,
 ) -> Bool {
   a.is_in(seen)
-    and ((a.is_in(field) and b.is_in(field) and design.rules_off(a, b))
-      or (a.is_in(field) and b.is_in(shield) and design.encloses(a, b, a))
-      or (b.is_in(field) and design.encloses(b, a, a)))
+    and ((a.is_in(field) and b.is_in(field) and rules_off(design, a, b))
+      or (a.is_in(field) and b.is_in(shield) and encloses(design, a, b, a))
+      or (b.is_in(field) and encloses(design, b, a, a)))
 }
 
 // The same, of the ground and the first `count` layers.
@@ -51,11 +51,11 @@ spec fn has_edge_after(
   a.is_in(seen)
     and ((a.is_in(field)
         and b.is_in(field)
-        and rules_off_after(layers, count, ground.rules_off(a, b), a, b))
+        and rules_off_after(layers, count, rules_off(ground, a, b), a, b))
       or (a.is_in(field)
         and b.is_in(shield)
-        and encloses_after(layers, count, ground.encloses(a, b, a), a, b, a))
-      or (b.is_in(field) and encloses_after(layers, count, ground.encloses(b, a, a), b, a, a)))
+        and encloses_after(layers, count, encloses(ground, a, b, a), a, b, a))
+      or (b.is_in(field) and encloses_after(layers, count, encloses(ground, b, a, a), b, a, a)))
 }
 
 // The same, of the edges around one layer and on it.
@@ -71,9 +71,9 @@ spec fn layer_has_edge(
   (covers_a, covers_b) = (layer.shape.covers(a.x, a.y), layer.shape.covers(b.x, b.y))
   (has_a, has_b) = (covers_a and a.is_in(field), covers_b and b.is_in(field))
   a.is_in(seen)
-    and ((has_a and has_b and design.rules_off(a, b))
-      or (has_a and b.is_in(shield) and design.encloses(a, b, a))
-      or (has_b and design.encloses(b, a, a))
+    and ((has_a and has_b and rules_off(design, a, b))
+      or (has_a and b.is_in(shield) and encloses(design, a, b, a))
+      or (has_b and encloses(design, b, a, a))
       or match layer.role {
         :ruled_part => a.is_in(field) and b.is_in(field) and covers_a != covers_b
         :ruled_charge => (has_a and b.is_in(shield) and not covers_b) or (has_b and not covers_a)
