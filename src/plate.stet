@@ -11,6 +11,7 @@ import ./key { Key }
 import ./layout { Layout }
 import ./mask { Mask }
 import ./note { Note }
+import ./painting { paint }
 import ./pixel { Pixel }
 import ./ruling { Lines, is_near }
 import ./shape { fill_rings, rings_cover }
@@ -108,7 +109,7 @@ pub fn draw(arms: Arms, key: Key, width: Width, line: Size) -> Plate {
   Layout { design, too_fine } = layout_of(arms, width)
   var lines = Lines.of(design, shield, line)
   var canvas = Canvas.new(shield, arms.colors.size)
-  lost = design.paint(edit canvas, edit lines.seams)
+  lost = paint(design, edit canvas, edit lines.seams)
   hatchings = arms.colors.map(color => Hatching {
     pattern: key.patterns[color],
     room_needed: key.room_needed(color),

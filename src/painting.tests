@@ -1,4 +1,5 @@
 import random
+import ./design { Fill, Layer }
 import ./drawings { drawing_of, full_mask, mask_where, on_line, random_design, rectangle }
 import ./model
 
@@ -11,7 +12,7 @@ fn columns(left: F64, right: F64) -> Shape { rectangle(left, 0.0, right, 1.0) }
 // Paints a shield of one row in three colors, and shows each color's mask.
 fn painted_row(design: Design) -> List<Text> {
   var canvas = Canvas.new(full_mask(6, 1), 3), seams = Seams.empty(6)
-  _ = design.paint(edit canvas, edit seams)
+  _ = paint(design, edit canvas, edit seams)
   canvas.planes.map(drawing_of)
 }
 
@@ -26,7 +27,7 @@ test "each pixel has just the color that the plain version gives it" (seed: u32,
   shield = mask_where(width, 0, 6, (_, _) => rng.chance(0.9))
   design = random_design(edit rng, edit sources, width, 6, 2)
   var canvas = Canvas.new(shield, 4), seams = Seams.empty(width)
-  _ = design.paint(edit canvas, edit seams)
+  _ = paint(design, edit canvas, edit seams)
   for color, plane in canvas.planes {
     expect plane == mask_where(
       width,
@@ -46,7 +47,7 @@ test "a part is lost exactly when it colors or changes four pixels or fewer" (
   design = random_design(edit rng, edit sources, width, 6, 2)
   counts = model.pixel_counts(design, shield)
   var canvas = Canvas.new(shield, 4), seams = Seams.empty(width)
-  expect design.paint(edit canvas, edit seams).sorted_by(source => source.position.line)
+  expect paint(design, edit canvas, edit seams).sorted_by(source => source.position.line)
     == sources.filter(source => (counts.get(source) else 0) <= 4)
 }
 
@@ -58,7 +59,7 @@ test "a part with four pixels is lost, and one with five isn't" {
   )
   design: Design = :layered(plain(0), [Layer { shape: columns(62.0, 62.0 + F64(pixels)), fill }])
   var canvas = Canvas.new(full_mask(70, 1), 2), seams = Seams.empty(70)
-  expect design.paint(edit canvas, edit seams) == if pixels == 4 { [on_line(2)] } else { [] }
+  expect paint(design, edit canvas, edit seams) == if pixels == 4 { [on_line(2)] } else { [] }
 }
 
 test "there's a seam just where a counterchange is seen to stop" (seed: u32, width: TestWidth) {
@@ -66,7 +67,7 @@ test "there's a seam just where a counterchange is seen to stop" (seed: u32, wid
   shield = mask_where(width, 0, 6, (_, _) => rng.chance(0.9))
   design = random_design(edit rng, edit sources, width, 6, 2)
   var canvas = Canvas.new(shield, 4), seams = Seams.empty(width)
-  _ = design.paint(edit canvas, edit seams)
+  _ = paint(design, edit canvas, edit seams)
   for (mask, dx, dy) in [(seams.left, 1, 0), (seams.above, 0, 1)] {
     expect mask_where(width, 0, 6, (x, y) => mask.has(x, y)) == mask_where(width, 0, 6, (x, y) => {
       here = (x, y)

@@ -1,8 +1,8 @@
 // Terms and lemmas for the proof that painting from the top down gives what a painter would.
-part of design
+part of painting
 
-spec fn Design.painted_color(self, canvas: Canvas, region: Mask, x: Int, y: Int) -> Int {
-  if region.covers(x, y) { @color_at(x, y) } else { canvas.color_at(x, y) }
+spec fn painted_color(design: Design, canvas: Canvas, region: Mask, x: Int, y: Int) -> Int {
+  if region.covers(x, y) { design.color_at(x, y) } else { canvas.color_at(x, y) }
 }
 
 // What a pixel's color will be once the waiting exchanges are made, from the last to the first.
@@ -12,8 +12,14 @@ spec fn exchanged(color: Int, waiting: [Waiting], x: Int, y: Int) -> Int {
   exchanged(next, waiting[..waiting.size - 1], x, y)
 }
 
-spec fn Design.cuts_off_in(self, region: Mask, shield: Mask, pixel: Pixel, other: Pixel) -> Bool {
-  pixel.is_in(region) and other.is_in(shield) and cuts_off(self, pixel, other)
+spec fn cuts_off_in(
+  design: Design,
+  region: Mask,
+  shield: Mask,
+  pixel: Pixel,
+  other: Pixel,
+) -> Bool {
+  pixel.is_in(region) and other.is_in(shield) and cuts_off(design, pixel, other)
 }
 
 // Whether a waiting exchange will change a pixel that has this color now, and stop short of the
@@ -38,18 +44,18 @@ spec fn is_waiting(part: Source, waiting: [Waiting]) -> Bool {
 }
 
 // Whether each waiting exchange is seen in the end, if it leaves some pixel with one of its colors.
-spec fn Design.shows_what_changes(self, region: Mask, waiting: [Waiting]) -> Bool {
+spec fn shows_what_changes(design: Design, region: Mask, waiting: [Waiting]) -> Bool {
   Waiting { exchange, visible, .. } = waiting.last() else return true
   later = waiting[..waiting.size - 1]
-  @shows_what_changes(region, later)
+  shows_what_changes(design, region, later)
     and (every x: Int, y: Int {
       if visible.covers(x, y) { region.covers(x, y) }
     })
     and every color: Int, x: Int, y: Int {
       if visible.covers(x, y)
           and exchange.changes(color)
-          and exchanged(color, later, x, y) == @color_at(x, y) {
-        @shows_in(region, exchange.source)
+          and exchanged(color, later, x, y) == design.color_at(x, y) {
+        design.shows_in(region, exchange.source)
       }
     }
 }
