@@ -9,10 +9,11 @@ pub type Design =
   | plain(color: Size, source: Source)
   | layered(ground: Design, layers: List<Layer>)  // The last layer is on top.
 
-pub data Layer { shape: Shape, fill: Fill, role: Role = :charge }
+// A ruled layer has a line along its edge, whatever colors meet there.
+pub data Layer { shape: Shape, fill: Fill, role: Role = :charge, is_ruled: Bool = false }
 
 // A charge lies over what's beneath it, while a part of a division cuts that off at its edge.
-pub type Role = charge | ruled_charge | part | ruled_part
+pub type Role = charge | part
 
 pub type Fill = cover(Design) | exchange(Exchange)
 

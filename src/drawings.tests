@@ -108,6 +108,7 @@ pub fn random_design(
         :cover(random_design(edit rng, edit sources, width, height, depth - 1))
       },
       role: Role.all[rng.below(Role.all.size)],
+      is_ruled: rng.chance(0.5),
     }
   })
 

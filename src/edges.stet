@@ -70,8 +70,8 @@ pub spec fn rules_off_after(
   match (layer.shape.covers(pixel.x, pixel.y), layer.shape.covers(other.x, other.y)) {
     (true, true) => rules_off(above, pixel, other)
     (false, false) => beneath
-    (false, true) if layer.role is :charge | :ruled_charge => beneath
-    else => layer.role is :ruled_part
+    (false, true) if layer.role is :charge => beneath
+    else => layer.is_ruled and layer.role is :part
   }
 }
 
@@ -99,13 +99,11 @@ pub spec fn encloses_after(
   layer = layers[count - 1]
   :cover(above) = layer.fill else return beneath
   has_inner = layer.shape.covers(inner.x, inner.y)
-  hides = if layer.role is :charge | :ruled_charge {
-    layer.shape.covers(seen.x, seen.y)
-  } else {
-    has_inner
-  }
-
+  hides = if layer.role is :charge { layer.shape.covers(seen.x, seen.y) } else { has_inner }
   (beneath and not hides)
     or (has_inner and encloses(above, inner, outer, seen))
-    or (has_inner and layer.role is :ruled_charge and not layer.shape.covers(outer.x, outer.y))
+    or (has_inner
+      and layer.is_ruled
+      and layer.role is :charge
+      and not layer.shape.covers(outer.x, outer.y))
 }

@@ -1,6 +1,6 @@
 // Works out the shapes of a coat of arms for one size.
 import ./arms { Arrangement, Charge, Field, Group, Outline }
-import ./design { Design, Fill, Layer, Role, Source }
+import ./design { Design, Fill, Layer, Source }
 import ./division { Cut, Divided, divide, part_frame }
 import ./figure { Figure }
 import ./geometry { Frame, Vector }
@@ -28,7 +28,7 @@ fn lay_out(field: Field, frame: Frame, holder: Shape, edit too_fine: List<Source
       )
       Divided { cut, is_too_fine } = divide(division, line, frame, holder)
       if is_too_fine { too_fine.push(source) }
-      fill(cut, designs, if is_ruled { :ruled_part } else { :part })
+      fill(cut, designs, is_ruled)
     }
     :charged(ground, charges) => :layered(
       lay_out(ground, frame, holder, edit too_fine),
@@ -43,7 +43,6 @@ fn lay_out_charge(
   holder: Shape,
   edit too_fine: List<Source>,
 ) -> List<Layer> {
-  role: Role = if charge.is_ruled() { :ruled_charge } else { :charge }
   var layers = List<Layer>()
   for (shape, inner_frame) in take pieces_of(charge.outline, frame) {
     coloring: Fill = match charge.coloring {
@@ -54,7 +53,7 @@ fn lay_out_charge(
       :counterchanged(exchange) => :exchange(exchange)
     }
 
-    layers.push(Layer { shape, fill: coloring, role })
+    layers.push(Layer { shape, fill: coloring, role: :charge, is_ruled: charge.is_ruled() })
   }
 
   layers
@@ -81,11 +80,11 @@ fn piece(figure: Figure, center: Vector, height: F64) -> (Shape, Frame) {
   (figure.shape(frame), frame)
 }
 
-fn fill(take cut: Cut, parts: [Design], role: Role) -> Design {
+fn fill(take cut: Cut, parts: [Design], is_ruled: Bool) -> Design {
   match take cut {
     :part(at) => parts[at]
-    :split(shape, inside, outside) => :layered(fill(outside, parts, role), [
-      Layer { shape, fill: :cover(fill(inside, parts, role)), role },
+    :split(shape, inside, outside) => :layered(fill(outside, parts, is_ruled), [
+      Layer { shape, fill: :cover(fill(inside, parts, is_ruled)), role: :part, is_ruled },
     ])
   }
 }

@@ -69,10 +69,10 @@ fn ruled_charges_at(design: Design, pixel: (Int, Int), seen: (Int, Int)) -> List
   var shapes = ruled_charges_at(ground, pixel, seen)
   for layer in layers {
     :cover(above) = layer.fill else continue
-    (x, y) = if layer.role is :part | :ruled_part { pixel } else { seen }
+    (x, y) = if layer.role is :part { pixel } else { seen }
     if is_in(layer.shape, x, y) { shapes.clear() }
     if not is_in(layer.shape, pixel.0, pixel.1) { continue }
-    if layer.role is :ruled_charge { shapes.push(layer.shape) }
+    if layer.is_ruled and layer.role is :charge { shapes.push(layer.shape) }
     shapes.append(ruled_charges_at(above, pixel, seen))
   }
 
@@ -88,8 +88,8 @@ fn are_in_ruled_parts(design: Design, first: (Int, Int), second: (Int, Int)) -> 
     match (is_in(layer.shape, first.0, first.1), is_in(layer.shape, second.0, second.1)) {
       (true, true) => is_ruled = are_in_ruled_parts(above, first, second)
       (false, false) => {}
-      (false, true) if layer.role is :charge | :ruled_charge => {}
-      else => is_ruled = layer.role is :ruled_part
+      (false, true) if layer.role is :charge => {}
+      else => is_ruled = layer.is_ruled and layer.role is :part
     }
   }
 

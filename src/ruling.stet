@@ -88,7 +88,7 @@ fn has_ruled_layer(design: Design) -> Bool {
     }
 
     :cover(above) = layer.fill else continue
-    if layer.role is :ruled_part | :ruled_charge or has_ruled_layer(above) { return true }
+    if layer.is_ruled or has_ruled_layer(above) { return true }
   }
 
   has_ruled_layer(ground)
@@ -163,28 +163,32 @@ fn Lines.rule_layer(
 
   claim every x: Int, y: Int {
     is_covered = layer.fill is :cover(_) and layer.shape.covers(x, y)
-    is_part = layer.role is :part | :ruled_part
+    is_part = layer.role is :part
     field.covers(x, y) == ((old field).covers(x, y) and not (is_covered and is_part))
       and seen.covers(x, y) == ((old seen).covers(x, y) and not (is_covered and not is_part))
   }
 
   :cover(above) = layer.fill else return
   inside = layer.shape.mask(field)
-  if layer.role is :part | :ruled_part { field.remove(inside) }
+  if layer.role is :part { field.remove(inside) }
   prove every a: Pixel, b: Pixel {
     layer_has_edge(layer, shield, old field, seen, a, b)
       == (has_edge(above, shield, inside, seen, a, b)
-        or a.is_in(seen) and match layer.role {
-          :ruled_part => are_across(a, b, inside, field)
-          :ruled_charge => are_astride(a, b, layer.shape, inside, shield)
-          :part | :charge => false
+        or a.is_in(seen) and layer.is_ruled and match layer.role {
+          :part => are_across(a, b, inside, field)
+          :charge => are_astride(a, b, layer.shape, inside, shield)
         })
   }
 
-  if layer.role is :ruled_part { @rule_edge(inside, field, seen, shield, whole) }
-  if layer.role is :ruled_charge { @rule_around(layer.shape, inside, seen, shield, whole) }
+  if layer.is_ruled {
+    match layer.role {
+      :part => @rule_edge(inside, field, seen, shield, whole)
+      :charge => @rule_around(layer.shape, inside, seen, shield, whole)
+    }
+  }
+
   @rule(above, shield, inside, seen, whole)
-  if layer.role is :charge | :ruled_charge { seen.remove(layer.shape.mask(seen)) }
+  if layer.role is :charge { seen.remove(layer.shape.mask(seen)) }
 }
 
 // Adds what's seen of the line along a shape's own edge. `inside` is as much as is in its field.

@@ -12,13 +12,15 @@ fn columns(left: F64, right: F64, role: Role, take fill: Fill = :cover(plain()))
   Layer { shape: rectangle(left, 0.0, right, 9.0), fill, role }
 }
 
+fn with_line(take layer: Layer) -> Layer { Layer { ..layer, is_ruled: true } }
+
 // Shows the ruled pixels in the middle row of a shield 12 pixels wide, without those of its rim.
 fn middle_row(design: Design, thickness: Size = 3) -> Text {
   ruled = Lines.of(design, full_mask(12, 9), thickness).ruled
   drawing_of(mask_where(12, 0, 1, (x, _) => thickness <= x < 12 - thickness and ruled.has(x, 4)))
 }
 
-fn halves() -> Design { :layered(plain(), [columns(0.0, 6.0, :ruled_part)]) }
+fn halves() -> Design { :layered(plain(), [with_line(columns(0.0, 6.0, :part))]) }
 
 test "each part gives up half of a ruled line" {
   thickness = each(0..4)
@@ -34,7 +36,8 @@ test "a charge hides just the pixels that it covers, and an exchange hides none"
 }
 
 test "a ruled charge hides the line beneath it, and has one of its own" {
-  expect middle_row(:layered(halves(), [columns(3.0, 9.0, :ruled_charge)]), 2) == "..##....##.."
+  expect middle_row(:layered(halves(), [with_line(columns(3.0, 9.0, :charge))]), 2)
+    == "..##....##.."
 }
 
 test "there's no line if one part is cut off altogether" {

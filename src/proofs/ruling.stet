@@ -74,10 +74,9 @@ spec fn layer_has_edge(
     and ((has_a and has_b and rules_off(design, a, b))
       or (has_a and b.is_in(shield) and encloses(design, a, b, a))
       or (has_b and encloses(design, b, a, a))
-      or match layer.role {
-        :ruled_part => a.is_in(field) and b.is_in(field) and covers_a != covers_b
-        :ruled_charge => (has_a and b.is_in(shield) and not covers_b) or (has_b and not covers_a)
-        :part | :charge => false
+      or layer.is_ruled and match layer.role {
+        :part => a.is_in(field) and b.is_in(field) and covers_a != covers_b
+        :charge => (has_a and b.is_in(shield) and not covers_b) or (has_b and not covers_a)
       })
 }
 
