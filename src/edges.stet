@@ -5,8 +5,8 @@ import ./mask { Mask }
 import ./pixel { Pixel }
 
 // Whether a counterchange's edge passes between two pixels of the shield, and is seen at the first.
-pub spec fn is_cut_off(design: Design, shield: Mask, pixel: Pixel, other: Pixel) -> Bool {
-  pixel.is_in(shield) and other.is_in(shield) and cuts_off(design, pixel, other)
+pub spec fn is_exchange_edge(design: Design, shield: Mask, pixel: Pixel, other: Pixel) -> Bool {
+  pixel.is_in(shield) and other.is_in(shield) and exchange_ends(design, pixel, other)
 }
 
 // Whether a ruled line passes between two pixels of the shield, and is seen at the first.
@@ -19,13 +19,13 @@ pub spec fn is_ruled_off(design: Design, shield: Mask, pixel: Pixel, other: Pixe
 }
 
 // Whether a counterchange is seen to change one pixel's color, and stops short of the other pixel.
-pub spec fn cuts_off(design: Design, pixel: Pixel, other: Pixel) -> Bool {
+pub spec fn exchange_ends(design: Design, pixel: Pixel, other: Pixel) -> Bool {
   :layered(ground, layers) = design else return false
   color = ground.color_at(pixel.x, pixel.y)
-  cuts_off_after(layers, layers.size, color, cuts_off(ground, pixel, other), pixel, other)
+  exchange_ends_after(layers, layers.size, color, exchange_ends(ground, pixel, other), pixel, other)
 }
 
-pub spec fn cuts_off_after(
+pub spec fn exchange_ends_after(
   layers: [Layer],
   count: Int,
   ground: Int,
@@ -34,11 +34,11 @@ pub spec fn cuts_off_after(
   other: Pixel,
 ) -> Bool {
   if not (0 < count <= layers.size) { return in_ground }
-  beneath = cuts_off_after(layers, count - 1, ground, in_ground, pixel, other)
+  beneath = exchange_ends_after(layers, count - 1, ground, in_ground, pixel, other)
   layer = layers[count - 1]
   if not layer.shape.covers(pixel.x, pixel.y) { return beneath }
   match layer.fill {
-    :cover(above) => cuts_off(above, pixel, other)
+    :cover(above) => exchange_ends(above, pixel, other)
     :exchange(exchange) => beneath
       or (exchange.changes(color_after(layers, count - 1, ground, pixel.x, pixel.y))
         and not layer.shape.covers(other.x, other.y))

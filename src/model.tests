@@ -51,12 +51,12 @@ pub fn pixel_counts(design: Design, shield: Mask) -> Map<Source, Int> {
 }
 
 // Whether the first pixel's color was changed by a counterchange that doesn't have the second.
-pub fn cuts_off(design: Design, first: (Int, Int), second: (Int, Int)) -> Bool {
+pub fn is_exchange_edge(design: Design, first: (Int, Int), second: (Int, Int)) -> Bool {
   pixel_at(design, first.0, first.1).changed_by.any(shape => not is_in(shape, second.0, second.1))
 }
 
 // Whether a ruled line passes between two pixels, and is seen at the first.
-pub fn rules_off(design: Design, first: (Int, Int), second: (Int, Int)) -> Bool {
+pub fn is_ruled_off(design: Design, first: (Int, Int), second: (Int, Int)) -> Bool {
   are_in_ruled_parts(design, first, second)
     or ruled_charges_at(design, first, first).any(shape => not is_in(shape, second.0, second.1))
     or ruled_charges_at(design, second, first).any(shape => not is_in(shape, first.0, first.1))
@@ -99,7 +99,7 @@ fn are_in_ruled_parts(design: Design, first: (Int, Int), second: (Int, Int)) -> 
 pub fn is_on_ruled_line(design: Design, x: Int, y: Int, line: Int) -> Bool {
   for row in y - line / 2..=y + (line + 1) / 2 {
     for column in x - line / 2..=x + (line + 1) / 2 {
-      if rules_off(design, (x, y), (column, row)) { return true }
+      if is_ruled_off(design, (x, y), (column, row)) { return true }
     }
   }
 

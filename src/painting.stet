@@ -3,7 +3,7 @@ part proofs/painting
 
 import ./canvas { Canvas, partner }
 import ./design { Design, Exchange, Source, color_after, has_part_among, shows_after }
-import ./edges { cuts_off, cuts_off_after, is_cut_off }
+import ./edges { exchange_ends, exchange_ends_after, is_exchange_edge }
 import ./mask { Mask }
 import ./pixel { Pixel }
 import ./seams { Seams }
@@ -29,8 +29,8 @@ pub fn paint(design: Design, edit canvas: Canvas, edit seams: Seams) -> List<Sou
   claim every a: Pixel, b: Pixel {
     a.touches(b, seams)
       == (a.touches(b, old seams)
-        and not is_cut_off(design, canvas.shield, a, b)
-        and not is_cut_off(design, canvas.shield, b, a))
+        and not is_exchange_edge(design, canvas.shield, a, b)
+        and not is_exchange_edge(design, canvas.shield, b, a))
   }
 
   var lost = List<Source>()
@@ -69,8 +69,8 @@ fn paint_region(
   claim every a: Pixel, b: Pixel {
     a.touches(b, seams)
       == (a.touches(b, old seams)
-        and not cuts_off_in(design, old region, canvas.shield, a, b)
-        and not cuts_off_in(design, old region, canvas.shield, b, a))
+        and not exchange_ends_in(design, old region, canvas.shield, a, b)
+        and not exchange_ends_in(design, old region, canvas.shield, b, a))
   }
 
   match design {
@@ -125,21 +125,21 @@ fn paint_region(
           if a.touches(b, seams) {
             a.touches(b, old seams)
           } else if a.touches(b, old seams) {
-            cuts_off_in(design, old region, canvas.shield, a, b)
-              or cuts_off_in(design, old region, canvas.shield, b, a)
+            exchange_ends_in(design, old region, canvas.shield, a, b)
+              or exchange_ends_in(design, old region, canvas.shield, b, a)
           }
         }
 
         invariant every a: Pixel, b: Pixel {
           color = ground.color_at(a.x, a.y)
           is_pending = if a.is_in(region) {
-            cuts_off_after(layers, at, color, cuts_off(ground, a, b), a, b)
-              or will_cut_off(color_after(layers, at, color, a.x, a.y), exchanges, a, b)
+            exchange_ends_after(layers, at, color, exchange_ends(ground, a, b), a, b)
+              or exchange_will_end(color_after(layers, at, color, a.x, a.y), exchanges, a, b)
           } else {
-            will_cut_off(canvas.color_at(a.x, a.y), exchanges, a, b)
+            exchange_will_end(canvas.color_at(a.x, a.y), exchanges, a, b)
           }
 
-          if cuts_off_in(design, old region, canvas.shield, a, b) {
+          if exchange_ends_in(design, old region, canvas.shield, a, b) {
             is_pending or not a.touches(b, seams)
           } else {
             not (is_pending and b.is_in(canvas.shield))
@@ -250,7 +250,7 @@ fn make_exchanges(
 
     changed = pixels_of_either(canvas, first, second, visible)
     if changed.count() <= max_lost_pixels { lost.push(source) }
-    cut_along(shape, changed, canvas.shield, edit seams)
+    add_seam_along(shape, changed, canvas.shield, edit seams)
   }
 }
 
@@ -268,7 +268,7 @@ fn pixels_of_either(canvas: Canvas, first: Size, second: Size, region: Mask) -> 
 }
 
 // Parts these pixels from any that are outside the shape.
-fn cut_along(shape: Shape, pixels: Mask, shield: Mask, edit seams: Seams) {
+fn add_seam_along(shape: Shape, pixels: Mask, shield: Mask, edit seams: Seams) {
   proved require shield.ends_at_its_width()
   claim every a: Pixel, b: Pixel {
     a.touches(b, seams)

@@ -74,7 +74,8 @@ test "there's a seam just where a counterchange is seen to stop" (seed: u32, wid
       there = (x - dx, y - dy)
       shield.has(x, y)
         and shield.has(there.0, there.1)
-        and (model.cuts_off(design, here, there) or model.cuts_off(design, there, here))
+        and (model.is_exchange_edge(design, here, there)
+          or model.is_exchange_edge(design, there, here))
     })
   }
 }

@@ -4,7 +4,7 @@ import ./arrange { arrange_groups, model_width }
 import ./arms { Arms }
 import ./canvas { Canvas }
 import ./design { Design, Source }
-import ./edges { is_cut_off, is_ruled_off }
+import ./edges { is_exchange_edge, is_ruled_off }
 import ./engraving { Hatching, engrave, is_clear, needs_note }
 import ./geometry { Frame, Vector, Width, shield_outline }
 import ./key { Key }
@@ -50,7 +50,7 @@ pub fn draw(arms: Arms, key: Key, width: Width, line: Size) -> Plate {
 
   // No area carries on across a counterchange's edge, however thin the outlines are.
   claim every pixel: Pixel, other: Pixel {
-    if is_cut_off(design_of(arms, width), result.canvas.shield, pixel, other) {
+    if is_exchange_edge(design_of(arms, width), result.canvas.shield, pixel, other) {
       not pixel.touches(other, result.lines.seams)
     }
   }

@@ -3,7 +3,9 @@
 part proofs/ruling
 
 import ./design { Design, Layer }
-import ./edges { encloses, encloses_after, is_cut_off, is_ruled_off, rules_off, rules_off_after }
+import ./edges {
+  encloses, encloses_after, is_exchange_edge, is_ruled_off, rules_off, rules_off_after,
+}
 import ./erosion { erode, has_square }
 import ./mask { Mask }
 import ./pixel { Pixel }
@@ -38,8 +40,8 @@ pub spec fn Lines.keep_to_edges(self, design: Design, shield: Mask) -> Bool {
   })
     and every a: Pixel, b: Pixel {
       if a.is_beside(b) and a.is_parted_from(b, @seams) {
-        is_cut_off(design, shield, a, b)
-          or is_cut_off(design, shield, b, a)
+        is_exchange_edge(design, shield, a, b)
+          or is_exchange_edge(design, shield, b, a)
           or (@thickness > 0
             and (is_ruled_off(design, shield, a, b) or is_ruled_off(design, shield, b, a)))
       }

@@ -80,7 +80,7 @@ test "there's a seam between two parts wherever either is seen, unless lines are
         line > 0
           and shield.has(x, y)
           and shield.has(there.0, there.1)
-          and (model.rules_off(design, here, there) or model.rules_off(design, there, here))
+          and (model.is_ruled_off(design, here, there) or model.is_ruled_off(design, there, here))
       })
   }
 }

@@ -12,31 +12,31 @@ spec fn exchanged(color: Int, waiting: [Waiting], x: Int, y: Int) -> Int {
   exchanged(next, waiting[..waiting.size - 1], x, y)
 }
 
-spec fn cuts_off_in(
+spec fn exchange_ends_in(
   design: Design,
   region: Mask,
   shield: Mask,
   pixel: Pixel,
   other: Pixel,
 ) -> Bool {
-  pixel.is_in(region) and other.is_in(shield) and cuts_off(design, pixel, other)
+  pixel.is_in(region) and other.is_in(shield) and exchange_ends(design, pixel, other)
 }
 
 // Whether a waiting exchange will change a pixel that has this color now, and stop short of the
 // other.
-spec fn will_cut_off(color: Int, waiting: [Waiting], pixel: Pixel, other: Pixel) -> Bool {
+spec fn exchange_will_end(color: Int, waiting: [Waiting], pixel: Pixel, other: Pixel) -> Bool {
   Waiting { exchange, shape, visible } = waiting.last() else return false
   later = waiting[..waiting.size - 1]
-  if not pixel.is_in(visible) { return will_cut_off(color, later, pixel, other) }
+  if not pixel.is_in(visible) { return exchange_will_end(color, later, pixel, other) }
   (exchange.changes(color) and not shape.covers(other.x, other.y))
-    or will_cut_off(partner(color, exchange.first, exchange.second), later, pixel, other)
+    or exchange_will_end(partner(color, exchange.first, exchange.second), later, pixel, other)
 }
 
 // Whether two pixels will still touch once the waiting exchanges are made.
 spec fn will_touch(a: Pixel, b: Pixel, canvas: Canvas, seams: Seams, waiting: [Waiting]) -> Bool {
   a.touches(b, seams)
-    and not (b.is_in(canvas.shield) and will_cut_off(canvas.color_at(a.x, a.y), waiting, a, b))
-    and not (a.is_in(canvas.shield) and will_cut_off(canvas.color_at(b.x, b.y), waiting, b, a))
+    and not (b.is_in(canvas.shield) and exchange_will_end(canvas.color_at(a.x, a.y), waiting, a, b))
+    and not (a.is_in(canvas.shield) and exchange_will_end(canvas.color_at(b.x, b.y), waiting, b, a))
 }
 
 spec fn is_waiting(part: Source, waiting: [Waiting]) -> Bool {
