@@ -5,60 +5,76 @@ import ./erosion { erode, has_square }
 import ./mask { Mask }
 import ./pattern { Pattern }
 import ./pixel { Pixel, are_joined }
-import ./ruling { Lines }
 import ./seams { Seams }
 
 // An area shows the pattern if a square of side `room_needed` fits in it, clear of the outlines.
 pub data Hatching { pattern: Pattern, room_needed: Size }
 
+// What parts a picture's areas, besides their colors. `thickness` is that of every outline, `ruled`
+// has the ink of the ruled lines, and the seams are theirs and the counterchanges'.
+pub data Borders { thickness: Size, ruled: Mask, seams: Seams }
+
 // `small_areas` has a list for each color, of the areas that don't show its pattern.
 pub data Engraving { ink: Mask, small_areas: List<List<Area>> }
 
 // Whether a pixel has this color, and isn't on the rim, a line between colors or a ruled line.
-pub spec fn is_clear(canvas: Canvas, color: Int, x: Int, y: Int, lines: Lines) -> Bool {
+pub spec fn is_clear(canvas: Canvas, color: Int, x: Int, y: Int, borders: Borders) -> Bool {
   opaque
 
   claim if result { canvas.color_at(x, y) == color and color >= 0 }
 
   0 <= color < canvas.planes.size
-    and has_square(canvas.planes[color], x, y, lines.thickness + 1)
-    and has_square(canvas.shield, x, y, 2 * lines.thickness + 1)
-    and not lines.ruled.covers(x, y)
+    and has_square(canvas.planes[color], x, y, borders.thickness + 1)
+    and has_square(canvas.shield, x, y, 2 * borders.thickness + 1)
+    and not borders.ruled.covers(x, y)
 }
 
 // A pixel that's clear of the outlines has its color's pattern, as that's laid from the picture's
 // corner. The rest of the shield is ink, and nothing outside it is.
-pub spec fn is_hatched(ink: Mask, canvas: Canvas, hatchings: [Hatching], lines: Lines) -> Bool {
+pub spec fn is_hatched(ink: Mask, canvas: Canvas, hatchings: [Hatching], borders: Borders) -> Bool {
   every x in 0..ink.width, y in 0..ink.bottom {
     ink.covers(x, y)
       == (canvas.shield.covers(x, y) and every color in 0..hatchings.size {
-        if is_clear(canvas, color, x, y, lines) { hatchings[color].pattern.covers(x, y) }
+        if is_clear(canvas, color, x, y, borders) { hatchings[color].pattern.covers(x, y) }
       })
   }
 }
 
 // Whether the square around this pixel is all of one color, clear of the outlines, and uncut by
 // seams.
-pub spec fn has_room(canvas: Canvas, color: Int, center: Pixel, side: Int, lines: Lines) -> Bool {
+pub spec fn has_room(
+  canvas: Canvas,
+  color: Int,
+  center: Pixel,
+  side: Int,
+  borders: Borders,
+) -> Bool {
   opaque
 
-  claim if result and side > 0 { is_clear(canvas, color, center.x, center.y, lines) }
+  claim if result and side > 0 { is_clear(canvas, color, center.x, center.y, borders) }
 
   (left, top) = (center.x - side / 2, center.y - side / 2)
   every y in top..top + side, x in left..left + side {
-    is_clear(canvas, color, x, y, lines)
-      and (x == left or not lines.seams.left.covers(x, y))
-      and (y == top or not lines.seams.above.covers(x, y))
+    is_clear(canvas, color, x, y, borders)
+      and (x == left or not borders.seams.left.covers(x, y))
+      and (y == top or not borders.seams.above.covers(x, y))
   }
 }
 
 // Whether this pixel is in an area of this color that has no room for the square, and isn't a tip.
-pub spec fn needs_note(canvas: Canvas, color: Int, pixel: Pixel, side: Int, lines: Lines) -> Bool {
+pub spec fn needs_note(
+  canvas: Canvas,
+  color: Int,
+  pixel: Pixel,
+  side: Int,
+  borders: Borders,
+) -> Bool {
   opaque
 
   plane = canvas.planes.get(color) else return false
-  pixel.is_in(plane) and not pixel.is_tip(plane, lines.seams) and not any center: Pixel {
-    are_joined(plane, lines.seams, pixel, center) and has_room(canvas, color, center, side, lines)
+  pixel.is_in(plane) and not pixel.is_tip(plane, borders.seams) and not any center: Pixel {
+    are_joined(plane, borders.seams, pixel, center)
+      and has_room(canvas, color, center, side, borders)
   }
 }
 
@@ -68,43 +84,46 @@ pub spec fn are_small_areas(
   canvas: Canvas,
   color: Int,
   side: Int,
-  lines: Lines,
+  borders: Borders,
 ) -> Bool {
   plane = canvas.planes.get(color) else return false
   (every pixel: Pixel {
-    if needs_note(canvas, color, pixel, side, lines) {
-      any area in areas { area.is_around(plane, lines.seams, pixel) }
+    if needs_note(canvas, color, pixel, side, borders) {
+      any area in areas { area.is_around(plane, borders.seams, pixel) }
     }
   })
     and every area in areas {
       any pixel: Pixel {
-        area.is_around(plane, lines.seams, pixel) and needs_note(canvas, color, pixel, side, lines)
+        area.is_around(plane, borders.seams, pixel)
+          and needs_note(canvas, color, pixel, side, borders)
       }
     }
 }
 
 // The shield starts out all black, and each pattern's white is cut
 // out of the inside of its color's areas. What's left uncut is the outlines.
-pub fn engrave(canvas: Canvas, hatchings: [Hatching], lines: Lines) -> Engraving {
+pub fn engrave(canvas: Canvas, hatchings: [Hatching], borders: Borders) -> Engraving {
   require hatchings.size == canvas.planes.size
   claim result.ink.has_bounds_of(canvas.shield)
-  claim is_hatched(result.ink, canvas, hatchings, lines)
+  claim is_hatched(result.ink, canvas, hatchings, borders)
   claim result.small_areas.size == hatchings.size and every color, areas in result.small_areas {
-    are_small_areas(areas, canvas, color, hatchings[color].room_needed, lines)
+    are_small_areas(areas, canvas, color, hatchings[color].room_needed, borders)
   }
 
   var ink = copy canvas.shield, inside_rim = copy canvas.shield, small_areas = List<List<Area>>()
-  erode(edit inside_rim, 2 * lines.thickness + 1)
+  erode(edit inside_rim, 2 * borders.thickness + 1)
   for color, plane in canvas.planes {
-    invariant is_hatched(ink, canvas, hatchings[..color], lines)
+    invariant is_hatched(ink, canvas, hatchings[..color], borders)
 
     // Each of two neighbors gives up half of the line between them.
     var interior = copy plane
-    erode(edit interior, lines.thickness + 1)
+    erode(edit interior, borders.thickness + 1)
     interior.intersect(inside_rim)
-    interior.remove(lines.ruled)
+    interior.remove(borders.ruled)
     cut_pattern(edit ink, interior, hatchings[color].pattern)
-    small_areas.push(find_small_areas(canvas, color, interior, hatchings[color].room_needed, lines))
+    small_areas.push(
+      find_small_areas(canvas, color, interior, hatchings[color].room_needed, borders)
+    )
   }
 
   Engraving { ink, small_areas }
@@ -115,40 +134,40 @@ fn find_small_areas(
   color: Size,
   take interior: Mask,
   side: Size,
-  lines: Lines,
+  borders: Borders,
 ) -> List<Area> {
   require side > 0
   proved require every x: Int, y: Int {
-    interior.covers(x, y) == is_clear(canvas, color, x, y, lines)
+    interior.covers(x, y) == is_clear(canvas, color, x, y, borders)
   }
 
-  claim are_small_areas(result, canvas, color, side, lines)
+  claim are_small_areas(result, canvas, color, side, borders)
 
   plane = canvas.planes[color]
 
   // A larger square is made of overlapping blocks of two by two, and any seam in it is inside one.
   if side > 1 {
-    lines.seams.keep_blocks(edit interior)
+    borders.seams.keep_blocks(edit interior)
     erode(edit interior, side - 1)
   }
 
   prove every pixel: Pixel {
-    pixel.is_in(interior) == has_room(canvas, color, pixel, side, lines)
+    pixel.is_in(interior) == has_room(canvas, color, pixel, side, borders)
   } by {
     (left, top) = (pixel.x - side / 2, pixel.y - side / 2)
     if side > 1 {
-      a_square_is_made_of_blocks(old interior, lines.seams, left, top, side)
+      a_square_is_made_of_blocks(old interior, borders.seams, left, top, side)
     }
   }
 
   prove every pixel: Pixel {
-    needs_note(canvas, color, pixel, side, lines)
+    needs_note(canvas, color, pixel, side, borders)
       == (pixel.is_in(plane)
-        and not pixel.is_tip(plane, lines.seams)
-        and not has_mark(plane, lines.seams, interior, pixel))
+        and not pixel.is_tip(plane, borders.seams)
+        and not has_mark(plane, borders.seams, interior, pixel))
   }
 
-  without_tips(unmarked_areas(plane, lines.seams, interior), plane, lines.seams)
+  without_tips(unmarked_areas(plane, borders.seams, interior), plane, borders.seams)
 }
 
 proof fn a_square_is_made_of_blocks(mask: Mask, seams: Seams, left: Int, top: Int, side: Int) {

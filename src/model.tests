@@ -3,8 +3,8 @@ import ./area { Area }
 import ./canvas { Canvas }
 import ./design { Design, Exchange, Source }
 import ./drawings { mask_where }
+import ./engraving { Borders }
 import ./mask { Mask }
-import ./ruling { Lines }
 import ./seams { Seams }
 import ./shape { Ring, Shape }
 
@@ -138,20 +138,21 @@ pub fn has_square(mask: Mask, x: Int, y: Int, side: Int) -> Bool {
 }
 
 // Whether a pixel of this color is near another color or the shield's edge, or is ruled.
-pub fn is_outline(canvas: Canvas, color: Int, x: Int, y: Int, lines: Lines) -> Bool {
-  not has_square(canvas.planes[color], x, y, lines.thickness + 1)
-    or not has_square(canvas.shield, x, y, 2 * lines.thickness + 1)
-    or lines.ruled.has(x, y)
+pub fn is_outline(canvas: Canvas, color: Int, x: Int, y: Int, borders: Borders) -> Bool {
+  not has_square(canvas.planes[color], x, y, borders.thickness + 1)
+    or not has_square(canvas.shield, x, y, 2 * borders.thickness + 1)
+    or borders.ruled.has(x, y)
 }
 
 // Returns the areas of this color that have no room for a square, clear of the outlines.
-pub fn small_areas(canvas: Canvas, color: Int, side: Int, lines: Lines) -> List<Area> {
+pub fn small_areas(canvas: Canvas, color: Int, side: Int, borders: Borders) -> List<Area> {
   plane = canvas.planes[color]
   clear =
-    mask_where(plane.width, 0, plane.bottom, (x, y) => not is_outline(canvas, color, x, y, lines))
-  areas = seamed_areas_without(plane, lines.seams, (x, y) => fits(clear, lines.seams, x, y, side))
+    mask_where(plane.width, 0, plane.bottom, (x, y) => not is_outline(canvas, color, x, y, borders))
+  areas =
+    seamed_areas_without(plane, borders.seams, (x, y) => fits(clear, borders.seams, x, y, side))
   areas.filter(
-    area => area.pixels > 1 or not is_beside_larger_area(plane, lines.seams, area.left, area.top)
+    area => area.pixels > 1 or not is_beside_larger_area(plane, borders.seams, area.left, area.top)
   )
 }
 

@@ -13,29 +13,38 @@ import ./shape { Shape }
 // the tip of a larger area.
 const max_lost_pixels = 4
 
-// Returns the parts that were lost, because they're tiny or hidden. They may have no pixels at all,
-// so a search of the canvas couldn't find them. It adds a seam along each counterchange's edge,
-// since that depends on the colors beneath it.
-pub fn paint(design: Design, edit canvas: Canvas, edit seams: Seams) -> List<Source> {
-  claim canvas.shield == old canvas.shield and canvas.planes.size == old canvas.planes.size
-  claim every x in 0..canvas.shield.width, y in 0..canvas.shield.bottom {
-    if canvas.shield.covers(x, y) { canvas.color_at(x, y) == design.color_at(x, y) }
+// `lost` has the parts that are tiny or hidden. They may have no pixels at all, so a search of the
+// canvas couldn't find them.
+pub data Painting { canvas: Canvas, seams: Seams, lost: List<Source> }
+
+// Its seams are the ruled ones, and one along each counterchange's edge. Those are found here since
+// they depend on the colors beneath them.
+pub fn Painting.of(
+  design: Design,
+  take shield: Mask,
+  color_count: Size,
+  take ruled_seams: Seams,
+) -> Painting {
+  proved require shield.ends_at_its_width()
+  claim result.canvas.shield == shield and result.canvas.planes.size == color_count
+  claim every x in 0..shield.width, y in 0..shield.bottom {
+    if shield.covers(x, y) { result.canvas.color_at(x, y) == design.color_at(x, y) }
   }
 
   claim every part: Source {
-    if design.has_part(part) { design.shows_in(canvas.shield, part) or result.has(part) }
+    if design.has_part(part) { design.shows_in(shield, part) or result.lost.has(part) }
   }
 
   claim every a: Pixel, b: Pixel {
-    a.touches(b, seams)
-      == (a.touches(b, old seams)
-        and not is_exchange_edge(design, canvas.shield, a, b)
-        and not is_exchange_edge(design, canvas.shield, b, a))
+    a.touches(b, result.seams)
+      == (a.touches(b, ruled_seams)
+        and not is_exchange_edge(design, shield, a, b)
+        and not is_exchange_edge(design, shield, b, a))
   }
 
-  var lost = List<Source>()
+  var canvas = Canvas.new(shield, color_count), seams = ruled_seams, lost = List<Source>()
   paint_region(design, edit canvas, edit seams, canvas.shield, edit lost)
-  lost
+  Painting { canvas, seams, lost }
 }
 
 // `visible` is as much of the shape as is in its field, and under no later cover.

@@ -9,11 +9,13 @@ fn plain(color: Size) -> Design { :plain(color, on_line(1)) }
 
 fn columns(left: F64, right: F64) -> Shape { rectangle(left, 0.0, right, 1.0) }
 
+fn painted(design: Design, shield: Mask, color_count: Size) -> Painting {
+  Painting.of(design, shield, color_count, Seams.empty(shield.width))
+}
+
 // Paints a shield of one row in three colors, and shows each color's mask.
 fn painted_row(design: Design) -> List<Text> {
-  var canvas = Canvas.new(full_mask(6, 1), 3), seams = Seams.empty(6)
-  _ = paint(design, edit canvas, edit seams)
-  canvas.planes.map(drawing_of)
+  painted(design, full_mask(6, 1), 3).canvas.planes.map(drawing_of)
 }
 
 test "a layer inside another is cut off at that one's edge" {
@@ -26,9 +28,7 @@ test "each pixel has just the color that the plain version gives it" (seed: u32,
   var rng = random.new(seed), sources = List<Source>()
   shield = mask_where(width, 0, 6, (_, _) => rng.chance(0.9))
   design = random_design(edit rng, edit sources, width, 6, 2)
-  var canvas = Canvas.new(shield, 4), seams = Seams.empty(width)
-  _ = paint(design, edit canvas, edit seams)
-  for color, plane in canvas.planes {
+  for color, plane in painted(design, shield, 4).canvas.planes {
     expect plane == mask_where(
       width,
       0,
@@ -46,8 +46,7 @@ test "a part is lost exactly when it colors or changes four pixels or fewer" (
   shield = mask_where(width, 0, 6, (_, _) => rng.chance(0.9))
   design = random_design(edit rng, edit sources, width, 6, 2)
   counts = model.pixel_counts(design, shield)
-  var canvas = Canvas.new(shield, 4), seams = Seams.empty(width)
-  expect paint(design, edit canvas, edit seams).sorted_by(source => source.position.line)
+  expect painted(design, shield, 4).lost.sorted_by(source => source.position.line)
     == sources.filter(source => (counts.get(source) else 0) <= 4)
 }
 
@@ -58,16 +57,14 @@ test "a part with four pixels is lost, and one with five isn't" {
     :exchange(Exchange { first: 0, second: 1, source: on_line(2) }),
   )
   design: Design = :layered(plain(0), [Layer { shape: columns(62.0, 62.0 + F64(pixels)), fill }])
-  var canvas = Canvas.new(full_mask(70, 1), 2), seams = Seams.empty(70)
-  expect paint(design, edit canvas, edit seams) == if pixels == 4 { [on_line(2)] } else { [] }
+  expect painted(design, full_mask(70, 1), 2).lost == if pixels == 4 { [on_line(2)] } else { [] }
 }
 
 test "there's a seam just where a counterchange is seen to stop" (seed: u32, width: TestWidth) {
   var rng = random.new(seed), sources = List<Source>()
   shield = mask_where(width, 0, 6, (_, _) => rng.chance(0.9))
   design = random_design(edit rng, edit sources, width, 6, 2)
-  var canvas = Canvas.new(shield, 4), seams = Seams.empty(width)
-  _ = paint(design, edit canvas, edit seams)
+  seams = painted(design, shield, 4).seams
   for (mask, dx, dy) in [(seams.left, 1, 0), (seams.above, 0, 1)] {
     expect mask_where(width, 0, 6, (x, y) => mask.has(x, y)) == mask_where(width, 0, 6, (x, y) => {
       here = (x, y)

@@ -5,19 +5,25 @@ import ./arms { Arms }
 import ./canvas { Canvas }
 import ./design { Design, Source }
 import ./edges { is_exchange_edge, is_ruled_off }
-import ./engraving { Hatching, engrave, is_clear, needs_note }
+import ./engraving { Borders, Hatching, engrave, is_clear, needs_note }
 import ./geometry { Frame, Vector, Width, shield_outline }
 import ./key { Key }
 import ./layout { Layout }
 import ./mask { Mask }
 import ./note { Note }
-import ./painting { paint }
+import ./painting { Painting }
 import ./pixel { Pixel }
-import ./ruling { Lines, is_near }
+import ./ruling { Ruling, is_near }
 import ./shape { fill_rings, rings_cover }
 
 // `canvas` has the colors before hatching.
-pub data Plate { ink: Mask, notes: List<Note>, canvas: ProofOnly<Canvas>, lines: ProofOnly<Lines> }
+pub data Plate {
+  ink: Mask,
+  notes: List<Note>,
+  canvas: ProofOnly<Canvas>,
+  ruling: ProofOnly<Ruling>,
+  borders: ProofOnly<Borders>,
+}
 
 pub fn draw(arms: Arms, key: Key, width: Width, line: Size) -> Plate {
   claim result.ink.width == width
@@ -35,10 +41,19 @@ pub fn draw(arms: Arms, key: Key, width: Width, line: Size) -> Plate {
     }
   }
 
-  // The ruled lines and the seams are those of the layout, and no others.
-  claim result.lines.thickness == line
-    and result.lines.are_unbroken(design_of(arms, width), result.canvas.shield)
-    and result.lines.keep_to_edges(design_of(arms, width), result.canvas.shield)
+  // The ruled lines are those of the layout, and no others.
+  claim result.ruling.thickness == line
+    and result.ruling.is_unbroken(design_of(arms, width), result.canvas.shield)
+    and result.ruling.keeps_to_edges(design_of(arms, width), result.canvas.shield)
+
+  // The borders are those lines and the edges of counterchanges, and nothing else.
+  claim result.borders.thickness == line and result.borders.ruled == result.ruling.ink
+  claim every a: Pixel, b: Pixel {
+    a.touches(b, result.borders.seams)
+      == (a.touches(b, result.ruling.seams)
+        and not is_exchange_edge(design_of(arms, width), result.canvas.shield, a, b)
+        and not is_exchange_edge(design_of(arms, width), result.canvas.shield, b, a))
+  }
 
   // Whatever their colors, the two sides of a ruled line never run together on the paper.
   claim every pixel: Pixel, other: Pixel {
@@ -51,7 +66,7 @@ pub fn draw(arms: Arms, key: Key, width: Width, line: Size) -> Plate {
   // No area carries on across a counterchange's edge, however thin the outlines are.
   claim every pixel: Pixel, other: Pixel {
     if is_exchange_edge(design_of(arms, width), result.canvas.shield, pixel, other) {
-      not pixel.touches(other, result.lines.seams)
+      not pixel.touches(other, result.borders.seams)
     }
   }
 
@@ -60,7 +75,7 @@ pub fn draw(arms: Arms, key: Key, width: Width, line: Size) -> Plate {
   claim every x in 0..width, y in 0..result.ink.bottom {
     color = result.canvas.color_at(x, y)
     result.ink.covers(x, y)
-      == if is_clear(result.canvas, color, x, y, result.lines) {
+      == if is_clear(result.canvas, color, x, y, result.borders) {
         key.patterns[arms.colors[color]].covers(x, y)
       } else {
         result.canvas.shield.covers(x, y)
@@ -70,11 +85,11 @@ pub fn draw(arms: Arms, key: Key, width: Width, line: Size) -> Plate {
   // Every area that's too small to show its pattern has a note, with its color and its rectangle.
   claim every color, name in arms.colors {
     every pixel: Pixel {
-      if needs_note(result.canvas, color, pixel, key.room_needed(name), result.lines) {
+      if needs_note(result.canvas, color, pixel, key.room_needed(name), result.borders) {
         any note in result.notes {
           note is :small_area(noted, area)
             and noted == name
-            and area.is_around(result.canvas.planes[color], result.lines.seams, pixel)
+            and area.is_around(result.canvas.planes[color], result.borders.seams, pixel)
         }
       }
     }
@@ -85,8 +100,8 @@ pub fn draw(arms: Arms, key: Key, width: Width, line: Size) -> Plate {
     if note is :small_area(noted, area) {
       any color, name in arms.colors {
         noted == name and any pixel: Pixel {
-          needs_note(result.canvas, color, pixel, key.room_needed(name), result.lines)
-            and area.is_around(result.canvas.planes[color], result.lines.seams, pixel)
+          needs_note(result.canvas, color, pixel, key.room_needed(name), result.borders)
+            and area.is_around(result.canvas.planes[color], result.borders.seams, pixel)
         }
       }
     }
@@ -107,9 +122,10 @@ pub fn draw(arms: Arms, key: Key, width: Width, line: Size) -> Plate {
 
   shield = fill_rings([shield_outline(frame_of(width))], width, 0, height_of(width))
   Layout { design, too_fine } = layout_of(arms, width)
-  var lines = Lines.of(design, shield, line)
-  var canvas = Canvas.new(shield, arms.colors.size)
-  lost = paint(design, edit canvas, edit lines.seams)
+  ruling = Ruling.of(design, shield, line)
+  spec ruling_made = ruling
+  Painting { canvas, seams, lost } = Painting.of(design, shield, arms.colors.size, ruling.seams)
+  borders = Borders { thickness: line, ruled: ruling.ink, seams }
   hatchings = arms.colors.map(color => Hatching {
     pattern: key.patterns[color],
     room_needed: key.room_needed(color),
@@ -119,10 +135,16 @@ pub fn draw(arms: Arms, key: Key, width: Width, line: Size) -> Plate {
     hatchings[color].pattern == key.patterns[arms.colors[color]]
   }
 
-  engraving = engrave(canvas, hatchings, lines)
+  engraving = engrave(canvas, hatchings, borders)
   var notes = notes_on_lost_parts(lost + too_fine)
   note_small_areas(edit notes, arms.colors, engraving.small_areas)
-  Plate { ink: engraving.ink, notes, canvas: proof_only(canvas), lines: proof_only(lines) }
+  Plate {
+    ink: engraving.ink,
+    notes,
+    canvas: proof_only(canvas),
+    ruling: proof_only(ruling_made),
+    borders: proof_only(borders),
+  }
 }
 
 fn notes_on_lost_parts(lost: [Source]) -> List<Note> {

@@ -3,18 +3,15 @@
 part proofs/ruling
 
 import ./design { Design, Layer }
-import ./edges {
-  encloses, encloses_after, is_exchange_edge, is_ruled_off, rules_off, rules_off_after,
-}
+import ./edges { encloses, encloses_after, is_ruled_off, rules_off, rules_off_after }
 import ./erosion { erode, has_square }
 import ./mask { Mask }
 import ./pixel { Pixel }
 import ./seams { Seams }
 import ./shape { Shape }
 
-// A picture's outlines, apart from what its colors decide. `ruled` has the pixels of the ruled
-// lines, and may have some of the rim's. Painting adds the seams of counterchanges to theirs.
-pub data Lines { thickness: Size, ruled: Mask, seams: Seams }
+// A picture's ruled lines. `ink` has their pixels, and may have some of the rim's.
+pub data Ruling { thickness: Size, ink: Mask, seams: Seams }
 
 // Whether the other pixel is near enough that this one would be outline, if their colors differed.
 pub spec fn is_near(pixel: Pixel, other: Pixel, thickness: Size) -> Bool {
@@ -23,16 +20,16 @@ pub spec fn is_near(pixel: Pixel, other: Pixel, thickness: Size) -> Bool {
 }
 
 // Whether it has the ink and the seams of every ruled edge, wherever no charge hides that.
-pub spec fn Lines.are_unbroken(self, design: Design, shield: Mask) -> Bool {
+pub spec fn Ruling.is_unbroken(self, design: Design, shield: Mask) -> Bool {
   @thickness == 0 or every pixel: Pixel, other: Pixel {
     if is_ruled_off(design, shield, pixel, other) { @divides(pixel, other) }
   }
 }
 
-// Whether it has no other ink inside the rim, and no other seams but those of counterchanges.
-pub spec fn Lines.keep_to_edges(self, design: Design, shield: Mask) -> Bool {
+// Whether it has no other ink inside the rim, and no other seams.
+pub spec fn Ruling.keeps_to_edges(self, design: Design, shield: Mask) -> Bool {
   (every pixel: Pixel {
-    if pixel.is_in(@ruled) and has_square(shield, pixel.x, pixel.y, @thickness + 1) {
+    if pixel.is_in(@ink) and has_square(shield, pixel.x, pixel.y, @thickness + 1) {
       any other: Pixel {
         is_near(pixel, other, @thickness) and is_ruled_off(design, shield, pixel, other)
       }
@@ -40,37 +37,34 @@ pub spec fn Lines.keep_to_edges(self, design: Design, shield: Mask) -> Bool {
   })
     and every a: Pixel, b: Pixel {
       if a.is_beside(b) and a.is_parted_from(b, @seams) {
-        is_exchange_edge(design, shield, a, b)
-          or is_exchange_edge(design, shield, b, a)
-          or (@thickness > 0
-            and (is_ruled_off(design, shield, a, b) or is_ruled_off(design, shield, b, a)))
+        @thickness > 0
+          and (is_ruled_off(design, shield, a, b) or is_ruled_off(design, shield, b, a))
       }
     }
 }
 
-spec fn Lines.divides(self, pixel: Pixel, other: Pixel) -> Bool {
-  (pixel.is_in(@ruled) or not is_near(pixel, other, @thickness))
+spec fn Ruling.divides(self, pixel: Pixel, other: Pixel) -> Bool {
+  (pixel.is_in(@ink) or not is_near(pixel, other, @thickness))
     and (pixel.is_parted_from(other, @seams) or not pixel.is_beside(other))
 }
 
-pub fn Lines.unruled(width: Size, thickness: Size) -> Lines {
-  Lines { thickness, ruled: Mask.empty(width, 0, 0), seams: Seams.empty(width) }
-}
-
-pub fn Lines.of(design: Design, shield: Mask, thickness: Size) -> Lines {
+pub fn Ruling.of(design: Design, shield: Mask, thickness: Size) -> Ruling {
   proved require shield.ends_at_its_width()
   claim result.thickness == thickness
-  claim result.are_unbroken(design, shield) and result.keep_to_edges(design, shield)
+  claim result.is_unbroken(design, shield) and result.keeps_to_edges(design, shield)
 
-  if thickness == 0 or not has_ruled_layer(design) { return Lines.unruled(shield.width, thickness) }
-  var lines = Lines {
+  var ruling = Ruling {
     thickness,
-    ruled: Mask.empty(shield.width, 0, shield.bottom),
+    ink: Mask.empty(shield.width, 0, 0),
     seams: Seams.empty(shield.width),
   }
 
-  lines.rule(design, shield, shield, shield, proof_only(design))
-  lines
+  if thickness > 0 and has_ruled_layer(design) {
+    ruling.ink = Mask.empty(shield.width, 0, shield.bottom)
+    ruling.rule(design, shield, shield, shield, proof_only(design))
+  }
+
+  ruling
 }
 
 // Whether there's a ruled division or charge anywhere in this design.
@@ -98,7 +92,7 @@ fn has_ruled_layer(design: Design) -> Bool {
 
 // `field` is the shape that the design really has. `bare` is what no charge hides, in the field and
 // around it, since half of a charge's line can lie outside. It works from the top layer down.
-fn Lines.rule(
+fn Ruling.rule(
   edit self,
   design: Design,
   shield: Mask,
@@ -106,12 +100,12 @@ fn Lines.rule(
   bare: Mask,
   whole: ProofOnly<Design>,
 ) {
-  proved require @are_begun(whole, shield), is_inside(field, shield), is_inside(bare, shield)
+  proved require @is_begun(whole, shield), is_inside(field, shield), is_inside(bare, shield)
   proved require every a: Pixel, b: Pixel {
     if has_edge(design, shield, field, bare, a, b) { is_ruled_off(whole, shield, a, b) }
   }
 
-  claim @builds_on(old self) and @are_begun(whole, shield)
+  claim @builds_on(old self) and @is_begun(whole, shield)
   claim every a: Pixel, b: Pixel {
     if has_edge(design, shield, old field, bare, a, b) { @divides(a, b) }
   }
@@ -145,7 +139,7 @@ fn Lines.rule(
 }
 
 // Adds the lines around a layer and on it, and leaves the masks as they are beneath it.
-fn Lines.rule_layer(
+fn Ruling.rule_layer(
   edit self,
   layer: Layer,
   shield: Mask,
@@ -153,12 +147,12 @@ fn Lines.rule_layer(
   edit seen: Mask,
   whole: ProofOnly<Design>,
 ) {
-  proved require @are_begun(whole, shield), is_inside(field, shield), is_inside(seen, shield)
+  proved require @is_begun(whole, shield), is_inside(field, shield), is_inside(seen, shield)
   proved require every a: Pixel, b: Pixel {
     if layer_has_edge(layer, shield, field, seen, a, b) { is_ruled_off(whole, shield, a, b) }
   }
 
-  claim @builds_on(old self) and @are_begun(whole, shield)
+  claim @builds_on(old self) and @is_begun(whole, shield)
   claim every a: Pixel, b: Pixel {
     if layer_has_edge(layer, shield, old field, old seen, a, b) { @divides(a, b) }
   }
@@ -194,7 +188,7 @@ fn Lines.rule_layer(
 }
 
 // Adds what's seen of the line along a shape's own edge. `inside` is as much as is in its field.
-fn Lines.rule_around(
+fn Ruling.rule_around(
   edit self,
   shape: Shape,
   inside: Mask,
@@ -202,14 +196,14 @@ fn Lines.rule_around(
   shield: Mask,
   whole: ProofOnly<Design>,
 ) {
-  proved require @are_begun(whole, shield), shield.ends_at_its_width()
+  proved require @is_begun(whole, shield), shield.ends_at_its_width()
   proved require every a: Pixel, b: Pixel {
     if a.is_in(seen) and are_astride(a, b, shape, inside, shield) {
       is_ruled_off(whole, shield, a, b)
     }
   }
 
-  claim @builds_on(old self) and @are_begun(whole, shield)
+  claim @builds_on(old self) and @is_begun(whole, shield)
   claim every a: Pixel, b: Pixel {
     if a.is_in(seen) and are_astride(a, b, shape, inside, shield) { @divides(a, b) }
   }
@@ -218,7 +212,7 @@ fn Lines.rule_around(
 }
 
 // Adds what's seen of the line between two masks.
-fn Lines.rule_edge(
+fn Ruling.rule_edge(
   edit self,
   first: Mask,
   second: Mask,
@@ -226,12 +220,12 @@ fn Lines.rule_edge(
   shield: Mask,
   whole: ProofOnly<Design>,
 ) {
-  proved require @are_begun(whole, shield)
+  proved require @is_begun(whole, shield)
   proved require every a: Pixel, b: Pixel {
     if a.is_in(seen) and are_across(a, b, first, second) { is_ruled_off(whole, shield, a, b) }
   }
 
-  claim @builds_on(old self) and @are_begun(whole, shield)
+  claim @builds_on(old self) and @is_begun(whole, shield)
   claim every a: Pixel, b: Pixel {
     if a.is_in(seen) and are_across(a, b, first, second) { @divides(a, b) }
   }
@@ -246,18 +240,18 @@ fn part_seen(take side: Mask, seen: Mask) -> Mask {
 }
 
 // Adds the half of a line that lies on what's seen of one side, along its edge with the other.
-fn Lines.rule_side(edit self, seen: Mask, other: Mask, shield: Mask, whole: ProofOnly<Design>) {
-  proved require @are_begun(whole, shield)
+fn Ruling.rule_side(edit self, seen: Mask, other: Mask, shield: Mask, whole: ProofOnly<Design>) {
+  proved require @is_begun(whole, shield)
   proved require every a: Pixel, b: Pixel {
     if a.is_in(seen) and b.is_in(other) { is_ruled_off(whole, shield, a, b) }
   }
 
-  claim @builds_on(old self) and @are_begun(whole, shield)
+  claim @builds_on(old self) and @is_begun(whole, shield)
   claim every a: Pixel, b: Pixel {
     if a.is_in(seen) and b.is_in(other) { @divides(a, b) }
   }
 
-  @ruled.add(pixels_near(seen, other, shield, @thickness))
+  @ink.add(pixels_near(seen, other, shield, @thickness))
   @seams.add(seen, other, shield.bottom)
 }
 

@@ -16,7 +16,7 @@ fn with_line(take layer: Layer) -> Layer { Layer { ..layer, is_ruled: true } }
 
 // Shows the ruled pixels in the middle row of a shield 12 pixels wide, without those of its rim.
 fn middle_row(design: Design, thickness: Size = 3) -> Text {
-  ruled = Lines.of(design, full_mask(12, 9), thickness).ruled
+  ruled = Ruling.of(design, full_mask(12, 9), thickness).ink
   drawing_of(mask_where(12, 0, 1, (x, _) => thickness <= x < 12 - thickness and ruled.has(x, 4)))
 }
 
@@ -54,7 +54,7 @@ test "inside the rim, it rules the same pixels as the plain version" (
   var rng = random.new(seed), sources = List<Source>()
   shield = mask_where(width, 0, 12, (x, y) => x + y > 3)
   design = random_design(edit rng, edit sources, width, 12, 2)
-  ruled = Lines.of(design, shield, line).ruled
+  ruled = Ruling.of(design, shield, line).ink
   for y in 0..12 {
     for x in 0..width {
       if not model.has_square(shield, x, y, line + 1) { continue }
@@ -71,7 +71,7 @@ test "there's a seam between two parts wherever either is seen, unless lines are
   var rng = random.new(seed), sources = List<Source>()
   shield = mask_where(width, 0, 12, (x, y) => x + y > 3)
   design = random_design(edit rng, edit sources, width, 12, 2)
-  seams = Lines.of(design, shield, line).seams
+  seams = Ruling.of(design, shield, line).seams
   for (mask, dx, dy) in [(seams.left, 1, 0), (seams.above, 0, 1)] {
     expect mask_where(width, 0, 12, (x, y) => mask.has(x, y))
       == mask_where(width, 0, 12, (x, y) => {

@@ -1,7 +1,7 @@
 // Terms for the proof that ruling from the top down finds just the edges that are seen.
 part of ruling
 
-spec fn Lines.builds_on(self, earlier: Lines) -> Bool {
+spec fn Ruling.builds_on(self, earlier: Ruling) -> Bool {
   @thickness == earlier.thickness and every a: Pixel, b: Pixel {
     if earlier.divides(a, b) { @divides(a, b) }
   }
@@ -81,9 +81,9 @@ spec fn layer_has_edge(
 }
 
 // Whether these are some of the design's lines, with room for the rest.
-spec fn Lines.are_begun(self, design: Design, shield: Mask) -> Bool {
+spec fn Ruling.is_begun(self, design: Design, shield: Mask) -> Bool {
   @thickness > 0
-    and @ruled.top == 0
-    and @ruled.bottom == shield.bottom
-    and @keep_to_edges(design, shield)
+    and @ink.top == 0
+    and @ink.bottom == shield.bottom
+    and @keeps_to_edges(design, shield)
 }
