@@ -89,11 +89,7 @@ fn Reader.charged_field(edit self, form: Form) -> Field {
 // A figure that's given several places is a charge for each of them. A group is just one.
 fn Reader.charges(edit self, take form: Form, usual_colors: Set<Size>) -> List<Charge> {
   outlines = take_outlines(edit form, @key)
-  if not @key.patterns.has("ruled")
-      and form.arguments.first_where(argument => argument.name == "ruled") is some(word) {
-    fail cannot_rule(form, word)
-  }
-
+  refuse_ruled(form, :ruled_in_charge, @key)
   parts_before = @part_count
   coloring: Coloring = if form.take_option("counterchanged") is some(option) {
     form.expect_no_more()
@@ -184,24 +180,50 @@ fn take_stripes(edit form: Form, course: Course) -> Division {
   :stripes(course, take_count(edit form, "of") else 6)
 }
 
-// A key may have a color named ruled. Fields come in twos and fours, so the word is then that color
-// unless it's one too many.
+// The options whose word can also be the name of a color.
+table Homonym       | word: Str {
+  rows_in_charge    | "rows"
+  ruled_in_charge   | "ruled"
+  ruled_in_division | "ruled"
+}
+
+// Returns where the word first stands as the option. If the key has a color of that name, the word
+// is that color wherever one would fit.
+fn Homonym.find_option(self, arguments: [Form], key: Key) -> Size? {
+  arguments.find_where(argument => {
+    argument.name == @word and not (key.patterns.has(@word) and @fits_as_color(argument, arguments))
+  })
+}
+
+fn Homonym.fits_as_color(self, word: Form, arguments: [Form]) -> Bool {
+  match self {
+    :rows_in_charge => word.arguments.is_empty()
+    :ruled_in_charge => true
+    :ruled_in_division => arguments.size % 2 == 0  // Fields come in twos and fours.
+  }
+}
+
+fn take_homonym(edit form: Form, option: Homonym, key: Key) -> Form? {
+  form.take_option_by(arguments => option.find_option(arguments, key))
+}
+
 fn take_ruled(edit form: Form, division: Division, key: Key) -> Bool {
-  at = form.arguments.find_where(argument => argument.name == "ruled") else return false
-  is_color = key.patterns.has("ruled")
-  if is_color and form.arguments.size % 2 == 0 { return false }
-  if division is :stripes(_, _) | :checks(_, _) { fail cannot_rule(form, form.arguments[at]) }
-  if not is_color { return form.take_flag("ruled") }
-  form.arguments.remove(at).expect_no_more()
+  if division is :stripes(_, _) | :checks(_, _) { refuse_ruled(form, :ruled_in_division, key) }
+  flag = take_homonym(edit form, :ruled_in_division, key) else return false
+  flag.expect_no_more()
   true
 }
 
-fn cannot_rule(form: Form, word: Form) -> Mistake { word.mistake("{form.name} can't be ruled") }
+fn refuse_ruled(form: Form, option: Homonym, key: Key) {
+  if option.find_option(form.arguments, key) is some(at) {
+    fail form.arguments[at].mistake("{form.name} can't be ruled")
+  }
+}
 
 fn take_outlines(edit form: Form, key: Key) -> List<Outline> {
   name = form.name.replace("-", "_")
   size = take_size(edit form)
-  rows = take_rows(edit form, key)
+  rows = take_homonym(edit form, :rows_in_charge, key)
   if Band.from_name(name) is some(band) {
     if rows is some(option) {
       fail option.mistake("a figure can have rows, but a band can't")
@@ -226,32 +248,10 @@ fn take_outlines(edit form: Form, key: Key) -> List<Outline> {
   places.map(((x, y)) => :figure(figure, x, y, size else usual_size))
 }
 
-// A key may have a color named rows, and then the word by itself is that color.
-fn take_rows(edit form: Form, key: Key) -> Form? {
-  option = form.arguments.remove(try form.arguments.find_where(each => is_rows(each, key)))
-  if form.arguments.first_where(each => is_rows(each, key)) is some(again) {
-    fail again.mistake("rows is given twice")
-  }
-
-  option
-}
-
-fn is_rows(form: Form, key: Key) -> Bool {
-  form.name == "rows" and not (form.arguments.is_empty() and key.patterns.has("rows"))
-}
-
 fn read_rows(form: Form) -> List<Size> {
   mistake = form.mistake("rows takes a whole number from 1 to {max_width} for each row")
   if form.arguments.is_empty() { fail mistake }
-  var rows = List<Size>()
-  for word in form.arguments {
-    count = word.name.to_int() else fail mistake
-    if not (1 <= count <= max_width) { fail mistake }
-    word.expect_no_more()
-    rows.push(count)
-  }
-
-  rows
+  form.arguments.map(word => Size(word.as_whole_number(1, max_width) else fail mistake))
 }
 
 fn read_place(form: Form) -> (F64, F64) {

@@ -213,3 +213,16 @@ test "a color can still be named ruled" {
   arms = parse("(shield x {field} (fess ruled))", Key.parse("(ruled blank) (a solid)"))[0]
   expect arms.field is :charged(:divided(_, _, is_ruled, _, _), _) and is_ruled == expected
 }
+
+test "elsewhere, a color that's named for an option is read as the option" {
+  (field, expected) = each(
+    ("a (billet\n(rows 0) rows)", "2:1: rows takes a whole number from 1 to 32768 for each row"),
+    ("(checky\nrows a)", "2:1: rows takes a whole number from 1 to 32768"),
+    ("(paly a\nruled ruled)", "2:1: paly can't be ruled"),
+    ("(per-pale\n(ruled 3) a a)", "2:8: 3 doesn't belong in this ruled"),
+    ("a (fess\nsize)", "2:1: size takes one percentage"),
+    ("\n(per-pale wavy a)", "2:1: per-pale takes two fields"),
+  )
+  key = Key.parse("(a solid) (rows blank) (ruled blank) (size blank) (wavy blank)")
+  expect mistake_in(() => { _ = parse("(shield x {field})", key) }) == expected
+}

@@ -73,9 +73,14 @@ pub fn Form.mistake(self, message: Str) -> Mistake { Mistake { position: @positi
 
 // Removes and returns the argument that has this name.
 pub fn Form.take_option(edit self, name: Str) -> Form? {
-  option = @arguments.remove(try @arguments.find_where(argument => argument.name == name))
-  if @arguments.first_where(argument => argument.name == name) is some(again) {
-    fail again.mistake("{name} is given twice")
+  @take_option_by(arguments => arguments.find_where(argument => argument.name == name))
+}
+
+// Removes and returns the argument that `find` picks out. It mustn't find another among the rest.
+pub fn Form.take_option_by(edit self, find: fn([Form]) -> Size?) -> Form? {
+  option = @arguments.remove(try find(@arguments))
+  if find(@arguments) is some(again) {
+    fail @arguments[again].mistake("{option.name} is given twice")
   }
 
   option
@@ -96,10 +101,14 @@ pub fn Form.expect_no_more(self) {
 
 // Reads the number in a form such as `(every 6)`.
 pub fn Form.whole_number(self, low: Int, high: Int) -> Int {
-  if @arguments is [word] and word.name.to_int() is some(number) and low <= number <= high {
-    word.expect_no_more()
-    return number
-  }
-
+  if @arguments is [word] and word.as_whole_number(low, high) is some(number) { return number }
   fail @mistake("{@name} takes a whole number from {low} to {high}")
+}
+
+// Reads this word itself as a number. Returns none if it isn't one, or is outside the range.
+pub fn Form.as_whole_number(self, low: Int, high: Int) -> Int? {
+  number = try @name.to_int()
+  if not (low <= number <= high) { return none }
+  @expect_no_more()
+  number
 }
