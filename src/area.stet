@@ -1,12 +1,12 @@
-// Finds the areas of a mask, which are the groups of pixels that are joined side to side. Pixels
+// Finds the areas of a mask, which are the sets of pixels that are joined side to side. Pixels
 // that meet only at a corner aren't joined, or half of a counterchanged figure would count as part
 // of the field on the division's other side. Nor are two with a seam between them.
 //
 // It reads each row as runs of pixels, and joins those to the runs above them by union-find.
 part proofs/area
 
-import ./groups { Groups, a_run_is_a_piece }
 import ./mask { Mask }
+import ./patches { Patches, a_run_is_a_piece }
 import ./pixel {
   Pixel, a_lone_pixel_is_its_own_area, are_joined, joined_pixels_share_an_area,
   neighbors_are_joined,
@@ -76,39 +76,39 @@ pub fn unmarked_areas(mask: Mask, seams: Seams, marks: Mask) -> List<Area> {
 
   claim are_unmarked_areas(result, mask, seams, marks)
 
-  var groups = Groups.new(mask, seams, marks), above = Row {}, row = Row {}, marked = List<Run>()
+  var patches = Patches.new(mask, seams, marks), above = Row {}, row = Row {}, marked = List<Run>()
   for y in mask.top..mask.bottom {
-    // The groups are the areas as far as the rows above show them, with the marks in those rows.
-    invariant groups.has_rows_above(y) and groups.has_marks_above(y)
+    // The patches are the areas as far as the rows above show them, with the marks in those rows.
+    invariant patches.has_rows_above(y) and patches.has_marks_above(y)
 
     read_runs(mask, seams, y, edit row.runs)
-    row.add_to(edit groups, above, seams, y)
+    row.add_to(edit patches, above, seams, y)
     read_runs(marks, seams, y, edit marked)
-    row.mark(edit groups, marked, proof_only(y))
+    row.mark(edit patches, marked, proof_only(y))
     swap(edit above, edit row)
   }
 
-  groups.unmarked_areas()
+  patches.unmarked_areas()
 }
 
-// `groups` has the group of each run.
-type Row { runs: List<Run> = [], groups: List<Size> = [] }
+// `patches` has the patch of each run.
+type Row { runs: List<Run> = [], patches: List<Size> = [] }
 
-fn Row.add_to(edit self, edit groups: Groups, above: Row, seams: Seams, y: Size) {
-  proved require groups.seams == seams,
-    groups.has_rows_above(y),
-    above.is_added(groups, y - 1),
-    are_runs_of(@runs, groups.mask, groups.seams, y)
-  claim groups.builds_on(old groups) and groups.has_rows_above(y + 1) and @is_added(groups, y)
+fn Row.add_to(edit self, edit patches: Patches, above: Row, seams: Seams, y: Size) {
+  proved require patches.seams == seams,
+    patches.has_rows_above(y),
+    above.is_added(patches, y - 1),
+    are_runs_of(@runs, patches.mask, patches.seams, y)
+  claim patches.builds_on(old patches) and patches.has_rows_above(y + 1) and @is_added(patches, y)
 
-  @groups.clear()
+  @patches.clear()
   var first = 0, unparted = List<Size>()
   for at, run in @runs {
-    invariant @runs == old @runs and @groups.size == at and @agrees_with(groups, y)
-    invariant groups.builds_on(old groups) and groups.keeps_neighbors_together()
+    invariant @runs == old @runs and @patches.size == at and @agrees_with(patches, y)
+    invariant patches.builds_on(old patches) and patches.keeps_neighbors_together()
     invariant every pixel: Pixel {
-      (groups.group_at(pixel) >= 0)
-        == (pixel.is_in(groups.mask)
+      (patches.patch_at(pixel) >= 0)
+        == (pixel.is_in(patches.mask)
           and (pixel.y < y or pixel.y == y and at > 0 and pixel.x < @runs[at - 1].end))
     }
 
@@ -118,16 +118,16 @@ fn Row.add_to(edit self, edit groups: Groups, above: Row, seams: Seams, y: Size)
       above.find_touching(start, end, run, seams, y, edit unparted)
       unparted[..]
     } else {
-      above.groups[start..end]
+      above.patches[start..end]
     }
 
-    proof touching_runs_have_the_groups_above(groups, above, touching, run, y, start, end)
+    proof touching_runs_have_the_patches_above(patches, above, touching, run, y, start, end)
 
-    @groups.push(add_run(edit groups, run, y, touching))
+    @patches.push(add_run(edit patches, run, y, touching))
   }
 }
 
-// Replaces the list's groups with those of the runs from `start` to `end` that the one below
+// Replaces the list's patches with those of the runs from `start` to `end` that the one below
 // touches.
 fn Row.find_touching(
   self,
@@ -138,68 +138,68 @@ fn Row.find_touching(
   y: Size,
   edit touching: List<Size>,
 ) {
-  proved require start <= end <= @runs.size, @groups.size == @runs.size
+  proved require start <= end <= @runs.size, @patches.size == @runs.size
   claim @are_touching(touching, start, end, below, seams, y)
 
   touching.clear()
   for at in start..end {
-    if below.touches(@runs[at], seams, y) { touching.push(@groups[at]) }
+    if below.touches(@runs[at], seams, y) { touching.push(@patches[at]) }
   }
 }
 
-// Joins a run to the groups that it touches, and returns its group.
-fn add_run(edit groups: Groups, run: Run, y: Size, touching: [Size]) -> Size {
-  proved require groups.lacks(run, y), are_groups_above(touching, groups, run, y)
-  proved require groups.keeps_neighbors_together()
+// Joins a run to the patches that it touches, and returns its patch.
+fn add_run(edit patches: Patches, run: Run, y: Size, touching: [Size]) -> Size {
+  proved require patches.lacks(run, y), are_patches_above(touching, patches, run, y)
+  proved require patches.keeps_neighbors_together()
   proved require every pixel: Pixel {
-    if groups.group_at(pixel) >= 0 {
+    if patches.patch_at(pixel) >= 0 {
       pixel.y < y
-        or pixel.y == y and pixel.x < run.start and not pixel.touches(run.first(y), groups.seams)
+        or pixel.y == y and pixel.x < run.start and not pixel.touches(run.first(y), patches.seams)
     }
   }
 
-  claim groups.builds_on(old groups) and groups.keeps_neighbors_together()
-  claim groups.has_added(old groups, run, y, result)
+  claim patches.builds_on(old patches) and patches.keeps_neighbors_together()
+  claim patches.has_added(old patches, run, y, result)
 
-  [first, ..] = touching else return groups.start(run, y)
-  groups.extend(first, run, y)
+  [first, ..] = touching else return patches.start(run, y)
+  patches.extend(first, run, y)
   for at in 1..touching.size {
-    invariant groups.builds_on(old groups) and groups.has_added(old groups, run, y, first)
+    invariant patches.builds_on(old patches) and patches.has_added(old patches, run, y, first)
     invariant every done in 0..at {
       every pixel: Pixel {
-        if groups.group_at(pixel) == touching[done] {
-          groups.root_at(pixel) == groups.root_at(run.first(y))
+        if patches.patch_at(pixel) == touching[done] {
+          patches.root_at(pixel) == patches.root_at(run.first(y))
         }
       }
     }
 
-    groups.merge(first, touching[at], proof_only(run.first(y)))
+    patches.merge(first, touching[at], proof_only(run.first(y)))
   }
 
   first
 }
 
-fn Row.mark(self, edit groups: Groups, marked: [Run], y: ProofOnly<Int>) {
-  proved require @is_added(groups, y), are_runs_of(marked, groups.marks, groups.seams, y)
-  proved require groups.has_marks_above(y)
+fn Row.mark(self, edit patches: Patches, marked: [Run], y: ProofOnly<Int>) {
+  proved require @is_added(patches, y), are_runs_of(marked, patches.marks, patches.seams, y)
+  proved require patches.has_marks_above(y)
   proved require every pixel: Pixel {
-    if pixel.is_in(groups.marks) { pixel.is_in(groups.mask) }
+    if pixel.is_in(patches.marks) { pixel.is_in(patches.mask) }
   }
 
-  claim groups.builds_on(old groups) and groups.has_marks_above(y + 1)
-  claim every pixel: Pixel { groups.group_at(pixel) == (old groups).group_at(pixel) }
+  claim patches.builds_on(old patches) and patches.has_marks_above(y + 1)
+  claim every pixel: Pixel { patches.patch_at(pixel) == (old patches).patch_at(pixel) }
 
   for at, mark in marked {
     invariant every done in 0..at {
       every pixel: Pixel {
-        if marked[done].has(y, pixel) { groups.is_marked_at(pixel) }
+        if marked[done].has(y, pixel) { patches.is_marked_at(pixel) }
       }
     }
 
     holder = @runs.partition_point(run => run.end <= mark.start)
     prove holder < @runs.size and @runs[holder].has(y, mark.first(y))
     prove mark.end <= @runs[holder].end
-    groups.mark(@groups[holder], proof_only(mark.first(y)))
+    patches.mark(@patches[holder], proof_only(mark.first(y)))
   }
 }
 

@@ -89,12 +89,12 @@ fn take_strokes(edit entry: Form) -> Pattern {
     1
   }
 
-  hatching = Strokes { kinds, spacing, weight }
-  if not has_dots { return hatching.pattern([]) }
-  dots = hatching.place_dots()
+  strokes = Strokes { kinds, spacing, weight }
+  if not has_dots { return strokes.pattern([]) }
+  dots = strokes.place_dots()
   if dots.is_empty() {
     fail entry.mistake("{entry.name} has no room for a dot between its strokes")
   }
 
-  hatching.pattern(dots)
+  strokes.pattern(dots)
 }

@@ -1,16 +1,16 @@
 // Terms and lemmas for the proof that each run is joined to just the runs that it touches.
 part of area
 
-spec fn Row.is_added(self, groups: Groups, y: Int) -> Bool {
-  are_runs_of(@runs, groups.mask, groups.seams, y)
-    and @groups.size == @runs.size
-    and @agrees_with(groups, y)
+spec fn Row.is_added(self, patches: Patches, y: Int) -> Bool {
+  are_runs_of(@runs, patches.mask, patches.seams, y)
+    and @patches.size == @runs.size
+    and @agrees_with(patches, y)
 }
 
-spec fn Row.agrees_with(self, groups: Groups, y: Int) -> Bool {
-  @groups.size <= @runs.size and every at in 0..@groups.size {
+spec fn Row.agrees_with(self, patches: Patches, y: Int) -> Bool {
+  @patches.size <= @runs.size and every at in 0..@patches.size {
     every pixel: Pixel {
-      if @runs[at].has(y, pixel) { groups.group_at(pixel) == @groups[at] }
+      if @runs[at].has(y, pixel) { patches.patch_at(pixel) == @patches[at] }
     }
   }
 }
@@ -26,29 +26,29 @@ spec fn Row.are_touching(
 ) -> Bool {
   0 <= start
     and end <= @runs.size
-    and @groups.size == @runs.size
+    and @patches.size == @runs.size
     and (every at in start..end {
-      if below.is_open_to(@runs[at], seams, y) { touching.has(@groups[at]) }
+      if below.is_open_to(@runs[at], seams, y) { touching.has(@patches[at]) }
     })
-    and every group in touching {
+    and every patch in touching {
       any at in start..end {
-        group == @groups[at] and below.is_open_to(@runs[at], seams, y)
+        patch == @patches[at] and below.is_open_to(@runs[at], seams, y)
       }
     }
 }
 
-spec fn are_groups_above(touching: [Size], groups: Groups, run: Run, y: Size) -> Bool {
-  (every group in touching { groups.is_in_area_of(group, run.first(y)) }) and every pixel: Pixel {
+spec fn are_patches_above(touching: [Size], patches: Patches, run: Run, y: Size) -> Bool {
+  (every patch in touching { patches.is_in_area_of(patch, run.first(y)) }) and every pixel: Pixel {
     if run.has(y - 1, pixel)
-        and not groups.seams.above.covers(pixel.x, y)
-        and groups.group_at(pixel) >= 0 {
-      any group in touching { group == groups.group_at(pixel) }
+        and not patches.seams.above.covers(pixel.x, y)
+        and patches.patch_at(pixel) >= 0 {
+      any patch in touching { patch == patches.patch_at(pixel) }
     }
   }
 }
 
-proof fn touching_runs_have_the_groups_above(
-  groups: Groups,
+proof fn touching_runs_have_the_patches_above(
+  patches: Patches,
   above: Row,
   touching: [Size],
   run: Run,
@@ -56,19 +56,19 @@ proof fn touching_runs_have_the_groups_above(
   start: Size,
   end: Size,
 ) {
-  require above.is_added(groups, y - 1), groups.lacks(run, y)
-  require above.are_touching(touching, start, end, run, groups.seams, y)
+  require above.is_added(patches, y - 1), patches.lacks(run, y)
+  require above.are_touching(touching, start, end, run, patches.seams, y)
   require every at, other in above.runs { run.overlaps(other) == (start <= at < end) }
-  claim are_groups_above(touching, groups, run, y)
+  claim are_patches_above(touching, patches, run, y)
 
-  a_run_is_a_piece(groups.mask, groups.seams, run, y)
+  a_run_is_a_piece(patches.mask, patches.seams, run, y)
   prove every at in start..end, x in run.start..run.end {
-    if above.runs[at].start <= x < above.runs[at].end and not groups.seams.above.covers(x, y) {
-      groups.is_in_area_of(above.groups[at], run.first(y))
+    if above.runs[at].start <= x < above.runs[at].end and not patches.seams.above.covers(x, y) {
+      patches.is_in_area_of(above.patches[at], run.first(y))
     }
   } by {
-    joined_pixels_share_an_area(groups.mask, groups.seams, run.first(y), Pixel { x, y })
-    neighbors_are_joined(groups.mask, groups.seams, Pixel { x, y }, Pixel { x, y: y - 1 })
+    joined_pixels_share_an_area(patches.mask, patches.seams, run.first(y), Pixel { x, y })
+    neighbors_are_joined(patches.mask, patches.seams, Pixel { x, y }, Pixel { x, y: y - 1 })
   }
 }
 
