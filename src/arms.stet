@@ -10,8 +10,16 @@ pub data Arms { name: Text, colors: List<Text>, field: Field }
 
 pub type Field =
   | plain(color: Size, source: Source)
-  | divided(division: Division, line: Line, is_ruled: Bool, parts: List<Field>, source: Source)
+  | divided(DividedField)
   | charged(ground: Field, charges: List<Charge>)
+
+pub data DividedField {
+  division: Division,
+  line: Line,
+  is_ruled: Bool,
+  parts: List<Field>,
+  source: Source,
+}
 
 pub type Division =
   | halves(Course)
@@ -59,7 +67,7 @@ pub fn Outline.place_count(self) -> Int {
 pub fn Field.colors(self) -> Set<Size> {
   match self {
     :plain(color, _) => Set.of([color])
-    :divided(_, _, _, parts, _) => Set.of(parts.flat_map(part => part.colors().keys()))
+    :divided(divided) => Set.of(divided.parts.flat_map(part => part.colors().keys()))
     :charged(ground, charges) => {
       var colors = ground.colors()
       for charge in charges { colors.add_all(charge.coloring.colors()) }
@@ -79,7 +87,7 @@ pub fn Coloring.colors(self) -> Set<Size> {
 pub fn Field.has_group(self) -> Bool {
   match self {
     :plain(_, _) => false
-    :divided(_, _, _, parts, _) => parts.any(part => part.has_group())
+    :divided(divided) => divided.parts.any(part => part.has_group())
     :charged(ground, charges) => ground.has_group() or charges.any(charge => {
       charge.outline is :group(_) or (charge.coloring is :own(field) and field.has_group())
     })

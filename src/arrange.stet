@@ -1,8 +1,8 @@
 // Finds the room that each group stands in, and gives the group its places and its size.
-import ./arms { Arrangement, Charge, Field, Group }
+import ./arms { Arrangement, Charge, DividedField, Field, Group }
 import ./division { Cut, divide, part_frame }
 import ./geometry { Frame, shield_outline }
-import ./layout { pieces_of }
+import ./layout { holder_on, pieces_of }
 import ./room { Room }
 import ./shape { Shape }
 import ./spread { Circles }
@@ -38,7 +38,7 @@ pub fn arrange_groups(take field: Field, model: Frame, picture: Frame) -> Field 
 fn arrange_field(edit field: Field, frame: Frame, holder: Shape, whole: Room, step: Step) {
   match edit field {
     :plain(_, _) => {}
-    :divided(division, line, _, parts, _) => {
+    :divided(DividedField { division, line, parts, .. }) => {
       cut = divide(division, line, frame, holder).cut
       for at, edit part in parts {
         if not part.has_group() { continue }
@@ -93,7 +93,7 @@ fn shapes_of(charge: Charge, frame: Frame) -> List<Shape> {
 fn arrange_on(edit charge: Charge, frame: Frame, holder: Shape, whole: Room, step: Step) {
   if edit charge.coloring is :own(field) and field.has_group() {
     (shape, inner_frame) = pieces_of(charge.outline, frame)[0]
-    inner_holder = if charge.outline is :band(_, _, _) { holder } else { shape }
+    inner_holder = holder_on(charge.outline, shape, holder)
     arrange_field(edit field, inner_frame, inner_holder, whole.within(shape), step)
   }
 }

@@ -1,7 +1,7 @@
 // Reads a file of arms.
 import scan { Position }
 import unicode
-import ./arms { Arms, Charge, Coloring, Division, Field, Group, Outline }
+import ./arms { Arms, Charge, Coloring, DividedField, Division, Field, Group, Outline }
 import ./band { Band }
 import ./design { Exchange, Source }
 import ./figure { Figure }
@@ -152,7 +152,7 @@ fn Reader.divided_field(edit self, take form: Form) -> Field {
     fail form.mistake("{form.name} takes two fields")
   }
 
-  :divided(division, line, is_ruled, parts, source_of(form))
+  :divided(DividedField { division, line, is_ruled, parts, source: source_of(form) })
 }
 
 fn source_of(form: Form) -> Source { Source { word: form.name, position: form.position } }

@@ -211,7 +211,7 @@ test "a color can still be named ruled" {
     ("(per-pale ruled ruled a)", true),
   )
   arms = parse("(shield x {field} (fess ruled))", Key.parse("(ruled blank) (a solid)"))[0]
-  expect arms.field is :charged(:divided(_, _, is_ruled, _, _), _) and is_ruled == expected
+  expect arms.field is :charged(:divided(divided), _) and divided.is_ruled == expected
 }
 
 test "elsewhere, a color that's named for an option is read as the option" {

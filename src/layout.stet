@@ -1,5 +1,5 @@
 // Works out the shapes of a coat of arms for one size.
-import ./arms { Arrangement, Charge, Field, Group, Outline }
+import ./arms { Arrangement, Charge, DividedField, Field, Group, Outline }
 import ./design { Design, Fill, Layer, Source }
 import ./division { Cut, Divided, divide, part_frame }
 import ./figure { Figure }
@@ -21,7 +21,7 @@ pub fn Layout.of(field: Field, frame: Frame, holder: Shape) -> Layout {
 fn lay_out(field: Field, frame: Frame, holder: Shape, edit too_fine: List<Source>) -> Design {
   match field {
     :plain(color, source) => :plain(color, source)
-    :divided(division, line, is_ruled, parts, source) => {
+    :divided(DividedField { division, line, is_ruled, parts, source }) => {
       designs = List.filled_by(
         parts.size,
         at => lay_out(parts[at], part_frame(division, at, frame), holder, edit too_fine),
@@ -47,7 +47,7 @@ fn lay_out_charge(
   for (shape, inner_frame) in take pieces_of(charge.outline, frame) {
     coloring: Fill = match charge.coloring {
       :own(field) => {
-        inner_holder = if charge.outline is :band(_, _, _) { holder } else { shape }
+        inner_holder = holder_on(charge.outline, shape, holder)
         :cover(lay_out(field, inner_frame, inner_holder, edit too_fine))
       }
       :counterchanged(exchange) => :exchange(exchange)
@@ -57,6 +57,12 @@ fn lay_out_charge(
   }
 
   layers
+}
+
+// Returns the holder for a charge's own field. A figure is one, while a band runs on past the edge
+// of whatever holds it.
+pub fn holder_on(outline: Outline, shape: Shape, outer_holder: Shape) -> read Shape {
+  if outline is :band(_, _, _) { outer_holder } else { shape }
 }
 
 // Returns the shape at each of a charge's places, with the frame for whatever is drawn on it.
