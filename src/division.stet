@@ -1,8 +1,9 @@
 // Works out which part of a divided field lies where.
 import ./arms { Division }
 import ./geometry { Frame }
-import ./line { Course, Line, Stripes }
+import ./line { Course, Line }
 import ./shape { Ring, Shape }
+import ./stripes { Stripes }
 
 // A part is named by its position among the field's parts.
 pub type Cut = part(Size) | split(shape: Shape, inside: Cut, outside: Cut)
@@ -25,19 +26,18 @@ pub fn part_frame(division: Division, part: Int, frame: Frame) -> Frame {
   }
 }
 
-pub data Divided { cut: Cut, is_too_fine: Bool = false }
+// `stripes` has the sets that the cut was made from: one for stripes, and two for checks.
+pub data Partition { cut: Cut, stripes: List<Stripes> = [] }
 
-pub fn divide(division: Division, line: Line, frame: Frame, holder: Shape) -> Divided {
+pub fn divide(division: Division, line: Line, frame: Frame, holder: Shape) -> Partition {
   match division {
-    :halves(course) => Divided { cut: split(:rings([line.first_side(course, frame)]), 0, 1) }
-    :per_chevron => Divided { cut: split(line.above_chevron(frame), 0, 1) }
-    :stripes(course, count) => alternate([line.stripes(course, frame, holder, count)])
-    :checks(columns, rows) => alternate([
-      line.stripes(:pale, frame, holder, columns),
-      line.stripes(:fess, frame, holder, rows),
-    ])
-    :quarterly => Divided { cut: quarter(:fess, :pale, line, frame) }
-    :per_saltire => Divided { cut: quarter(:bend_sinister, :bend, line, frame) }
+    :halves(course) => Partition { cut: split(:rings([line.first_side(course, frame)]), 0, 1) }
+    :per_chevron => Partition { cut: split(line.above_chevron(frame), 0, 1) }
+    :stripes(course, count) => alternate([Stripes(course, count, frame, holder)], line)
+    :checks(columns, rows) =>
+      alternate([Stripes(:pale, columns, frame, holder), Stripes(:fess, rows, frame, holder)], line)
+    :quarterly => Partition { cut: quarter(:fess, :pale, line, frame) }
+    :per_saltire => Partition { cut: quarter(:bend_sinister, :bend, line, frame) }
   }
 }
 
@@ -52,10 +52,9 @@ fn quarter(first: Course, second: Course, line: Line, frame: Frame) -> Cut {
 }
 
 // Changes parts at each cut. The piece that's on the first side of them all gets the first part.
-fn alternate(take sets: List<Stripes>) -> Divided {
-  is_too_fine = sets.any(stripes => stripes.are_too_fine)
+fn alternate(take stripes: List<Stripes>, line: Line) -> Partition {
   var cuts = List<Ring>()
-  for stripes in take sets { cuts.append(stripes.sides) }
+  for set in stripes { cuts.append(set.sides(line)) }
   cut = if cuts.size % 2 == 1 { split(:rings(cuts), 0, 1) } else { split(:rings(cuts), 1, 0) }
-  Divided { cut, is_too_fine }
+  Partition { cut, stripes }
 }

@@ -33,6 +33,8 @@ pub fn Extent.of_shape(shape: Shape, frame: Frame, direction: Vector) -> Extent?
   Extent { middle: (start + end) / 2.0, span: end - start }
 }
 
+// A span of exactly that many pixels can be measured a little short, by rounding. That mustn't
+// count, or stripes of just one pixel would get a note in some places and not in others.
 pub fn Extent.is_less_than(self, pixels: Int) -> Bool { @span < F64(pixels) - hairline }
 
 // From here on, x is the distance from the frame's center in the direction that's being measured.

@@ -1,7 +1,7 @@
 // Works out the shapes of a coat of arms for one size.
 import ./arms { Arrangement, Charge, DividedField, Field, Group, Outline }
 import ./design { Design, Fill, Layer, Source }
-import ./division { Cut, Divided, divide, part_frame }
+import ./division { Cut, Partition, divide, part_frame }
 import ./figure { Figure }
 import ./geometry { Frame, Vector }
 import ./shape { Shape }
@@ -26,8 +26,8 @@ fn lay_out(field: Field, frame: Frame, holder: Shape, edit too_fine: List<Source
         parts.size,
         at => lay_out(parts[at], part_frame(division, at, frame), holder, edit too_fine),
       )
-      Divided { cut, is_too_fine } = divide(division, line, frame, holder)
-      if is_too_fine { too_fine.push(source) }
+      Partition { cut, stripes } = divide(division, line, frame, holder)
+      if stripes.any(set => set.are_too_fine()) { too_fine.push(source) }
       fill(cut, designs, is_ruled)
     }
     :charged(ground, charges) => :layered(

@@ -1,6 +1,5 @@
 // The lines that divide a field, each as the outline of everything on one side of it.
 import math { tau }
-import ./extent { Extent }
 import ./geometry { Frame, Vector, max_width, ring_through, segment_count }
 import ./shape { Ring, Shape }
 
@@ -33,7 +32,7 @@ pub fn Line.with_junction(self, distance: F64, angle: F64 = tau / 4.0) -> Line {
 pub type Course = pale | fess | bend | bend_sinister
 
 // Each direction has the side that heralds name first, the top or else the left, on its own left.
-fn Course.direction(self, frame: Frame) -> Vector {
+pub fn Course.direction(self, frame: Frame) -> Vector {
   slope = frame.height.atan2(frame.width)  // Unlike a ratio, this is defined for an empty frame.
   match self {
     :pale => Vector(0.0, -1.0)
@@ -54,31 +53,6 @@ pub fn Course.angle_to(self, other: Course, frame: Frame) -> F64 {
 pub fn Line.first_side(self, course: Course, frame: Frame, offset: F64 = 0.0) -> Ring {
   along = course.direction(frame)
   @left_side(frame.center.moved(along.turned_left(), offset), along, frame)
-}
-
-// `sides` has the first side of each line between two stripes. If those are less than a pixel
-// broad, they're too fine, since pixels would catch only some, and could show fewer and broader
-// ones.
-pub data Stripes { sides: List<Ring>, are_too_fine: Bool }
-
-// Returns `count` equal stripes, which together span as much of the holder as is in the frame.
-pub fn Line.stripes(self, course: Course, frame: Frame, holder: Shape, count: Int) -> Stripes {
-  require count > 0
-
-  across = course.direction(frame).turned_left()
-
-  // A frame can miss its holder, and its field still be seen in the waves of its edge.
-  extent = Extent.of_shape(holder, frame, across) else Extent.of_frame(frame, across)
-  edge = @as_edge(extent.span / F64(count))
-  sides = List.filled_by(
-    count - 1,
-    at => edge.first_side(
-      course,
-      frame,
-      extent.middle + extent.span * (F64(at + 1) / F64(count) - 0.5),
-    ),
-  )
-  Stripes { sides, are_too_fine: extent.is_less_than(count) }
 }
 
 // Returns what's above a chevron, whose arms are moved `offset` pixels upward and outward, with a

@@ -2,7 +2,9 @@
 import ./area { Area }
 import ./design { Source }
 
-pub type Note = small_area(color: Text, area: Area) | lost(source: Source, copies: Int)
+// A word of the arms is undrawn if it's a part that was lost, or a field whose stripes are too
+// fine. `copies` is the number of places where that happened.
+pub type Note = small_area(color: Text, area: Area) | undrawn(source: Source, copies: Int)
 
 // Dexter is the bearer's right, which is the reader's left.
 const points_of_the_shield: [[Str; 3]; 3] = [
@@ -19,7 +21,7 @@ pub fn Note.describe(self, plate_width: Int, plate_height: Int) -> Text {
       box = "{area.right - area.left}x{area.bottom - area.top} at {area.left},{area.top}"
       "{color} in {points_of_the_shield[row][column]} is too small to show its pattern ({box})"
     }
-    :lost(Source { word, position }, copies) => {
+    :undrawn(Source { word, position }, copies) => {
       places = if copies > 1 { " in {copies} places" } else { "" }
       "{word} from line {position.line}, column {position.column} is hidden or too small to draw{places}"
     }

@@ -111,13 +111,13 @@ pub fn draw(arms: Arms, key: Key, width: Width, line: Size) -> Plate {
   claim every part: Source {
     design = design_of(arms, width)
     if design.has_part(part) and not design.shows_in(result.canvas.shield, part) {
-      any note in result.notes { note is :lost(source, _) and source == part }
+      any note in result.notes { note is :undrawn(source, _) and source == part }
     }
   }
 
   // So does a field whose stripes are finer than a pixel, whatever lies on it.
   claim every field in layout_of(arms, width).too_fine {
-    any note in result.notes { note is :lost(source, _) and source == field }
+    any note in result.notes { note is :undrawn(source, _) and source == field }
   }
 
   shield = fill_rings([shield_outline(frame_of(width))], width, 0, height_of(width))
@@ -136,7 +136,7 @@ pub fn draw(arms: Arms, key: Key, width: Width, line: Size) -> Plate {
   }
 
   engraving = engrave(canvas, hatchings, borders)
-  var notes = notes_on_lost_parts(lost + too_fine)
+  var notes = notes_on_undrawn(lost + too_fine)
   note_small_areas(edit notes, arms.colors, engraving.small_areas)
   Plate {
     ink: engraving.ink,
@@ -147,22 +147,22 @@ pub fn draw(arms: Arms, key: Key, width: Width, line: Size) -> Plate {
   }
 }
 
-fn notes_on_lost_parts(lost: [Source]) -> List<Note> {
-  claim every note in result { note is :lost(_, _) }
-  claim every part in lost {
-    any note in result { note is :lost(source, _) and source == part }
+fn notes_on_undrawn(undrawn: [Source]) -> List<Note> {
+  claim every note in result { note is :undrawn(_, _) }
+  claim every each in undrawn {
+    any note in result { note is :undrawn(source, _) and source == each }
   }
 
-  // One word can stand for several parts, as it does in a figure with several places.
-  var copies_lost = Map<Source, Int>()
-  in_order = lost.sorted_by(each => (each.position.line, each.position.column))
+  // One word can be listed several times, as it is in a figure with several places.
+  var copies = Map<Source, Int>()
+  in_order = undrawn.sorted_by(each => (each.position.line, each.position.column))
   for at, source in in_order {
-    invariant every done in 0..at { copies_lost.has(in_order[done]) }
+    invariant every done in 0..at { copies.has(in_order[done]) }
 
-    copies_lost.increment(source)
+    copies.increment(source)
   }
 
-  copies_lost.entry_list().map(entry => Note.lost(entry.key, entry.value))
+  copies.entry_list().map(entry => Note.undrawn(entry.key, entry.value))
 }
 
 fn note_small_areas(edit notes: List<Note>, names: [Text], small_areas: [List<Area>]) {
@@ -195,6 +195,7 @@ fn frame_of(width: Width) -> Frame {
   }
 }
 
+// This is only for claims and tests. Drawing needs the whole layout.
 pub fn design_of(arms: Arms, width: Width) -> Design { layout_of(arms, width).design }
 
 fn layout_of(arms: Arms, width: Width) -> Layout {

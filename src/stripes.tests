@@ -216,9 +216,9 @@ test "checks on a whole shield divide the picture's width and height, to the pix
 }
 
 // Returns the number of places in which this word is noted as hidden or too small to draw.
-fn places_lost(word: Str, description: Str, width: Int) -> Int {
+fn places_undrawn(word: Str, description: Str, width: Int) -> Int {
   draw(sample_arms(description), sample_key(), width, 1).notes.sum(note => {
-    if note is :lost(source, copies) and source.word == word { copies } else { 0 }
+    if note is :undrawn(source, copies) and source.word == word { copies } else { 0 }
   })
 }
 
@@ -247,7 +247,7 @@ test "a field gets a note if it has more stripes than its shape has pixels, squa
     for (stripes, expected) in [(span - 2.0 * pixel_margin, 0), (span + 2.0 * pixel_margin, 1)] {
       arms =
         place.with_field("({division.replace("{usual_count}", "{stripes.floor() + 1.0}")} a b)")
-      expect (arms, places_lost(word, arms, 200)) == (arms, expected)
+      expect (arms, places_undrawn(word, arms, 200)) == (arms, expected)
     }
   }
 }
@@ -267,7 +267,7 @@ test "stripes of just one pixel get no note, and any finer do, whatever lies on 
     for more in [0, 1, rng.below(300)] {
       field = "({word} {line} {option.replace("N", "{pixels + more}")} a b)"
       arms = ". ({billet} {field}) (pale (size {50 * rng.below(3)}) c)"
-      expect (arms, places_lost(word, arms, 100)) == (arms, min(more, 1))
+      expect (arms, places_undrawn(word, arms, 100)) == (arms, min(more, 1))
     }
   }
 }
