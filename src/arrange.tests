@@ -12,6 +12,7 @@ import ./model
 import ./plate { design_of }
 import ./samples { pixels_of, sample_arms }
 import ./shape { Point, fill_rings }
+import ./words { all_divisions, divisions_in_four, divisions_in_two, random_line, spelled }
 
 // Returns the shapes of the figures that are c, as they are before anything cuts them off.
 fn figures_in(description: Str, width: Int) -> List<Shape> {
@@ -212,9 +213,8 @@ fn pixels_of_a(design: Design, take region: Mask) -> Mask {
 // G stands for the group. Each step starts from the program's answer to the one before.
 fn expect_arranged_by_the_rules(setting: Str, rows: [Int]) {
   width = 1000
-  empty = setting.replace("_", "-")
-  arms = empty.replace("G", "(billet (rows {rows.map(count => "{count}").join(" ")}) c)")
-  room = pixels_of("a", empty.replace("G", ""), width)
+  arms = setting.replace("G", "(billet (rows {rows.map(count => "{count}").join(" ")}) c)")
+  room = pixels_of("a", setting.replace("G", ""), width)
   billets = billets_in(arms, width)
   found_rows = billets.chunks_by(billet => billet.center.y.bits()).map(row => row.list())
   expect (arms, found_rows.map(row => Int(row.size))) == (arms, rows.list())
@@ -222,7 +222,7 @@ fn expect_arranged_by_the_rules(setting: Str, rows: [Int]) {
   heights = runs_of(room.bottom, y => room.row(y).any(word => word != 0))
   expect_near(arms, found_rows.map(row => row[0].center.y), spread_over(heights, rows.size, -2.5))
   for row in found_rows {
-    parts = runs_along(empty.replace("G", ""), row[0].center.y)
+    parts = runs_along(setting.replace("G", ""), row[0].center.y)
     expect_near(arms, row.map(billet => billet.center.x), spread_over(parts, row.size, 0.5))
   }
 
@@ -233,17 +233,17 @@ fn expect_arranged_by_the_rules(setting: Str, rows: [Int]) {
 fn each_rows() -> List<Int> { each<List<Int>>([2, 1], [3, 2, 3]) }
 
 test "a group on each band, and around it, with each line" {
-  band = "{each(Band.all).name} {each(Style.all).name}"
+  band = "{spelled(each(Band.all).name)} {each(Style.all).name}"
   expect_arranged_by_the_rules(each("b ({band} a G)", "a ({band} b) G"), each_rows())
 }
 
 test "a group on each figure, and around it" {
-  figure = "{each(Figure.all).name} (at 45 41) (size 71)"
+  figure = "{spelled(each(Figure.all).name)} (at 45 41) (size 71)"
   expect_arranged_by_the_rules(each("b ({figure} a G)", "a ({figure} b) G"), each_rows())
 }
 
 test "a group in each part of each division, with each line" {
-  division = each("per-pale per-fess per-bend per-bend-sinister per-chevron".words().list())
+  division = each(divisions_in_two)
   parts = each("(field a G) b", "b (field a G)")
   expect_arranged_by_the_rules("({division} {each(Style.all).name} {parts})", each_rows())
 }
@@ -251,7 +251,7 @@ test "a group in each part of each division, with each line" {
 test "a group in each of four parts, with each line" {
   var parts = List.filled(4, "b")
   parts[each(0..4)] = "(field a G)"
-  division = "{each("quarterly", "per-saltire")} {each(Style.all).name}"
+  division = "{each(divisions_in_four)} {each(Style.all).name}"
   expect_arranged_by_the_rules("({division} {parts.join(" ")})", each_rows())
 }
 
@@ -272,9 +272,7 @@ test "a group that several shapes hold" {
   )
 }
 
-fn random_line(edit rng: random.Rng) -> Text {
-  "{Style.all[rng.below(4)].name} (repeats {1 + rng.below(8)})"
-}
+const few_repeats: List<Int> = [1, 2, 3, 4, 5, 6, 7, 8]
 
 // Sizes and places are often round numbers, which make for ties and for edges that coincide.
 fn random_percentage(edit rng: random.Rng) -> Int {
@@ -282,12 +280,16 @@ fn random_percentage(edit rng: random.Rng) -> Int {
 }
 
 fn random_outline(edit rng: random.Rng) -> Text {
-  (size, figure) = (random_percentage(edit rng), Figure.all[rng.below(Figure.all.size)].name)
+  (size, figure) =
+    (random_percentage(edit rng), spelled(Figure.all[rng.below(Figure.all.size)].name))
   (across, down) = (random_percentage(edit rng), random_percentage(edit rng))
   match rng.below(5) {
     0 => "{figure} (rows {1 + rng.below(2)})"
     1 => "{figure} (size {size}) (at {across} {down})"
-    else => "{Band.all[rng.below(Band.all.size)].name} {random_line(edit rng)} (size {size})"
+    else => {
+      band = spelled(Band.all[rng.below(Band.all.size)].name)
+      "{band} {random_line(edit rng, band, few_repeats)} (size {size})"
+    }
   }
 }
 
@@ -295,22 +297,20 @@ fn random_outline(edit rng: random.Rng) -> Text {
 fn random_setting(edit rng: random.Rng, depth: Int) -> Text {
   if depth == 0 {
     earlier = List.filled_by(rng.below(3), _ => "({random_outline(edit rng)} b)").join(" ")
-    later = if rng.chance(0.2) { "(chief {random_line(edit rng)} b)" } else { "" }
-    return "(field a {earlier} G {later})".replace("_", "-")
+    later = if rng.chance(0.2) {
+      "(chief {random_line(edit rng, "chief", few_repeats)} b)"
+    } else {
+      ""
+    }
+
+    return "(field a {earlier} G {later})"
   }
 
   inner = random_setting(edit rng, depth - 1)
-  if rng.chance(0.5) {
-    return "(field b ({random_outline(edit rng).replace("_", "-")} {inner}))"
-  }
+  if rng.chance(0.5) { return "(field b ({random_outline(edit rng)} {inner}))" }
 
-  divisions = "per-pale per-fess per-bend per-chevron quarterly per-saltire paly barry bendy checky"
-  division = divisions.words().list()[rng.below(10)]
-  var line = random_line(edit rng)
-  if division == "checky" {
-    line = line.replace("notched", "straight").replace("indented", "wavy")
-  }
-
+  division = all_divisions[rng.below(all_divisions.size)]
+  line = random_line(edit rng, division, few_repeats)
   "({division} {line} {if rng.chance(0.5) { "{inner} b" } else { "b {inner}" }})"
 }
 
@@ -335,7 +335,7 @@ test "every figure lies whole in its room, and overlaps no other, at any width" 
   var rng = random.new(seed)
   setting = random_setting(edit rng, rng.below(3))
   figure = if rng.chance(0.5) { Figure.escutcheon } else { Figure.all[rng.below(Figure.all.size)] }
-  group = "({figure.name.replace("_", "-")} {random_rows(edit rng)} c)"
+  group = "({spelled(figure.name)} {random_rows(edit rng)} c)"
   for widest in [30, 100, 400] {
     expect_whole_and_apart(setting, group, 1 + rng.below(widest))
   }

@@ -7,6 +7,7 @@ import ./band { Band }
 import ./figure { Figure }
 import ./line { Style }
 import ./samples { pixels_of }
+import ./words { spelled }
 
 // A curve is drawn to within a tenth of a pixel. Each optional below is none for a pixel whose
 // center is this close to an edge, since it may then fall on either side.
@@ -289,7 +290,7 @@ fn Blazon.words(self) -> Text {
 }
 
 fn expect_drawn_as_described(blazon: Blazon, width: Int) {
-  description = blazon.words().replace("_", "-")
+  description = spelled(blazon.words())
   planes = color_names.map(color => pixels_of(color, description, width))
   height = (6 * width).ceil_div(5)
   expect planes.all(plane => plane.width == width and plane.bottom == height)

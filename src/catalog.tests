@@ -1,6 +1,7 @@
 import random
 import ./mistakes { mistake_in }
 import ./samples { sample_arms, sample_key }
+import ./words { divisions_in_four, divisions_in_two_or_four, spelled, stripes_and_checks }
 
 fn refusal(text: Str) -> Text {
   mistake_in(() => { _ = parse(text, sample_key()) })
@@ -96,8 +97,8 @@ fn random_field(edit rng: random.Rng, depth: Int) -> (Text, Int) {
       division = ["per-pale", "per-chevron", "paly (of 9)", "bendy", "checky"][rng.below(5)]
       ("({division} {first} {second})", in_both)
     }
-    1 => ("({["quarterly", "per-saltire"][rng.below(2)]} {first} {second})", 2 * in_both)
-    2 => ("({["quarterly", "per-saltire"][rng.below(2)]} {first} b c {second})", in_both + 2)
+    1 => ("({divisions_in_four[rng.below(2)]} {first} {second})", 2 * in_both)
+    2 => ("({divisions_in_four[rng.below(2)]} {first} b c {second})", in_both + 2)
     3 => ("(field {first} ({["cross", "mullet"][rng.below(2)]} {second}))", in_both)
     4 => ("(field {first} (billet {at_places(count)} {second}))", in_first + count * in_second)
     5 => ("(field {second} (billet {at_places(count)} (counterchanged a b)))", in_second + count)
@@ -144,7 +145,7 @@ test "rows can be given once, to a figure with no place" {
   expect field_refusal("a (mullet (rows 2) (rows 1) b)") == "2:20: rows is given twice"
   expect field_refusal("a (mullet (at 5 5) (rows 1) b)")
     == "2:20: a figure can have rows or at, but not both"
-  band = each(Band.all).name.replace("_", "-")
+  band = spelled(each(Band.all).name)
   expect field_refusal("a ({band}\n(rows 2) b)") == "3:1: a figure can have rows, but a band can't"
 }
 
@@ -170,15 +171,7 @@ test "groups can fill a shield up to 10,000 parts, and no further" {
 }
 
 test "a division in two or four can be ruled once, wherever it can be wavy" {
-  division = each(
-    "per-pale",
-    "per-fess",
-    "per-bend",
-    "per-bend-sinister",
-    "per-chevron",
-    "quarterly",
-    "per-saltire",
-  )
+  division = each(divisions_in_two_or_four)
   place = each("X", "(paly a X)", "a (fess X)", "a (billet (rows 2) X)")
   (words, expected) = each(
     ("ruled a b", "no mistake"),
@@ -191,13 +184,13 @@ test "a division in two or four can be ruled once, wherever it can be wavy" {
 }
 
 test "stripes and checks can't be ruled" {
-  division = each("paly", "barry", "bendy", "bendy-sinister", "checky")
+  division = each(stripes_and_checks)
   expect field_refusal("({division} wavy\nruled a b)") == "3:1: {division} can't be ruled"
 }
 
 test "bands and figures can't be ruled" {
   names = Band.all.map(band => band.name) + Figure.all.map(figure => figure.name)
-  charge = each(names).replace("_", "-")
+  charge = spelled(each(names))
   words = each("\nruled c", "c\nruled", "counterchanged\nruled")
   expect field_refusal("(paly a b) ({charge} {words})") == "3:1: {charge} can't be ruled"
 }

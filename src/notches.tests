@@ -3,6 +3,7 @@ import random
 import ./band { Band }
 import ./model { areas_without }
 import ./samples { islands, pixels_of }
+import ./words { divisions_in_stripes, spelled }
 
 fn count_pieces(color: Str, description: Str) -> Int {
   areas_without(pixels_of(color, description, 400), (_, _) => false).size
@@ -28,7 +29,7 @@ test "no notched band falls into blocks" (seed: u32) {
   var rng = random.new(seed)
   for band in Band.all {
     options = "notched (repeats {1 + rng.below(10)}) (size {6 + rng.below(30)})"
-    field = "(field a ({band.name.replace("_", "-")} {options} b))"
+    field = "(field a ({spelled(band.name)} {options} b))"
     description = placed_anywhere(edit rng, field)
     expect (description, islands("b", description, 200)) == (description, [])
   }
@@ -36,7 +37,7 @@ test "no notched band falls into blocks" (seed: u32) {
 
 test "no notched stripe falls into blocks" (seed: u32) {
   var rng = random.new(seed)
-  for division in ["paly", "barry", "bendy", "bendy-sinister"] {
+  for division in divisions_in_stripes {
     options = "notched (repeats {1 + rng.below(10)}) (of {2 + rng.below(19)})"
     description = placed_anywhere(edit rng, "({division} {options} a b)")
     for color in ["a", "b"] {

@@ -1,6 +1,7 @@
 import random
 import ./catalog
 import ./samples { pixels_of, sample_arms, sample_key }
+import ./words { all_divisions, divisions_in_four, divisions_in_two_or_four, random_line }
 
 type TestWidth = Int where 1 <= it <= 70
 type TestLine = Int where 0 <= it <= 4
@@ -82,27 +83,23 @@ fn pick(edit rng: random.Rng, words: Str) -> Text {
   choices[rng.below(choices.size)]
 }
 
-fn random_line(edit rng: random.Rng, styles: Str) -> Text {
-  "{pick(edit rng, styles)} (repeats {pick(edit rng, "1 5 32768")})"
-}
+const extreme_repeats: List<Int> = [1, 5, 32_768]
 
 // The suffix is added to each color's name.
 fn random_field(edit rng: random.Rng, depth: Int, suffix: Str = "") -> Text {
   if depth == 0 { return pick(edit rng, ". a b c") + suffix }
   first = random_field(edit rng, rng.below(depth), suffix)
   second = random_field(edit rng, depth - 1, suffix)
-  styles = "straight wavy notched indented"
   if rng.chance(0.4) {
-    division =
-      pick(edit rng, "per-pale per-fess per-bend per-chevron per-saltire quarterly bendy checky")
-    line = random_line(edit rng, if division == "checky" { "straight wavy" } else { styles })
+    division = all_divisions[rng.below(all_divisions.size)]
+    line = random_line(edit rng, division, extreme_repeats)
     return "({division} {line} {first} {second})"
   }
 
   percentages = "0 1e-300 1 33.3 60 100"
   outline = if rng.chance(0.5) {
-    line = random_line(edit rng, styles)
-    "{pick(edit rng, "chief fess pale bend bend-sinister chevron cross saltire")} {line}"
+    band = pick(edit rng, "chief fess pale bend bend-sinister chevron cross saltire")
+    "{band} {random_line(edit rng, band, extreme_repeats)}"
   } else {
     figure =
       pick(edit rng, "roundel annulet crescent mullet lozenge billet cross-couped escutcheon")
@@ -132,10 +129,9 @@ test "notches cut off no islands where two lines meet" {
 
 // Returns a division with its line, and how many parts it has.
 fn random_division(edit rng: random.Rng) -> (Text, Size) {
-  name =
-    pick(edit rng, "per-pale per-fess per-bend per-bend-sinister per-chevron quarterly per-saltire")
-  line = random_line(edit rng, "straight wavy notched indented")
-  ("{name} {line}", if name == "quarterly" or name == "per-saltire" { 4 } else { 2 })
+  name = divisions_in_two_or_four[rng.below(divisions_in_two_or_four.size)]
+  line = random_line(edit rng, name, extreme_repeats)
+  ("{name} {line}", if divisions_in_four.has(name) { 4 } else { 2 })
 }
 
 // Here a color with a digit after its name is another with the same pattern.

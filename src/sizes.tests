@@ -6,6 +6,7 @@ import ./figure { Figure }
 import ./line { Style }
 import ./mask { Mask }
 import ./samples { pixels_of }
+import ./words { divisions_in_stripes, divisions_in_two_or_four, spelled }
 
 // Leaves out the pixels beside an edge, which may fall on either side of it at another size.
 fn well_inside(color: Str, description: Str, width: Int) -> Mask {
@@ -38,7 +39,7 @@ test "a broad chevron or cross has the same teeth at two sizes" {
 
 // Round numbers are the ones that land exactly on a limit, so it tries each of those.
 test "a band has the same shape at every size" {
-  band = each(Band.all).name.replace("_", "-")
+  band = spelled(each(Band.all).name)
   line = "{each("wavy", "notched", "indented")} (repeats {each(3, 5, 10)})"
   for size in 1..=24 {
     expect_alike("a ({band} {line} (size {2.5 * F64(size)}) b)", 200, 250)
@@ -46,9 +47,7 @@ test "a band has the same shape at every size" {
 }
 
 test "a division has the same shape at every size, wherever it is" {
-  division = each(
-    "per-pale per-fess per-bend per-bend-sinister per-chevron per-saltire quarterly".words().list()
-  )
+  division = each(divisions_in_two_or_four)
   field = "({division} {each("wavy", "notched", "indented")} a b)"
   for place in ["X", "(per-pale X .)", "(per-fess X .)", ". (chief X)", ". (roundel X)"] {
     expect_alike(place.replace("X", field), 200, 250)
@@ -67,7 +66,7 @@ test "a saltire has the same teeth however the picture's height is rounded" {
 
 // In a picture that's 200 wide, this escutcheon is 100 by 120, and its corner is at 50,60.
 fn expect_same_on_escutcheon(field: Str) {
-  description = field.replace("_", "-")
+  description = spelled(field)
   picture = pixels_of("a", ". (escutcheon (size 60) {description})", 200)
   escutcheon = mask_where(100, 0, 120, (x, y) => picture.has(x + 50, y + 60))
   expect (description, escutcheon == pixels_of("a", description, 100)) == (description, true)
@@ -75,9 +74,8 @@ fn expect_same_on_escutcheon(field: Str) {
 
 test "arms on an escutcheon are those of a whole shield of its size, pixel for pixel" {
   line = each(Style.all).name
-  divisions = "per-pale per-fess per-bend per-bend-sinister per-chevron per-saltire quarterly"
-  stripes = "paly barry bendy bendy-sinister"
-  var fields = "{divisions} {stripes}".words().map(division => "({division} {line} a b)")
+  divisions = divisions_in_two_or_four + divisions_in_stripes
+  var fields = divisions.map(division => "({division} {line} a b)")
   fields.append(Band.all.map(band => "(field a ({band.name} {line} b))"))
   fields.append(
     Figure.all.map(figure => "(field a ({figure.name} (at 30 40) (per-bend {line} a b)))")

@@ -7,6 +7,7 @@ import ./mask { Mask }
 import ./plate { draw }
 import ./samples { pixels_of, sample_arms, sample_key }
 import ./seams { Seams }
+import ./words { stripes_and_checks }
 
 fn count_stripes(description: Str, width: Int) -> Int {
   ["a", "b"].sum(color => {
@@ -134,7 +135,7 @@ fn expect_same_stripes(first: Str, second: Str) {
 }
 
 test "stripes aren't moved by what covers them, cuts them off or makes their edge wavy" {
-  field = "({each("paly", "barry", "bendy", "bendy-sinister", "checky")} a b)"
+  field = "({each(stripes_and_checks)} a b)"
   for covered in ["{field} (chief .) (pale .)", "(per-bend {field} .)", ". (saltire {field})"] {
     expect_same_stripes(covered, field)
   }
