@@ -370,19 +370,11 @@ test "a group stays in its room where the picture's height is rounded" {
   }
 }
 
-fn encloses(shape: Shape, point: Point) -> Bool {
-  match shape {
-    :union(a, b) => encloses(a, point) or encloses(b, point)
-    :difference(a, b) => encloses(a, point) and not encloses(b, point)
-    :rings(rings) => rings.sum(ring => model.edges_to_the_left(ring, point.x, point.y)) % 2 == 1
-  }
-}
-
 fn color_at_point(design: Design, point: Point) -> Text {
   match design {
     :plain(_, source) => source.word
     :layered(ground, layers) => {
-      top = layers.last_where(layer => encloses(layer.shape, point))
+      top = layers.last_where(layer => model.has_point(layer.shape, point))
         else return color_at_point(ground, point)
       :cover(above) = top.fill else panic("these arms have no counterchange")
       color_at_point(above, point)

@@ -1,9 +1,10 @@
-// Helpers that make shapes, masks and designs for tests, and show them.
+// Helpers that make shapes, masks and designs for tests, and show or compare them.
 import random
 import scan { Position }
 import ./canvas { Canvas }
 import ./design { Design, Exchange, Layer, Role, Source }
 import ./mask { Mask }
+import ./seams { Seams }
 import ./shape { Point, Shape }
 
 pub fn mask_where(width: Size, top: Size, bottom: Size, has: fn(Int, Int) -> Bool) -> Mask {
@@ -40,6 +41,22 @@ pub fn full_mask(width: Size, height: Size) -> Mask { mask_where(width, 0, heigh
 pub fn count_shared(take mask: Mask, other: Mask) -> Int {
   mask.intersect(other)
   mask.count()
+}
+
+// Expects a seam between just those neighbors in the shield that have an edge between them, seen
+// from either one.
+pub fn expect_seams(seams: Seams, shield: Mask, is_edge: fn((Int, Int), (Int, Int)) -> Bool) {
+  for (mask, dx, dy) in [(seams.left, 1, 0), (seams.above, 0, 1)] {
+    expected = mask_where(shield.width, 0, shield.bottom, (x, y) => {
+      here = (x, y)
+      there = (x - dx, y - dy)
+      shield.has(x, y)
+        and shield.has(there.0, there.1)
+        and (is_edge(here, there) or is_edge(there, here))
+    })
+
+    expect mask_where(shield.width, 0, shield.bottom, (x, y) => mask.has(x, y)) == expected
+  }
 }
 
 pub fn rectangle(left: F64, top: F64, right: F64, bottom: F64) -> Shape {

@@ -6,7 +6,7 @@ import ./drawings { mask_where }
 import ./engraving { Borders }
 import ./mask { Mask }
 import ./seams { Seams }
-import ./shape { Ring, Shape }
+import ./shape { Point, Ring, Shape }
 
 // `sources` has the part that's seen at a pixel, and then each exchange that changed its color.
 // `changed_by` has the shapes of those exchanges.
@@ -107,15 +107,23 @@ pub fn is_on_ruled_line(design: Design, x: Int, y: Int, line: Int) -> Bool {
 }
 
 pub fn is_in(shape: Shape, x: Int, y: Int) -> Bool {
+  has_point(shape, Point { x: 256 * x + 128, y: 256 * y + 128 })
+}
+
+pub fn has_point(shape: Shape, point: Point) -> Bool {
+  is_inside(shape, ring => edges_to_the_left(ring, point.x, point.y))
+}
+
+// Whether a point is in the shape, going by how many of each ring's edges are to its left.
+pub fn is_inside(shape: Shape, count_edges: fn(Ring) -> Int) -> Bool {
   match shape {
-    :rings(rings) =>
-      rings.sum(ring => edges_to_the_left(ring, 256 * x + 128, 256 * y + 128)) % 2 == 1
-    :union(a, b) => is_in(a, x, y) or is_in(b, x, y)
-    :difference(a, b) => is_in(a, x, y) and not is_in(b, x, y)
+    :rings(rings) => rings.sum(count_edges) % 2 == 1
+    :union(a, b) => is_inside(a, count_edges) or is_inside(b, count_edges)
+    :difference(a, b) => is_inside(a, count_edges) and not is_inside(b, count_edges)
   }
 }
 
-pub fn edges_to_the_left(ring: Ring, x: Int, y: Int) -> Int {
+fn edges_to_the_left(ring: Ring, x: Int, y: Int) -> Int {
   var count = 0
   for at, a in ring {
     b = ring[(at + 1) % ring.size]

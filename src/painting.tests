@@ -1,6 +1,8 @@
 import random
 import ./design { Fill, Layer }
-import ./drawings { drawing_of, full_mask, mask_where, on_line, random_design, rectangle }
+import ./drawings {
+  drawing_of, expect_seams, full_mask, mask_where, on_line, random_design, rectangle,
+}
 import ./model
 
 type TestWidth = Int where 1 <= it <= 130
@@ -65,14 +67,5 @@ test "there's a seam just where a counterchange is seen to stop" (seed: u32, wid
   shield = mask_where(width, 0, 6, (_, _) => rng.chance(0.9))
   design = random_design(edit rng, edit sources, width, 6, 2)
   seams = painted(design, shield, 4).seams
-  for (mask, dx, dy) in [(seams.left, 1, 0), (seams.above, 0, 1)] {
-    expect mask_where(width, 0, 6, (x, y) => mask.has(x, y)) == mask_where(width, 0, 6, (x, y) => {
-      here = (x, y)
-      there = (x - dx, y - dy)
-      shield.has(x, y)
-        and shield.has(there.0, there.1)
-        and (model.is_exchange_edge(design, here, there)
-          or model.is_exchange_edge(design, there, here))
-    })
-  }
+  expect_seams(seams, shield, (here, there) => model.is_exchange_edge(design, here, there))
 }

@@ -100,20 +100,16 @@ fn crossings_at(shape: Shape, y: F64) -> List<F64> {
   }
 }
 
-fn encloses(shape: Shape, x: F64, y: F64) -> Bool {
-  match shape {
-    :union(a, b) => encloses(a, x, y) or encloses(b, x, y)
-    :difference(a, b) => encloses(a, x, y) and not encloses(b, x, y)
-    :rings(_) => crossings_at(shape, y).count(crossing => crossing < x) % 2 == 1
-  }
-}
-
 // Whether a level line passes through the shape for as much as a 256th of a pixel.
 fn is_at_height(shape: Shape, y: F64) -> Bool {
   crossings = crossings_at(shape, y).sorted()
   for at in 1..crossings.size {
     (from, to) = (crossings[at - 1], crossings[at])
-    if to - from > 1.0 and encloses(shape, (from + to) / 2.0, y) { return true }
+    is_inside = model.is_inside(shape, ring => {
+      crossings_at(:rings([ring]), y).count(crossing => crossing < (from + to) / 2.0)
+    })
+
+    if to - from > 1.0 and is_inside { return true }
   }
 
   false

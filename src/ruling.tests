@@ -1,6 +1,8 @@
 import random
 import ./design { Exchange, Fill, Layer, Role, Source }
-import ./drawings { drawing_of, full_mask, mask_where, on_line, random_design, rectangle }
+import ./drawings {
+  drawing_of, expect_seams, full_mask, mask_where, on_line, random_design, rectangle,
+}
 import ./model
 
 type TestWidth = Int where 1 <= it <= 130
@@ -72,15 +74,5 @@ test "there's a seam between two parts wherever either is seen, unless lines are
   shield = mask_where(width, 0, 12, (x, y) => x + y > 3)
   design = random_design(edit rng, edit sources, width, 12, 2)
   seams = Ruling.of(design, shield, line).seams
-  for (mask, dx, dy) in [(seams.left, 1, 0), (seams.above, 0, 1)] {
-    expect mask_where(width, 0, 12, (x, y) => mask.has(x, y))
-      == mask_where(width, 0, 12, (x, y) => {
-        here = (x, y)
-        there = (x - dx, y - dy)
-        line > 0
-          and shield.has(x, y)
-          and shield.has(there.0, there.1)
-          and (model.is_ruled_off(design, here, there) or model.is_ruled_off(design, there, here))
-      })
-  }
+  expect_seams(seams, shield, (here, there) => line > 0 and model.is_ruled_off(design, here, there))
 }
