@@ -1,13 +1,47 @@
-// These tests run the real main on a simulated machine.
+// Checks the command's options, files and exit codes, by running the real main on a simulated
+// machine. The tests of other rules use its helpers too.
 import server/scenarios { CommandResult, read_file_bytes, run_command, write_file }
 
-fn with_tool(scene: fn()) {
+pub fn with_tool(scene: fn()) {
   files = [("key", "(argent blank) (sable solid)"), ("arms", "(shield x (per-pale sable argent))")]
   scenarios.run(main, autostart: false, files: files.map(x => (x.0, x.1.bytes)), scene)
 }
 
-fn refused(message: Str) -> CommandResult {
+pub fn refused(message: Str) -> CommandResult {
   CommandResult { exit_code: 2, stderr: "hatch: {message}\n" }
+}
+
+// This is part of the example key.
+pub const usual_key = """
+  (argent blank)
+  (or dots (every 16) (weight 3))
+  (gules vertical (every 10) (weight 2))
+  (azure horizontal (every 10) (weight 2))
+  (sable horizontal vertical (every 8) (weight 2))
+  """
+
+// The dots of or are so far apart that each figure gets a note, which says just where it is.
+pub const sparse_key = """
+  (or dots (every 400) (weight 3))
+  (gules vertical (every 10) (weight 2))
+  (azure horizontal (every 10) (weight 2))
+  """
+
+pub fn run_on(arms: Str, key: Str, options: Str) -> CommandResult {
+  write_file("key", key)
+  write_file("arms", arms)
+  run_command("arms --key key {options} --out out")
+}
+
+pub fn expect_notes(arms: Str, key: Str, options: Str, notes: [Str]) {
+  printed = notes.map(note => "{note}\n").join("")
+  with_tool(() => {
+    expect run_on(arms, key, options) == CommandResult { stdout: printed }
+  })
+}
+
+pub fn expect_refusal(arms: Str, key: Str, message: Str) {
+  with_tool(() => { expect run_on(arms, key, "-w 400") == refused(message) })
 }
 
 test "each size is saved under the shield's name" with scenarios {
@@ -42,7 +76,8 @@ test "an area is flagged at just the sizes where it's too small" with scenarios 
 }
 
 test "a printed note goes by thirds of the picture's width and of its height" with scenarios {
-  expect_notes("(shield x argent (billet gules (size 8) (at 68 65) (at 32 35)))", "-w 100", [
+  arms = "(shield x argent (billet gules (size 8) (at 68 65) (at 32 35)))"
+  expect_notes(arms, usual_key, "-w 100", [
     "x-100.png: gules in the dexter flank is too small to show its pattern (4x8 at 30,38)",
     "x-100.png: gules in the sinister flank is too small to show its pattern (4x8 at 66,74)",
   ])
@@ -71,46 +106,30 @@ test "a bad command line exits with 2, and a failure to save with 1" with scenar
   })
 }
 
-// Draws the arms with part of the example key, and expects these notes.
-fn expect_notes(arms: Str, widths: Str, notes: [Str]) {
-  with_tool(() => {
-    write_file(
-      "key",
-      """
-        (argent blank)
-        (or dots (every 16) (weight 3))
-        (gules vertical (every 10) (weight 2))
-        (azure horizontal (every 10) (weight 2))
-        (sable horizontal vertical (every 8) (weight 2))
-        """,
-    )
-    write_file("arms", arms)
-    expect run_command("arms --key key {widths} --out out")
-      == CommandResult { stdout: notes.map(note => "{note}\n").join("") }
-  })
-}
-
 test "the last stripe of a bendy field is more than specks under the rim" with scenarios {
-  expect_notes("(shield burgundy (bendy or azure))", "-w 400 -w 600", [])
-  expect_notes("(shield mirror (bendy-sinister or azure))", "-w 400", [])
+  expect_notes("(shield burgundy (bendy or azure))", usual_key, "-w 400 -w 600", [])
+  expect_notes("(shield mirror (bendy-sinister or azure))", usual_key, "-w 400", [])
   expect_notes(
     "(shield heir gules (escutcheon (size 80) (at 50 45) (bendy or azure)))",
+    usual_key,
     "-w 600",
     [],
   )
-  expect_notes("(shield impaled (per-pale (bendy or azure) gules))", "-w 600", [])
+  expect_notes("(shield impaled (per-pale (bendy or azure) gules))", usual_key, "-w 600", [])
 }
 
 test "the eighth stripe is azure, so there's no or on it to counterchange" with scenarios {
   expect_notes(
     "(shield eighth (bendy (of 8) or azure)\n  (roundel (counterchanged or gules) (size 4) (at 17 77)))",
+    usual_key,
     "-w 400",
     ["eighth-400.png: counterchanged from line 2, column 12 is hidden or too small to draw"],
   )
 }
 
 test "a paly billet has six equal stripes" with scenarios {
-  expect_notes("(shield billet gules (billet (size 48) (paly or azure)))", "-w 200", [
+  arms = "(shield billet gules (billet (size 48) (paly or azure)))"
+  expect_notes(arms, usual_key, "-w 200", [
     "billet-200.png: or in the center is too small to show its pattern (8x96 at 76,72)",
     "billet-200.png: or in the center is too small to show its pattern (8x96 at 92,72)",
     "billet-200.png: or in the center is too small to show its pattern (8x96 at 108,72)",
@@ -121,14 +140,15 @@ test "a paly billet has six equal stripes" with scenarios {
 }
 
 test "the rim cuts two checks of a checky shield short" with scenarios {
-  expect_notes("(shield warenne (checky or azure))", "-w 400", [
+  expect_notes("(shield warenne (checky or azure))", usual_key, "-w 400", [
     "warenne-400.png: azure in dexter base is too small to show its pattern (15x15 at 65,400)",
     "warenne-400.png: azure in sinister base is too small to show its pattern (15x15 at 320,400)",
   ])
 }
 
 test "a pale of size 50 covers half of a billet" with scenarios {
-  expect_notes("(shield pale gules (billet (size 48) or (pale (size 50) azure)))", "-w 200", [
+  arms = "(shield pale gules (billet (size 48) or (pale (size 50) azure)))"
+  expect_notes(arms, usual_key, "-w 200", [
     "pale-200.png: or in the center is too small to show its pattern (12x96 at 76,72)",
     "pale-200.png: or in the center is too small to show its pattern (12x96 at 112,72)",
   ])
@@ -140,7 +160,7 @@ test "sizes and places on an escutcheon or a lozenge go by its own width" with s
       (escutcheon (size 60) (quarterly (field or (billet (size 8) azure)) argent argent or)))
     (shield lozenge gules (lozenge argent (billet (size 20) (at 25 50) or)))
     """
-  expect_notes(arms, "-w 400", [
+  expect_notes(arms, usual_key, "-w 400", [
     "pretence-400.png: azure in the center is too small to show its pattern (4x8 at 148,176)",
     "lozenge-400.png: or in the center is too small to show its pattern (14x28 at 158,226)",
   ])
@@ -151,7 +171,7 @@ test "a narrow notched band is one area, and so gets one note" with scenarios {
     (shield bar (per-fess (field argent (fess notched (size 5) or)) gules))
     (shield pallet (per-fess (field argent (pale notched (size 3) or)) gules))
     """
-  expect_notes(arms, "-w 400", [
+  expect_notes(arms, usual_key, "-w 400", [
     "bar-400.png: or in middle chief is too small to show its pattern (400x18 at 0,111)",
     "pallet-400.png: or in middle chief is too small to show its pattern (18x240 at 191,0)",
   ])
@@ -159,7 +179,7 @@ test "a narrow notched band is one area, and so gets one note" with scenarios {
 
 test "each narrow notched stripe is one area" with scenarios {
   arms = "(shield teeth gules (billet (size 48) (paly notched (repeats 2) or azure)))"
-  expect_notes(arms, "-w 200", [
+  expect_notes(arms, usual_key, "-w 200", [
     "teeth-200.png: or in the center is too small to show its pattern (10x96 at 76,72)",
     "teeth-200.png: or in the center is too small to show its pattern (12x96 at 90,72)",
     "teeth-200.png: or in the center is too small to show its pattern (12x96 at 106,72)",
@@ -170,11 +190,8 @@ test "each narrow notched stripe is one area" with scenarios {
 }
 
 test "checky can't be notched" with scenarios {
-  with_tool(() => {
-    write_file("arms", "(shield plain argent)\n(shield broken (checky notched argent sable))\n")
-    expect run_command("arms -k key -w 400 -o out")
-      == refused("arms:2:16: checky can be straight or wavy, but not notched")
-  })
+  arms = "(shield plain argent)\n(shield broken (checky notched argent sable))\n"
+  expect_refusal(arms, usual_key, "arms:2:16: checky can be straight or wavy, but not notched")
 }
 
 // The second shield has 9,999 parts, and one more for each place of its last billet.
@@ -201,7 +218,7 @@ fn crowded_arms(places: Int) -> Text {
 }
 
 test "a shield of 10,000 parts is drawn" with scenarios {
-  expect_notes(crowded_arms(1), "-w 100", [
+  expect_notes(crowded_arms(1), usual_key, "-w 100", [
     "many-100.png: gules from line 5, column 7 is hidden or too small to draw in 2 places",
     "many-100.png: or from line 7, column 9 is hidden or too small to draw in 76 places",
     "many-100.png: azure from line 9, column 11 is hidden or too small to draw in 9880 places",
@@ -287,7 +304,7 @@ test "a picture with twelve notes gets twelve lines" with scenarios {
   })
 
   arms = "(shield twelve gules (billet (size 48) (paly (of 12) or azure)))"
-  expect_notes(arms, "-w 200", lines.map(line => line[..]))
+  expect_notes(arms, usual_key, "-w 200", lines.map(line => line[..]))
 }
 
 type BilletCount = Int where 0 <= it <= 60  // That many fit in the center.
@@ -314,37 +331,16 @@ test "each note of each picture gets a line, however many there are" (small: Bil
     arms.add(")")
   }
 
-  expect_notes(arms, "-w 100", lines.map(line => line[..]))
-}
-
-// The dots of or are so far apart that each figure gets a note, which says just where it is.
-fn run_groups(arms: [Str], width: Int) -> CommandResult {
-  write_file(
-    "key",
-    """
-      (or dots (every 400) (weight 3))
-      (gules vertical (every 10) (weight 2))
-      (azure horizontal (every 10) (weight 2))
-      """,
-  )
-  write_file("arms", arms.join("\n"))
-  run_command("arms --key key -w {width} --out out")
-}
-
-fn expect_group_notes(arms: [Str], width: Int, notes: [Str]) {
-  with_tool(() => {
-    expect run_groups(arms, width) == CommandResult { stdout: notes.join("\n") + "\n" }
-  })
+  expect_notes(arms, usual_key, "-w 100", lines.map(line => line[..]))
 }
 
 test "a group's rows are spread over the shield, and its size is only a ceiling" with scenarios {
-  arms: List<Str> = [
-    "(shield six gules (billet (rows 3 2 1) or))",
-    "(shield small gules (billet (rows 2 1) (size 10) or))",
-    "(shield large gules (billet (rows 2 1) (size 90) or))",
-  ]
-
-  expect_group_notes(arms, 960, [
+  arms = """
+    (shield six gules (billet (rows 3 2 1) or))
+    (shield small gules (billet (rows 2 1) (size 10) or))
+    (shield large gules (billet (rows 2 1) (size 90) or))
+    """
+  expect_notes(arms, sparse_key, "-w 960", [
     "six-960.png: or in dexter chief is too small to show its pattern (120x240 at 100,72)",
     "six-960.png: or in middle chief is too small to show its pattern (120x240 at 420,72)",
     "six-960.png: or in sinister chief is too small to show its pattern (120x240 at 740,72)",
@@ -361,12 +357,11 @@ test "a group's rows are spread over the shield, and its size is only a ceiling"
 }
 
 test "a group stands around a chevron or a fess" with scenarios {
-  arms: List<Str> = [
-    "(shield chevron gules (chevron azure) (billet (rows 2 1) or))",
-    "(shield fess gules (fess azure) (billet (rows 3 2 1) or))",
-  ]
-
-  expect_group_notes(arms, 525, [
+  arms = """
+    (shield chevron gules (chevron azure) (billet (rows 2 1) or))
+    (shield fess gules (fess azure) (billet (rows 3 2 1) or))
+    """
+  expect_notes(arms, sparse_key, "-w 525", [
     "chevron-525.png: or in dexter chief is too small to show its pattern (67x133 at 92,91)",
     "chevron-525.png: or in sinister chief is too small to show its pattern (67x133 at 366,91)",
     "chevron-525.png: or in middle base is too small to show its pattern (67x133 at 229,406)",
@@ -380,9 +375,8 @@ test "a group stands around a chevron or a fess" with scenarios {
 }
 
 test "a group fits itself to each quarter that it's in" with scenarios {
-  arms: List<Str> = ["(shield quarters (quarterly (field gules (billet (rows 2 1) or)) azure))"]
-
-  expect_group_notes(arms, 320, [
+  arms = "(shield quarters (quarterly (field gules (billet (rows 2 1) or)) azure))"
+  expect_notes(arms, sparse_key, "-w 320", [
     "quarters-320.png: or in dexter chief is too small to show its pattern (30x60 at 25,18)",
     "quarters-320.png: or in middle chief is too small to show its pattern (30x60 at 105,18)",
     "quarters-320.png: or in the dexter flank is too small to show its pattern (30x60 at 65,114)",
@@ -393,9 +387,8 @@ test "a group fits itself to each quarter that it's in" with scenarios {
 }
 
 test "a group follows the band that it's on" with scenarios {
-  arms: List<Str> = ["(shield bend gules (bend azure (billet (rows 1 1 1) or)))"]
-
-  expect_group_notes(arms, 965, [
+  arms = "(shield bend gules (bend azure (billet (rows 1 1 1) or)))"
+  expect_notes(arms, sparse_key, "-w 965", [
     "bend-965.png: or in dexter chief is too small to show its pattern (89x178 at 110,86)",
     "bend-965.png: or in the center is too small to show its pattern (89x178 at 393,436)",
     "bend-965.png: or in sinister base is too small to show its pattern (89x178 at 677,786)",
@@ -403,11 +396,8 @@ test "a group follows the band that it's on" with scenarios {
 }
 
 test "a group leaves room for a later chief, which can have a group of its own" with scenarios {
-  arms: List<Str> = [
-    "(shield chief gules (billet (rows 2 1) or) (chief azure (billet (rows 2) or)))",
-  ]
-
-  expect_group_notes(arms, 840, [
+  arms = "(shield chief gules (billet (rows 2 1) or) (chief azure (billet (rows 2) or)))"
+  expect_notes(arms, sparse_key, "-w 840", [
     "chief-840.png: or in dexter chief is too small to show its pattern (106x212 at 157,35)",
     "chief-840.png: or in sinister chief is too small to show its pattern (106x212 at 577,35)",
     "chief-840.png: or in the dexter flank is too small to show its pattern (128x257 at 146,335)",
@@ -417,37 +407,30 @@ test "a group leaves room for a later chief, which can have a group of its own" 
 }
 
 test "a group can be counterchanged, and one with no room gets a note" with scenarios {
-  arms: List<Str> = [
-    "(shield swap (per-pale gules azure) (billet (rows 2 1) counterchanged))",
-    "(shield full gules (pale (size 100) azure) (roundel (rows 2 1) or))",
-  ]
-
-  expect_group_notes(arms, 400, [
+  arms = """
+    (shield swap (per-pale gules azure) (billet (rows 2 1) counterchanged))
+    (shield full gules (pale (size 100) azure) (roundel (rows 2 1) or))
+    """
+  expect_notes(arms, sparse_key, "-w 400", [
     "full-400.png: gules from line 2, column 14 is hidden or too small to draw",
     "full-400.png: or from line 2, column 64 is hidden or too small to draw in 3 places",
   ])
 }
 
 test "a figure with both rows and a place is refused" with scenarios {
-  arms: List<Str> = [
-    "(shield good gules (mullet (rows 2 1) or))",
-    "(shield both gules (mullet (rows 2 1) (at 50 50) or))",
-  ]
-
-  with_tool(() => {
-    expect run_groups(arms, 400) == refused("arms:2:28: a figure can have rows or at, but not both")
-  })
+  arms = """
+    (shield good gules (mullet (rows 2 1) or))
+    (shield both gules (mullet (rows 2 1) (at 50 50) or))
+    """
+  expect_refusal(arms, usual_key, "arms:2:28: a figure can have rows or at, but not both")
 }
 
 test "a group's parts count once for each place" with scenarios {
-  arms: List<Str> = [
-    "(shield good gules (mullet (rows 2 1) or))",
-    "(shield many gules (roundel (rows 50 50) azure (roundel (rows 50 49) or)))",
-  ]
-
-  with_tool(() => {
-    expect run_groups(arms, 400) == refused("arms:2:1: a shield can have at most 10,000 parts")
-  })
+  arms = """
+    (shield good gules (mullet (rows 2 1) or))
+    (shield many gules (roundel (rows 50 50) azure (roundel (rows 50 49) or)))
+    """
+  expect_refusal(arms, usual_key, "arms:2:1: a shield can have at most 10,000 parts")
 }
 
 test "coats can be ruled at any depth, with any kind of line" with scenarios {
@@ -463,15 +446,12 @@ test "coats can be ruled at any depth, with any kind of line" with scenarios {
       (shield heir or (escutcheon (size 60) (per-pale ruled notched gules gules)))
       """,
   )
-  expect_notes(arms, "-w 400", [])
+  expect_notes(arms, usual_key, "-w 400", [])
 }
 
 test "a ruled line moves no group" with scenarios {
-  arms: List<Str> = [
-    "(shield quarters (quarterly ruled (field gules (billet (rows 2 1) or)) gules))",
-  ]
-
-  expect_group_notes(arms, 320, [
+  arms = "(shield quarters (quarterly ruled (field gules (billet (rows 2 1) or)) gules))"
+  expect_notes(arms, sparse_key, "-w 320", [
     "quarters-320.png: or in dexter chief is too small to show its pattern (30x60 at 25,18)",
     "quarters-320.png: or in middle chief is too small to show its pattern (30x60 at 105,18)",
     "quarters-320.png: or in the dexter flank is too small to show its pattern (30x60 at 65,114)",
@@ -482,9 +462,8 @@ test "a ruled line moves no group" with scenarios {
 }
 
 test "a figure that lies over a ruled line is in one piece" with scenarios {
-  arms: List<Str> = ["(shield over (per-pale ruled gules gules) (billet (rows 2 1) (size 10) or))"]
-
-  expect_group_notes(arms, 400, [
+  arms = "(shield over (per-pale ruled gules gules) (billet (rows 2 1) (size 10) or))"
+  expect_notes(arms, sparse_key, "-w 400", [
     "over-400.png: or in dexter chief is too small to show its pattern (20x40 at 90,100)",
     "over-400.png: or in sinister chief is too small to show its pattern (20x40 at 290,100)",
     "over-400.png: or in middle base is too small to show its pattern (20x40 at 190,340)",
@@ -493,7 +472,7 @@ test "a figure that lies over a ruled line is in one piece" with scenarios {
 
 test "ruled arms can be drawn with no outlines" with scenarios {
   arms = "(shield bare (per-fess ruled (field gules (billet (size 10) or)) gules))"
-  expect_notes(arms, "-w 400 --line 0", [
+  expect_notes(arms, usual_key, "-w 400 --line 0", [
     "bare-400.png: or in middle chief is too small to show its pattern (12x24 at 194,108)",
   ])
 }
@@ -504,8 +483,9 @@ test "ruled is refused on stripes, on a band, and a second time" with scenarios 
     ("(shield band or (fess ruled gules))", "arms:2:23: fess can't be ruled"),
     ("(shield twice (quarterly ruled ruled or azure))", "arms:2:32: ruled is given twice"),
   )
+  arms = "(shield good (per-bend ruled gules gules))\n{bad}"
   with_tool(() => {
-    expect run_groups(["(shield good (per-bend ruled gules gules))", bad], 400) == refused(message)
+    expect run_on(arms, usual_key, "-w 400") == refused(message)
     expect read_file_bytes("out/good-400.png") is none
   })
 }
@@ -516,7 +496,7 @@ test "each half of a small counterchanged charge is flagged" with scenarios {
     (shield b (per-pale or gules) (bend (size 3) counterchanged))
     (shield c or (bend gules) (roundel (size 6) (at 67 50) counterchanged))
     """
-  expect_notes(arms, "-w 400", [
+  expect_notes(arms, usual_key, "-w 400", [
     "a-400.png: or in the center is too small to show its pattern (19x21 at 188,231)",
     "a-400.png: gules in the center is too small to show its pattern (19x21 at 193,228)",
     "b-400.png: or in the sinister flank is too small to show its pattern (138x174 at 200,231)",
@@ -532,26 +512,20 @@ test "a counterchange ends an area with no outlines too, but not a third color's
     (shield large (per-pale or gules) (bend counterchanged))
     (shield third (per-pale or gules) (fess azure) (billet (size 40) (at 25 21) counterchanged))
     """
-  expect_notes(arms, "-w 400 --line 0", [
+  expect_notes(arms, usual_key, "-w 400 --line 0", [
     "small-400.png: or in the center is too small to show its pattern (13x14 at 192,234)",
     "small-400.png: gules in the center is too small to show its pattern (13x14 at 195,232)",
   ])
 }
 
 test "a key can mix dots with slanting strokes" with scenarios {
-  with_tool(() => {
-    write_file(
-      "key",
-      """
-        (vert falling (every 14))
-        (tenne falling dots (every 14))
-        (sanguine rising dots (every 14) (weight 3))
-        (murrey falling rising dots (every 14) (weight 2))
-        """,
-    )
-    write_file("arms", "(shield a (quarterly vert tenne sanguine murrey))")
-    expect run_command("arms -k key -w 400 -o out") == CommandResult {}
-  })
+  key = """
+    (vert falling (every 14))
+    (tenne falling dots (every 14))
+    (sanguine rising dots (every 14) (weight 3))
+    (murrey falling rising dots (every 14) (weight 2))
+    """
+  expect_notes("(shield a (quarterly vert tenne sanguine murrey))", key, "-w 400", [])
 }
 
 test "a key is refused if its strokes leave no room for its dots" with scenarios {
@@ -559,12 +533,9 @@ test "a key is refused if its strokes leave no room for its dots" with scenarios
     ("falling (every 8) (weight 3)", "falling dots (every 8) (weight 3)"),
     ("dots (every 8) (weight 4)", "horizontal vertical dots (every 8) (weight 4)"),
   )
-  with_tool(() => {
-    write_file("key", "(vert {first})\n(tenne {mix})\n")
-    write_file("arms", "(shield a (per-pale vert tenne))")
-    expect run_command("arms -k key -w 400 -o out")
-      == refused("key:2:1: tenne has no room for a dot between its strokes")
-  })
+  key = "(vert {first})\n(tenne {mix})\n"
+  message = "key:2:1: tenne has no room for a dot between its strokes"
+  expect_refusal("(shield a (per-pale vert tenne))", key, message)
 }
 
 test "an escutcheon in its field's color is an area of its own, unlike a roundel" with scenarios {
@@ -576,7 +547,7 @@ test "an escutcheon in its field's color is an area of its own, unlike a roundel
     (shield tiny argent (escutcheon (size 5) argent))
     (shield other argent (roundel (size 5) argent))
     """
-  expect_notes(arms, "-w 400", [
+  expect_notes(arms, usual_key, "-w 400", [
     "tiny-400.png: argent in the center is too small to show its pattern (16x20 at 192,230)",
   ])
 }
@@ -588,7 +559,7 @@ test "stripes and checks that are finer than a pixel get a note" with scenarios 
     (shield c (checky (columns 806) (rows 2) or gules))
     (shield d (paly or gules))
     """
-  expect_notes(arms, "-w 400", [
+  expect_notes(arms, usual_key, "-w 400", [
     "a-400.png: paly from line 1, column 11 is hidden or too small to draw",
     "b-400.png: barry from line 2, column 11 is hidden or too small to draw",
     "c-400.png: checky from line 3, column 11 is hidden or too small to draw",
@@ -596,13 +567,6 @@ test "stripes and checks that are finer than a pixel get a note" with scenarios 
 }
 
 test "a column counts the characters of all the shields before it on its line" with scenarios {
-  with_tool(() => {
-    write_file("key", "(or blank) (gules solid)")
-    write_file(
-      "arms",
-      "; exported\n(shield müller or) (shield señor gules) (shield c (per-pale or vair))\n",
-    )
-    expect run_command("arms -k key -w 400 -o out")
-      == refused("arms:2:64: the key has no color named vair")
-  })
+  arms = "; exported\n(shield müller or) (shield señor gules) (shield c (per-pale or vair))\n"
+  expect_refusal(arms, "(or blank) (gules solid)", "arms:2:64: the key has no color named vair")
 }
