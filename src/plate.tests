@@ -1,19 +1,9 @@
 import random
-import ./catalog
-import ./samples { pixels_of, sample_arms, sample_key }
-import ./words { all_divisions, divisions_in_four, divisions_in_two_or_four, random_line }
+import ./samples { notes_on, pixels_of, sample_arms, sample_plate }
+import ./twins { TestLine, flagged_areas, ink_of }
+import ./words { pick, random_division, random_field }
 
 type TestWidth = Int where 1 <= it <= 70
-type TestLine = Int where 0 <= it <= 4
-
-fn sample_plate(description: Str, width: Width, line: Size = 1) -> Plate {
-  draw(sample_arms(description), sample_key(), width, line)
-}
-
-fn notes_on(description: Str, width: Width) -> List<Text> {
-  plate = sample_plate(description, width)
-  plate.notes.map(note => note.describe(width, plate.ink.bottom))
-}
 
 test "the points of a large figure aren't flagged" {
   figure = each("mullet", "crescent", "lozenge")
@@ -78,38 +68,6 @@ test "a figure of no size can hold a bend" {
   expect notes_on("a (roundel (size 0) (per-bend b c))", 40).size == 2
 }
 
-fn pick(edit rng: random.Rng, words: Str) -> Text {
-  choices = words.words().list()
-  choices[rng.below(choices.size)]
-}
-
-const extreme_repeats: List<Int> = [1, 5, 32_768]
-
-// The suffix is added to each color's name.
-fn random_field(edit rng: random.Rng, depth: Int, suffix: Str = "") -> Text {
-  if depth == 0 { return pick(edit rng, ". a b c") + suffix }
-  first = random_field(edit rng, rng.below(depth), suffix)
-  second = random_field(edit rng, depth - 1, suffix)
-  if rng.chance(0.4) {
-    division = all_divisions[rng.below(all_divisions.size)]
-    line = random_line(edit rng, division, extreme_repeats)
-    return "({division} {line} {first} {second})"
-  }
-
-  percentages = "0 1e-300 1 33.3 60 100"
-  outline = if rng.chance(0.5) {
-    band = pick(edit rng, "chief fess pale bend bend-sinister chevron cross saltire")
-    "{band} {random_line(edit rng, band, extreme_repeats)}"
-  } else {
-    figure =
-      pick(edit rng, "roundel annulet crescent mullet lozenge billet cross-couped escutcheon")
-    "{figure} (at {pick(edit rng, percentages)} {pick(edit rng, percentages)})"
-  }
-
-  coloring = if rng.chance(0.3) { "(counterchanged a{suffix} b{suffix})" } else { second }
-  "(field {first} ({outline} (size {pick(edit rng, percentages)}) {coloring}))"
-}
-
 test "any arms cover the whole shield, and nothing outside it" (seed: u32, width: TestWidth) {
   var rng = random.new(seed)
   all_black = Key.parse("(. solid) (a solid) (b solid) (c solid)")
@@ -125,27 +83,6 @@ test "notches cut off no islands where two lines meet" {
     "(per-saltire notched a b)",
   )
   expect not notes_on(description, each(150, 360)).any(note => note.contains("the center"))
-}
-
-// Returns a division with its line, and how many parts it has.
-fn random_division(edit rng: random.Rng) -> (Text, Size) {
-  name = divisions_in_two_or_four[rng.below(divisions_in_two_or_four.size)]
-  line = random_line(edit rng, name, extreme_repeats)
-  ("{name} {line}", if divisions_in_four.has(name) { 4 } else { 2 })
-}
-
-// Here a color with a digit after its name is another with the same pattern.
-fn plate_of(description: Str, width: Width, line: Size) -> Plate {
-  entries = ["", "0", "1", "2", "3", "4"].map(n => {
-    "(.{n} blank) (a{n} vertical (every 7)) (b{n} blank) (c{n} dots (every 6))"
-  })
-
-  key = Key.parse(entries.join(""))
-  draw(catalog.parse("(shield x {description})", key)[0], key, width, line)
-}
-
-fn ink_of(description: Str, width: Width, line: Size) -> Mask {
-  plate_of(description, width, line).ink
 }
 
 test "a ruled division is drawn as if its parts had no color in common" (
@@ -212,13 +149,6 @@ test "a ruled line takes room from a pattern, and a charge across it joins its t
     "a in the center is too small to show its pattern (4x16 at 50,52)",
   ]
   expect notes_on("b (billet (size 16) (per-pale ruled a a) (fess (size 50) a))", 100) == []
-}
-
-// It leaves out lone pixels, since whether one is a tip depends on the colors at its corners.
-fn flagged_areas(description: Str, width: Width, line: Size) -> Set<Area> {
-  Set.of(plate_of(description, width, line).notes.filter_map(note => {
-    if note is :small_area(_, area) and area.pixels > 1 { area } else { none }
-  }))
 }
 
 // Round sizes and places often put a charge's edge right on a division's.

@@ -2,10 +2,11 @@
 import ./area { Area }
 import ./arms { Arms }
 import ./catalog
+import ./geometry { Width }
 import ./key { Key }
 import ./mask { Mask }
 import ./model { areas_without }
-import ./plate { draw }
+import ./plate { Plate, draw }
 
 // Its colors are named by one character, so that a test can show them as a grid.
 pub fn sample_key() -> Key {
@@ -33,4 +34,13 @@ pub fn islands(color: Str, description: Str, width: Int) -> List<Area> {
   })
 
   surrounded.filter(area => area.pixels > 1)
+}
+
+pub fn sample_plate(description: Str, width: Width, line: Size = 1) -> Plate {
+  draw(sample_arms(description), sample_key(), width, line)
+}
+
+pub fn notes_on(description: Str, width: Width) -> List<Text> {
+  plate = sample_plate(description, width)
+  plate.notes.map(note => note.describe(width, plate.ink.bottom))
 }
