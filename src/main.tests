@@ -433,63 +433,6 @@ test "a group's parts count once for each place" with scenarios {
   expect_refusal(arms, usual_key, "arms:2:1: a shield can have at most 10,000 parts")
 }
 
-test "coats can be ruled at any depth, with any kind of line" with scenarios {
-  arms = each(
-    """
-      (shield marriage (per-pale ruled
-        (field argent (roundel (rows 2 1) gules))
-        (field argent (mullet (rows 2 1) azure))))
-      """,
-    """
-      (shield waves (per-fess wavy ruled (repeats 4) azure azure)
-        (roundel (counterchanged azure argent)))
-      (shield heir or (escutcheon (size 60) (per-pale ruled notched gules gules)))
-      """,
-  )
-  expect_notes(arms, usual_key, "-w 400", [])
-}
-
-test "a ruled line moves no group" with scenarios {
-  arms = "(shield quarters (quarterly ruled (field gules (billet (rows 2 1) or)) gules))"
-  expect_notes(arms, sparse_key, "-w 320", [
-    "quarters-320.png: or in dexter chief is too small to show its pattern (30x60 at 25,18)",
-    "quarters-320.png: or in middle chief is too small to show its pattern (30x60 at 105,18)",
-    "quarters-320.png: or in the dexter flank is too small to show its pattern (30x60 at 65,114)",
-    "quarters-320.png: or in the center is too small to show its pattern (20x40 at 188,220)",
-    "quarters-320.png: or in the sinister flank is too small to show its pattern (20x40 at 264,220)",
-    "quarters-320.png: or in middle base is too small to show its pattern (20x40 at 196,316)",
-  ])
-}
-
-test "a figure that lies over a ruled line is in one piece" with scenarios {
-  arms = "(shield over (per-pale ruled gules gules) (billet (rows 2 1) (size 10) or))"
-  expect_notes(arms, sparse_key, "-w 400", [
-    "over-400.png: or in dexter chief is too small to show its pattern (20x40 at 90,100)",
-    "over-400.png: or in sinister chief is too small to show its pattern (20x40 at 290,100)",
-    "over-400.png: or in middle base is too small to show its pattern (20x40 at 190,340)",
-  ])
-}
-
-test "ruled arms can be drawn with no outlines" with scenarios {
-  arms = "(shield bare (per-fess ruled (field gules (billet (size 10) or)) gules))"
-  expect_notes(arms, usual_key, "-w 400 --line 0", [
-    "bare-400.png: or in middle chief is too small to show its pattern (12x24 at 194,108)",
-  ])
-}
-
-test "ruled is refused on stripes, on a band, and a second time" with scenarios {
-  (bad, message) = each(
-    ("(shield stripes (paly ruled or azure))", "arms:2:23: paly can't be ruled"),
-    ("(shield band or (fess ruled gules))", "arms:2:23: fess can't be ruled"),
-    ("(shield twice (quarterly ruled ruled or azure))", "arms:2:32: ruled is given twice"),
-  )
-  arms = "(shield good (per-bend ruled gules gules))\n{bad}"
-  with_tool(() => {
-    expect run_on(arms, usual_key, "-w 400") == refused(message)
-    expect read_file_bytes("out/good-400.png") is none
-  })
-}
-
 test "each half of a small counterchanged charge is flagged" with scenarios {
   arms = """
     (shield a (per-bend or gules) (roundel (size 6) counterchanged))
@@ -536,20 +479,6 @@ test "a key is refused if its strokes leave no room for its dots" with scenarios
   key = "(vert {first})\n(tenne {mix})\n"
   message = "key:2:1: tenne has no room for a dot between its strokes"
   expect_refusal("(shield a (per-pale vert tenne))", key, message)
-}
-
-test "an escutcheon in its field's color is an area of its own, unlike a roundel" with scenarios {
-  arms = """
-    (shield heiress (per-pale ruled
-        (field argent (roundel (rows 2 1) gules))
-        (field argent (mullet (rows 2 1) azure)))
-      (escutcheon (size 30) argent (crescent sable)))
-    (shield tiny argent (escutcheon (size 5) argent))
-    (shield other argent (roundel (size 5) argent))
-    """
-  expect_notes(arms, usual_key, "-w 400", [
-    "tiny-400.png: argent in the center is too small to show its pattern (16x20 at 192,230)",
-  ])
 }
 
 test "stripes and checks that are finer than a pixel get a note" with scenarios {

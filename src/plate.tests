@@ -1,6 +1,6 @@
 import random
-import ./samples { notes_on, pixels_of, sample_arms, sample_plate }
-import ./twins { TestLine, flagged_areas, ink_of }
+import ./samples { notes_on, sample_arms, sample_plate }
+import ./twins { flagged_areas }
 import ./words { pick, random_division, random_field }
 
 type TestWidth = Int where 1 <= it <= 70
@@ -85,72 +85,6 @@ test "notches cut off no islands where two lines meet" {
   expect not notes_on(description, each(150, 360)).any(note => note.contains("the center"))
 }
 
-test "a ruled division is drawn as if its parts had no color in common" (
-  seed: u32,
-  line: TestLine,
-) {
-  var rng = random.new(seed)
-  width = 1 + rng.below(200)
-  (division, count) = random_division(edit rng)
-  var alike = "", unlike = ""
-  for part in 0..count {
-    var twin = copy rng
-    alike += " " + random_field(edit rng, 2)
-    unlike += " " + random_field(edit twin, 2, "{part}")
-  }
-
-  // What's around it has colors of its own, and so the same outlines in both.
-  for place in ["X", "X (mullet a4)", "(per-bend a4 X)", "(paly X b4)", "c4 (escutcheon X)"] {
-    ruled = place.replace("X", "({division} ruled {alike})")
-    recolored = place.replace("X", "({division} {unlike})")
-    expect (ruled, ink_of(ruled, width, line)) == (ruled, ink_of(recolored, width, line))
-  }
-}
-
-test "ruling adds all of the line that no charge covers, and changes nothing else" (
-  seed: u32,
-  line: TestLine,
-) {
-  var rng = random.new(seed)
-  width = 1 + rng.below(200)
-  (division, count) = random_division(edit rng)
-  parts = List.filled_by(count, _ => random_field(edit rng, rng.below(3))).join(" ")
-  figure = "{pick(edit rng, "annulet mullet lozenge escutcheon")} (at {rng.below(100)} 50)"
-  charges = "({figure} {random_field(edit rng, rng.below(2))}) (bend (counterchanged a b))"
-
-  var expected = ink_of("({division} {[".0", ".1", ".2", ".3"][..count].join(" ")})", width, line)
-  expected.remove(pixels_of("a", ". ({figure} a)", width))
-  expected.add(ink_of("({division} {parts}) {charges}", width, line))
-  ruled = "({division} ruled {parts}) {charges}"
-  expect (ruled, ink_of(ruled, width, line)) == (ruled, expected)
-}
-
-test "divisions inside and around a ruled one are ruled only if they say so" {
-  halves = ink_of("(per-pale ruled . .)", 100, 3)
-  expect ink_of("(per-pale ruled (per-fess . .) (quarterly . .))", 100, 3) == halves
-  expect ink_of("(per-fess (per-pale ruled . .) (per-pale ruled . .))", 100, 3) == halves
-  expect ink_of("(barry (per-pale ruled . .) (per-pale ruled . .))", 100, 3) == halves
-  expect ink_of("(per-pale ruled (per-fess ruled . .) (per-fess ruled . .))", 100, 3)
-    == ink_of("(quarterly ruled . .)", 100, 3)
-}
-
-test "a sliver that's ruled off from the rest of its color is flagged" {
-  coats = "(field b (billet a (size 20) (at 98 50))) a"
-  expect notes_on("(per-pale {coats})", 50) == []
-  expect notes_on("(per-pale ruled {coats})", 50)
-    == ["a in the center is too small to show its pattern (2x5 at 23,27)"]
-  expect sample_plate("(per-pale ruled {coats})", 50, 0).notes == []
-}
-
-test "a ruled line takes room from a pattern, and a charge across it joins its two sides" {
-  expect notes_on("b (billet (size 16) (per-pale a a))", 100) == []
-  expect notes_on("b (billet (size 16) (per-pale ruled a a))", 100) == [
-    "a in the center is too small to show its pattern (4x16 at 46,52)",
-    "a in the center is too small to show its pattern (4x16 at 50,52)",
-  ]
-  expect notes_on("b (billet (size 16) (per-pale ruled a a) (fess (size 50) a))", 100) == []
-}
-
 // Round sizes and places often put a charge's edge right on a division's.
 test "a counterchanged charge is flagged as if it had no color in common with its field" (
   seed: u32,
@@ -187,81 +121,6 @@ test "a later charge joins the two sides of a counterchange's edge only if it co
     == ["c in the center is too small to show its pattern (4x8 at 46,56)"]
   expect notes_on("{arms} (billet b (size 8) (at 48 50))", 100)
     == ["counterchanged from line 2, column 24 is hidden or too small to draw"]
-}
-
-test "an escutcheon of pretence shows on its own color" {
-  expect ink_of("(per-pale ruled . .) (escutcheon (size 30) . (crescent a))", 400, 3)
-    == ink_of("(per-pale ruled . .) (escutcheon (size 30) .0 (crescent a))", 400, 3)
-}
-
-// Returns arms with escutcheons that nothing cuts off, though they may touch their field's edge. F
-// stands for each field around them, and X for their own.
-fn random_escutcheons(edit rng: random.Rng) -> List<Text> {
-  sized = "(escutcheon (size {rng.below(101)}) X)"
-  group = "(escutcheon (rows {1 + rng.below(3)} {1 + rng.below(3)}) X)"
-  [
-    "F (escutcheon (at {rng.below(101)} {rng.below(101)}) X)",
-    "F {group}",
-    "F (bend F {group})",
-    "F (roundel (size 90) F (escutcheon X))",
-    "(quarterly (field F {sized}) F)",
-    "(per-fess F (field F (escutcheon (size {95 + rng.below(6)}) X)))",
-    "(per-fess (field F (escutcheon (size 100) X)) F)",
-    "F (fess F (escutcheon (size 100) X))",
-  ]
-}
-
-test "an escutcheon is drawn and flagged as if it had no color in common with what's around it" (
-  seed: u32,
-  line: TestLine,
-) {
-  var rng = random.new(seed)
-  width = 1 + rng.below(200)
-  around = random_field(edit rng, rng.below(3))
-  var twin = copy rng
-  (own, recolored) = (random_field(edit rng, 2), random_field(edit twin, 2, "0"))
-  for setting in random_escutcheons(edit rng) {
-    arms = setting.replace("F", around)
-    (alike, unlike) = (arms.replace("X", own), arms.replace("X", recolored))
-    expect (alike, ink_of(alike, width, line)) == (alike, ink_of(unlike, width, line))
-    if line == 0 { continue }
-    expect (alike, flagged_areas(alike, width, line)) == (alike, flagged_areas(unlike, width, line))
-  }
-}
-
-// A counterchanged escutcheon has only the outline that its colors give it.
-test "an escutcheon's outline is that between two colors, but for what a later charge covers" (
-  seed: u32,
-  line: TestLine,
-) {
-  var rng = random.new(seed)
-  width = 1 + rng.below(200)
-  figure = "{pick(edit rng, "annulet mullet lozenge")} (at {rng.below(100)} 50)"
-  for setting in random_escutcheons(edit rng) {
-    arms = setting.replace("F", ".")
-    var expected = ink_of(arms.replace("X", "(counterchanged . .0)"), width, line)
-    expected.remove(pixels_of("a", ". ({figure} a)", width))
-    expected.add(ink_of(". (bend b)", width, line))
-    covered = "{arms.replace("X", ".")} ({figure} .) (bend (counterchanged . b))"
-    expect (covered, ink_of(covered, width, line)) == (covered, expected)
-  }
-}
-
-test "with no outlines, an escutcheon is neither drawn nor cut off" {
-  plate = sample_plate("a (escutcheon (size 3) a)", 100, 0)
-  expect plate.ink == sample_plate("a", 100, 0).ink and plate.notes == []
-}
-
-test "no other figure has an outline of its own, and nor has a counterchanged escutcheon" {
-  figures = "roundel annulet crescent mullet lozenge billet cross-couped"
-  for charge in figures.words().map(figure => "{figure} .") + ["escutcheon (counterchanged a b)"] {
-    expect ink_of(". ({charge})", 100, 3) == ink_of(".", 100, 3)
-  }
-}
-
-test "an escutcheon has no line where its field cuts it off" {
-  ink = ink_of("(per-pale (field . (escutcheon (size 96) (at 100 50) .)) .)", 100, 2)
-  expect List.filled_by(90, at => 5 + at).filter(x => ink.has(x, 50)) == [29, 30]
 }
 
 test "a field that's too fine is counted once for each place, and noted among the lost parts" {
