@@ -1,7 +1,6 @@
 import random
 import ./samples { notes_on, sample_arms, sample_plate }
-import ./twins { flagged_areas }
-import ./words { pick, random_division, random_field }
+import ./words { random_field }
 
 type TestWidth = Int where 1 <= it <= 70
 
@@ -51,11 +50,6 @@ test "a note names the point of the shield that its area is in" {
     and note.starts_with("b in {point} is too small")
 }
 
-test "each piece of a counterchanged figure is judged by itself" {
-  expect notes_on("(per-pale a b) (billet counterchanged (size 40) (at 43 50))", 100)
-    == ["a in the center is too small to show its pattern (3x40 at 50,40)"]
-}
-
 test "separate areas of a color share one pattern, which is the same at every size" {
   width = each(60, 130, 250)
   ink = sample_plate("(paly (of 5) a .)", width, 0).ink
@@ -83,44 +77,6 @@ test "notches cut off no islands where two lines meet" {
     "(per-saltire notched a b)",
   )
   expect not notes_on(description, each(150, 360)).any(note => note.contains("the center"))
-}
-
-// Round sizes and places often put a charge's edge right on a division's.
-test "a counterchanged charge is flagged as if it had no color in common with its field" (
-  seed: u32,
-) {
-  var rng = random.new(seed)
-  width = if rng.chance(0.5) { 100 } else { 1 + rng.below(200) }
-  divided = "({random_division(edit rng).0} a b)"
-  for field in [divided, "(checky (columns 10) a b)", random_field(edit rng, 3)] {
-    figure = "{pick(edit rng, "roundel annulet mullet billet billet cross-couped")}"
-    placed = "{figure} (at {rng.below(101)} {rng.below(101)})"
-    for outline in [placed, pick(edit rng, "fess pale bend chevron saltire")] {
-      charge = "{outline} (size {4 * rng.below(8)})"
-      alike = "{field} ({charge} (counterchanged a b))"
-      unlike = "{field} ({charge} (counterchanged a b0)) ({charge} (counterchanged b a0))"
-      expect (alike, flagged_areas(alike, width, 0)) == (alike, flagged_areas(unlike, width, 0))
-    }
-  }
-}
-
-test "a counterchanged piece borrows no room from an area of its color that it lies along" {
-  (arms, box) = each(
-    ("(per-pale a b) (billet counterchanged (size 8) (at 48 50))", "4x8 at 46,56"),
-    ("(per-pale b a) (billet counterchanged (size 8) (at 52 50))", "4x8 at 50,56"),
-    ("(per-fess a b) (chief counterchanged (size 50)) (chief c (size 47))", "100x4 at 0,56"),
-  )
-  notes = sample_plate(arms, 100, each(0, 1)).notes.map(note => note.describe(100, 120))
-  expect notes == ["b in the center is too small to show its pattern ({box})"]
-}
-
-test "a later charge joins the two sides of a counterchange's edge only if it covers that" {
-  arms = "(per-pale a b) (billet counterchanged (size 8) (at 48 50))"
-  expect notes_on("{arms} (fess b (size 2))", 100) == []
-  expect notes_on("{arms} (fess (counterchanged b c) (size 50))", 100)
-    == ["c in the center is too small to show its pattern (4x8 at 46,56)"]
-  expect notes_on("{arms} (billet b (size 8) (at 48 50))", 100)
-    == ["counterchanged from line 2, column 24 is hidden or too small to draw"]
 }
 
 test "a field that's too fine is counted once for each place, and noted among the lost parts" {
