@@ -1,6 +1,6 @@
 // Checks the places where two wavy, notched or indented lines meet, in the finished picture.
 import random
-import ./samples { islands }
+import ./samples { islands, notes_on }
 
 test "a saltire on half a shield has no holes" {
   style = each("wavy", "notched", "indented")
@@ -41,4 +41,14 @@ test "lines that meet cut off no islands, in a field of any proportions" (seed: 
       expect (description, islands(color, description, 200)) == (description, [])
     }
   }
+}
+
+test "notches cut off no islands where two lines meet" {
+  description = each(
+    "a (saltire notched b)",
+    "a (cross notched b)",
+    "(per-chevron notched a b)",
+    "(per-saltire notched a b)",
+  )
+  expect not notes_on(description, each(150, 360)).any(note => note.contains("the center"))
 }

@@ -1,5 +1,7 @@
 import random
+import server/scenarios
 import ./drawings { drawing_of }
+import ./main { expect_notes, expect_refusal }
 import ./mistakes { mistake_in }
 
 fn tile_of(description: Str) -> Text {
@@ -115,4 +117,24 @@ test "coarser mixes show their dots too" (seed: u32) {
   var rng = random.new(seed)
   spacing = 21 + rng.below(40)
   expect_dots_or_refusal(strokes_numbered(1 + rng.below(15)), spacing, 1 + rng.below(spacing / 3))
+}
+
+test "a key can mix dots with slanting strokes" with scenarios {
+  key = """
+    (vert falling (every 14))
+    (tenne falling dots (every 14))
+    (sanguine rising dots (every 14) (weight 3))
+    (murrey falling rising dots (every 14) (weight 2))
+    """
+  expect_notes("(shield a (quarterly vert tenne sanguine murrey))", key, "-w 400", [])
+}
+
+test "a key is refused if its strokes leave no room for its dots" with scenarios {
+  (first, mix) = each(
+    ("falling (every 8) (weight 3)", "falling dots (every 8) (weight 3)"),
+    ("dots (every 8) (weight 4)", "horizontal vertical dots (every 8) (weight 4)"),
+  )
+  key = "(vert {first})\n(tenne {mix})\n"
+  message = "key:2:1: tenne has no room for a dot between its strokes"
+  expect_refusal("(shield a (per-pale vert tenne))", key, message)
 }

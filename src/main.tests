@@ -106,46 +106,6 @@ test "a bad command line exits with 2, and a failure to save with 1" with scenar
   })
 }
 
-test "the last stripe of a bendy field is more than specks under the rim" with scenarios {
-  expect_notes("(shield burgundy (bendy or azure))", usual_key, "-w 400 -w 600", [])
-  expect_notes("(shield mirror (bendy-sinister or azure))", usual_key, "-w 400", [])
-  expect_notes(
-    "(shield heir gules (escutcheon (size 80) (at 50 45) (bendy or azure)))",
-    usual_key,
-    "-w 600",
-    [],
-  )
-  expect_notes("(shield impaled (per-pale (bendy or azure) gules))", usual_key, "-w 600", [])
-}
-
-test "the eighth stripe is azure, so there's no or on it to counterchange" with scenarios {
-  expect_notes(
-    "(shield eighth (bendy (of 8) or azure)\n  (roundel (counterchanged or gules) (size 4) (at 17 77)))",
-    usual_key,
-    "-w 400",
-    ["eighth-400.png: counterchanged from line 2, column 12 is hidden or too small to draw"],
-  )
-}
-
-test "a paly billet has six equal stripes" with scenarios {
-  arms = "(shield billet gules (billet (size 48) (paly or azure)))"
-  expect_notes(arms, usual_key, "-w 200", [
-    "billet-200.png: or in the center is too small to show its pattern (8x96 at 76,72)",
-    "billet-200.png: or in the center is too small to show its pattern (8x96 at 92,72)",
-    "billet-200.png: or in the center is too small to show its pattern (8x96 at 108,72)",
-    "billet-200.png: azure in the center is too small to show its pattern (8x96 at 84,72)",
-    "billet-200.png: azure in the center is too small to show its pattern (8x96 at 100,72)",
-    "billet-200.png: azure in the center is too small to show its pattern (8x96 at 116,72)",
-  ])
-}
-
-test "the rim cuts two checks of a checky shield short" with scenarios {
-  expect_notes("(shield warenne (checky or azure))", usual_key, "-w 400", [
-    "warenne-400.png: azure in dexter base is too small to show its pattern (15x15 at 65,400)",
-    "warenne-400.png: azure in sinister base is too small to show its pattern (15x15 at 320,400)",
-  ])
-}
-
 test "a pale of size 50 covers half of a billet" with scenarios {
   arms = "(shield pale gules (billet (size 48) or (pale (size 50) azure)))"
   expect_notes(arms, usual_key, "-w 200", [
@@ -164,34 +124,6 @@ test "sizes and places on an escutcheon or a lozenge go by its own width" with s
     "pretence-400.png: azure in the center is too small to show its pattern (4x8 at 148,176)",
     "lozenge-400.png: or in the center is too small to show its pattern (14x28 at 158,226)",
   ])
-}
-
-test "a narrow notched band is one area, and so gets one note" with scenarios {
-  arms = """
-    (shield bar (per-fess (field argent (fess notched (size 5) or)) gules))
-    (shield pallet (per-fess (field argent (pale notched (size 3) or)) gules))
-    """
-  expect_notes(arms, usual_key, "-w 400", [
-    "bar-400.png: or in middle chief is too small to show its pattern (400x18 at 0,111)",
-    "pallet-400.png: or in middle chief is too small to show its pattern (18x240 at 191,0)",
-  ])
-}
-
-test "each narrow notched stripe is one area" with scenarios {
-  arms = "(shield teeth gules (billet (size 48) (paly notched (repeats 2) or azure)))"
-  expect_notes(arms, usual_key, "-w 200", [
-    "teeth-200.png: or in the center is too small to show its pattern (10x96 at 76,72)",
-    "teeth-200.png: or in the center is too small to show its pattern (12x96 at 90,72)",
-    "teeth-200.png: or in the center is too small to show its pattern (12x96 at 106,72)",
-    "teeth-200.png: azure in the center is too small to show its pattern (12x96 at 82,72)",
-    "teeth-200.png: azure in the center is too small to show its pattern (12x96 at 98,72)",
-    "teeth-200.png: azure in the center is too small to show its pattern (10x96 at 114,72)",
-  ])
-}
-
-test "checky can't be notched" with scenarios {
-  arms = "(shield plain argent)\n(shield broken (checky notched argent sable))\n"
-  expect_refusal(arms, usual_key, "arms:2:16: checky can be straight or wavy, but not notched")
 }
 
 // The second shield has 9,999 parts, and one more for each place of its last billet.
@@ -340,40 +272,6 @@ test "a group's parts count once for each place" with scenarios {
     (shield many gules (roundel (rows 50 50) azure (roundel (rows 50 49) or)))
     """
   expect_refusal(arms, usual_key, "arms:2:1: a shield can have at most 10,000 parts")
-}
-
-test "a key can mix dots with slanting strokes" with scenarios {
-  key = """
-    (vert falling (every 14))
-    (tenne falling dots (every 14))
-    (sanguine rising dots (every 14) (weight 3))
-    (murrey falling rising dots (every 14) (weight 2))
-    """
-  expect_notes("(shield a (quarterly vert tenne sanguine murrey))", key, "-w 400", [])
-}
-
-test "a key is refused if its strokes leave no room for its dots" with scenarios {
-  (first, mix) = each(
-    ("falling (every 8) (weight 3)", "falling dots (every 8) (weight 3)"),
-    ("dots (every 8) (weight 4)", "horizontal vertical dots (every 8) (weight 4)"),
-  )
-  key = "(vert {first})\n(tenne {mix})\n"
-  message = "key:2:1: tenne has no room for a dot between its strokes"
-  expect_refusal("(shield a (per-pale vert tenne))", key, message)
-}
-
-test "stripes and checks that are finer than a pixel get a note" with scenarios {
-  arms = """
-    (shield a (paly (of 806) or gules))
-    (shield b (barry (of 966) or gules))
-    (shield c (checky (columns 806) (rows 2) or gules))
-    (shield d (paly or gules))
-    """
-  expect_notes(arms, usual_key, "-w 400", [
-    "a-400.png: paly from line 1, column 11 is hidden or too small to draw",
-    "b-400.png: barry from line 2, column 11 is hidden or too small to draw",
-    "c-400.png: checky from line 3, column 11 is hidden or too small to draw",
-  ])
 }
 
 test "a column counts the characters of all the shields before it on its line" with scenarios {

@@ -1,6 +1,8 @@
 // Checks that notches leave a band or a stripe in one piece, in the finished picture.
 import random
+import server/scenarios
 import ./band { Band }
+import ./main { expect_notes, expect_refusal, usual_key }
 import ./model { areas_without }
 import ./samples { islands, pixels_of }
 import ./words { divisions_in_stripes, spelled }
@@ -44,4 +46,32 @@ test "no notched stripe falls into blocks" (seed: u32) {
       expect (description, islands(color, description, 200)) == (description, [])
     }
   }
+}
+
+test "a narrow notched band is one area, and so gets one note" with scenarios {
+  arms = """
+    (shield bar (per-fess (field argent (fess notched (size 5) or)) gules))
+    (shield pallet (per-fess (field argent (pale notched (size 3) or)) gules))
+    """
+  expect_notes(arms, usual_key, "-w 400", [
+    "bar-400.png: or in middle chief is too small to show its pattern (400x18 at 0,111)",
+    "pallet-400.png: or in middle chief is too small to show its pattern (18x240 at 191,0)",
+  ])
+}
+
+test "each narrow notched stripe is one area" with scenarios {
+  arms = "(shield teeth gules (billet (size 48) (paly notched (repeats 2) or azure)))"
+  expect_notes(arms, usual_key, "-w 200", [
+    "teeth-200.png: or in the center is too small to show its pattern (10x96 at 76,72)",
+    "teeth-200.png: or in the center is too small to show its pattern (12x96 at 90,72)",
+    "teeth-200.png: or in the center is too small to show its pattern (12x96 at 106,72)",
+    "teeth-200.png: azure in the center is too small to show its pattern (12x96 at 82,72)",
+    "teeth-200.png: azure in the center is too small to show its pattern (12x96 at 98,72)",
+    "teeth-200.png: azure in the center is too small to show its pattern (10x96 at 114,72)",
+  ])
+}
+
+test "checky can't be notched" with scenarios {
+  arms = "(shield plain argent)\n(shield broken (checky notched argent sable))\n"
+  expect_refusal(arms, usual_key, "arms:2:16: checky can be straight or wavy, but not notched")
 }

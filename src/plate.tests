@@ -68,26 +68,3 @@ test "any arms cover the whole shield, and nothing outside it" (seed: u32, width
   arms = sample_arms(random_field(edit rng, 4))
   expect draw(arms, all_black, width, 0).ink == draw(sample_arms("a"), all_black, width, 0).ink
 }
-
-test "notches cut off no islands where two lines meet" {
-  description = each(
-    "a (saltire notched b)",
-    "a (cross notched b)",
-    "(per-chevron notched a b)",
-    "(per-saltire notched a b)",
-  )
-  expect not notes_on(description, each(150, 360)).any(note => note.contains("the center"))
-}
-
-test "a field that's too fine is counted once for each place, and noted among the lost parts" {
-  checks = "(checky (columns 99) (rows 99) b\nc)"
-  expect notes_on("(quarterly a\n{checks}) (pale (size 100) .) (billet b (size 8))", 100) == [
-    "a from line 2, column 12 is hidden or too small to draw in 2 places",
-    "checky from line 3, column 1 is hidden or too small to draw in 2 places",
-    "b from line 3, column 32 is hidden or too small to draw in 2 places",
-    "c from line 4, column 1 is hidden or too small to draw in 2 places",
-    "b in the center is too small to show its pattern (4x8 at 48,56)",
-  ]
-  expect notes_on("a (roundel (rows 2 1) (bendy-sinister (of 99) a a))", 100)
-    == ["bendy-sinister from line 2, column 23 is hidden or too small to draw in 3 places"]
-}

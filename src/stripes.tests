@@ -1,11 +1,13 @@
 // Checks striped fields in the finished picture.
 import random
+import server/scenarios
 import ./area { unmarked_areas }
 import ./drawings { count_shared, mask_where }
 import ./geometry { Vector }
+import ./main { expect_notes, usual_key }
 import ./mask { Mask }
 import ./plate { draw }
-import ./samples { pixels_of, sample_arms, sample_key }
+import ./samples { notes_on, pixels_of, sample_arms, sample_key }
 import ./seams { Seams }
 import ./words { stripes_and_checks }
 
@@ -216,6 +218,46 @@ test "checks on a whole shield divide the picture's width and height, to the pix
   })
 }
 
+test "the last stripe of a bendy field is more than specks under the rim" with scenarios {
+  expect_notes("(shield burgundy (bendy or azure))", usual_key, "-w 400 -w 600", [])
+  expect_notes("(shield mirror (bendy-sinister or azure))", usual_key, "-w 400", [])
+  expect_notes(
+    "(shield heir gules (escutcheon (size 80) (at 50 45) (bendy or azure)))",
+    usual_key,
+    "-w 600",
+    [],
+  )
+  expect_notes("(shield impaled (per-pale (bendy or azure) gules))", usual_key, "-w 600", [])
+}
+
+test "the eighth stripe is azure, so there's no or on it to counterchange" with scenarios {
+  expect_notes(
+    "(shield eighth (bendy (of 8) or azure)\n  (roundel (counterchanged or gules) (size 4) (at 17 77)))",
+    usual_key,
+    "-w 400",
+    ["eighth-400.png: counterchanged from line 2, column 12 is hidden or too small to draw"],
+  )
+}
+
+test "a paly billet has six equal stripes" with scenarios {
+  arms = "(shield billet gules (billet (size 48) (paly or azure)))"
+  expect_notes(arms, usual_key, "-w 200", [
+    "billet-200.png: or in the center is too small to show its pattern (8x96 at 76,72)",
+    "billet-200.png: or in the center is too small to show its pattern (8x96 at 92,72)",
+    "billet-200.png: or in the center is too small to show its pattern (8x96 at 108,72)",
+    "billet-200.png: azure in the center is too small to show its pattern (8x96 at 84,72)",
+    "billet-200.png: azure in the center is too small to show its pattern (8x96 at 100,72)",
+    "billet-200.png: azure in the center is too small to show its pattern (8x96 at 116,72)",
+  ])
+}
+
+test "the rim cuts two checks of a checky shield short" with scenarios {
+  expect_notes("(shield warenne (checky or azure))", usual_key, "-w 400", [
+    "warenne-400.png: azure in dexter base is too small to show its pattern (15x15 at 65,400)",
+    "warenne-400.png: azure in sinister base is too small to show its pattern (15x15 at 320,400)",
+  ])
+}
+
 // Returns the number of places in which this word is noted as hidden or too small to draw.
 fn places_undrawn(word: Str, description: Str, width: Int) -> Int {
   draw(sample_arms(description), sample_key(), width, 1).notes.sum(note => {
@@ -271,4 +313,31 @@ test "stripes of just one pixel get no note, and any finer do, whatever lies on 
       expect (arms, places_undrawn(word, arms, 100)) == (arms, min(more, 1))
     }
   }
+}
+
+test "stripes and checks that are finer than a pixel get a note" with scenarios {
+  arms = """
+    (shield a (paly (of 806) or gules))
+    (shield b (barry (of 966) or gules))
+    (shield c (checky (columns 806) (rows 2) or gules))
+    (shield d (paly or gules))
+    """
+  expect_notes(arms, usual_key, "-w 400", [
+    "a-400.png: paly from line 1, column 11 is hidden or too small to draw",
+    "b-400.png: barry from line 2, column 11 is hidden or too small to draw",
+    "c-400.png: checky from line 3, column 11 is hidden or too small to draw",
+  ])
+}
+
+test "a field that's too fine is counted once for each place, and noted among the lost parts" {
+  checks = "(checky (columns 99) (rows 99) b\nc)"
+  expect notes_on("(quarterly a\n{checks}) (pale (size 100) .) (billet b (size 8))", 100) == [
+    "a from line 2, column 12 is hidden or too small to draw in 2 places",
+    "checky from line 3, column 1 is hidden or too small to draw in 2 places",
+    "b from line 3, column 32 is hidden or too small to draw in 2 places",
+    "c from line 4, column 1 is hidden or too small to draw in 2 places",
+    "b in the center is too small to show its pattern (4x8 at 48,56)",
+  ]
+  expect notes_on("a (roundel (rows 2 1) (bendy-sinister (of 99) a a))", 100)
+    == ["bendy-sinister from line 2, column 23 is hidden or too small to draw in 3 places"]
 }
