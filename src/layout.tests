@@ -1,3 +1,5 @@
+import server/scenarios
+import ./main { expect_notes, usual_key }
 import ./model
 import ./samples { sample_arms }
 
@@ -127,4 +129,24 @@ test "what's left out has its usual value" {
     ("billet (at 20 20) (at 70 70)", "billet (size 28) (at 20 20) (at 70 70)"),
   )
   expect grid(". ({short} a)", 200, 200) == grid(". ({full} a)", 200, 200)
+}
+
+test "a pale of size 50 covers half of a billet" with scenarios {
+  arms = "(shield pale gules (billet (size 48) or (pale (size 50) azure)))"
+  expect_notes(arms, usual_key, "-w 200", [
+    "pale-200.png: or in the center is too small to show its pattern (12x96 at 76,72)",
+    "pale-200.png: or in the center is too small to show its pattern (12x96 at 112,72)",
+  ])
+}
+
+test "sizes and places on an escutcheon or a lozenge go by its own width" with scenarios {
+  arms = """
+    (shield pretence gules
+      (escutcheon (size 60) (quarterly (field or (billet (size 8) azure)) argent argent or)))
+    (shield lozenge gules (lozenge argent (billet (size 20) (at 25 50) or)))
+    """
+  expect_notes(arms, usual_key, "-w 400", [
+    "pretence-400.png: azure in the center is too small to show its pattern (4x8 at 148,176)",
+    "lozenge-400.png: or in the center is too small to show its pattern (14x28 at 158,226)",
+  ])
 }
