@@ -1,4 +1,6 @@
 import random
+import server/scenarios
+import ./main { expect_notes, expect_refusal }
 import ./mistakes { mistake_in }
 import ./samples { sample_arms, sample_key }
 import ./words { divisions_in_four, divisions_in_two_or_four, spelled, stripes_and_checks }
@@ -218,4 +220,27 @@ test "elsewhere, a color that's named for an option is read as the option" {
   )
   key = Key.parse("(a solid) (rows blank) (ruled blank) (size blank) (wavy blank)")
   expect mistake_in(() => { _ = parse("(shield x {field})", key) }) == expected
+}
+
+const homonym_key = "(argent blank) (rows horizontal (every 10)) (ruled vertical (every 10))"
+
+test "colors named rows and ruled are drawn beside those options" with scenarios {
+  arms = """
+    (shield color argent (billet (size 10) (per-pale ruled rows)))
+    (shield whole argent (billet (size 10) (per-pale ruled ruled)))
+    (shield line argent (billet (size 10) (per-pale ruled ruled ruled)))
+    (shield group ruled (billet rows (rows 1) (size 5)))
+    """
+  expect_notes(arms, homonym_key, "-w 400", [
+    "color-400.png: ruled in the center is too small to show its pattern (10x40 at 190,220)",
+    "color-400.png: rows in the center is too small to show its pattern (10x40 at 200,220)",
+    "line-400.png: ruled in the center is too small to show its pattern (10x40 at 190,220)",
+    "line-400.png: ruled in the center is too small to show its pattern (10x40 at 200,220)",
+    "group-400.png: rows in the center is too small to show its pattern (10x20 at 195,230)",
+  ])
+}
+
+test "rows can't be given twice around a color named rows" with scenarios {
+  arms = "(shield twice argent (billet (rows 2) rows (rows 1)))"
+  expect_refusal(arms, homonym_key, "arms:1:44: rows is given twice")
 }

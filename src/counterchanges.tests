@@ -76,3 +76,14 @@ test "a counterchange ends an area with no outlines too, but not a third color's
     "small-400.png: gules in the center is too small to show its pattern (13x14 at 195,232)",
   ])
 }
+
+test "where its field cuts a counterchanged charge off, that ends no area" with scenarios {
+  arms = """
+    (shield cut (per-pale (field or (billet (size 8) (at 100 50) (counterchanged or gules))) gules))
+    (shield edge (per-pale (field or (billet (size 8) (at 98 50) (counterchanged or gules))) gules))
+    (shield plain (per-pale (field or (billet (size 8) (at 98 50) gules)) gules))
+    """
+  expect_notes(arms, usual_key, "-w 400", [
+    "edge-400.png: gules in the center is too small to show its pattern (8x16 at 192,232)",
+  ])
+}

@@ -94,3 +94,10 @@ test "an escutcheon in its field's color is an area of its own, unlike a roundel
     "tiny-400.png: argent in the center is too small to show its pattern (16x20 at 192,230)",
   ])
 }
+
+test "a later charge hides the half of the line that's outside their field, by its uncut shape" {
+  for (later, expected) in [("", "[28, 29, 30]"), ("(chief (size 0) a)", "[30]")] {
+    ink = ink_of(". (fess (size 50) . (escutcheon (size 100) .) {later})", 100, 3)
+    expect "{List.filled_by(20, at => 20 + at).filter(y => ink.has(50, y))}" == expected
+  }
+}

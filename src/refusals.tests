@@ -128,3 +128,20 @@ test "the first bad byte is placed by the characters and lines before it" (
     }
   })
 }
+
+test "a repeated name is placed past a byte-order mark and mixed line endings" with scenarios {
+  arms = "\u{feff}; a roll\r\n(shield Vere or) ; the first\r  (shield vere gules)\n"
+  expect_refusal(arms, usual_key, "arms:3:3: there's already a shield named vere")
+}
+
+test "a counterchange on a field of three colors has to name two" with scenarios {
+  arms = """
+    (shield two or (fess gules) (pale counterchanged))
+    (shield three (quarterly or gules azure or) (pale counterchanged))
+    """
+  expect_refusal(
+    arms,
+    usual_key,
+    "arms:2:51: name two different colors to exchange, as in (counterchanged or gules)",
+  )
+}

@@ -41,3 +41,26 @@ test "a printed note goes by thirds of the picture's width and of its height" wi
     "x-100.png: gules in the sinister flank is too small to show its pattern (4x8 at 66,74)",
   ])
 }
+
+test "a tile needs room for its longer side, and solid ink for as much" with scenarios {
+  key = "(argent blank) (sable solid) (tenne (tile ###... ...... ...### ......))"
+  arms = """
+    (shield tile argent (billet (size 16) tenne))
+    (shield ink argent (billet (size 16) sable))
+    (shield fits argent (billet (size 20) sable))
+    """
+  expect_notes(arms, key, "-w 100 -w 200 -w 100 --format pbm", [
+    "tile-100.pbm: tenne in the center is too small to show its pattern (8x16 at 46,52)",
+    "ink-100.pbm: sable in the center is too small to show its pattern (8x16 at 46,52)",
+  ])
+}
+
+test "a thick outline takes room from a pattern" with scenarios {
+  arms = """
+    (shield fits argent (billet (size 10) gules))
+    (shield tight argent (billet (size 9) gules))
+    """
+  expect_notes(arms, usual_key, "-w 400 --line 10", [
+    "tight-400.png: gules in the center is too small to show its pattern (18x36 at 191,222)",
+  ])
+}

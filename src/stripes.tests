@@ -341,3 +341,17 @@ test "a field that's too fine is counted once for each place, and noted among th
   expect notes_on("a (roundel (rows 2 1) (bendy-sinister (of 99) a a))", 100)
     == ["bendy-sinister from line 2, column 23 is hidden or too small to draw in 3 places"]
 }
+
+test "stripes of one color are too fine as soon as they outnumber the pixels" with scenarios {
+  arms = """
+    (shield one (paly (of 400) or or))
+    (shield finer (paly (of 401) or or))
+    (shield two (quarterly (barry (of 241) or or) or) (roundel (size 0) azure) (billet (size 5) gules))
+    """
+  expect_notes(arms, usual_key, "-w 400", [
+    "finer-400.png: paly from line 2, column 15 is hidden or too small to draw",
+    "two-400.png: barry from line 3, column 24 is hidden or too small to draw in 2 places",
+    "two-400.png: azure from line 3, column 69 is hidden or too small to draw",
+    "two-400.png: gules in the center is too small to show its pattern (10x20 at 195,230)",
+  ])
+}
