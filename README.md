@@ -1,6 +1,10 @@
 # hatch
 
-Draws coats of arms in one-bit ink for a printed catalog, with lines and dots in place of colors.
+hatch draws coats of arms in black and white for a printed catalog, with lines and dots in place of
+colors. You give it a file that describes the arms, and a key that gives each color its pattern. It
+saves a picture of each shield, and tells you which parts are too small to read.
+
+To build it and draw the example shields, run these commands in this folder:
 
     stet build -o tmp/hatch
     tmp/hatch examples/roll.arms --key examples/petra-sancta.key -w 400 -w 1200 --out tmp/plates
@@ -14,10 +18,12 @@ for each thing that needs a written note, with its size and top left corner in p
 
 | Option | |
 |-|-|
-| `-w`, `--width PIXELS` | From 1 to 32,768. Repeat it for more sizes. The height is 6/5 of it. |
-| `--line PIXELS` | How thick the outlines are: 3 by default, and 0 for none. |
-| `--format png` or `pbm` | PNG by default. Neither is compressed. |
-| `--dpi N` | The resolution that a PNG records: 600 by default. It changes no pixel. |
+| `-k`, `--key FILE` | This file has the pattern for each color. |
+| `-o`, `--out FOLDER` | The pictures are saved in this folder, which is made if it's missing. |
+| `-w`, `--width PIXELS` | The width can be from 1 to 32,768, and the height is 6/5 of it. Repeat it for more sizes. |
+| `--line PIXELS` | Outlines are 3 pixels thick by default. Give 0 for none. |
+| `--format png` or `pbm` | PNG is the default. Neither is compressed. |
+| `--dpi N` | A PNG records this resolution, which is 600 by default. It changes no pixel. |
 
 It exits with 0 even if there are notes, with 2 for a mistake in the input, and with 1 if it can't
 write its output.
@@ -199,11 +205,13 @@ The rest is only tested:
 - **The image files,** and that each shield is saved at each width, with the options that were given.
 - **That the program ends, and never panics.** Indexes and arithmetic are checked at run time.
 
+## Time and memory
+
 A thousand shields at 1,200 pixels take a few seconds. One with seven colors at the largest width
 takes about 8 seconds and 1.8 GB, and one with 6,000 parts at 8,000 pixels about half a minute.
-Ruling adds about 3 seconds and 0.5 GB at the largest width, and doubles the memory that deeply
-nested charges take. An escutcheon counts as ruling, so 9,999 large ones on top of each other take
-half a minute at 2,000 pixels.
+At the largest width, one ruled division adds about 3 seconds and 0.5 GB, and five add about twice
+as much time. Ruling also doubles the memory that deeply nested charges take. An escutcheon counts
+as ruling, so 9,999 large ones on top of each other take half a minute at 2,000 pixels.
 
 Thousands of stripes in many parts are slow, since stripes count each field once toward the limit.
 `(paly (of 32768) ...)` inside eight nested `quarterly` takes 20 seconds and 2 GB, and each level
