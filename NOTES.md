@@ -65,8 +65,6 @@
 
 ### The key and its colors
 - A dot that has moved may lie across the border between two repeats.
-- A key may give two colors the same pattern.
-- A red roundel on red has no outline, and isn't flagged.
 - A color that's named for an option, such as `size` or `wavy`, is refused where that option can
   stand, since the word is read as the option there. That includes `rows` directly inside `checky`.
   There are two exceptions:

@@ -143,6 +143,25 @@ mistake in the key.
 - A line that's too fine to see gets no note. Waves or teeth that are shorter than a pixel are drawn
   straight, and those of a few pixels are lost in the outline.
 
+## Surprises
+
+None of these gets a note or a warning, so look at the pictures before you print them:
+
+- **A figure on its own color vanishes,** as in `gules (roundel gules)`, unless it's an escutcheon.
+- **A ruled line can be lost** in solid ink, or on one of a pattern's strokes.
+- **A chief can hide whole stripes.** `(barry (of 8) argent azure) (chief gules)` prints as six
+  stripes under a chief.
+- **A figure in a slanting part can lose half of itself.** The mullet in
+  `(per-bend (field or (mullet gules)) azure)` is centered on the line. Place it by `at` or `rows`.
+- **A place that's given twice erases a counterchanged figure** there, since the second exchange
+  undoes the first.
+- **`(repeats 1)` can leave a chevron or a cross straight,** as in
+  `or (chevron notched (repeats 1) gules)`, since a line has no teeth near where it meets another.
+- **Two colors can share a pattern,** so a slip in the key can affect every picture.
+
+Also, **a shield's name can't have a combining mark.** So `सिंह` is refused, and so is `müller` if
+its ü is stored as two characters.
+
 ## What's proved, and what's tested
 
 The proofs start from a shield's *layout*: the layers of polygons that its arms come to at one
